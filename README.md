@@ -1,0 +1,3 @@
+# Eligibility Step by Step
+
+Checks eligibility rules against an invented household, on a full-screen terminal.

@@ -1,0 +1,111 @@
+// Derives facts in rounds. Facts are only numbers here: this module knows nothing of people, of
+// the rules' text or of the screen.
+
+// `open` means that a missing answer leaves it undecided.
+pub table Truth | rank: Int {
+  no            | 0
+  open          | 1
+  yes           | 2
+}
+
+pub table Truth.opposite(self) -> Truth {
+  :no   => :yes
+  :open => :open
+  :yes  => :no
+}
+
+pub type Condition =
+  | given(Size)   // a test of the supplied answers passes
+  | holds(Size)   // a derived fact holds
+  | unless(Size)  // a derived fact doesn't hold
+
+// One way for a fact to hold, which needs all of its conditions.
+pub data Way { conditions: List<Condition> }
+
+pub data Fact { stage: Size, ways: List<Way> }
+
+// Facts that can be run. One may rely on others of its own stage, but its exceptions all belong to
+// earlier stages.
+pub data Plan { facts: List<Fact>, given_count: Size, stage_count: Size }
+  where facts.all(
+    fact => fact.stage < stage_count and fact.ways.all(way => {
+      way.conditions.all(condition => match condition {
+        :given(test) => test < given_count
+        :holds(other) => other < facts.size and facts[other].stage <= fact.stage
+        :unless(other) => other < facts.size and facts[other].stage < fact.stage
+      })
+    })
+  )
+
+// What the run found about a fact. Rounds count from 1, and the answers belong to round 0.
+pub data Finding { truth: Truth, round: Size }
+
+const unsettled = Finding { truth: :no, round: 0 }
+
+// A stage goes through these in order, and repeats each until it settles nothing more.
+table Phase | truth: Truth {
+  // Some way has all of its conditions met.
+  proving   | :yes
+  // Some way would have, if missing answers turned out right.
+  doubting  | :open
+  // Every way has a condition that's known to fail.
+  refuting  | :no
+  // What's left could only hold by supporting itself.
+  closing   | :no
+}
+
+pub fn Condition.finding(self, givens: [Truth], findings: [Finding]) -> Finding {
+  match self {
+    :given(test) => Finding { truth: givens[test], round: 0 }
+    :holds(fact) => findings[fact]
+    :unless(fact) => Finding { truth: findings[fact].truth.opposite(), round: findings[fact].round }
+  }
+}
+
+// Returns whether every condition is at least as true as `level`.
+pub fn Way.reaches(self, level: Truth, givens: [Truth], findings: [Finding]) -> Bool {
+  @conditions.all(condition => condition.finding(givens, findings).truth.rank >= level.rank)
+}
+
+fn Way.is_ruled_out(self, givens: [Truth], findings: [Finding]) -> Bool {
+  @conditions.any(condition => {
+    found = condition.finding(givens, findings)
+    found.truth is :no and (condition is :given(_) or found.round > 0)
+  })
+}
+
+fn Fact.is_ready(self, phase: Phase, givens: [Truth], findings: [Finding]) -> Bool {
+  match phase {
+    :proving | :doubting => @ways.any(way => way.reaches(phase.truth, givens, findings))
+    :refuting => @ways.all(way => way.is_ruled_out(givens, findings))
+    :closing => true
+  }
+}
+
+// Returns a finding for each fact. A round sees only what earlier rounds have settled.
+pub fn run(plan: Plan, givens: [Truth]) -> List<Finding> {
+  require givens.size == plan.given_count
+
+  var findings = List.filled(plan.facts.size, unsettled), round: Size = 1
+  for stage in 0..plan.stage_count {
+    for phase in Phase.all {
+      loop {
+        next = List.filled_by(findings.size, at => {
+          fact = plan.facts[at]
+          is_due = fact.stage == stage and findings[at].round == 0
+          if is_due and fact.is_ready(phase, givens, findings) {
+            Finding { truth: phase.truth, round }
+          } else {
+            findings[at]
+          }
+        })
+
+        if next == findings { break }
+        findings = next
+        round += 1
+      }
+    }
+  }
+
+  findings
+}

@@ -1,5 +1,6 @@
 // Derives facts in rounds. Facts are only numbers here: this module knows nothing of people, of
 // the rules' text or of the screen.
+part engine_claims
 
 // `open` means that a missing answer leaves it undecided.
 pub table Truth | rank: Int {
@@ -82,29 +83,85 @@ fn Fact.is_ready(self, phase: Phase, givens: [Truth], findings: [Finding]) -> Bo
   }
 }
 
-// Returns a finding for each fact. A round sees only what earlier rounds have settled.
+// Settles the facts of this stage that are ready. It sees only what earlier rounds have settled.
+fn run_round(
+  plan: Plan,
+  givens: [Truth],
+  findings: [Finding],
+  stage: Size,
+  phase: Phase,
+  round: Size,
+) -> List<Finding> {
+  proved require givens.size == plan.given_count
+    and is_underway(plan, givens, findings, stage, round)
+  claim is_underway(plan, givens, result, stage, round + 1)
+  claim only_adds(plan, findings, result, stage, phase.truth)
+  claim if result == findings { is_exhausted(plan, givens, findings, stage, phase) }
+
+  List.filled_by(findings.size, at => {
+    fact = plan.facts[at]
+    is_due = fact.stage == stage and findings[at].round == 0
+    if is_due and fact.is_ready(phase, givens, findings) {
+      Finding { truth: phase.truth, round }
+    } else {
+      findings[at]
+    }
+  })
+}
+
+fn run_phase(
+  plan: Plan,
+  givens: [Truth],
+  stage: Size,
+  phase: Phase,
+  edit findings: List<Finding>,
+  edit round: Size,
+) {
+  proved require givens.size == plan.given_count
+    and is_underway(plan, givens, findings, stage, round)
+  claim is_underway(plan, givens, findings, stage, round)
+  claim only_adds(plan, old findings, findings, stage, phase.truth)
+  claim is_exhausted(plan, givens, findings, stage, phase)
+
+  loop {
+    invariant is_underway(plan, givens, findings, stage, round)
+    invariant only_adds(plan, old findings, findings, stage, phase.truth)
+
+    next = run_round(plan, givens, findings, stage, phase, round)
+    if next == findings { return }
+    findings = next
+    round += 1
+  }
+}
+
+// Returns a finding for each fact.
 pub fn run(plan: Plan, givens: [Truth]) -> List<Finding> {
   require givens.size == plan.given_count
+  claim is_justified(plan, givens, result)
 
   var findings = List.filled(plan.facts.size, unsettled), round: Size = 1
   for stage in 0..plan.stage_count {
-    for phase in Phase.all {
-      loop {
-        next = List.filled_by(findings.size, at => {
-          fact = plan.facts[at]
-          is_due = fact.stage == stage and findings[at].round == 0
-          if is_due and fact.is_ready(phase, givens, findings) {
-            Finding { truth: phase.truth, round }
-          } else {
-            findings[at]
-          }
-        })
+    invariant is_underway(plan, givens, findings, stage, round)
+    invariant misses_nothing(plan, givens, findings, stage, :yes)
+    invariant misses_nothing(plan, givens, findings, stage, :open)
 
-        if next == findings { break }
-        findings = next
-        round += 1
-      }
-    }
+    spec start = findings
+    run_phase(plan, givens, stage, :proving, edit findings, edit round)
+    spec proved = findings
+    proof still_misses_nothing(plan, givens, start, proved, stage, :yes, stage, :yes)
+    proof still_misses_nothing(plan, givens, start, proved, stage, :yes, stage, :open)
+    prove misses_nothing(plan, givens, proved, stage + 1, :yes)
+
+    run_phase(plan, givens, stage, :doubting, edit findings, edit round)
+    spec doubted = findings
+    proof still_misses_nothing(plan, givens, proved, doubted, stage, :open, stage + 1, :yes)
+    proof still_misses_nothing(plan, givens, proved, doubted, stage, :open, stage, :open)
+    prove misses_nothing(plan, givens, doubted, stage + 1, :open)
+
+    run_phase(plan, givens, stage, :refuting, edit findings, edit round)
+    run_phase(plan, givens, stage, :closing, edit findings, edit round)
+    proof still_misses_nothing(plan, givens, doubted, findings, stage, :no, stage + 1, :yes)
+    proof still_misses_nothing(plan, givens, doubted, findings, stage, :no, stage + 1, :open)
   }
 
   findings

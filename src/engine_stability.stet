@@ -1,0 +1,66 @@
+// The harm that treating a missing answer as no would do: a later answer would overturn a decision.
+part of engine
+
+// `many` settles every test that `few` does, and in the same way.
+pub spec fn fills_in(few: [Truth], many: [Truth]) -> Bool {
+  few.size == many.size and every at, truth in few { truth is :open or many[at] == truth }
+}
+
+pub proof fn answers_never_overturn_a_finding(plan: Plan, few: [Truth], many: [Truth], at: Size) {
+  require few.size == plan.given_count and fills_in(few, many) and at < plan.facts.size
+
+  claim if run(plan, few) returns early and run(plan, many) returns late {
+    early[at].truth is :open or late[at].truth == early[at].truth
+  }
+
+  if run(plan, few) returns early and run(plan, many) returns late {
+    carries_over(plan, few, early, many, late, at, :yes)
+    carries_over(plan, few, early, many, late, at, :open)
+  }
+}
+
+// What's yes with few answers is yes with many, and what isn't no with many isn't no with few. The
+// way that supports the fact on one side also reaches `level` on the other, by induction over the
+// stages and then the rounds.
+proof fn carries_over(
+  plan: Plan,
+  few: [Truth],
+  early: [Finding],
+  many: [Truth],
+  late: [Finding],
+  at: Int,
+  level: Truth,
+) {
+  require few.size == plan.given_count and fills_in(few, many) and 0 <= at < plan.facts.size
+  require is_justified(plan, few, early) and is_justified(plan, many, late)
+  decreases (plan.facts[at].stage, if level is :yes { early[at].round } else { late[at].round })
+  claim if level is :yes and early[at].truth is :yes { late[at].truth is :yes }
+  claim if level is :open and early[at].truth is :no { late[at].truth is :no }
+
+  fact = plan.facts[at]
+  prove every way in fact.ways {
+    every condition in way.conditions {
+      if level is :yes
+          and comes_before(way, early[at].round, early)
+          and rank_of(condition, few, early) == 2 {
+        rank_of(condition, many, late) == 2
+      }
+    }
+  } by {
+    if condition is :holds(other) { carries_over(plan, few, early, many, late, other, :yes) }
+    if condition is :unless(other) { carries_over(plan, few, early, many, late, other, :open) }
+  }
+
+  prove every way in fact.ways {
+    every condition in way.conditions {
+      if level is :open
+          and comes_before(way, late[at].round, late)
+          and rank_of(condition, few, early) == 0 {
+        rank_of(condition, many, late) == 0
+      }
+    }
+  } by {
+    if condition is :holds(other) { carries_over(plan, few, early, many, late, other, :open) }
+    if condition is :unless(other) { carries_over(plan, few, early, many, late, other, :yes) }
+  }
+}

@@ -1,0 +1,153 @@
+// Reads the statements of a rules file. Whether they make sense together is for rulebook.stet.
+import ./terms { Mistake, Reader, Term }
+
+// A symbol comes before any that it starts with, since they're tried in this order.
+pub table Comparison | symbol: Str {
+  at_most            | "<="
+  below              | "<"
+  at_least           | ">="
+  above              | ">"
+  equal              | "="
+  unequal            | "!="
+}
+
+pub type Operand = constant(Int) | answer(Term)
+
+pub type Check =
+  | fact(Term)  // a yes-or-no answer, or a conclusion
+  | compare(Term, Comparison, Operand)
+  | different(Text, Text)
+
+// A condition of a rule. One that follows `not` or `unless` is denied.
+pub data Clause { check: Check, is_denied: Bool, line: Int }
+
+pub data Rule { head: Term, clauses: List<Clause>, line: Int }
+
+pub type AnswerKind = yes_or_no | number
+
+// A question that can be asked of any people. If it's mutual, their order doesn't matter.
+pub data Ask { term: Term, kind: AnswerKind, is_mutual: Bool, wording: Text?, line: Int }
+
+pub data Decide { term: Term, line: Int }
+
+pub data Statements { asks: List<Ask> = [], decides: List<Decide> = [], rules: List<Rule> = [] }
+
+pub fn Check.terms(self) -> List<Term> {
+  match self {
+    :fact(term) | :compare(term, _, :constant(_)) => [term]
+    :compare(left, _, :answer(right)) => [left, right]
+    :different(_, _) => []
+  }
+}
+
+pub fn Check.variables(self) -> List<Text> {
+  if self is :different(one, other) { return [one, other] }
+  @terms().flat_map(term => term.arguments)
+}
+
+pub Clause is Shown {
+  fn text(self) -> Text {
+    check: Text = match @check {
+      :fact(term) => "{term}"
+      :compare(left, comparison, :constant(right)) => "{left} {comparison.symbol} {right}"
+      :compare(left, comparison, :answer(right)) => "{left} {comparison.symbol} {right}"
+      :different(one, other) => "{one} != {other}"
+    }
+
+    if @is_denied { "not {check}" } else { check }
+  }
+}
+
+pub Rule is Shown {
+  fn text(self) -> Text {
+    "{@head} if {@clauses.map(clause => clause.text()).join(" and ")}"
+  }
+}
+
+fn is_variable(word: Str) -> Bool { word.get(0) is some('A'..='Z') }
+
+fn read_term(edit reader: Reader) -> Term {
+  line = reader.line()
+  if is_variable(reader.peek_word()) { fail reader.expected("a name in lower case") }
+  term = reader.term("a variable")
+  if term.arguments.first_where(word => not is_variable(word)) is some(word) {
+    fail Mistake {
+      line,
+      message: "rules can't name a person, and `{word}` needs a capital to be a variable",
+    }
+  }
+
+  term
+}
+
+fn read_clause(edit reader: Reader, is_denied: Bool) -> Clause {
+  line = reader.line()
+  if not is_denied and is_variable(reader.peek_word()) {
+    one = reader.name("a variable")
+    reader.symbol("!=")
+    return Clause { check: :different(one, reader.name("a variable")), is_denied, line }
+  }
+
+  term = read_term(edit reader)
+  for comparison in Comparison.all {
+    if not reader.eat_symbol(comparison.symbol) { continue }
+    right: Operand = match reader.number() {
+      some(number) => :constant(number)
+      none => :answer(read_term(edit reader))
+    }
+
+    return Clause { check: :compare(term, comparison, right), is_denied, line }
+  }
+
+  Clause { check: :fact(term), is_denied, line }
+}
+
+fn read_rule(edit reader: Reader, line: Int) -> Rule {
+  head = read_term(edit reader)
+  var clauses = List<Clause>()
+  if reader.eat_word("if") {
+    loop {
+      is_denied = reader.eat_word("not")
+      clauses.push(read_clause(edit reader, is_denied))
+      if not reader.eat_word("and") { break }
+    }
+
+    if reader.peek_word() == "or" {
+      fail reader.expected("`and`, or a second rule for an alternative")
+    }
+  }
+
+  if reader.eat_word("unless") {
+    clauses.push(read_clause(edit reader, is_denied: true))
+    while reader.eat_word("or") { clauses.push(read_clause(edit reader, is_denied: true)) }
+    if reader.peek_word() == "and" { fail reader.expected("`or` between exceptions") }
+  }
+
+  if clauses.is_empty() { fail reader.expected("`if` or `unless`") }
+  Rule { head, clauses, line }
+}
+
+fn read_ask(edit reader: Reader, line: Int) -> Ask {
+  term = read_term(edit reader)
+  kind: AnswerKind = if reader.eat_word("number") { :number } else { :yes_or_no }
+  is_mutual = reader.eat_word("mutual")
+  Ask { term, kind, is_mutual, wording: reader.quoted(), line }
+}
+
+pub fn parse(text: Str) -> Statements {
+  var reader = Reader.new(text), statements = Statements {}
+  while not reader.is_at_end() {
+    line = reader.line()
+    if reader.eat_word("ask") {
+      statements.asks.push(read_ask(edit reader, line))
+    } else if reader.eat_word("decide") {
+      statements.decides.push(Decide { term: read_term(edit reader), line })
+    } else if reader.eat_word("rule") {
+      statements.rules.push(read_rule(edit reader, line))
+    } else {
+      fail reader.expected("`ask`, `decide` or `rule`")
+    }
+  }
+
+  statements
+}

@@ -1,0 +1,47 @@
+fn problem(text: Str) -> Text {
+  _ = parse(text) catch e { return "{e.line}: {e.message}" }
+  "accepted"
+}
+
+test "a rule may span lines, among comments" {
+  rules = parse(
+    "# Help\nrule help(P)\n  if age(P) >= 18 # adults\n  and not away(P)\n  unless rich(P) or closed"
+  ).rules
+  expect rules.map(rule => "{rule.line} {rule}")
+    == ["2 help(P) if age(P) >= 18 and not away(P) and not rich(P) and not closed"]
+  expect rules[0].clauses.map(clause => clause.line) == [3, 4, 5, 5]
+}
+
+test "each comparison reads back as it was written" {
+  rule =
+    "older(A, B) if A != B and age(A) {each("<", "<=", ">", ">=", "=", "!=")} {each("age(B)", "7")}"
+  expect parse("rule {rule}").rules[0].text() == rule
+}
+
+test "a question has a kind, and may have wording" {
+  asks = parse("\u{feff}ask âge(P) number \"Age of #\{P}?\"\r\nask near(A, B) mutual\r\n").asks
+  expect asks.map(ask => (ask.term.text(), ask.kind, ask.is_mutual, ask.wording, ask.line))
+    == [("âge(P)", :number, false, "Age of #\{P}?", 1), ("near(A, B)", :yes_or_no, true, none, 2)]
+}
+
+test "a name may begin with a keyword" {
+  expect parse("rule a if notice and order").rules[0].text() == "a if notice and order"
+}
+
+test "a mistake is reported at its line" {
+  expect problem("\nrule a") == "2: expected `if` or `unless`, but found the end of the file"
+  expect problem("rule a if b\nc") == "2: expected `ask`, `decide` or `rule`, but found `c`"
+  expect problem("rule a if b and\nrule c if d") == "2: expected a name, but found `rule`"
+  expect problem("rule a if b(P") == "1: expected `)`, but found the end of the file"
+  expect problem("rule a if b or c").contains("a second rule")
+  expect problem("rule a unless b and c").contains("`or` between exceptions")
+  expect problem("rule a if b(ada)").contains("rules can't name a person")
+  expect problem("rule a if not A != B").contains("a name in lower case")
+  expect problem("rule a if b < 9223372036854775808").contains("a whole number from 0 to")
+  expect problem("rule a if b < 1.5").contains("found `.`")
+  expect problem("ask a \"Well?\nask b \"").starts_with("1: the quoted text has no closing quote")
+}
+
+test "no text makes the reader panic" (text: Text) {
+  _ = problem(each("", "ask ", "rule a if ") + text)
+}

@@ -1,0 +1,107 @@
+// The words and terms that rules and households are both written in.
+import scan { Scanner }
+import unicode
+
+// A name with its arguments, which are variables in a rule and people in a household.
+pub data Term { name: Text, arguments: List<Text> }
+
+pub Term is Shown {
+  fn text(self) -> Text {
+    if @arguments.is_empty() { @name } else { "{@name}({@arguments.join(", ")})" }
+  }
+}
+
+// Why a file is rejected.
+pub data Mistake { line: Int, message: Text }
+
+const keywords = ["and", "ask", "decide", "every", "if", "not", "or", "people", "rule", "unless"]
+
+// Line breaks count as spaces, and a comment runs from # to the end of its line.
+pub type Reader { scanner: Scanner, lines: scan.LineIndex }
+
+pub fn Reader.new(text: Str) -> Reader {
+  content = text.trim_prefix("\u{feff}")
+  Reader {
+    scanner: scan.new(content, scan.Comments { line: "#" }),
+    lines: scan.LineIndex.new(content),
+  }
+}
+
+pub fn Reader.is_at_end(edit self) -> Bool { @scanner.skip_to_token() is none }
+
+// The line of whatever comes next.
+pub fn Reader.line(edit self) -> Int {
+  _ = @scanner.skip_to_token()
+  @lines.line_at(@scanner.offset())
+}
+
+pub fn Reader.expected(edit self, wanted: Str) -> Mistake {
+  line = @line()
+  word = @peek_word()
+  found: Text = match @scanner.peek() {
+    none => "the end of the file"
+    some(char) => if word.is_empty() { "`{char}`" } else { "`{word}`" }
+  }
+
+  Mistake { line, message: "expected {wanted}, but found {found}" }
+}
+
+pub fn Reader.peek_word(edit self) -> Text {
+  _ = @scanner.skip_to_token()
+  var ahead = copy @scanner
+  ahead.eat_chars_while(char => unicode.is_letter(char) or char.is_digit() or char == '_')
+}
+
+pub fn Reader.eat_word(edit self, word: Str) -> Bool { @peek_word() == word and @scanner.eat(word) }
+
+pub fn Reader.eat_symbol(edit self, symbol: Str) -> Bool { @scanner.eat_token(symbol) }
+
+pub fn Reader.symbol(edit self, symbol: Str) {
+  if not @eat_symbol(symbol) { fail @expected("`{symbol}`") }
+}
+
+pub fn Reader.name(edit self, wanted: Str) -> Text {
+  word = @peek_word()
+  if word.is_empty() or word[0].is_digit() or keywords.has(word) { fail @expected(wanted) }
+  _ = @scanner.eat(word)
+  word
+}
+
+// Reads names with commas between them.
+pub fn Reader.names(edit self, wanted: Str) -> List<Text> {
+  var names: List<Text> = [@name(wanted)]
+  while @eat_symbol(",") { names.push(@name(wanted)) }
+  names
+}
+
+pub fn Reader.term(edit self, argument: Str) -> Term {
+  name = @name("a name")
+  if not @eat_symbol("(") { return Term { name, arguments: [] } }
+  arguments = @names(argument)
+  @symbol(")")
+  Term { name, arguments }
+}
+
+// Reads a whole number, if a digit comes next.
+pub fn Reader.number(edit self) -> Int? {
+  word = @peek_word()
+  if word.is_empty() or not word[0].is_digit() { return none }
+  number = word.to_int() else fail @expected("a whole number from 0 to {Int.max_value()}")
+  _ = @scanner.eat(word)
+  number
+}
+
+// Reads text in double quotes, if that comes next.
+pub fn Reader.quoted(edit self) -> Text? {
+  line = @line()
+  if not @eat_symbol("\"") { return none }
+  text: Text = @scanner.eat_chars_while(char => char != '"' and not char.is_unsafe_to_print())
+  if not @scanner.eat("\"") {
+    fail Mistake {
+      line,
+      message: "the quoted text has no closing quote, or has a control character",
+    }
+  }
+
+  text
+}

@@ -4,8 +4,10 @@
 import cli
 import io
 import screen_io { ScreenIo }
+import system
 import terminal
 import extra/term_ui as ui
+import ./rulebook
 import ./view
 
 // Shows eligibility rules.
@@ -31,6 +33,10 @@ fn run_on_screen(edit rules: Text) -> ui.Ending {
 fn main() -> u8 {
   options = cli.read<Options>("eligibility") catch e { return cli.report(e) }
   var rules = io.read_text(options.rules.path()) catch e { return io.report(1, "eligibility: {e}") }
+  _ = rulebook.parse(rules) catch e {
+    return io.report(1, "eligibility: {options.rules}:{e.line}: {system.unquoted_line(e.message)}")
+  }
+
   ending = run_on_screen(edit rules) catch e {
     return io.report(1, "eligibility: can't use the terminal: {e}")
   }

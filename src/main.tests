@@ -5,7 +5,10 @@ import unix { FakeTerminal }
 
 fn disk_with_inputs() -> FakeDisk {
   var disk = FakeDisk.new()
-  disk.write_file("a.rules", "rule pension(P) if age(P) >= 66")
+  disk.write_file(
+    "a.rules",
+    "ask age(P) number\ndecide pension(P)\nrule pension(P) if age(P) >= 66",
+  )
   disk
 }
 
@@ -41,4 +44,11 @@ test "the terminal is put back after SIGTERM" {
 test "it says so if there's no terminal" {
   Terminal.attached = false
   expect main() == 1 and Log.lines.any(line => line.contains("can't use the terminal"))
+}
+
+test "rules that depend on their own denial are rejected before the screen opens" {
+  Fs.write_file("a.rules", "decide a\nrule a unless a")
+  expect main() == 1 and Stdout.out.is_empty()
+  expect Log.lines
+    == ["eligibility: a.rules:2: `a` depends on its own denial: `a` needs `not a` (line 2)"]
 }

@@ -32,6 +32,13 @@ pub data Decide { term: Term, line: Int }
 
 pub data Statements { asks: List<Ask> = [], decides: List<Decide> = [], rules: List<Rule> = [] }
 
+// The question as it would be put to these people.
+pub fn Ask.worded_for(self, people: [Text]) -> Text {
+  var text = copy @wording else return "{Term { name: @term.name, arguments: copy people }}?"
+  for at, variable in @term.arguments { text = text.replace("\{{variable}}", people[at]) }
+  text
+}
+
 pub fn Check.terms(self) -> List<Term> {
   match self {
     :fact(term) | :compare(term, _, :constant(_)) => [term]

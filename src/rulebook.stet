@@ -1,0 +1,198 @@
+// A set of rules that make sense together, and so can be run.
+import ./stages { Dependency }
+import ./syntax { AnswerKind, Ask, Rule }
+import ./terms { Mistake, Term }
+
+// Something that rules conclude about `arity` people.
+pub data Conclusion { arity: Size, rules: List<Rule>, stage: Size = 0 }
+
+pub type Rulebook {
+  pub readonly text: Text,
+  pub readonly asks: Map<Text, Ask> = Map(),
+  pub readonly conclusions: Map<Text, Conclusion> = Map(),
+  // The conclusions that are entitlements, in the order that they were declared.
+  pub readonly decisions: List<Text> = [],
+}
+
+pub fn parse(text: Str) -> Rulebook {
+  statements = syntax.parse(text)
+  var book = Rulebook { text }
+  for ask in statements.asks { book.add_ask(ask) }
+  for rule in statements.rules { book.add_rule(rule) }
+  for rule in statements.rules {
+    book.check_terms(rule)
+    check_variables(rule)
+  }
+
+  book.assign_stages()
+  book.check_foundations()
+  for decide in statements.decides { book.add_decision(decide.term, decide.line) }
+  if book.decisions.is_empty() {
+    fail Mistake {
+      line: 1,
+      message: "nothing is decided, so add a line such as `decide pension(P)`",
+    }
+  }
+
+  book
+}
+
+pub fn check_arity(term: Term, arity: Size, line: Int) {
+  if term.arguments.size != arity {
+    fail Mistake {
+      line,
+      message: "`{term.name}` is about {arity.with_noun("person", "people")}, unlike `{term}`",
+    }
+  }
+}
+
+fn check_distinct(term: Term, line: Int) {
+  if Set.of(term.arguments).size < term.arguments.size {
+    fail Mistake { line, message: "`{term}` repeats a variable" }
+  }
+}
+
+fn Rulebook.add_ask(edit self, ask: Ask) {
+  (name, line) = (ask.term.name, ask.line)
+  if @asks.get(name) is some(first) {
+    fail Mistake { line, message: "`{name}` is already asked at line {first.line}" }
+  }
+
+  check_distinct(ask.term, line)
+  if ask.is_mutual and ask.term.arguments.size != 2 {
+    fail Mistake { line, message: "only a question about two people can be mutual" }
+  }
+
+  if ask.worded_for(ask.term.arguments).contains("\{") {
+    fail Mistake { line, message: "the wording has braces that don't hold one of its variables" }
+  }
+
+  @asks[name] = ask
+}
+
+fn Rulebook.add_rule(edit self, rule: Rule) {
+  name = rule.head.name
+  if @asks.has(name) {
+    fail Mistake { line: rule.line, message: "`{name}` is asked, so a rule can't conclude it" }
+  }
+
+  edit conclusion =
+    @conclusions.get_or_insert(name, Conclusion { arity: rule.head.arguments.size, rules: [] })
+  check_arity(rule.head, conclusion.arity, rule.line)
+  conclusion.rules.push(rule)
+}
+
+fn Rulebook.add_decision(edit self, term: Term, line: Int) {
+  conclusion = @conclusions.get(term.name)
+    else fail Mistake { line, message: "no rule concludes `{term.name}`" }
+  check_arity(term, conclusion.arity, line)
+  check_distinct(term, line)
+  if @decisions.has(term.name) {
+    fail Mistake { line, message: "`{term.name}` is already decided" }
+  }
+
+  @decisions.push(term.name)
+}
+
+fn Rulebook.check_terms(self, rule: Rule) {
+  for clause in rule.clauses {
+    wanted: AnswerKind = if clause.check is :fact(_) { :yes_or_no } else { :number }
+    for term in clause.check.terms() { @check_term(term, wanted, clause.line) }
+  }
+
+  if rule.clauses.all(clause => clause.check is :different(_, _)) {
+    fail Mistake { line: rule.line, message: "this rule doesn't rest on any answer or conclusion" }
+  }
+}
+
+fn Rulebook.check_term(self, term: Term, wanted: AnswerKind, line: Int) {
+  (arity, kind) = if @asks.get(term.name) is some(ask) {
+    (ask.term.arguments.size, ask.kind)
+  } else if @conclusions.get(term.name) is some(conclusion) {
+    (conclusion.arity, AnswerKind.yes_or_no)
+  } else {
+    fail Mistake { line, message: "`{term.name}` is neither asked nor concluded by a rule" }
+  }
+
+  check_arity(term, arity, line)
+  if kind != wanted {
+    message: Text = match kind {
+      :number => "`{term.name}` is a number, so compare it with something"
+      :yes_or_no => "`{term.name}` is yes or no, so it can't be compared"
+    }
+
+    fail Mistake { line, message }
+  }
+}
+
+// `not lives_with(P, Q)` with no other Q could mean "with nobody" or "not with everybody", and a
+// wrong guess would decide someone's entitlement.
+fn check_variables(rule: Rule) {
+  var introduced = Set.of(rule.head.arguments)
+  for clause in rule.clauses {
+    if clause.is_denied { continue }
+    for term in clause.check.terms() { introduced.extend(term.arguments) }
+  }
+
+  for clause in rule.clauses {
+    stray = clause.check.variables().first_where(name => not introduced.has(name)) else continue
+    fail Mistake {
+      line: clause.line,
+      message: "nothing says who `{stray}` is; for \"nobody\", conclude \"somebody\" in another rule and deny that",
+    }
+  }
+}
+
+fn Rulebook.assign_stages(edit self) {
+  names = @conclusions.keys()
+  var numbers = Map<Text, Size>(), dependencies = List<Dependency>()
+  for number, name in names { numbers[name] = number }
+  for from, name in names {
+    for clause in @conclusions[name].rules.flat_map(rule => rule.clauses) {
+      if clause.check is :fact(term) and numbers.get(term.name) is some(on) {
+        dependencies.push(Dependency { from, on, is_denial: clause.is_denied, line: clause.line })
+      }
+    }
+  }
+
+  assigned = stages.assign(names.size, dependencies) catch denial {
+    links = denial.circle.map(link => {
+      "`{names[link.from]}` needs `{if link.is_denial { "not " } else { "" }}{names[link.on]}` (line {link.line})"
+    })
+
+    first = denial.circle[0]
+    fail Mistake {
+      line: first.line,
+      message: "`{names[first.from]}` depends on its own denial: {links.join(", ")}",
+    }
+  }
+
+  for number, name in names { @conclusions[name].stage = assigned[number] }
+}
+
+// Each conclusion needs some chain of rules that begins with answers alone.
+fn Rulebook.check_foundations(self) {
+  var founded = Set.of(@asks.keys())
+  loop {
+    known = founded.size
+    for name, conclusion in @conclusions {
+      if not founded.has(name) and conclusion.rules.any(rule => rests_on(rule, founded)) {
+        founded.add(name)
+      }
+    }
+
+    if founded.size == known { break }
+  }
+
+  for name, conclusion in @conclusions {
+    if founded.has(name) { continue }
+    fail Mistake {
+      line: conclusion.rules[0].line,
+      message: "every rule for `{name}` leads into a circle, so it can't rest on supplied facts",
+    }
+  }
+}
+
+fn rests_on(rule: Rule, names: Set<Text>) -> Bool {
+  rule.clauses.all(clause => clause.check.terms().all(term => names.has(term.name)))
+}

@@ -1,0 +1,60 @@
+// The rules begin at line 2.
+fn problem(rules: Str) -> Text {
+  _ = parse(
+    "ask age(P) number ask here(P) ask near(A, B) mutual ask open decide a\n{rules}"
+  ) catch e {
+    return "{e.line}: {e.message}"
+  }
+
+  "accepted"
+}
+
+test "an exception is in an earlier stage than its rule" {
+  book = parse("ask x decide a rule a if b unless c rule b if x rule c if not b")
+  expect book.conclusions.map((name, conclusion) => (name, conclusion.stage))
+    == [("a", 2), ("b", 0), ("c", 1)]
+}
+
+test "a conclusion may not depend on its own denial, however far round" {
+  expect problem("rule a if open\nunless b\nrule b if c\nrule c if open and a")
+    == "3: `a` depends on its own denial: `a` needs `not b` (line 3), `b` needs `c` (line 4), `c` needs `a` (line 5)"
+  expect problem("rule a if not b\nrule b if not a").contains("its own denial")
+  expect problem("rule a if open\nrule unused unless unused").contains("its own denial")
+}
+
+test "a circle needs a way in" {
+  expect problem("rule a if b\nrule b if a and open")
+    .starts_with("2: every rule for `a` leads into a circle")
+  expect problem("rule a if b\nrule b if a\nrule b if open") == "accepted"
+}
+
+test "a misspelled name isn't taken as no" {
+  expect problem("rule a if open\nunless opne")
+    == "3: `opne` is neither asked nor concluded by a rule"
+}
+
+test "a variable can't first appear in an exception" {
+  expect problem("rule a if here(P) unless near(P, Q)").starts_with("2: nothing says who `Q` is")
+  expect problem("rule a if here(P) and P != Q").starts_with("2: nothing says who `Q` is")
+  expect problem("rule a if not near(P, Q) and here(P) and age(Q) > 1") == "accepted"
+}
+
+test "a name is used in one way throughout" {
+  expect problem("rule a if age(P)") == "2: `age` is a number, so compare it with something"
+  expect problem("rule a if age(P) > here(P)") == "2: `here` is yes or no, so it can't be compared"
+  expect problem("rule a if near(P)") == "2: `near` is about 2 people, unlike `near(P)`"
+  expect problem("rule a if open\nrule a(P) if open") == "3: `a` is about 0 people, unlike `a(P)`"
+  expect problem("rule open if here(P)") == "2: `open` is asked, so a rule can't conclude it"
+  expect problem("rule b(P, Q) if P != Q")
+    == "2: this rule doesn't rest on any answer or conclusion"
+}
+
+test "declarations are checked" {
+  expect problem("ask open") == "2: `open` is already asked at line 1"
+  expect problem("ask b(P) mutual") == "2: only a question about two people can be mutual"
+  expect problem("ask b(P, P)") == "2: `b(P, P)` repeats a variable"
+  expect problem(`ask b(P) "Is {Q}?"`).contains("braces")
+  expect problem("") == "1: no rule concludes `a`"
+  expect problem("rule a if open decide a") == "2: `a` is already decided"
+  expect parse("") fails Mistake { line: 1, .. }
+}

@@ -32,9 +32,14 @@ pub data Decide { term: Term, line: Int }
 
 pub data Statements { asks: List<Ask> = [], decides: List<Decide> = [], rules: List<Rule> = [] }
 
+// Both orders of a mutual question are the same question.
+pub fn Ask.question_for(self, people: [Text]) -> Term {
+  Term { name: @term.name, arguments: if @is_mutual { people.sorted() } else { copy people } }
+}
+
 // The question as it would be put to these people.
 pub fn Ask.worded_for(self, people: [Text]) -> Text {
-  var text = copy @wording else return "{Term { name: @term.name, arguments: copy people }}?"
+  var text = copy @wording else return "{@question_for(people)}?"
   for at, variable in @term.arguments { text = text.replace("\{{variable}}", people[at]) }
   text
 }

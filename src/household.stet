@@ -1,0 +1,102 @@
+// An invented household: its people, and what they've answered.
+import ./rulebook { Rulebook }
+import ./syntax { Ask }
+import ./terms { Mistake, Reader, Term }
+
+// A missing answer isn't one of these. It's `none`.
+pub type Answer = yes | no | number(Int)
+
+// What a line of the file says. It may say that the answer is unknown.
+pub data Statement { answer: Answer?, line: Int, is_for_every_other: Bool }
+
+pub type Household {
+  pub readonly people: List<Text>,
+  pub readonly people_line: Int,
+  pub readonly statements: Map<Term, Statement> = Map(),
+  every_other: Map<Text, Statement> = Map(),
+}
+
+pub fn answer_text(answer: Answer?) -> Text {
+  match answer {
+    none => "unknown"
+    some(:yes) => "yes"
+    some(:no) => "no"
+    some(:number(number)) => "{number}"
+  }
+}
+
+// The line that covers a question, if there is one.
+pub fn Household.statement_for(self, question: Term) -> Statement? {
+  @statements.get(question) else @every_other.get(question.name)
+}
+
+pub fn parse(text: Str, book: Rulebook) -> Household {
+  var reader = Reader.new(text)
+  people_line = reader.line()
+  if not reader.eat_word("people") { fail reader.expected("`people` and their names") }
+  var household = Household { people: reader.names("a person's name"), people_line }
+  for at, person in household.people {
+    if household.people[..at].has(person) {
+      fail Mistake { line: people_line, message: "`{person}` is listed twice" }
+    }
+  }
+
+  while not reader.is_at_end() {
+    line = reader.line()
+    if reader.eat_word("every") {
+      household.read_every_other(edit reader, book, line)
+    } else {
+      household.read_statement(edit reader, book, line)
+    }
+  }
+
+  household
+}
+
+fn Household.read_statement(edit self, edit reader: Reader, book: Rulebook, line: Int) {
+  term = reader.term("a person's name")
+  ask = find_ask(book, term.name, line)
+  rulebook.check_arity(term, ask.term.arguments.size, line)
+  if term.arguments.first_where(person => not @people.has(person)) is some(stranger) {
+    fail Mistake { line, message: "`{stranger}` isn't one of the people" }
+  }
+
+  answer = read_answer(edit reader, ask)
+  first = @statements.get_or_insert(ask.question_for(term.arguments), Statement {
+    answer,
+    line,
+    is_for_every_other: false,
+  })
+
+  if first.answer != answer { fail contradiction(first, line) }
+}
+
+fn Household.read_every_other(edit self, edit reader: Reader, book: Rulebook, line: Int) {
+  if not reader.eat_word("other") { fail reader.expected("`other`") }
+  name = reader.name("a question's name")
+  answer = read_answer(edit reader, find_ask(book, name, line))
+  first = @every_other.get_or_insert(name, Statement { answer, line, is_for_every_other: true })
+  if first.answer != answer { fail contradiction(first, line) }
+}
+
+fn contradiction(first: Statement, line: Int) -> Mistake {
+  Mistake {
+    line,
+    message: "this contradicts line {first.line}, which says {answer_text(first.answer)}",
+  }
+}
+
+fn find_ask(book: Rulebook, name: Str, line: Int) -> read Ask {
+  book.asks.get(name) else fail Mistake { line, message: "the rules don't ask `{name}`" }
+}
+
+fn read_answer(edit reader: Reader, ask: Ask) -> Answer? {
+  reader.symbol("=")
+  if reader.eat_word("unknown") { return none }
+  match ask.kind {
+    :number => :number(reader.number() else fail reader.expected("a whole number or `unknown`"))
+    :yes_or_no if reader.eat_word("yes") => :yes
+    :yes_or_no if reader.eat_word("no") => :no
+    :yes_or_no => fail reader.expected("`yes`, `no` or `unknown`")
+  }
+}

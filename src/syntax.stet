@@ -57,6 +57,11 @@ pub fn Check.variables(self) -> List<Text> {
   @terms().flat_map(term => term.arguments)
 }
 
+// Each variable once, with the head's first.
+pub fn Rule.variables(self) -> List<Text> {
+  Set.of(@head.arguments + @clauses.flat_map(clause => clause.check.variables())).keys()
+}
+
 pub Clause is Shown {
   fn text(self) -> Text {
     check: Text = match @check {

@@ -1,0 +1,177 @@
+// Applies the rules to a household's people. This numbers every question and every fact that could
+// be concluded. It doesn't look at the answers, so the numbers hold however those are altered.
+import ./engine { Condition, Plan, Way }
+import ./givens { Side, Test }
+import ./household { Answer, Household }
+import ./rulebook { Conclusion, Rulebook }
+import ./syntax { Clause, Rule }
+import ./terms { Mistake, Term }
+
+// One of a conclusion's rules, with the `choice`th way of choosing people for its variables.
+pub data Application { rule: Size, choice: Size }
+
+pub type Case {
+  pub readonly book: Rulebook,
+  pub readonly household: Household,
+  pub readonly questions: Numbering<Term>,
+  pub readonly facts: Numbering<Term>,
+  pub readonly tests: List<Test>,
+  pub readonly plan: Plan,
+  // Where each way of each fact in the plan comes from.
+  pub readonly applications: List<List<Application>>,
+  // The facts that are entitlements.
+  pub readonly decisions: List<Size>,
+}
+
+// Distinct items, numbered from 0 in the order that they were added.
+pub type Numbering<T: Key + Copy + Owned> {
+  pub readonly items: List<T> = [],
+  numbers: Map<T, Size> = Map(),
+}
+
+pub fn Numbering.find(self, item: T) -> Size? { @numbers.get(item) }
+
+fn Numbering.add(edit self, item: T) -> Size {
+  if @find(item) is some(number) { return number }
+  @numbers[item] = @items.size
+  @items.push(item)
+  @items.size - 1
+}
+
+// Who each of a rule's variables stands for.
+pub type Casting { pub readonly people: Map<Text, Text> }
+
+pub fn Casting.new(variables: [Text], people: [Text], choice: Size) -> Casting {
+  chosen = choose(people, variables.size, choice)
+  Casting {
+    people: Map.of_pairs(List.filled_by(variables.size, at => (variables[at], chosen[at]))),
+  }
+}
+
+pub fn Casting.term(self, term: Term) -> Term {
+  Term { name: term.name, arguments: term.arguments.map(variable => @people[variable]) }
+}
+
+fn Casting.allows(self, rule: Rule) -> Bool {
+  not rule.clauses.any(
+    clause => clause.check is :different(one, other) and @people[one] == @people[other]
+  )
+}
+
+fn choice_count(people: [Text], places: Size, line: Int) -> Int {
+  people.size.checked_pow(places)
+    else fail Mistake { line, message: "there are too many ways to choose people for this" }
+}
+
+// Reads `choice` as a number with a digit for each place, and a person for each digit.
+fn choose(people: [Text], places: Size, choice: Size) -> List<Text> {
+  List.filled_by(
+    places,
+    place => people[choice / people.size.pow(places - 1 - place) % people.size],
+  )
+}
+
+type Builder {
+  book: read Rulebook,
+  people: [Text],
+  questions: Numbering<Term> = Numbering {},
+  facts: Numbering<Term> = Numbering {},
+  tests: Numbering<Test> = Numbering {},
+}
+
+fn Builder.number_terms(edit self) {
+  for _, ask in @book.asks {
+    arity = ask.term.arguments.size
+    for choice in 0..choice_count(@people, arity, ask.line) {
+      _ = @questions.add(ask.question_for(choose(@people, arity, choice)))
+    }
+  }
+
+  for name, conclusion in @book.conclusions {
+    for choice in 0..choice_count(@people, conclusion.arity, conclusion.rules[0].line) {
+      _ = @facts.add(Term { name, arguments: choose(@people, conclusion.arity, choice) })
+    }
+  }
+}
+
+fn Builder.question(self, term: Term) -> Size {
+  @questions.find(@book.asks[term.name].question_for(term.arguments))
+    else panic("every question is numbered")
+}
+
+fn Builder.fact(self, term: Term) -> Size { @facts.find(term) else panic("every fact is numbered") }
+
+// A clause such as `A != B` has no condition, since it only limits who a rule applies to.
+fn Builder.condition(edit self, clause: Clause, casting: Casting) -> Condition? {
+  is_denied = clause.is_denied
+  test = match clause.check {
+    :different(_, _) => return none
+    :fact(term) if @book.conclusions.has(term.name) => {
+      fact = @fact(casting.term(term))
+      return if is_denied { :unless(fact) } else { :holds(fact) }
+    }
+    :fact(term) => Test { question: @question(casting.term(term)), comparison: none, is_denied }
+    :compare(left, comparison, right) => {
+      side: Side = match right {
+        :constant(number) => :constant(number)
+        :answer(term) => :answer(@question(casting.term(term)))
+      }
+
+      Test { question: @question(casting.term(left)), comparison: (comparison, side), is_denied }
+    }
+  }
+
+  :given(@tests.add(test))
+}
+
+// A Mistake from here is in the rules.
+pub fn Case.new(book: Rulebook, home: Household) -> Case {
+  var builder = Builder { book, people: home.people }
+  builder.number_terms()
+  var facts = builder.facts.items.map(term => engine.Fact {
+    stage: book.conclusions[term.name].stage,
+    ways: [],
+  })
+
+  var applications = List.filled(facts.size, List<Application>())
+  for _, conclusion in book.conclusions {
+    for at, rule in conclusion.rules {
+      variables = rule.variables()
+      for choice in 0..choice_count(home.people, variables.size, rule.line) {
+        casting = Casting.new(variables, home.people, choice)
+        if not casting.allows(rule) { continue }
+        head = builder.fact(casting.term(rule.head))
+        facts[head].ways.push(Way {
+          conditions: rule.clauses.filter_map(clause => builder.condition(clause, casting)),
+        })
+
+        applications[head].push(Application { rule: at, choice })
+      }
+    }
+  }
+
+  var decisions = List<Size>()
+  for name in book.decisions {
+    for at, term in builder.facts.items {
+      if term.name == name { decisions.push(at) }
+    }
+  }
+
+  last_stage = facts.map(fact => fact.stage).max() else panic("a rulebook decides something")
+  plan = Plan { facts, given_count: builder.tests.items.size, stage_count: last_stage + 1 }
+  Case {
+    book,
+    household: home,
+    questions: builder.questions,
+    facts: builder.facts,
+    tests: builder.tests.items,
+    plan,
+    applications,
+    decisions,
+  }
+}
+
+// What the household's file says to each question.
+pub fn Case.supplied_answers(self) -> List<Answer?> {
+  @questions.items.map(question => (try @household.statement_for(question)).answer)
+}

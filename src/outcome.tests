@@ -1,4 +1,5 @@
 import ./helpers { case_of, outcome_of }
+import ./samples { Sample }
 import ./terms
 
 // The truth of each decision, in order.
@@ -61,4 +62,14 @@ test "a count of choices that doesn't fit in a number is refused" {
     "decide a rule a if x ask x\nask wide({variables})",
     "people a, b",
   ) fails terms.Mistake { line: 2, .. }
+}
+
+test "random rules decide as the slow model does" (seed: u64) {
+  sample = Sample.new(seed)
+  case = case_of(sample.rules_text(), sample.household_text())
+  (outcome, model) = (outcome_of(case), sample.model())
+  expect case.decisions.size == 3 * (3 + 9)
+  for fact in case.decisions {
+    expect outcome.truth(fact).name == model.verdict(case.facts.items[fact].text())
+  }
 }

@@ -1,6 +1,7 @@
 // Random rulebooks and households, and a slow model of what they should decide. The model calls
 // none of the program's code.
 import random { Rng }
+import ./household { Answer }
 
 const people = ["a", "b", "c"]
 const variables = ["X", "Y", "Z"]
@@ -54,6 +55,11 @@ pub fn Sample.new(seed: u64) -> Sample {
   }
 
   Sample { rules, answers }
+}
+
+pub fn draw_answer(edit rng: Rng, question_name: Str) -> Answer {
+  if question_name == "age" { return :number(17 + rng.below(3)) }
+  if rng.below(2) == 0 { :yes } else { :no }
 }
 
 fn conclusion_text(number: Int, x: Str, y: Str) -> Text {

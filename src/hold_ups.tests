@@ -1,0 +1,55 @@
+import random
+import ./helpers { case_of, outcome_of }
+import ./samples { Sample }
+
+fn missing(rules: Str, answers: Str) -> Text {
+  case =
+    case_of("ask x ask y ask z ask m number ask n number decide a {rules}", "people p {answers}")
+  questions = HoldUps.new(case, outcome_of(case)).missing_for([case.decisions[0]])
+  questions.map(question => case.questions.items[question].text()).join(" ")
+}
+
+test "an exception's missing answer holds a decision up" {
+  expect missing("rule a if x unless b rule b if y and z", "x = yes") == "y z"
+}
+
+test "nobody is asked about a rule that has already failed, or a fact that's settled" {
+  expect missing("rule a if x and y rule a if z", "x = no") == "z"
+  expect missing("rule a if b and z rule b if x rule b if y", "x = yes") == "z"
+  expect missing("rule a if x rule a if y", "x = yes") == ""
+}
+
+test "a comparison waits only for the side that's missing" {
+  expect missing("rule a if m < n", "m = 1") == "n"
+  expect missing("rule a if m < n", "") == "m n"
+}
+
+test "the answers that are named settle a decision, and the others don't" (seed: u64) {
+  sample = Sample.new(seed)
+  case = case_of(sample.rules_text(), sample.household_text())
+  outcome = outcome_of(case)
+  hold_ups = HoldUps.new(case, outcome)
+  var rng = random.new(seed)
+  for fact in case.decisions {
+    named = hold_ups.missing_for([fact])
+    expect named.is_empty() == (outcome.truth(fact) is not :open)
+    var with_named = copy outcome.answers, with_others = copy outcome.answers
+    for question, term in case.questions.items {
+      expect hold_ups.held_by(question, case.decisions).has(fact) == named.has(question)
+      if outcome.answers[question] is not none {
+        expect not named.has(question)
+        continue
+      }
+
+      answer = samples.draw_answer(edit rng, term.name)
+      if named.has(question) {
+        with_named[question] = answer
+      } else {
+        with_others[question] = answer
+      }
+    }
+
+    expect Outcome.new(case, with_named).truth(fact) is not :open
+    expect Outcome.new(case, with_others).truth(fact) == outcome.truth(fact)
+  }
+}

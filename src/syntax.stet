@@ -62,22 +62,22 @@ pub fn Rule.variables(self) -> List<Text> {
   Set.of(@head.arguments + @clauses.flat_map(clause => clause.check.variables())).keys()
 }
 
-pub Clause is Shown {
-  fn text(self) -> Text {
-    check: Text = match @check {
-      :fact(term) => "{term}"
-      :compare(left, comparison, :constant(right)) => "{left} {comparison.symbol} {right}"
-      :compare(left, comparison, :answer(right)) => "{left} {comparison.symbol} {right}"
-      :different(one, other) => "{one} != {other}"
-    }
-
-    if @is_denied { "not {check}" } else { check }
+// Writes the clause with each of its terms replaced, as when its variables stand for people.
+pub fn Clause.text_for(self, replaced: fn(Term) -> Term) -> Text {
+  check: Text = match @check {
+    :fact(term) => "{replaced(term)}"
+    :compare(left, comparison, :constant(right)) => "{replaced(left)} {comparison.symbol} {right}"
+    :compare(left, comparison, :answer(right)) =>
+      "{replaced(left)} {comparison.symbol} {replaced(right)}"
+    :different(one, other) => "{one} != {other}"
   }
+
+  if @is_denied { "not {check}" } else { check }
 }
 
 pub Rule is Shown {
   fn text(self) -> Text {
-    "{@head} if {@clauses.map(clause => clause.text()).join(" and ")}"
+    "{@head} if {@clauses.map(clause => clause.text_for(term => term)).join(" and ")}"
   }
 }
 

@@ -1,0 +1,95 @@
+import ./helpers { case_of, outcome_of }
+import ./samples { Sample }
+
+const rules = """
+  ask citizen(P) ask partners(A, B) mutual decide settled(P)
+  rule settled(P) if partners(P, Q) and P != Q and settled(Q)
+  rule settled(P) if citizen(P)
+  """
+
+// The step back from the first person's decision.
+fn why(home: Str) -> List<Text> {
+  case = case_of(rules, home)
+  step_back(case, outcome_of(case), case.decisions[0]).map(section => {
+    reasons = section.reasons.map(reason => {
+      " {reason.text}={reason.truth}{if reason.is_circular { " (circle)" } else { "" }}"
+    })
+
+    "{section.heading}:{reasons.join("")}"
+  })
+}
+
+test "an approval isn't explained by a fact that was derived from it" {
+  expect why("people a, b partners(a, b) = yes citizen(a) = yes")
+    == ["Rule at line 3 holds: citizen(a)=yes"]
+  expect why("people a, b partners(a, b) = yes citizen(b) = yes")
+    == ["Rule at line 2 holds with Q = b: partners(a, b)=yes settled(b)=yes"]
+}
+
+test "a refusal accounts for every rule and every person" {
+  expect why(
+    "people a, b, c partners(a, b) = yes every other partners = no every other citizen = no"
+  )
+    == [
+      "Rule at line 2 fails for every Q in the household: settled(b)=no (circle) partners(a, c)=no",
+      "Rule at line 3 fails: citizen(a)=no",
+    ]
+  expect why("people a citizen(a) = no")
+    == ["Rule at line 2 has nobody here to apply to:", "Rule at line 3 fails: citizen(a)=no"]
+}
+
+test "an open question shows only the ways that are still open" {
+  expect why("people a, b, c partners(a, c) = no citizen(a) = no citizen(b) = yes")
+    == ["Rule at line 2 may hold with Q = b: partners(a, b)=open settled(b)=yes"]
+}
+
+test "an answer says where it came from" {
+  case = case_of(rules, "people a, b\ncitizen(a) = yes\nevery other partners = no")
+  var answers = case.supplied_answers()
+  answers[4] = none
+  outcome = Outcome.new(case, answers)
+  expect [0, 1, 3, 4].map(question => describe_answer(case, outcome, question)) == [
+    "citizen(a) = yes (household line 2)",
+    "citizen(b) = unknown (not supplied)",
+    "partners(a, b) = no (household line 3, for every other)",
+    "partners(b, b) = unknown (altered from no)",
+  ]
+}
+
+// Adds all that the chain passes through to `seen`. It fails at a fact that is on its own path,
+// unless the explanation has said that a circle is why the fact fails.
+fn follow(case: Case, outcome: Outcome, fact: Size, path: [Size], edit seen: Set<Subject>) {
+  expect not path.has(fact)
+  if seen.has(:fact(fact)) { return }
+  seen.add(:fact(fact))
+  for reason in step_back(case, outcome, fact).flat_map(section => section.reasons) {
+    expect reason.truth == outcome.truth(fact)
+    for subject in subjects(case, reason.condition) {
+      match subject {
+        :question(_) => seen.add(subject)
+        :fact(other) => follow(
+          case,
+          outcome,
+          other,
+          if reason.is_circular { [] } else { path + [fact] },
+          edit seen,
+        )
+      }
+    }
+  }
+}
+
+test "a chain has no circular support, and its answers alone give the same decision" (seed: u64) {
+  sample = Sample.new(seed)
+  case = case_of(sample.rules_text(), sample.household_text())
+  outcome = outcome_of(case)
+  for fact in case.decisions.filter(each_fact => outcome.truth(each_fact) is not :open) {
+    var seen = Set<Subject>(), cited = copy outcome.answers
+    follow(case, outcome, fact, [], edit seen)
+    for question, answer in outcome.answers {
+      if seen.has(:question(question)) { expect answer is not none } else { cited[question] = none }
+    }
+
+    expect Outcome.new(case, cited).truth(fact) == outcome.truth(fact)
+  }
+}

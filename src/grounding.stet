@@ -175,3 +175,7 @@ pub fn Case.new(book: Rulebook, home: Household) -> Case {
 pub fn Case.supplied_answers(self) -> List<Answer?> {
   @questions.items.map(question => (try @household.statement_for(question)).answer)
 }
+
+pub fn Case.is_number(self, question: Size) -> Bool {
+  @book.asks[@questions.items[question].name].kind is :number
+}

@@ -32,6 +32,8 @@ pub fn HoldUps.new(case: Case, outcome: Outcome) -> HoldUps {
 // The questions that any of these facts is waiting for, in order.
 pub fn HoldUps.missing_for(self, facts: [Int]) -> List<Size> {
   var questions = List<Size>()
+
+  // allow(slow-guard): the search visits each of these facts anyway.
   for question, is_reached in @waits.reached(facts)[@fact_count..] {
     if is_reached { questions.push(question) }
   }

@@ -1,0 +1,41 @@
+import random
+import ./helpers { case_of, outcome_of }
+import ./samples { Sample }
+
+test "an altered answer gives what a household with that answer would, until it's undone" (
+  seed: u64,
+) {
+  var sample = Sample.new(seed), rng = random.new(seed)
+  var inquiry = Inquiry.new(case_of(sample.rules_text(), sample.household_text()))
+  for _ in 0..4 {
+    question = rng.below(inquiry.outcome.answers.size)
+    term = copy inquiry.case.questions.items[question]
+    answer = if rng.below(3) == 0 { none } else { some(samples.draw_answer(edit rng, term.name)) }
+    inquiry.alter(question, answer)
+    match answer {
+      none => _ = sample.answers.swap_remove(term.text())
+      some(:number(age)) => sample.answers[term.text()] = age
+      some(flag) => sample.answers[term.text()] = if flag is :yes { 1 } else { 0 }
+    }
+
+    loaded = Inquiry.new(case_of(sample.rules_text(), sample.household_text()))
+    expect inquiry.outcome.findings == loaded.outcome.findings
+    for fact in loaded.case.decisions {
+      expect inquiry.hold_ups.missing_for([fact]) == loaded.hold_ups.missing_for([fact])
+    }
+  }
+
+  while inquiry.undo() is not none {}
+  expect inquiry.outcome.findings == outcome_of(inquiry.case).findings
+  expect inquiry.altered_questions().is_empty()
+}
+
+test "an answer that's put back isn't altered, and repeating one is nothing to undo" {
+  var inquiry = Inquiry.new(case_of("ask x decide a rule a if x", "people p x = yes"))
+  inquiry.alter(0, :yes)
+  expect inquiry.undo() is none
+  inquiry.alter(0, :no)
+  expect inquiry.altered_questions() == [0]
+  inquiry.alter(0, :yes)
+  expect inquiry.altered_questions().is_empty()
+}

@@ -1,27 +1,31 @@
-// eligibility RULES
+// eligibility RULES HOUSEHOLD
 //
-// Shows a file of rules until the user quits.
+// Derives a household's entitlements, and lets an analyst look into each one.
 import cli
 import io
 import screen_io { ScreenIo }
 import system
 import terminal
 import extra/term_ui as ui
-import ./rulebook
+import ./app { App }
+import ./files { Files }
 import ./view
 
-// Shows eligibility rules.
-data Options { rules: cli.File }
+// Checks eligibility rules against an invented household.
+data Options {
+  rules: cli.File,      // the questions, decisions and rules
+  household: cli.File,  // the people and their answers
+}
 
-Options is cli.Cli { rules as "RULES" }
+Options is cli.Cli { rules as "RULES", household as "HOUSEHOLD" }
 
 // How long the program has to finish after a signal such as SIGTERM.
 const time_to_stop = 5s
 
-fn run_on_screen(edit rules: Text) -> ui.Ending {
+fn run_on_screen(edit app: App) -> ui.Ending {
   (ending, received) = terminal.full_screen(time_to_stop, screen => with ScreenIo = screen.io() {
-    ui.run(edit rules, (edit draft, edit provider) => with ui.View = edit provider {
-      view.show(draft)
+    ui.run(edit app, (edit draft, edit provider) => with ui.View = edit provider {
+      view.show(edit draft)
     })
   })
 
@@ -32,12 +36,13 @@ fn run_on_screen(edit rules: Text) -> ui.Ending {
 
 fn main() -> u8 {
   options = cli.read<Options>("eligibility") catch e { return cli.report(e) }
-  var rules = io.read_text(options.rules.path()) catch e { return io.report(1, "eligibility: {e}") }
-  _ = rulebook.parse(rules) catch e {
-    return io.report(1, "eligibility: {options.rules}:{e.line}: {system.unquoted_line(e.message)}")
+  places = Files { rules: options.rules.path(), household: options.household.path() }
+  case = places.load() catch e {
+    return io.report(1, "eligibility: {system.unquoted_line(e.message)}")
   }
 
-  ending = run_on_screen(edit rules) catch e {
+  var app = App.new(case)
+  ending = run_on_screen(edit app) catch e {
     return io.report(1, "eligibility: can't use the terminal: {e}")
   }
 

@@ -9,10 +9,11 @@ fn disk_with_inputs() -> FakeDisk {
     "a.rules",
     "ask age(P) number\ndecide pension(P)\nrule pension(P) if age(P) >= 66",
   )
+  disk.write_file("a.household", "people ada")
   disk
 }
 
-with Env = FakeEnv { vars: Map(), arguments: ["a.rules"] },
+with Env = FakeEnv { vars: Map(), arguments: ["a.rules", "a.household"] },
   Fs, Disk = disk_with_inputs(),
   Log = FakeLog.new(),
   Signals = FakeSignals.new(),
@@ -51,4 +52,14 @@ test "rules that depend on their own denial are rejected before the screen opens
   expect main() == 1 and Stdout.out.is_empty()
   expect Log.lines
     == ["eligibility: a.rules:2: `a` depends on its own denial: `a` needs `not a` (line 2)"]
+}
+
+test "a mistake in the household names that file" {
+  Fs.write_file("a.household", "people ada\nage(bo) = 3")
+  expect main() == 1 and Log.lines == ["eligibility: a.household:2: `bo` isn't one of the people"]
+}
+
+test "a missing household isn't taken as an empty one" {
+  _ = Fs.files.swap_remove("a.household")
+  expect main() == 1 and Log.lines == ["eligibility: a.household: no such file or folder"]
 }

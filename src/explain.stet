@@ -5,6 +5,8 @@ import ./household
 import ./outcome { Outcome }
 import ./syntax { Rule }
 
+pub const circle_note = "only a circle could support it"
+
 // Something that the analyst can look into.
 pub type Subject = fact(Size) | question(Size)
 
@@ -38,7 +40,7 @@ pub fn subjects(case: Case, condition: Condition) -> List<Subject> {
 }
 
 // Where the current answer to a question comes from.
-pub fn origin(case: Case, outcome: Outcome, question: Size) -> Text {
+fn origin(case: Case, outcome: Outcome, question: Size) -> Text {
   statement = case.household.statement_for(case.questions.items[question])
   supplied = statement?.answer
   if outcome.answers[question] != supplied {
@@ -56,6 +58,11 @@ pub fn origin(case: Case, outcome: Outcome, question: Size) -> Text {
 pub fn describe_answer(case: Case, outcome: Outcome, question: Size) -> Text {
   answer = household.answer_text(outcome.answers[question])
   "{case.questions.items[question]} = {answer} ({origin(case, outcome, question)})"
+}
+
+// The answer behind a reason. It doesn't repeat the question if that's all the reason says.
+pub fn answer_behind(case: Case, outcome: Outcome, reason: Reason, question: Size) -> Text {
+  describe_answer(case, outcome, question).trim_prefix("{reason.text} = ")
 }
 
 pub fn wording(case: Case, question: Size) -> Text {

@@ -3,7 +3,13 @@ import extra/term_ui as ui
 import extra/tui { Style }
 import ./app { App }
 import ./engine { Truth }
-import ./explain
+import ./entries { Entry }
+
+// An entry highlights its own line, and not the heading above it.
+pub const theme = ui.Theme { selection: Style {}, inactive_selection: Style {} }
+
+const bold = Style { bold: true }
+const muted = Style { dim: true }
 
 table mark(truth: Truth) -> Str {
   :yes  => "✓"
@@ -11,23 +17,81 @@ table mark(truth: Truth) -> Str {
   :open => "?"
 }
 
-table color(truth: Truth) -> tui.Color {
-  :yes  => :green
-  :no   => :red
-  :open => :yellow
+table color(truth: Truth?) -> tui.Color {
+  some(:yes)  => :green
+  some(:no)   => :red
+  some(:open) => :yellow
+  none        => :usual
 }
 
 pub fn show(edit app: App) {
-  (case, outcome) = (app.inquiry.case, app.inquiry.outcome)
-  ui.panel("Decisions", () => {
-    app.select_row(ui.list("rows", case.decisions.size, app.row, at => {
-      fact = case.decisions[at]
-      truth = outcome.truth(fact)
-      text = "{mark(truth)} {case.facts.items[fact]} {explain.verdict(case, fact, truth)}"
-      ui.label(text, style: Style { color: color(truth) })
-    }))
+  ui.row(height: :fill, () => {
+    ui.panel("Decisions", width: :percent(38), height: :fill, () => rows(edit app))
+    ui.panel("Why", width: :fill, height: :fill, () => details(edit app))
   })
+
+  if ui.is_pressed(:right, help: "why") or ui.is_pressed(:enter) { app.step_in() }
+  if not app.trail.is_empty()
+      and (ui.is_pressed(:left, help: "back")
+        or ui.is_pressed(:escape)
+        or ui.is_pressed(:backspace)) {
+    app.step_out()
+  }
 
   if ui.is_pressed(:char('q'), help: "quit") { ui.quit() }
   ui.key_help()
+}
+
+fn rows(edit app: App) {
+  (listing, is_active) = (app.rows, app.trail.is_empty())
+  row = ui.list("rows", listing.entries.size, listing.selected, takes_focus: is_active, at => {
+    is_selected = at == listing.selected
+    style = Style { reverse: is_selected and is_active, underline: is_selected and not is_active }
+    entry(listing.entries[at], style, is_first: at == 0, wraps: false)
+  })
+
+  app.select_row(row)
+}
+
+fn details(edit app: App) {
+  subject = app.subject() else return
+  if app.trail.size > 1 {
+    path = app.trail[..app.trail.size - 1].map(step => entries.name(app.inquiry, step))
+    ui.label("from {path.reversed().join(" ‹ ")}", style: muted)
+  }
+
+  entry(entries.summary(app.inquiry, subject), bold, is_first: true, wraps: true)
+  ui.separator()
+  (listing, is_active) = (app.details, not app.trail.is_empty())
+  selected = if is_active { listing.selected } else { 0 }
+  ui.component("{subject}", () => {
+    row = ui.list("details", listing.entries.size, selected, takes_focus: is_active, at => {
+      entry(
+        listing.entries[at],
+        Style { reverse: is_active and at == selected },
+        is_first: at == 0,
+        wraps: true,
+      )
+    })
+
+    app.select_detail(row)
+  })
+}
+
+fn entry(item: Entry, style: Style, is_first: Bool, wraps: Bool) {
+  if not item.heading.is_empty() {
+    if not is_first { ui.label("") }
+    ui.text(item.heading, style: bold)
+  }
+
+  if not item.subheading.is_empty() { ui.text(item.subheading, style: muted) }
+  ui.row(style: Style { ..style, color: color(item.truth) }, () => {
+    ui.label(if item.truth is some(truth) { mark(truth) } else { "" }, width: :fixed(2))
+    if wraps { ui.text(item.text, width: :fill) } else { ui.label(item.text, width: :fill) }
+    if not item.value.is_empty() { ui.label(" {item.value}") }
+  })
+
+  if not item.note.is_empty() {
+    ui.column(padding: (2, 0), () => ui.text(item.note, style: muted))
+  }
 }

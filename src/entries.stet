@@ -1,0 +1,113 @@
+// What the screen's lists say. How they look is for view.stet.
+import ./engine { Truth }
+import ./explain { Reason, Subject }
+import ./inquiry { Inquiry }
+import ./terms { Term }
+
+// One item of a list. The first of a group carries the group's heading.
+pub data Entry {
+  heading: Text = "",
+  subheading: Text = "",
+  truth: Truth? = none,
+  text: Text,
+  value: Text = "",
+  note: Text = "",
+  subject: Subject? = none,
+}
+
+fn add_group(edit entries: List<Entry>, heading: Str, subheading: Str, take group: List<Entry>) {
+  if group.is_empty() { group.push(Entry { text: "(none)" }) }
+  group[0].heading = heading
+  group[0].subheading = subheading
+  entries.append(group)
+}
+
+fn people_in(term: Term) -> Text {
+  if term.arguments.is_empty() { "the household" } else { term.arguments.join(", ") }
+}
+
+pub fn name(inquiry: Inquiry, subject: Subject) -> Text {
+  match subject {
+    :fact(fact) => inquiry.case.facts.items[fact].text()
+    :question(question) => inquiry.case.questions.items[question].text()
+  }
+}
+
+pub fn decisions(inquiry: Inquiry) -> List<Entry> {
+  (case, outcome) = (inquiry.case, inquiry.outcome)
+  var entries = List<Entry>()
+  for group in case.decisions.chunks_by(fact => case.facts.items[fact].name) {
+    add_group(edit entries, case.facts.items[group[0]].name, "", group.map(fact => Entry {
+      truth: outcome.truth(fact),
+      text: people_in(case.facts.items[fact]),
+      value: explain.verdict(case, fact, outcome.truth(fact)),
+      subject: :fact(fact),
+    }))
+  }
+
+  entries
+}
+
+// What stands above a subject's details.
+pub fn summary(inquiry: Inquiry, subject: Subject) -> Entry {
+  (case, outcome) = (inquiry.case, inquiry.outcome)
+  match subject {
+    :fact(fact) => Entry {
+      truth: outcome.truth(fact),
+      text: "{name(inquiry, subject)}: {explain.verdict(case, fact, outcome.truth(fact))}",
+      note: "stage {case.plan.facts[fact].stage + 1}, round {outcome.findings[fact].round}",
+    }
+    :question(question) => Entry {
+      text: explain.wording(case, question),
+      note: explain.describe_answer(case, outcome, question),
+    }
+  }
+}
+
+// What a fact rests on, or what a question holds up.
+pub fn details(inquiry: Inquiry, subject: Subject) -> List<Entry> {
+  var entries = List<Entry>()
+  match subject {
+    :fact(fact) => {
+      missing = inquiry.hold_ups.missing_for([fact]).map(question => Entry {
+        truth: :open,
+        text: explain.wording(inquiry.case, question),
+        subject: :question(question),
+      })
+
+      if not missing.is_empty() {
+        add_group(
+          edit entries,
+          "Held up by {missing.size.with_noun("missing answer", "missing answers")}",
+          "",
+          missing,
+        )
+      }
+
+      for section in explain.step_back(inquiry.case, inquiry.outcome, fact) {
+        group = section.reasons.flat_map(reason => reason_entries(inquiry, reason))
+        add_group(edit entries, section.heading, section.rule, group)
+      }
+    }
+    :question(question) => {
+      held = inquiry.hold_ups.held_by(question, inquiry.case.decisions)
+        .map(fact => Entry { truth: :open, text: name(inquiry, :fact(fact)), subject: :fact(fact) })
+      add_group(edit entries, "Decisions that it holds up", "", held)
+    }
+  }
+
+  entries
+}
+
+// A comparison of two answers has an entry for each, so that either can be altered.
+fn reason_entries(inquiry: Inquiry, reason: Reason) -> List<Entry> {
+  explain.subjects(inquiry.case, reason.condition).map(subject => Entry {
+    truth: reason.truth,
+    text: reason.text,
+    note: match subject {
+      :question(question) => explain.answer_behind(inquiry.case, inquiry.outcome, reason, question)
+      :fact(_) => if reason.is_circular { explain.circle_note } else { "" }
+    },
+    subject,
+  })
+}

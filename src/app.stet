@@ -2,7 +2,9 @@
 import ./entries { Entry }
 import ./explain { Subject }
 import ./grounding { Case }
+import ./household { Answer }
 import ./inquiry { Inquiry }
+import ./outcome { Outcome }
 
 pub type Listing { pub readonly entries: Frozen<List<Entry>>, pub readonly selected: Size }
 
@@ -14,6 +16,9 @@ fn Listing.new(take listed: List<Entry>, wanted: Subject?) -> Listing {
 
 fn Listing.subject(self) -> Subject? { (try @entries.get(@selected)).subject }
 
+// What came of her last action.
+pub data Notice { text: Text, is_problem: Bool = false }
+
 pub type App {
   pub readonly inquiry: Inquiry,
   pub readonly rows: Listing,
@@ -22,6 +27,9 @@ pub type App {
   pub readonly trail: List<Subject> = [],
   // These are about `subject()`.
   pub readonly details: Listing = Listing.new([], none),
+  pub notice: Notice = Notice { text: "" },
+  // The number that she's typing for `question()`.
+  pub draft: Text? = none,
 }
 
 pub fn App.new(take case: Case) -> App {
@@ -63,4 +71,59 @@ pub fn App.step_in(edit self) {
 pub fn App.step_out(edit self) {
   left = @trail.pop() else return
   @list_details(left)
+}
+
+// The question that she can alter: the one that's highlighted, or else the one being explained.
+pub fn App.question(self) -> Size? {
+  if @highlighted() is some(:question(question)) { return question }
+  if @subject() is some(:question(question)) { question } else { none }
+}
+
+pub fn App.alter(edit self, question: Size, answer: Answer?) {
+  before = @inquiry.outcome
+  @inquiry.alter(question, answer)
+  @show_change("Set", question, before)
+}
+
+// Anything but a whole number leaves the draft there, to be corrected.
+pub fn App.accept_draft(edit self) {
+  (some(question), some(typed)) = (@question(), @draft) else panic("a draft is for a question")
+  number = typed.trim().to_int()
+  if number is some(whole) and whole >= 0 {
+    @draft = none
+    @alter(question, :number(whole))
+  } else {
+    @notice = Notice { text: "Type a whole number from 0 to {Int.max_value()}.", is_problem: true }
+  }
+}
+
+pub fn App.undo(edit self) {
+  before = @inquiry.outcome
+  match @inquiry.undo() {
+    some(question) => @show_change("Back to", question, before)
+    none => @notice = Notice { text: "There's nothing to undo." }
+  }
+}
+
+fn App.show_change(edit self, verb: Str, question: Size, before: Outcome) {
+  (case, after) = (@inquiry.case, @inquiry.outcome)
+  changes = case.decisions.filter(fact => before.truth(fact) != after.truth(fact)).map(fact => {
+    "{case.facts.items[fact]} {explain.verdict(case, fact, after.truth(fact))}"
+  })
+
+  effect: Text = if changes.is_empty() {
+    "No decision changed."
+  } else {
+    "{changes.size.with_noun("decision", "decisions")} changed: {changes.join(", ")}."
+  }
+
+  answer = household.answer_text(after.answers[question])
+  @notice = Notice { text: "{verb} {case.questions.items[question]} = {answer}. {effect}" }
+  @list_again()
+}
+
+// Brings both lists up to date, and keeps her place in each.
+fn App.list_again(edit self) {
+  @rows = Listing.new(entries.decisions(@inquiry), @rows.subject())
+  @list_details(@details.subject())
 }

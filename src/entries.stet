@@ -41,6 +41,11 @@ pub fn decisions(inquiry: Inquiry) -> List<Entry> {
       truth: outcome.truth(fact),
       text: people_in(case.facts.items[fact]),
       value: explain.verdict(case, fact, outcome.truth(fact)),
+      note: if inquiry.original.truth(fact) == outcome.truth(fact) {
+        ""
+      } else {
+        "was {explain.verdict(case, fact, inquiry.original.truth(fact))}"
+      },
       subject: :fact(fact),
     }))
   }

@@ -4,6 +4,7 @@ import extra/tui { Style }
 import ./app { App }
 import ./engine { Truth }
 import ./entries { Entry }
+import ./explain
 
 // An entry highlights its own line, and not the heading above it.
 pub const theme = ui.Theme { selection: Style {}, inactive_selection: Style {} }
@@ -30,16 +31,53 @@ pub fn show(edit app: App) {
     ui.panel("Why", width: :fill, height: :fill, () => details(edit app))
   })
 
-  if ui.is_pressed(:right, help: "why") or ui.is_pressed(:enter) { app.step_in() }
-  if not app.trail.is_empty()
-      and (ui.is_pressed(:left, help: "back")
-        or ui.is_pressed(:escape)
-        or ui.is_pressed(:backspace)) {
-    app.step_out()
-  }
+  ui.column(height: :at_most(2), () => {
+    ui.text(app.notice.text, style: Style {
+      color: if app.notice.is_problem { :red } else { :cyan },
+    })
+  })
 
+  stepping_keys(edit app)
+  altering_keys(edit app)
   if ui.is_pressed(:char('q'), help: "quit") { ui.quit() }
   ui.key_help()
+  if app.draft is not none { number_dialog(edit app) }
+}
+
+fn stepping_keys(edit app: App) {
+  if ui.is_pressed(:right, help: "why") or ui.is_pressed(:enter) { app.step_in() }
+  if app.trail.is_empty() { return }
+  if ui.is_pressed(:left, help: "back") or ui.is_pressed(:escape) or ui.is_pressed(:backspace) {
+    app.step_out()
+  }
+}
+
+fn altering_keys(edit app: App) {
+  if app.question() is some(question) {
+    if app.inquiry.case.is_number(question) {
+      if ui.is_pressed(:char('='), help: "number") { app.draft = "" }
+    } else {
+      if ui.is_pressed(:char('y'), help: "yes") { app.alter(question, :yes) }
+      if ui.is_pressed(:char('n'), help: "no") { app.alter(question, :no) }
+    }
+
+    if ui.is_pressed(:char('?'), help: "unknown") { app.alter(question, none) }
+  }
+
+  if ui.is_pressed(:char('u'), help: "undo") { app.undo() }
+}
+
+fn number_dialog(edit app: App) {
+  question = app.question() else panic("a draft is for a question")
+  ui.dialog("number", "Alter an answer", () => {
+    ui.text(explain.wording(app.inquiry.case, question))
+    if edit app.draft is some(typed)
+        and ui.text_input("number", edit typed, placeholder: "a whole number") {
+      app.accept_draft()
+    }
+
+    if ui.is_pressed(:escape, help: "cancel") { app.draft = none }
+  })
 }
 
 fn rows(edit app: App) {

@@ -53,3 +53,35 @@ test "she can step back from a decision to a supplied answer, and return the way
   expect highlighted_after("{to_ben}\r{left}\x7f") == "✓ resident(ada)"
   expect highlighted_after("{to_ben}\r{left.repeat(5)}{down}") == "✗ ben refused"
 }
+
+test "answering a question settles its decision, and undo reopens it" {
+  expect screen_after("{right}y")
+    .contains("Set student(cleo) = yes. 1 decision changed: child_allowance(ada) approved.")
+  expect screen_after("{right}y").contains("✓ ada approved")
+    and screen_after("{right}y").contains("was open")
+  expect screen_after("{right}n").contains("child_allowance(ada): refused")
+  expect screen_after("{right}yu").contains("child_allowance(ada): open")
+  expect screen_after("{right}yuu").contains("There's nothing to undo.")
+}
+
+test "taking an answer away opens a decision, and doesn't refuse it" {
+  to_age = "{down.repeat(8)}{right}"
+  expect highlighted_after(to_age) == "✓ age(dev) >= 66"
+  expect screen_after("{to_age}?").contains("pension(dev): open")
+  expect highlighted_after("{to_age}?") == "? How old is dev?"
+}
+
+test "a number is typed in a dialog, where letters aren't commands" {
+  to_years = "{to_ida_pension}{right}"
+
+  // Five years would do, but nobody has said whether Ida is in a care home.
+  expect screen_after("{to_years}=5\r").contains("Set years_here(ida) = 5. No decision changed.")
+  expect screen_after("{to_years}=4\r").contains("2 decisions changed")
+  expect screen_after("{to_years}=4\r").contains("pension(ida): refused")
+  expect screen_after("{to_years}y").contains("pension(ida): open")
+  expect not screen_after("{to_years}=5\x1b").contains("Alter an answer")
+
+  screen = screen_after("{to_years}={each("", "q", "-1", "1.5", "9223372036854775808")}\r")
+  expect screen.contains("Alter an answer") and screen.contains("Type a whole number")
+  expect screen.contains("pension(ida): open")
+}

@@ -6,6 +6,22 @@ import ./household { Answer }
 import ./inquiry { Inquiry }
 import ./outcome { Outcome }
 
+pub table Page | key: Char | title: Str {
+  decisions    | '1'       | "Decisions"
+  answers      | '2'       | "Answers"
+  rounds       | '3'       | "Rounds"
+  rules        | '4'       | "Rules"
+}
+
+fn Page.rows(self, inquiry: Inquiry) -> List<Entry> {
+  match self {
+    :decisions => entries.decisions(inquiry)
+    :answers => entries.answers(inquiry)
+    :rounds => entries.rounds(inquiry)
+    :rules => []
+  }
+}
+
 pub type Listing { pub readonly entries: Frozen<List<Entry>>, pub readonly selected: Size }
 
 // It selects `wanted` if that's listed, and otherwise the first entry.
@@ -21,7 +37,10 @@ pub data Notice { text: Text, is_problem: Bool = false }
 
 pub type App {
   pub readonly inquiry: Inquiry,
+  pub readonly page: Page = :decisions,
   pub readonly rows: Listing,
+  // The row that she was on when she left each page.
+  bookmarks: Map<Page, Subject?> = Map(),
   // The subjects that she has stepped through, from the selected row back toward the answers.
   // While it's empty she's moving among the rows, and otherwise among the details.
   pub readonly trail: List<Subject> = [],
@@ -51,6 +70,30 @@ pub fn App.select_row(edit self, row: Size) {
   if row == @rows.selected or not @trail.is_empty() { return }
   @rows.selected = row
   @list_details(none)
+}
+
+pub fn App.turn_to(edit self, page: Page) {
+  @bookmarks[@page] = @rows.subject()
+  @page = page
+  @rows = Listing.new(page.rows(@inquiry), @bookmarks.get(page) else none)
+  @trail.clear()
+  @list_details(none)
+}
+
+// On the page of rounds, each group is a round.
+pub fn App.next_group(edit self) {
+  from = @rows.selected + 1
+  if from > @rows.entries.size { return }
+  if @rows.entries[from..].find_where(entry => not entry.heading.is_empty()) is some(offset) {
+    @select_row(from + offset)
+  }
+}
+
+pub fn App.previous_group(edit self) {
+  if @rows.entries[..@rows.selected].find_last_where(entry => not entry.heading.is_empty())
+      is some(row) {
+    @select_row(row)
+  }
 }
 
 pub fn App.select_detail(edit self, row: Size) {
@@ -124,6 +167,6 @@ fn App.show_change(edit self, verb: Str, question: Size, before: Outcome) {
 
 // Brings both lists up to date, and keeps her place in each.
 fn App.list_again(edit self) {
-  @rows = Listing.new(entries.decisions(@inquiry), @rows.subject())
+  @rows = Listing.new(@page.rows(@inquiry), @rows.subject())
   @list_details(@details.subject())
 }

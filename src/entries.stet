@@ -1,6 +1,7 @@
 // What the screen's lists say. How they look is for view.stet.
 import ./engine { Truth }
 import ./explain { Reason, Subject }
+import ./household
 import ./inquiry { Inquiry }
 import ./terms { Term }
 
@@ -53,6 +54,61 @@ pub fn decisions(inquiry: Inquiry) -> List<Entry> {
   entries
 }
 
+// The questions that a rule reads or the household mentions. Those that hold up a decision come
+// first.
+pub fn answers(inquiry: Inquiry) -> List<Entry> {
+  case = inquiry.case
+  var entries = List<Entry>(), by_name = Map<Text, List<Entry>>()
+  missing = inquiry.hold_ups.missing_for(case.decisions.map(fact => Int(fact)))
+  if not missing.is_empty() {
+    add_group(edit entries, "Holding up decisions", "", missing.map(question => Entry {
+      truth: :open,
+      text: name(inquiry, :question(question)),
+      subject: :question(question),
+    }))
+  }
+
+  tested = Set.of(case.tests.flat_map(test => test.questions()))
+  for question, term in case.questions.items {
+    if not tested.has(question) and not case.household.statements.has(term) { continue }
+    by_name.get_or_insert(term.name, []).push(Entry {
+      text: people_in(term),
+      value: household.answer_text(inquiry.outcome.answers[question]),
+      note: if inquiry.is_altered(question) {
+        "was {household.answer_text(inquiry.original.answers[question])}"
+      } else {
+        ""
+      },
+      subject: :question(question),
+    })
+  }
+
+  for heading, group in by_name { add_group(edit entries, heading, "", group) }
+  entries
+}
+
+// Every fact, in the order that the run settled them.
+pub fn rounds(inquiry: Inquiry) -> List<Entry> {
+  findings = inquiry.outcome.findings
+  var entries = List<Entry>()
+  in_order =
+    List.filled_by(findings.size, fact => Size(fact)).sorted_by(fact => findings[fact].round)
+  for group in in_order.chunks_by(fact => findings[fact].round) {
+    add_group(
+      edit entries,
+      explain.when_settled(inquiry.case, inquiry.outcome, group[0]),
+      "",
+      group.map(fact => Entry {
+        truth: findings[fact].truth,
+        text: name(inquiry, :fact(fact)),
+        subject: :fact(fact),
+      }),
+    )
+  }
+
+  entries
+}
+
 // What stands above a subject's details.
 pub fn summary(inquiry: Inquiry, subject: Subject) -> Entry {
   (case, outcome) = (inquiry.case, inquiry.outcome)
@@ -60,7 +116,7 @@ pub fn summary(inquiry: Inquiry, subject: Subject) -> Entry {
     :fact(fact) => Entry {
       truth: outcome.truth(fact),
       text: "{name(inquiry, subject)}: {explain.verdict(case, fact, outcome.truth(fact))}",
-      note: "stage {case.plan.facts[fact].stage + 1}, round {outcome.findings[fact].round}",
+      note: explain.when_settled(case, outcome, fact),
     }
     :question(question) => Entry {
       text: explain.wording(case, question),

@@ -22,14 +22,23 @@ pub data Reason {
 // What one rule did for the fact.
 pub data Section { heading: Text, rule: Text, reasons: List<Reason> }
 
+pub table decision_word(truth: Truth) -> Str {
+  :yes  => "approved"
+  :no   => "refused"
+  :open => "open"
+}
+
 // An entitlement is approved or refused, where any other fact is yes or no.
 pub fn verdict(case: Case, fact: Size, truth: Truth) -> Str {
-  if not case.book.decisions.has(case.facts.items[fact].name) { return truth.name }
-  match truth {
-    :yes => "approved"
-    :no => "refused"
-    :open => "open"
+  if case.book.decisions.has(case.facts.items[fact].name) {
+    decision_word(truth)
+  } else {
+    truth.name
   }
+}
+
+pub fn when_settled(case: Case, outcome: Outcome, fact: Size) -> Text {
+  "stage {case.plan.facts[fact].stage + 1}, round {outcome.findings[fact].round}"
 }
 
 pub fn subjects(case: Case, condition: Condition) -> List<Subject> {

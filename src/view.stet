@@ -1,7 +1,7 @@
 // What the screen shows, and what each key does.
 import extra/term_ui as ui
 import extra/tui { Style }
-import ./app { App }
+import ./app { App, Page }
 import ./engine { Truth }
 import ./entries { Entry }
 import ./explain
@@ -26,10 +26,15 @@ table color(truth: Truth?) -> tui.Color {
 }
 
 pub fn show(edit app: App) {
-  ui.row(height: :fill, () => {
-    ui.panel("Decisions", width: :percent(38), height: :fill, () => rows(edit app))
-    ui.panel("Why", width: :fill, height: :fill, () => details(edit app))
-  })
+  top_line(edit app)
+  if app.page is :rules {
+    ui.panel("Rules", () => numbered_lines(app.inquiry.case.book.text))
+  } else {
+    ui.row(height: :fill, () => {
+      ui.panel(app.page.title, width: :percent(38), height: :fill, () => rows(edit app))
+      ui.panel("Why", width: :fill, height: :fill, () => details(edit app))
+    })
+  }
 
   ui.column(height: :at_most(2), () => {
     ui.text(app.notice.text, style: Style {
@@ -44,9 +49,45 @@ pub fn show(edit app: App) {
   if app.draft is not none { number_dialog(edit app) }
 }
 
+fn top_line(edit app: App) {
+  ui.row(gap: 1, () => {
+    for page in Page.all {
+      style = if page == app.page { Style { bold: true, underline: true } } else { muted }
+      ui.label("{page.key} {page.title} ", style: style)
+      if ui.is_pressed(:char(page.key)) { app.turn_to(page) }
+    }
+
+    ui.spacer()
+    for truth in [Truth.yes, Truth.no, Truth.open] {
+      count = app.inquiry.case.decisions.count(fact => app.inquiry.outcome.truth(fact) == truth)
+      ui.label("{count} {explain.decision_word(truth)}", style: Style { color: color(truth) })
+    }
+  })
+}
+
+fn numbered_lines(text: Str) {
+  lines = text.lines()
+  ui.scroll_list("rules", lines.size, at => ui.row(gap: 1, () => {
+    ui.label("{at + 1}", style: muted, align: :right, width: :fixed("{lines.size}".size))
+    ui.text(lines[at], style: Style { dim: lines[at].starts_with("#") }, width: :fill)
+  }))
+}
+
 fn stepping_keys(edit app: App) {
+  if app.page is :rules { return }
   if ui.is_pressed(:right, help: "why") or ui.is_pressed(:enter) { app.step_in() }
-  if app.trail.is_empty() { return }
+  if app.trail.is_empty() {
+    if ui.is_pressed(:char('['), help: if app.page is :rounds { "earlier" } else { "" }) {
+      app.previous_group()
+    }
+
+    if ui.is_pressed(:char(']'), help: if app.page is :rounds { "later" } else { "" }) {
+      app.next_group()
+    }
+
+    return
+  }
+
   if ui.is_pressed(:left, help: "back") or ui.is_pressed(:escape) or ui.is_pressed(:backspace) {
     app.step_out()
   }
@@ -82,11 +123,17 @@ fn number_dialog(edit app: App) {
 
 fn rows(edit app: App) {
   (listing, is_active) = (app.rows, app.trail.is_empty())
-  row = ui.list("rows", listing.entries.size, listing.selected, takes_focus: is_active, at => {
-    is_selected = at == listing.selected
-    style = Style { reverse: is_selected and is_active, underline: is_selected and not is_active }
-    entry(listing.entries[at], style, is_first: at == 0, wraps: false)
-  })
+  row = ui.list(
+    app.page.name,
+    listing.entries.size,
+    listing.selected,
+    takes_focus: is_active,
+    at => {
+      is_selected = at == listing.selected
+      style = Style { reverse: is_selected and is_active, underline: is_selected and not is_active }
+      entry(listing.entries[at], style, is_first: at == 0, wraps: false)
+    },
+  )
 
   app.select_row(row)
 }

@@ -85,3 +85,24 @@ test "a number is typed in a dialog, where letters aren't commands" {
   expect screen.contains("Alter an answer") and screen.contains("Type a whole number")
   expect screen.contains("pension(ida): open")
 }
+
+test "the answers that hold up decisions are listed first" {
+  expect screen_after("").contains("2 approved 10 refused 3 open")
+  expect highlighted_after("2") == "? years_here(ida)"
+  expect highlighted_after("2]") == "ada 41"
+  expect highlighted_after("2]=70\r") == "ada 70" and screen_after("2]=70\r").contains("was 41")
+  expect screen_after("2{down}y").contains("3 approved 10 refused 2 open")
+}
+
+test "she can go through the run a round at a time" {
+  expect highlighted_after("3") == "✓ resident(ben)"
+  expect highlighted_after("3]") == "✓ resident(ada)"
+    and screen_after("3]").contains("stage 1, round 2")
+  expect highlighted_after("3]][") == "✓ resident(ada)"
+  expect screen_after("3{"]".repeat(30)}").contains("stage 3")
+}
+
+test "a page remembers its row, and the rules have line numbers" {
+  expect highlighted_after("{to_ida_pension}{right}341") == "? ida open"
+  expect screen_after("4").contains("12 decide child_allowance(P)")
+}

@@ -1,0 +1,65 @@
+import ./helpers { case_of }
+import ./samples { Sample }
+
+const rules = """
+  ask age(P) number
+  ask away(P) "Is \{P} abroad?"
+  decide pension(P)
+  rule pension(P) if age(P) >= 66 unless absent(P)
+  rule absent(P) if away(P)
+  """
+
+test "a report explains an approval, a refusal and an open question" {
+  var inquiry = Inquiry.new(case_of(rules, "people a, b, c\nevery other age = 70\naway(a) = no"))
+  inquiry.alter(1, :number(65))
+  expect write(inquiry, inquiry.case.decisions) == """
+    People (household line 1): a, b, c
+    What if: age(b) = 65 (altered from 70)
+
+    CONCLUSIONS
+
+    pension(a): approved, see [1]
+    pension(b): refused, see [2]
+    pension(c): open, see [3]
+        held up by away(c): Is c abroad?
+
+    REASONS
+
+    [1] pension(a): approved (stage 2, round 3)
+        Rule at line 4 holds:
+          pension(P) if age(P) >= 66 and not absent(P)
+          met   age(a) >= 66: age(a) = 70 (household line 2, for every other)
+          met   not absent(a): see [4]
+
+    [2] pension(b): refused (stage 2, round 5)
+        Rule at line 4 fails:
+          pension(P) if age(P) >= 66 and not absent(P)
+          fails age(b) >= 66: age(b) = 65 (altered from 70)
+
+    [3] pension(c): open (stage 2, round 4)
+        Rule at line 4 may hold:
+          pension(P) if age(P) >= 66 and not absent(P)
+          met   age(c) >= 66: age(c) = 70 (household line 2, for every other)
+          open  not absent(c): see [5]
+
+    [4] absent(a): no (stage 1, round 2)
+        Rule at line 5 fails:
+          absent(P) if away(P)
+          fails away(a): no (household line 3)
+
+    [5] absent(c): open (stage 1, round 1)
+        Rule at line 5 may hold:
+          absent(P) if away(P)
+          open  away(c): unknown (not supplied)
+
+    """
+}
+
+test "every step that a report refers to is in it, once" (seed: u64, choice: u8) {
+  sample = Sample.new(seed)
+  inquiry = Inquiry.new(case_of(sample.rules_text(), sample.household_text()))
+  text = write(inquiry, [inquiry.case.decisions[choice % inquiry.case.decisions.size]])
+  for line in text.lines() {
+    if line.cut_text("see ") is (_, some(step)) { expect text.count("\n{step} ") == 1 }
+  }
+}

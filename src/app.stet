@@ -116,6 +116,12 @@ pub fn App.step_out(edit self) {
   @list_details(left)
 }
 
+// The conclusion that's being explained, or the one from which she stepped to a question.
+pub fn App.conclusion(self) -> Size? {
+  if @subject() is some(:fact(fact)) { return fact }
+  if @trail.last_where(step => step is :fact(_)) is some(:fact(fact)) { fact } else { none }
+}
+
 // The question that she can alter: the one that's highlighted, or else the one being explained.
 pub fn App.question(self) -> Size? {
   if @highlighted() is some(:question(question)) { return question }

@@ -5,7 +5,7 @@ import ./household
 import ./rulebook
 import ./terms { Mistake }
 
-pub data Files { rules: Path, household: Path }
+pub data Files { rules: Path, household: Path, explanations: Path }
 
 // A message for the analyst.
 pub data Problem { message: Text }
@@ -23,3 +23,23 @@ pub fn Files.load(self) -> Case {
   home = household.parse(read(@household), book) catch Mistake(e) { fail located(@household, e) }
   Case.new(book, home) catch e { fail located(@rules, e) }
 }
+
+// Saves an explanation as NAME.txt or, if that's taken, as NAME-2.txt and so on. Returns its path.
+pub fn Files.save(self, name: Str, explanation: Str) -> Text {
+  text = "Rules: {@rules.display()}\nHousehold: {@household.display()}\n{explanation}"
+  io.make_folders(@explanations) catch e { fail not_saved(e) }
+  var attempt = 0
+  loop {
+    attempt += 1
+    file_name: Text = if attempt == 1 { "{name}.txt" } else { "{name}-{attempt}.txt" }
+    path: Path = "{@explanations}/{file_name}"
+    io.save_new(path, text) catch e {
+      if e.reason is :exists { continue }
+      fail not_saved(e)
+    }
+
+    return path.display()
+  }
+}
+
+fn not_saved(cause: io.Error) -> Problem { Problem { message: "Not saved: {cause.unquoted()}" } }

@@ -1,4 +1,4 @@
-// eligibility RULES HOUSEHOLD
+// eligibility RULES HOUSEHOLD [--out FOLDER]
 //
 // Derives a household's entitlements, and lets an analyst look into each one.
 import cli
@@ -7,28 +7,52 @@ import screen_io { ScreenIo }
 import system
 import terminal
 import extra/term_ui as ui
-import ./app { App }
+import ./app { App, Notice }
 import ./files { Files }
-import ./view
+import ./report
+import ./view { Request }
+
+// No file is ever replaced or removed.
+claim never uses files except [io.read_text, io.make_folders, io.save_new]
 
 // Checks eligibility rules against an invented household.
 data Options {
   rules: cli.File,      // the questions, decisions and rules
   household: cli.File,  // the people and their answers
+  out: cli.File?,       // where to save explanations, in place of ./explanations
 }
 
-Options is cli.Cli { rules as "RULES", household as "HOUSEHOLD" }
+Options is cli.Cli {
+  rules as "RULES", household as "HOUSEHOLD", out as "--out FOLDER"
+}
 
 // How long the program has to finish after a signal such as SIGTERM.
 const time_to_stop = 5s
 
-fn run_on_screen(edit app: App) -> ui.Ending {
+const screen_options = ui.Options { theme: view.theme, uses_mouse: false, uses_alt: false }
+
+// Returns what to tell the analyst.
+fn carry_out(request: Request, places: Files, app: App) -> Text {
+  case = app.inquiry.case
+  match request {
+    :save(fact) => {
+      term = case.facts.items[fact]
+      name = ([term.name] + term.arguments).join("-")
+      "Saved {places.save(name, report.write(app.inquiry, [fact]))}"
+    }
+    :save_all => "Saved {places.save("all-decisions", report.write(app.inquiry, case.decisions))}"
+  }
+}
+
+// Takes over the terminal, runs the view until it ends, and then puts the terminal back.
+fn run_on_screen(places: Files, edit app: App) -> ui.Ending {
   (ending, received) = terminal.full_screen(time_to_stop, screen => with ScreenIo = screen.io() {
-    ui.run(
-      edit app,
-      ui.Options { theme: view.theme, uses_mouse: false, uses_alt: false },
-      (edit draft, edit provider) => with ui.View = edit provider { view.show(edit draft) },
-    )
+    ui.run(edit app, screen_options, (edit draft, edit provider) => with ui.View = edit provider {
+      request = view.show(edit draft) else return
+      draft.notice = (Notice { text: carry_out(request, places, draft) }) catch e {
+        Notice { text: e.message, is_problem: true }
+      }
+    })
   })
 
   // If a signal stopped the program, it exits by that signal once main has returned.
@@ -38,13 +62,18 @@ fn run_on_screen(edit app: App) -> ui.Ending {
 
 fn main() -> u8 {
   options = cli.read<Options>("eligibility") catch e { return cli.report(e) }
-  places = Files { rules: options.rules.path(), household: options.household.path() }
+  places = Files {
+    rules: options.rules.path(),
+    household: options.household.path(),
+    explanations: if options.out is some(folder) { folder.path() } else { "explanations" },
+  }
+
   case = places.load() catch e {
     return io.report(1, "eligibility: {system.unquoted_line(e.message)}")
   }
 
   var app = App.new(case)
-  ending = run_on_screen(edit app) catch e {
+  ending = run_on_screen(places, edit app) catch e {
     return io.report(1, "eligibility: can't use the terminal: {e}")
   }
 

@@ -63,3 +63,37 @@ test "a missing household isn't taken as an empty one" {
   _ = Fs.files.swap_remove("a.household")
   expect main() == 1 and Log.lines == ["eligibility: a.household: no such file or folder"]
 }
+
+fn saved(name: Str) -> Text {
+  (Fs.files.get(name) else panic("{name} wasn't saved")).utf8_lossy()
+}
+
+test "each save is a new file, with the answers as they were then" {
+  run_as_written()
+  Stdin.after(1s, "s\r=70\rsSq")
+  expect main() == 0
+  expect saved("explanations/pension-ada.txt")
+    .starts_with("Rules: a.rules\nHousehold: a.household\n")
+  expect saved("explanations/pension-ada.txt").contains("held up by age(ada)")
+  expect saved("explanations/pension-ada-2.txt")
+    .contains("What if: age(ada) = 70 (altered from unknown)")
+  expect saved("explanations/all-decisions.txt").contains("pension(ada): approved")
+  expect saved("a.household") == "people ada" and Fs.files.size == 5
+}
+
+test "an input that has an explanation's name isn't overwritten" {
+  run_as_written()
+  Fs.write_file("pension-ada.txt", "people ada")
+  Env.arguments = ["a.rules", "pension-ada.txt", "--out", "."]
+  Stdin.after(1s, "sq")
+  expect main() == 0 and saved("pension-ada.txt") == "people ada"
+  expect saved("pension-ada-2.txt").contains("pension(ada): open")
+}
+
+test "a save that fails says so, and leaves no part of a file" {
+  run_as_written()
+  Fs.free_bytes = 20
+  Stdin.after(1s, "s")
+  Stdin.after(2s, "q")
+  expect main() == 0 and Stdout.out.contains("Not saved") and Fs.files.size == 2
+}

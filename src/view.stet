@@ -25,7 +25,10 @@ table color(truth: Truth?) -> tui.Color {
   none        => :usual
 }
 
-pub fn show(edit app: App) {
+// What a key has asked for that needs files, which the view doesn't use.
+pub type Request = save(Size) | save_all
+
+pub fn show(edit app: App) -> Request? {
   top_line(edit app)
   if app.page is :rules {
     ui.panel("Rules", () => numbered_lines(app.inquiry.case.book.text))
@@ -44,9 +47,11 @@ pub fn show(edit app: App) {
 
   stepping_keys(edit app)
   altering_keys(edit app)
+  request = file_keys(app)
   if ui.is_pressed(:char('q'), help: "quit") { ui.quit() }
   ui.key_help()
   if app.draft is not none { number_dialog(edit app) }
+  request
 }
 
 fn top_line(edit app: App) {
@@ -106,6 +111,16 @@ fn altering_keys(edit app: App) {
   }
 
   if ui.is_pressed(:char('u'), help: "undo") { app.undo() }
+}
+
+fn file_keys(app: App) -> Request? {
+  var request: Request? = none
+  if app.conclusion() is some(fact) and ui.is_pressed(:char('s'), help: "save") {
+    request = :save(fact)
+  }
+
+  if ui.is_pressed(:char('S'), help: "save all") { request = :save_all }
+  request
 }
 
 fn number_dialog(edit app: App) {

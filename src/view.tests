@@ -7,7 +7,7 @@ const home = embed "../examples/okafor.household"
 fn example() -> App { App.new(case_of(rules.utf8_lossy(), home.utf8_lossy())) }
 
 fn render(edit session: ui.Session, edit app: App) -> tui.Frame {
-  session.render((edit provider) => with ui.View = edit provider { show(edit app) })
+  session.render((edit provider) => with ui.View = edit provider { _ = show(edit app) })
 }
 
 const down = "\x1b[B"

@@ -154,6 +154,21 @@ pub fn App.undo(edit self) {
   }
 }
 
+// The new case numbers everything afresh, so her row is found again by its name.
+pub fn App.reload(edit self, take case: Case) {
+  fresh = @inquiry.reloaded(case)
+  same_row: Subject? = match @rows.subject() {
+    some(:fact(fact)) =>
+      fresh.case.facts.find(@inquiry.case.facts.items[fact]).map(found => Subject.fact(found))
+    some(:question(question)) => fresh.case.find_question(@inquiry.case.questions.items[question])
+      .map(found => Subject.question(found))
+    none => none
+  }
+
+  self = App { page: @page, rows: Listing.new(@page.rows(fresh), same_row), inquiry: fresh }
+  @list_details(none)
+}
+
 fn App.show_change(edit self, verb: Str, question: Size, before: Outcome) {
   (case, after) = (@inquiry.case, @inquiry.outcome)
   changes = case.decisions.filter(fact => before.truth(fact) != after.truth(fact)).map(fact => {

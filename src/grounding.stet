@@ -179,3 +179,8 @@ pub fn Case.supplied_answers(self) -> List<Answer?> {
 pub fn Case.is_number(self, question: Size) -> Bool {
   @book.asks[@questions.items[question].name].kind is :number
 }
+
+// A mutual question is found with its people in either order.
+pub fn Case.find_question(self, term: Term) -> Size? {
+  @questions.find((try @book.asks.get(term.name)).question_for(term.arguments))
+}

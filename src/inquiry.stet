@@ -62,3 +62,17 @@ pub fn Inquiry.altered_questions(self) -> List<Size> {
     .keys()
     .filter(question => @is_altered(question))
 }
+
+// Starts again from edited files. It keeps each altered answer whose question is still asked, and
+// still takes that kind of answer.
+pub fn Inquiry.reloaded(self, take case: Case) -> Inquiry {
+  var fresh = Inquiry.new(case)
+  for question in @altered_questions() {
+    same = fresh.case.find_question(@case.questions.items[question]) else continue
+    if fresh.case.is_number(same) == @case.is_number(question) {
+      fresh.alter(same, @outcome.answers[question])
+    }
+  }
+
+  fresh
+}

@@ -39,3 +39,17 @@ test "an answer that's put back isn't altered, and repeating one is nothing to u
   inquiry.alter(0, :yes)
   expect inquiry.altered_questions().is_empty()
 }
+
+test "a reload keeps an altered answer by its name, unless its question has gone or changed" {
+  rules = "decide a rule a if x ask x"
+  var inquiry =
+    Inquiry.new(case_of("{rules} ask gone ask kind ask near(A, B)", "people p, q x = yes"))
+  inquiry.alter(0, none)
+  for question in [1, 2, 5] { inquiry.alter(question, :no) }
+  fresh = inquiry.reloaded(
+    case_of("ask near(A, B) mutual ask kind number {rules}", "people q, p x = yes")
+  )
+  expect fresh.altered_questions().map(
+    question => (fresh.case.questions.items[question].text(), fresh.outcome.answers[question])
+  ) == [("x", none), ("near(p, q)", :no)]
+}

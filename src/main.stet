@@ -32,7 +32,7 @@ const time_to_stop = 5s
 const screen_options = ui.Options { theme: view.theme, uses_mouse: false, uses_alt: false }
 
 // Returns what to tell the analyst.
-fn carry_out(request: Request, places: Files, app: App) -> Text {
+fn carry_out(request: Request, places: Files, edit app: App) -> Text {
   case = app.inquiry.case
   match request {
     :save(fact) => {
@@ -41,6 +41,12 @@ fn carry_out(request: Request, places: Files, app: App) -> Text {
       "Saved {places.save(name, report.write(app.inquiry, [fact]))}"
     }
     :save_all => "Saved {places.save("all-decisions", report.write(app.inquiry, case.decisions))}"
+    :reload => {
+      altered = app.inquiry.altered_questions().size
+      app.reload(places.load())
+      if altered == 0 { return "Reloaded." }
+      "Reloaded. Answers that differ from the file: {app.inquiry.altered_questions().size}, of {altered} before."
+    }
   }
 }
 
@@ -49,7 +55,7 @@ fn run_on_screen(places: Files, edit app: App) -> ui.Ending {
   (ending, received) = terminal.full_screen(time_to_stop, screen => with ScreenIo = screen.io() {
     ui.run(edit app, screen_options, (edit draft, edit provider) => with ui.View = edit provider {
       request = view.show(edit draft) else return
-      draft.notice = (Notice { text: carry_out(request, places, draft) }) catch e {
+      draft.notice = (Notice { text: carry_out(request, places, edit draft) }) catch e {
         Notice { text: e.message, is_problem: true }
       }
     })

@@ -1,6 +1,7 @@
 // These tests run the real main on a fake terminal. Time is simulated, so waiting takes no time.
 import sockets { FakeSignals }
 import system { FakeDisk, FakeEnv, FakeLog, FakeStdin, FakeStdout }
+import tasks
 import unix { FakeTerminal }
 
 fn disk_with_inputs() -> FakeDisk {
@@ -96,4 +97,30 @@ test "a save that fails says so, and leaves no part of a file" {
   Stdin.after(1s, "s")
   Stdin.after(2s, "q")
   expect main() == 0 and Stdout.out.contains("Not saved") and Fs.files.size == 2
+}
+
+// Runs the program, while someone edits the rules and she then reloads them and saves.
+fn run_with_edit(rules: Str) -> u8 {
+  run_as_written()
+  Stdin.after(1s, "\r=60\r")
+  Stdin.after(3s, "r")
+  Stdin.after(4s, "Sq")
+  (code, _) = tasks.all(
+    () => main(),
+    () => {
+      _ = tasks.sleep(2s)
+      Fs.write_file("a.rules", rules)
+    },
+  )
+  code
+}
+
+test "r runs the edited rules on the altered answers" {
+  expect run_with_edit("ask age(P) number decide pension(P) rule pension(P) if age(P) >= 60") == 0
+  expect saved("explanations/all-decisions.txt").contains("pension(ada): approved")
+}
+
+test "rules that are rejected at a reload leave the old ones in place" {
+  expect run_with_edit("decide a rule a unless a") == 0 and Stdout.out.contains("its own denial")
+  expect saved("explanations/all-decisions.txt").contains("pension(ada): refused")
 }

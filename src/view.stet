@@ -26,7 +26,7 @@ table color(truth: Truth?) -> tui.Color {
 }
 
 // What a key has asked for that needs files, which the view doesn't use.
-pub type Request = save(Size) | save_all
+pub type Request = save(Size) | save_all | reload
 
 pub fn show(edit app: App) -> Request? {
   top_line(edit app)
@@ -39,7 +39,7 @@ pub fn show(edit app: App) -> Request? {
     })
   }
 
-  ui.column(height: :at_most(2), () => {
+  ui.column(height: :at_most(if app.notice.is_problem { 5 } else { 2 }), () => {
     ui.text(app.notice.text, style: Style {
       color: if app.notice.is_problem { :red } else { :cyan },
     })
@@ -120,6 +120,7 @@ fn file_keys(app: App) -> Request? {
   }
 
   if ui.is_pressed(:char('S'), help: "save all") { request = :save_all }
+  if ui.is_pressed(:char('r'), help: "reload") { request = :reload }
   request
 }
 

@@ -1,5 +1,6 @@
 // A Session runs the view with no terminal.
 import ./helpers { case_of }
+import ./samples { Sample }
 
 const rules = embed "../examples/portal.rules"
 const home = embed "../examples/okafor.household"
@@ -105,4 +106,62 @@ test "she can go through the run a round at a time" {
 test "a page remembers its row, and the rules have line numbers" {
   expect highlighted_after("{to_ida_pension}{right}341") == "? ida open"
   expect screen_after("4").contains("12 decide child_allowance(P)")
+}
+
+test "a reload keeps her row, though the people have changed" {
+  var app = example(), session = ui.Session.new((80, 24), theme)
+  session.send_keys("{to_ida_pension}{right}")
+  _ = render(edit session, edit app)
+  app.reload(case_of(rules.utf8_lossy(), "people zed, ida age(ida) = 3"))
+  expect ui.highlighted_text(render(edit session, edit app)).words().list()
+    == ["✗", "ida", "refused"]
+}
+
+test "whatever she presses, on any screen, she sees what follows from the answers" (
+  seed: u64,
+  choices: List<u8>,
+  columns: u8,
+  lines: u8,
+) {
+  keys = [
+    "1",
+    "2",
+    "3",
+    "4",
+    "[",
+    "]",
+    "y",
+    "n",
+    "?",
+    "=",
+    "7\r",
+    "u",
+    "\t",
+    "\x1b",
+    "\x1b[F",
+    down,
+    down,
+    right,
+    right,
+    left,
+  ]
+  sample = Sample.new(seed)
+  var app = App.new(case_of(sample.rules_text(), sample.household_text()))
+  var session = ui.Session.new((1 + columns % 120, 1 + lines % 40), theme)
+  for choice in choices.first_items(40) {
+    session.send_keys(keys[choice % keys.size], uses_alt: false)
+    _ = render(edit session, edit app)
+    if app.page is :decisions {
+      expect app.rows.entries.value == entries.decisions(app.inquiry)
+    }
+
+    if app.page is :answers {
+      expect app.rows.entries.value == entries.answers(app.inquiry)
+    }
+
+    if app.page is :rounds { expect app.rows.entries.value == entries.rounds(app.inquiry) }
+    if app.subject() is some(subject) {
+      expect app.details.entries.value == entries.details(app.inquiry, subject)
+    }
+  }
 }

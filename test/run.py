@@ -1,0 +1,76 @@
+#!/usr/bin/env python3
+"""Types into the built program, $PROGRAM, on a pseudo-terminal, and checks what it saves."""
+import fcntl
+import os
+import pty
+import struct
+import subprocess
+import termios
+from pathlib import Path
+
+EXAMPLES = Path(__file__).resolve().parent.parent / "examples"
+
+
+def run(rules, household, keys, out):
+    """Types the keys once the screen is up, and returns the explanation of every decision."""
+    keyboard, terminal = pty.openpty()
+    fcntl.ioctl(terminal, termios.TIOCSWINSZ, struct.pack("4H", 24, 80, 0, 0))
+    command = [os.environ["PROGRAM"], rules, household, "--out", out]
+    program = subprocess.Popen(command, stdin=terminal, stdout=terminal)
+    os.close(terminal)
+
+    screen = b""
+    while b"Decisions" not in screen:
+        screen += os.read(keyboard, 65536)
+
+    os.write(keyboard, keys + b"Sq")
+    try:
+        while os.read(keyboard, 65536):
+            pass
+    except OSError:
+        pass  # On Linux, this is how a read says that the program has closed the terminal.
+
+    assert program.wait() == 0
+    return Path(out, "all-decisions.txt").read_text()
+
+
+def test_example():
+    saved = run(EXAMPLES / "portal.rules", EXAMPLES / "okafor.household", b"\ry", "example")
+    assert "What if: student(cleo) = yes (altered from unknown)" in saved
+    assert "child_allowance(ada): approved" in saved
+    assert "held up by years_here(ida)" in saved
+
+
+def test_self_denial():
+    command = [os.environ["PROGRAM"], EXAMPLES / "self-denial.rules", EXAMPLES / "okafor.household"]
+    result = subprocess.run(command, capture_output=True, text=True)
+    assert result.returncode == 1 and "`pension` depends on its own denial" in result.stderr
+
+
+def test_large(people=40, links=2000):
+    """A line of descent through everybody, and then a long chain of exceptions."""
+    rules = [
+        "ask parent_of(A, B) ask founder(P)",
+        f"decide step{links}(P)",
+        "rule ancestor(A, B) if parent_of(A, B)",
+        "rule ancestor(A, C) if ancestor(A, B) and ancestor(B, C)",
+        "rule step0(P) if ancestor(A, P) and founder(A)",
+    ]
+    rules += [
+        f"rule step{n}(P) {'unless' if n % 100 == 0 else 'if'} step{n - 1}(P)"
+        for n in range(1, links + 1)
+    ]
+    home = ["people " + ", ".join(f"p{n}" for n in range(people)), "every other parent_of = no"]
+    home += [f"parent_of(p{n - 1}, p{n}) = yes" for n in range(1, people)]
+    Path("large.rules").write_text("\n".join(rules))
+    Path("large.household").write_text("\n".join(home))
+
+    # This answers the first question that holds up a decision: p0 is a founder.
+    saved = run("large.rules", "large.household", b"2y3]1", "large")
+    assert f"step{links}(p0): refused" in saved
+    assert f"step{links}(p{people - 1}): approved" in saved
+
+
+test_example()
+test_self_denial()
+test_large()

@@ -21,3 +21,23 @@
 6. After I alter an answer, what I see and save is what I'd get by loading a household with that
    answer.
 7. Saving an explanation never overwrites my rules, my household or an earlier explanation.
+
+## Other rules
+- A mistake in either file is reported with its line, and the program exits with 1 before the screen
+  opens. At a reload, the files that were already loaded stay in use.
+- Self-denial goes by the names of conclusions, whoever they're about, and even if nothing uses them.
+- A name that's neither asked nor concluded is a mistake, and never a no. So is a rules file that
+  decides nothing, and an answer to a question that the rules don't ask.
+- A variable in an exception or in `!=` has to appear in the rule's head or in a condition that isn't
+  denied. `unless lives_with(P, Q)` could otherwise mean "with anybody" or "with everybody".
+- Rules can't name a person, and each needs a condition other than `!=`.
+- A household may repeat an answer, but not contradict it. Numbers are whole, and not negative.
+- `every other` also covers people who are added to the file later.
+- A fact that only a circle could support is no, once every way into the circle has failed. While
+  one of those is open, so is the fact.
+- A refusal cites one failed condition for each choice of people, which is the one settled earliest.
+- The answers page leaves out questions that no rule reads and the household doesn't mention.
+- Altered answers are never written to the household's file, and end when the program does. A saved
+  explanation lists them.
+- A reload keeps each altered answer whose question is still asked and takes the same kind of answer.
+- If an explanation's file name is taken, it gets a number, as in pension-ida-2.txt.

@@ -1,3 +1,75 @@
 # Eligibility Step by Step
 
-Checks eligibility rules against an invented household, on a full-screen terminal.
+Checks eligibility rules against an invented household, on a full-screen terminal. Each entitlement
+is **approved**, **refused** or **open**, and an open one names the missing answers that hold it up.
+You can step back from any conclusion, alter an answer, and save the explanation.
+
+    stet build
+    tmp/main examples/portal.rules examples/okafor.household
+
+Ada's child allowance is open. Press Right to see why, `y` to say that Cleo is a student, and `s` to
+save the approval in explanations/, or in the folder that `--out FOLDER` names. To see rules being
+rejected, use examples/self-denial.rules.
+
+| Key | What it does |
+|-|-|
+| `1` `2` `3` `4` | Shows the decisions, the answers, the rounds or the rules |
+| Up, Down, `[`, `]` | Moves by a row, or by a group such as a round |
+| Right or Enter | Steps back from the highlighted conclusion to what it rests on |
+| Left, Esc or Backspace | Returns the way you came |
+| `y` `n` `=` `?` | Alters the highlighted answer to yes, no, a number or unknown |
+| `u` | Undoes the last alteration |
+| `s` `S` | Saves the explanation of this conclusion, or of every decision |
+| `r` | Reloads both files, after you've edited them |
+| `q` | Quits |
+
+## Rules
+
+    ask age(P) number "How old is {P}?"     # a whole number, with optional wording
+    ask in_care_home(P)                     # yes or no
+    ask lives_with(A, B) mutual             # the same question in either order
+
+    decide living_alone_grant(P)            # an entitlement
+
+    rule shares(P) if lives_with(P, Q) and P != Q and age(Q) >= 18
+    rule living_alone_grant(P) if age(P) >= 66 unless shares(P) or in_care_home(P)
+
+- A conclusion holds if any of its rules does, for any choice of people. Variables begin with a
+  capital, and two of them may be the same person unless the rule says `P != Q`.
+- `not x` in a condition means the same as `unless x`.
+- A number is compared with a constant or another answer, by `<`, `<=`, `>`, `>=`, `=` or `!=`.
+
+## A household
+
+    people ida, tom, sam
+    age(ida) = 71
+    age(sam) = 9
+    in_care_home(ida) = no
+    lives_with(ida, tom) = yes
+    every other lives_with = no
+
+An answer that isn't there is unknown, so Ida's grant is held up by Tom's age. `every other` supplies
+an answer to all the rest of one question, and a line such as `lives_with(tom, sam) = unknown` makes
+an exception to it.
+
+The work grows as the number of people to the power of a rule's variables. Ten people and a rule with
+six variables take about 1.5 seconds and 300 MB to load, so split a wider rule in two.
+
+## What's proved
+These are about the rules once they've been read and applied to the people. Those two jobs, and what
+each comparison gives, are only tested, against a slow model on random rulebooks.
+
+- A condition on a missing answer is open. However the missing answers are filled in, no approval or
+  refusal changes.
+- A fact that holds has a rule whose conditions were all met by answers or in earlier rounds, so
+  nothing supports itself. A fact is no only if each of its rules has a failed condition, for every
+  choice of people. It's open only if no rule holds and one still may.
+- A fact is settled in a later round than each of its exceptions. That exceptions belong to earlier
+  stages, which this relies on, is checked at every load.
+- No dependencies are accepted in which a conclusion leads back to its own denial. Collecting them
+  from the rules, and not rejecting any others for that reason, are only tested.
+- Altering an answer changes only that answer, and the findings are always those of a fresh run.
+- The program's only ways to write are making a folder and saving under a name that's free.
+
+Everything else is only tested: which missing answers hold up a decision, the explanations, undo,
+reloading and the screen. So is the fact that a run finishes.

@@ -82,11 +82,11 @@ fn stepping_keys(edit app: App) {
   if app.page is :rules { return }
   if ui.is_pressed(:right, help: "why") or ui.is_pressed(:enter) { app.step_in() }
   if app.trail.is_empty() {
-    if ui.is_pressed(:char('['), help: if app.page is :rounds { "earlier" } else { "" }) {
+    if ui.is_pressed(:char('['), help: if app.page is :rounds { "prev" } else { "" }) {
       app.previous_group()
     }
 
-    if ui.is_pressed(:char(']'), help: if app.page is :rounds { "later" } else { "" }) {
+    if ui.is_pressed(:char(']'), help: if app.page is :rounds { "next" } else { "" }) {
       app.next_group()
     }
 

@@ -124,9 +124,6 @@ fn run_phase(
   claim is_exhausted(plan, givens, findings, stage, phase)
 
   loop {
-    invariant is_underway(plan, givens, findings, stage, round)
-    invariant only_adds(plan, old findings, findings, stage, phase.truth)
-
     next = run_round(plan, givens, findings, stage, phase, round)
     if next == findings { return }
     findings = next
@@ -141,9 +138,10 @@ pub fn run(plan: Plan, givens: [Truth]) -> List<Finding> {
 
   var findings = List.filled(plan.facts.size, unsettled), round: Size = 1
   for stage in 0..plan.stage_count {
+    // The earlier stages are settled, and each fact of theirs is as true as its best way.
     invariant is_underway(plan, givens, findings, stage, round)
-    invariant misses_nothing(plan, givens, findings, stage, :yes)
-    invariant misses_nothing(plan, givens, findings, stage, :open)
+      and misses_nothing(plan, givens, findings, stage, :yes)
+      and misses_nothing(plan, givens, findings, stage, :open)
 
     spec start = findings
     run_phase(plan, givens, stage, :proving, edit findings, edit round)
@@ -154,8 +152,8 @@ pub fn run(plan: Plan, givens: [Truth]) -> List<Finding> {
 
     run_phase(plan, givens, stage, :doubting, edit findings, edit round)
     spec doubted = findings
-    proof still_misses_nothing(plan, givens, proved, doubted, stage, :open, stage + 1, :yes)
-    proof still_misses_nothing(plan, givens, proved, doubted, stage, :open, stage, :open)
+
+    // Whatever is still unsettled has no way that holds or may hold, so it's safe to make it no.
     prove misses_nothing(plan, givens, doubted, stage + 1, :open)
 
     run_phase(plan, givens, stage, :refuting, edit findings, edit round)

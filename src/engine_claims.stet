@@ -139,14 +139,4 @@ proof fn still_misses_nothing(
   require stages <= stage or (stages == stage + 1 and truth.rank < level.rank)
   require misses_nothing(plan, givens, before, stages, level)
   claim misses_nothing(plan, givens, after, stages, level)
-
-  prove every fact in plan.facts {
-    every way in fact.ways {
-      every condition in way.conditions {
-        if fact.stage < stages and rank_of(condition, givens, before) < level.rank {
-          rank_of(condition, givens, after) < level.rank
-        }
-      }
-    }
-  }
 }

@@ -1,4 +1,4 @@
-import ./helpers { case_of, outcome_of }
+import ./helpers { case_from, case_of, outcome_of }
 import ./samples { Sample }
 
 const rules = """
@@ -81,9 +81,10 @@ fn follow(case: Case, outcome: Outcome, fact: Size, path: [Size], edit seen: Set
 
 test "a chain has no circular support, and its answers alone give the same decision" (seed: u64) {
   sample = Sample.new(seed)
-  case = case_of(sample.rules_text(), sample.household_text())
+  case = case_from(sample)
   outcome = outcome_of(case)
-  for fact in case.decisions.filter(each_fact => outcome.truth(each_fact) is not :open) {
+  for fact in 0..case.facts.items.size {
+    if outcome.truth(fact) is :open { continue }
     var seen = Set<Subject>(), cited = copy outcome.answers
     follow(case, outcome, fact, [], edit seen)
     for question, answer in outcome.answers {

@@ -1,11 +1,29 @@
+import ./engine { Truth }
 import ./grounding { Case }
 import ./household
 import ./outcome { Outcome }
 import ./rulebook
+import ./samples { Atom, Sample }
+import ./terms { Term }
 
 pub fn case_of(rules: Str, people_and_answers: Str) -> Case {
   book = rulebook.parse(rules)
   Case.new(book, household.parse(people_and_answers, book))
 }
 
+pub fn case_from(sample: Sample) -> Case { case_of(sample.rules_text(), sample.household_text()) }
+
 pub fn outcome_of(case: Case) -> Outcome { Outcome.new(case, case.supplied_answers()) }
+
+pub fn every_fact(case: Case) -> List<Size> {
+  List.filled_by(case.facts.items.size, fact => Size(fact))
+}
+
+pub fn atom_of(term: Term) -> Atom { Atom { name: term.name, about: term.arguments } }
+
+// What the program should say, given what the model does.
+pub table truth_of(holds: Bool?) -> Truth {
+  some(true)  => :yes
+  some(false) => :no
+  none        => :open
+}

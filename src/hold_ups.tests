@@ -1,5 +1,5 @@
 import random
-import ./helpers { case_of, outcome_of }
+import ./helpers { case_from, case_of, every_fact, outcome_of }
 import ./samples { Sample }
 
 fn missing(rules: Str, answers: Str) -> Text {
@@ -26,16 +26,17 @@ test "a comparison waits only for the side that's missing" {
 
 test "the answers that are named settle a decision, and the others don't" (seed: u64) {
   sample = Sample.new(seed)
-  case = case_of(sample.rules_text(), sample.household_text())
+  case = case_from(sample)
   outcome = outcome_of(case)
   hold_ups = HoldUps.new(case, outcome)
   var rng = random.new(seed)
-  for fact in case.decisions {
+  facts = every_fact(case)
+  for fact in facts {
     named = hold_ups.missing_for([fact])
     expect named.is_empty() == (outcome.truth(fact) is not :open)
     var with_named = copy outcome.answers, with_others = copy outcome.answers
     for question, term in case.questions.items {
-      expect hold_ups.held_by(question, case.decisions).has(fact) == named.has(question)
+      expect hold_ups.held_by(question, facts).has(fact) == named.has(question)
       if outcome.answers[question] is not none {
         expect not named.has(question)
         continue

@@ -1,26 +1,24 @@
 import random
-import ./helpers { case_of, outcome_of }
+import ./helpers { atom_of, case_from, case_of, outcome_of }
+import ./model
 import ./samples { Sample }
 
 test "an altered answer gives what a household with that answer would, until it's undone" (
   seed: u64,
 ) {
   var sample = Sample.new(seed), rng = random.new(seed)
-  var inquiry = Inquiry.new(case_of(sample.rules_text(), sample.household_text()))
+  var inquiry = Inquiry.new(case_from(sample))
   for _ in 0..4 {
     question = rng.below(inquiry.outcome.answers.size)
-    term = copy inquiry.case.questions.items[question]
-    answer = if rng.below(3) == 0 { none } else { some(samples.draw_answer(edit rng, term.name)) }
+    atom = atom_of(inquiry.case.questions.items[question])
+    answer = if rng.below(3) == 0 { none } else { some(samples.draw_answer(edit rng, atom.name)) }
     inquiry.alter(question, answer)
-    match answer {
-      none => _ = sample.answers.swap_remove(term.text())
-      some(:number(age)) => sample.answers[term.text()] = age
-      some(flag) => sample.answers[term.text()] = if flag is :yes { 1 } else { 0 }
-    }
+    sample.lines.retain(line => not model.states(line, atom))
+    sample.lines.push(samples.Line { name: atom.name, about: atom.about, answer })
 
-    loaded = Inquiry.new(case_of(sample.rules_text(), sample.household_text()))
+    loaded = Inquiry.new(case_from(sample))
     expect inquiry.outcome.findings == loaded.outcome.findings
-    for fact in loaded.case.decisions {
+    for fact in 0..loaded.case.facts.items.size {
       expect inquiry.hold_ups.missing_for([fact]) == loaded.hold_ups.missing_for([fact])
     }
   }

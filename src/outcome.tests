@@ -1,4 +1,5 @@
-import ./helpers { case_of, outcome_of }
+import ./helpers { atom_of, case_from, case_of, outcome_of, truth_of }
+import ./model { Model }
 import ./samples { Sample }
 import ./terms
 
@@ -66,10 +67,14 @@ test "a count of choices that doesn't fit in a number is refused" {
 
 test "random rules decide as the slow model does" (seed: u64) {
   sample = Sample.new(seed)
-  case = case_of(sample.rules_text(), sample.household_text())
-  (outcome, model) = (outcome_of(case), sample.model())
-  expect case.decisions.size == 3 * (3 + 9)
-  for fact in case.decisions {
-    expect outcome.truth(fact).name == model.verdict(case.facts.items[fact].text())
+  (case, model) = (case_from(sample), Model.new(sample))
+  outcome = outcome_of(case)
+  for question, term in case.questions.items {
+    expect outcome.answers[question] == model.answer(atom_of(term))
   }
+
+  facts = case.facts.items.map(term => atom_of(term))
+  expect Set.of(facts) == Set.of(model.facts_of(sample.conclusions))
+  expect case.decisions.map(fact => facts[fact]) == model.facts_of(sample.decisions)
+  for fact, atom in facts { expect outcome.truth(fact) == truth_of(model.holds(atom)) }
 }

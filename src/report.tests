@@ -1,4 +1,4 @@
-import ./helpers { case_of }
+import ./helpers { case_from, case_of }
 import ./samples { Sample }
 
 const rules = """
@@ -57,7 +57,7 @@ test "a report explains an approval, a refusal and an open question" {
 
 test "every step that a report refers to is in it, once" (seed: u64, choice: u8) {
   sample = Sample.new(seed)
-  inquiry = Inquiry.new(case_of(sample.rules_text(), sample.household_text()))
+  inquiry = Inquiry.new(case_from(sample))
   text = write(inquiry, [inquiry.case.decisions[choice % inquiry.case.decisions.size]])
   for line in text.lines() {
     if line.cut_text("see ") is (_, some(step)) { expect text.count("\n{step} ") == 1 }

@@ -1,154 +1,287 @@
-// Random rulebooks and households, and a slow model of what they should decide. The model calls
-// none of the program's code.
+// Random rulebooks and households, with every form that the two files allow. model.tests says what
+// they should decide.
 import random { Rng }
 import ./household { Answer }
 
-const people = ["a", "b", "c"]
-const variables = ["X", "Y", "Z"]
+// These differ in case, and one begins another, since a mutual question sorts its people.
+const names: List<Text> = ["al", "ali", "Bo", "cy", "zoë"]
+const variables: List<Text> = ["X", "Y", "Z"]
+const symbols: List<Text> = ["<", "<=", ">", ">=", "=", "!="]
 
-// Conclusion n is about 1 + n % 2 people. It may rely on those up to its level, n / 2, and deny
-// those below it.
-const conclusion_count = 6
-
-// The arguments are positions in `variables`.
-type Shape = here(Int) | near(Int, Int) | adult(Int) | older(Int, Int) | concluded(Int, Int, Int)
-
-data Literal { shape: Shape, is_denied: Bool }
-
-// The head's variables are X, or X and Y.
-data SampleRule { head: Int, literals: List<Literal>, is_x_not_y: Bool }
-
-// In `answers`, yes is 1 and no is 0.
-pub data Sample { rules: List<SampleRule>, answers: Map<Text, Int> }
-
-fn draw_literal(edit rng: Rng, head: Int, is_base: Bool) -> Literal {
-  is_denied = rng.below(3) == 0
-  scope = if is_denied { 1 + head % 2 } else { 3 }
-  (x, y) = (rng.below(scope), rng.below(scope))
-  usable = head / 2 * 2 + if is_denied { 0 } else { 2 }
-  shape: Shape = match rng.below(if is_base or usable == 0 { 4 } else { 9 }) {
-    0 => :here(x)
-    1 => :near(x, y)
-    2 => :adult(x)
-    3 => :older(x, y)
-    else => :concluded(rng.below(usable), x, y)
-  }
-
-  Literal { shape, is_denied }
+pub table Question | arity: Size | is_number: Bool | is_mutual: Bool {
+  funded           | 0           | false           | false
+  limit            | 0           | true            | false
+  here             | 1           | false           | false
+  age              | 1           | true            | false
+  parent           | 2           | false           | false
+  owes             | 2           | true            | false
+  near             | 2           | false           | true
+  distance         | 2           | true            | true
 }
 
-pub fn Sample.new(seed: u64) -> Sample {
-  var rng = random.new(seed), rules = List<SampleRule>(), answers = Map<Text, Int>()
-  for at in 0..conclusion_count + rng.below(9) {
-    is_base = at < conclusion_count
-    head = if is_base { at } else { rng.below(conclusion_count) }
-    literals = List.filled_by(1 + rng.below(3), _ => draw_literal(edit rng, head, is_base))
-    rules.push(SampleRule { head, literals, is_x_not_y: head % 2 == 1 and rng.below(3) == 0 })
-  }
+pub fn question_named(name: Str) -> Question {
+  Question.from_name(name) else panic("samples don't ask {name}")
+}
 
-  for one in people {
-    if rng.below(3) > 0 { answers["here({one})"] = rng.below(2) }
-    if rng.below(3) > 0 { answers["age({one})"] = 17 + rng.below(3) }
-    for other in people {
-      if one <= other and rng.below(3) > 0 { answers["near({one}, {other})"] = rng.below(2) }
+// A question or a conclusion, about some variables or people.
+pub data Atom { name: Text, about: List<Text> }
+
+pub type Check =
+  | answered(Atom)
+  | concluded(Atom)
+  | against_number(Atom, Text, Int)
+  | against_answer(Atom, Text, Atom)
+  | different(Text, Text)
+
+pub data Literal { check: Check, is_denied: Bool }
+
+// The conditions follow `if`, and the exceptions follow `unless`.
+pub data SampleRule { head: Atom, conditions: List<Literal>, exceptions: List<Check> }
+
+// A line of the household. One that's about nobody in particular is for `every other`.
+pub data Line { name: Text, about: List<Text>?, answer: Answer? }
+
+pub data Heading { name: Text, arity: Size }
+
+// In both files, the item at index n of `rules` or `lines` is on line n + 2.
+pub data Sample {
+  conclusions: List<Heading>,
+  decisions: List<Heading>,
+  rules: List<SampleRule>,
+  people: List<Text>,
+  lines: List<Line>,
+}
+
+// Rules that are always accepted. The conclusions come in pairs, which may rely on each other and
+// deny only earlier pairs, and each has one rule that relies on earlier pairs alone.
+pub fn Sample.new(seed: u64) -> Sample {
+  var rng = random.new(seed), rules = List<SampleRule>()
+  conclusions = draw_conclusions(edit rng, 6)
+  for at, head in conclusions {
+    pair_start = at / 2 * 2
+    (earlier, pair) = (conclusions[..pair_start], conclusions[pair_start..pair_start + 2])
+    rules.push(draw_rule(edit rng, head, earlier, earlier))
+    for _ in 0..rng.below(3) {
+      usable = if rng.below(3) == 0 { conclusions[..pair_start + 2] } else { pair }
+      rules.push(draw_rule(edit rng, head, usable, earlier))
     }
   }
 
-  Sample { rules, answers }
+  draw_sample(edit rng, conclusions, rules)
 }
 
+fn draw_sample(
+  edit rng: Rng,
+  take conclusions: List<Heading>,
+  take rules: List<SampleRule>,
+) -> Sample {
+  var people = copy names
+  rng.shuffle(edit people)
+  people.truncate(1 + rng.below(4))
+  rng.shuffle(edit conclusions)
+  rng.shuffle(edit rules)
+  decisions = copy conclusions[rng.below(conclusions.size)..]
+  Sample { conclusions, decisions, rules, lines: draw_lines(edit rng, people), people }
+}
+
+fn one_of<T: Copy + Owned>(edit rng: Rng, choices: [T]) -> T { choices[rng.below(choices.size)] }
+
+fn draw_conclusions(edit rng: Rng, count: Size) -> List<Heading> {
+  List.filled_by(count, at => Heading { name: "c{at}", arity: rng.below(3) })
+}
+
+// Returns none if each of the headings needs a variable, and there's none to give it.
+fn draw_atom(edit rng: Rng, headings: [Heading], scope: [Text]) -> Atom? {
+  fitting = headings.filter(heading => heading.arity == 0 or not scope.is_empty())
+  heading = try rng.choice(fitting)
+  Atom { name: heading.name, about: List.filled_by(heading.arity, _ => one_of(edit rng, scope)) }
+}
+
+fn draw_question(edit rng: Rng, scope: [Text], is_number: Bool) -> Atom {
+  headings = Question.all
+    .filter(question => question.is_number == is_number)
+    .map(question => Heading { name: question.name, arity: question.arity })
+  draw_atom(edit rng, headings, scope) else panic("each kind has a question about nobody")
+}
+
+fn draw_check(edit rng: Rng, conclusions: [Heading], scope: [Text]) -> Check {
+  if rng.below(5) < 3 and draw_atom(edit rng, conclusions, scope) is some(atom) {
+    return :concluded(atom)
+  }
+
+  if rng.below(2) == 0 {
+    return :answered(draw_question(edit rng, scope, is_number: false))
+  }
+
+  (left, symbol) = (draw_question(edit rng, scope, is_number: true), one_of(edit rng, symbols))
+  if rng.below(2) == 0 { return :against_number(left, symbol, 1) }
+  :against_answer(left, symbol, draw_question(edit rng, scope, is_number: true))
+}
+
+fn draw_rule(
+  edit rng: Rng,
+  heading: Heading,
+  usable: [Heading],
+  deniable: [Heading],
+) -> SampleRule {
+  head = draw_atom(edit rng, [heading], variables) else panic("there are variables")
+  var rule = SampleRule { head, conditions: [], exceptions: [] }
+  for _ in 0..one_of(edit rng, [0, 1, 1, 1, 2, 2, 3]) {
+    rule.conditions.push(Literal {
+      check: draw_check(edit rng, usable, variables),
+      is_denied: false,
+    })
+  }
+
+  // A denial or a `!=` may only use the variables that have been introduced by now.
+  scope = rule.variables()
+  if rng.below(4) == 0 {
+    rule.conditions.push(Literal { check: draw_check(edit rng, deniable, scope), is_denied: true })
+  }
+
+  if rule.conditions.is_empty() or rng.below(4) == 0 {
+    rule.exceptions = List.filled_by(1 + rng.below(3), _ => draw_check(edit rng, deniable, scope))
+  }
+
+  while scope.size > 1 and rng.below(3) == 0 {
+    check = Check.different(one_of(edit rng, scope), one_of(edit rng, scope))
+    rule.conditions.push(Literal { check, is_denied: false })
+  }
+
+  rng.shuffle(edit rule.conditions)
+  rule
+}
+
+// Numbers are from 0 to 2, so comparisons often tie.
 pub fn draw_answer(edit rng: Rng, question_name: Str) -> Answer {
-  if question_name == "age" { return :number(17 + rng.below(3)) }
+  if question_named(question_name).is_number { return :number(rng.below(3)) }
   if rng.below(2) == 0 { :yes } else { :no }
 }
 
-fn conclusion_text(number: Int, x: Str, y: Str) -> Text {
-  if number % 2 == 0 { "c{number}({x})" } else { "c{number}({x}, {y})" }
+pub fn draw_answer_or_unknown(edit rng: Rng, question_name: Str) -> Answer? {
+  if rng.below(5) == 0 { none } else { draw_answer(edit rng, question_name) }
 }
 
-fn Literal.text(self) -> Text {
-  check: Text = match @shape {
-    :here(x) => "here({variables[x]})"
-    :near(x, y) => "near({variables[x]}, {variables[y]})"
-    :adult(x) => "age({variables[x]}) >= 18"
-    :older(x, y) => "age({variables[x]}) > age({variables[y]})"
-    :concluded(number, x, y) => conclusion_text(number, variables[x], variables[y])
+fn draw_lines(edit rng: Rng, people: [Text]) -> List<Line> {
+  var lines = List<Line>()
+  quarters_stated = 1 + rng.below(4)
+  for question in Question.all {
+    name = question.name
+    if rng.below(3) == 0 {
+      lines.push(Line { name, about: none, answer: draw_answer_or_unknown(edit rng, name) })
+    }
+
+    for about in choices(people, question.arity) {
+      if question.is_mutual and not about.is_sorted() { continue }
+      if rng.below(4) >= quarters_stated { continue }
+
+      // An answer may be repeated, and a mutual one may be written in either order each time.
+      answer = draw_answer_or_unknown(edit rng, name)
+      for _ in 0..one_of(edit rng, [1, 1, 1, 2]) {
+        is_reversed = question.is_mutual and rng.below(2) == 0
+        lines.push(Line { name, about: if is_reversed { about.reversed() } else { about }, answer })
+      }
+    }
   }
 
-  if @is_denied { "not {check}" } else { check }
+  rng.shuffle(edit lines)
+  lines
 }
 
-pub fn Sample.rules_text(self) -> Text {
-  var text = "ask here(P) ask near(A, B) mutual ask age(P) number\n"
-  for number in 0..conclusion_count { text += "decide {conclusion_text(number, "X", "Y")} " }
-  for rule in @rules {
-    conditions = rule.literals.map(literal => literal.text()).join(" and ")
-    text += "\nrule {conclusion_text(rule.head, "X", "Y")} if {conditions}"
-    if rule.is_x_not_y { text += " and X != Y" }
+// Every way to fill some places with people.
+pub fn choices(people: [Text], places: Size) -> List<List<Text>> {
+  if places == 0 { return [[]] }
+  choices(people, places - 1).flat_map(start => people.map(person => start + [person]))
+}
+
+pub fn Check.atoms(self) -> List<Atom> {
+  match self {
+    :answered(atom) | :concluded(atom) | :against_number(atom, _, _) => [atom]
+    :against_answer(left, _, right) => [left, right]
+    :different(_, _) => []
+  }
+}
+
+pub fn SampleRule.literals(self) -> List<Literal> {
+  @conditions + @exceptions.map(check => Literal { check, is_denied: true })
+}
+
+// In the order that they're first written.
+pub fn SampleRule.variables(self) -> List<Text> {
+  var found = Set.of(@head.about)
+  for literal in @literals() {
+    if literal.check is :different(one, other) { found.extend([one, other]) }
+    for atom in literal.check.atoms() { found.extend(atom.about) }
+  }
+
+  found.keys()
+}
+
+pub Atom is Shown {
+  fn text(self) -> Text {
+    if @about.is_empty() { @name } else { "{@name}({@about.join(", ")})" }
+  }
+}
+
+fn Check.text(self) -> Text {
+  match self {
+    :answered(atom) | :concluded(atom) => "{atom}"
+    :against_number(left, symbol, right) => "{left} {symbol} {right}"
+    :against_answer(left, symbol, right) => "{left} {symbol} {right}"
+    :different(one, other) => "{one} != {other}"
+  }
+}
+
+pub fn Literal.text(self) -> Text {
+  if @is_denied { "not {@check.text()}" } else { @check.text() }
+}
+
+fn SampleRule.text(self) -> Text {
+  var text = "rule {@head}"
+  for at, literal in @conditions {
+    text += " {if at == 0 { "if" } else { "and" }} {literal.text()}"
+  }
+
+  for at, check in @exceptions {
+    text += " {if at == 0 { "unless" } else { "or" }} {check.text()}"
   }
 
   text
+}
+
+fn declared(name: Str, arity: Size) -> Atom { Atom { name, about: variables[..arity] } }
+
+pub fn Sample.rules_text(self) -> Text {
+  var text = ""
+  for question in Question.all {
+    text += "ask {declared(question.name, question.arity)} "
+    if question.is_number { text += "number " }
+    if question.is_mutual { text += "mutual " }
+  }
+
+  for heading in @decisions { text += "decide {declared(heading.name, heading.arity)} " }
+  for rule in @rules { text += "\n{rule.text()}" }
+  text
+}
+
+pub fn written(answer: Answer?) -> Text {
+  match answer else return "unknown" {
+    :yes => "yes"
+    :no => "no"
+    :number(number) => "{number}"
+  }
 }
 
 pub fn Sample.household_text(self) -> Text {
-  var text = "people {people.join(", ")}"
-  for question, value in @answers {
-    answer: Text = if question.starts_with("age") {
-      "{value}"
-    } else if value == 1 {
-      "yes"
-    } else {
-      "no"
+  var text = "people {@people.join(", ")}"
+  for line in @lines {
+    question: Text = match line.about {
+      some(about) => Atom { name: line.name, about }.text()
+      none => "every other {line.name}"
     }
 
-    text += "\n{question} = {answer}"
+    text += "\n{question} = {written(line.answer)}"
   }
 
   text
-}
-
-// The facts that are certain, and those that the missing answers might allow.
-pub data Model { certain: Set<Text> = Set(), possible: Set<Text> = Set() }
-
-pub fn Model.verdict(self, fact: Str) -> Str {
-  if @certain.has(fact) { "yes" } else if @possible.has(fact) { "open" } else { "no" }
-}
-
-// Returns none if it can't be told.
-fn Sample.value(self, shape: Shape, cast: [Str], model: Model) -> Bool? {
-  match shape {
-    :here(x) => (try @answers.get("here({cast[x]})")) == 1
-    :near(x, y) => (try @answers.get("near({[cast[x], cast[y]].sorted().join(", ")})")) == 1
-    :adult(x) => (try @answers.get("age({cast[x]})")) >= 18
-    :older(x, y) => (try @answers.get("age({cast[x]})")) > (try @answers.get("age({cast[y]})"))
-    :concluded(number, x, y) => {
-      verdict = model.verdict(conclusion_text(number, cast[x], cast[y]))
-      if verdict == "open" { none } else { verdict == "yes" }
-    }
-  }
-}
-
-pub fn Sample.model(self) -> Model {
-  var model = Model {}
-  for level in 0..conclusion_count / 2 {
-    loop {
-      known = model.certain.size + model.possible.size
-      for rule in @rules.filter(each_rule => each_rule.head / 2 == level) {
-        for n in 0..27 {
-          cast = [people[n / 9], people[n / 3 % 3], people[n % 3]]
-          if rule.is_x_not_y and cast[0] == cast[1] { continue }
-          values = rule.literals.map(
-            literal => @value(literal.shape, cast, model).map(value => value != literal.is_denied)
-          )
-          head = conclusion_text(rule.head, cast[0], cast[1])
-          if values.all(value => value == true) { model.certain.add(head) }
-          if values.all(value => value != false) { model.possible.add(head) }
-        }
-      }
-
-      if model.certain.size + model.possible.size == known { break }
-    }
-  }
-
-  model
 }

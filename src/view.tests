@@ -1,5 +1,5 @@
 // A Session runs the view with no terminal.
-import ./helpers { case_of }
+import ./helpers { case_from, case_of }
 import ./samples { Sample }
 
 const rules = embed "../examples/portal.rules"
@@ -146,7 +146,7 @@ test "whatever she presses, on any screen, she sees what follows from the answer
     left,
   ]
   sample = Sample.new(seed)
-  var app = App.new(case_of(sample.rules_text(), sample.household_text()))
+  var app = App.new(case_from(sample))
   var session = ui.Session.new((1 + columns % 120, 1 + lines % 40), theme)
   for choice in choices.first_items(40) {
     session.send_keys(keys[choice % keys.size], uses_alt: false)

@@ -1,5 +1,6 @@
 import ./helpers { atom_of, case_from, case_of, outcome_of, truth_of }
 import ./model { Model }
+import ./rulebook
 import ./samples { Sample }
 import ./terms
 
@@ -65,8 +66,7 @@ test "a count of choices that doesn't fit in a number is refused" {
   ) fails terms.Mistake { line: 2, .. }
 }
 
-test "random rules decide as the slow model does" (seed: u64) {
-  sample = Sample.new(seed)
+fn expect_as_modeled(sample: Sample) {
   (case, model) = (case_from(sample), Model.new(sample))
   outcome = outcome_of(case)
   for question, term in case.questions.items {
@@ -77,4 +77,16 @@ test "random rules decide as the slow model does" (seed: u64) {
   expect Set.of(facts) == Set.of(model.facts_of(sample.conclusions))
   expect case.decisions.map(fact => facts[fact]) == model.facts_of(sample.decisions)
   for fact, atom in facts { expect outcome.truth(fact) == truth_of(model.holds(atom)) }
+}
+
+test "random rules decide as the slow model does" (seed: u64) {
+  expect_as_modeled(Sample.new(seed))
+}
+
+test "tangled rules that are accepted decide as the slow model does" (seed: u64) {
+  sample = Sample.tangled(seed)
+
+  // rulebook.tests checks that just the right ones are rejected.
+  _ = rulebook.parse(sample.rules_text()) catch _ { return }
+  expect_as_modeled(sample)
 }

@@ -1,3 +1,5 @@
+import ./samples { Sample, SampleRule }
+
 // The rules begin at line 2.
 fn problem(rules: Str) -> Text {
   _ = parse(
@@ -57,4 +59,93 @@ test "declarations are checked" {
   expect problem("") == "1: no rule concludes `a`"
   expect problem("rule a if open decide a") == "2: `a` is already decided"
   expect parse("") fails Mistake { line: 1, .. }
+}
+
+// A condition of a sample's rule that's about a conclusion.
+data Link { from: Text, on: Text, is_denied: Bool, line: Int }
+
+fn links_in(sample: Sample) -> List<Link> {
+  var links = List<Link>()
+  for at, rule in sample.rules {
+    for literal in rule.literals() {
+      :concluded(atom) = literal.check else continue
+      links.push(Link {
+        from: rule.head.name,
+        on: atom.name,
+        is_denied: literal.is_denied,
+        line: at + 2,
+      })
+    }
+  }
+
+  links
+}
+
+fn leads_to(links: [Link], from: Text, goal: Text, path: [Text]) -> Bool {
+  if path.has(from) { return false }
+  from == goal
+    or links.any(link => link.from == from and leads_to(links, link.on, goal, path + [from]))
+}
+
+// Whether some rule for `name` can be followed down to answers, without meeting a name twice.
+fn ends_in_answers(sample: Sample, name: Text, path: [Text]) -> Bool {
+  if path.has(name) { return false }
+  sample.rules.any(
+    rule => rule.head.name == name and rule.literals().all(literal => {
+      :concluded(atom) = literal.check else return true
+      ends_in_answers(sample, atom.name, path + [name])
+    })
+  )
+}
+
+// The message has to give links that the rules really have, from a denial back to its conclusion.
+fn expect_circle(mistake: Mistake, links: [Link]) {
+  (start, some(rest)) = mistake.message.cut_text(" depends on its own denial: ")
+    else panic("a self-denial was reported as: {mistake.message}")
+  circle = rest.split_text(", ").map(text => {
+    named = links.first_where(link => {
+      text
+        == "`{link.from}` needs `{if link.is_denied { "not " } else { "" }}{link.on}` (line {link.line})"
+    })
+
+    copy named else panic("the rules have no such link: {text}")
+  })
+
+  expect circle[0].is_denied and circle[0].line == mistake.line and start == "`{circle[0].from}`"
+  for at, link in circle { expect link.on == circle[(at + 1) % circle.size].from }
+}
+
+type Fate = accepted | denies_itself | unfounded
+
+// Checks what the program makes of a sample's text, and returns that.
+fn checked_fate(sample: Sample) -> Fate {
+  links = links_in(sample)
+  denies_itself = links.any(link => link.is_denied and leads_to(links, link.on, link.from, []))
+  unfounded = sample.rules.find_where(rule => not ends_in_answers(sample, rule.head.name, []))
+
+  _ = parse(sample.rules_text()) catch mistake {
+    if denies_itself {
+      expect_circle(mistake, links)
+      return :denies_itself
+    }
+
+    at = unfounded else panic("sound rules were rejected: {mistake.message}")
+    expect mistake.line == at + 2
+    expect mistake.message.starts_with(
+      "every rule for `{sample.rules[at].head.name}` leads into a circle"
+    )
+    return :unfounded
+  }
+
+  expect not denies_itself and unfounded is none
+  :accepted
+}
+
+test "a text is rejected exactly when a conclusion denies itself or has no foundation" (seed: u64) {
+  _ = checked_fate(Sample.tangled(seed))
+}
+
+test "drawn rules often meet each fate" {
+  fates = List.filled_by(300, seed => checked_fate(Sample.tangled(u64(seed))))
+  for fate in Fate.all { expect fates.count(met => met == fate) >= 30 }
 }

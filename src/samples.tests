@@ -70,6 +70,23 @@ pub fn Sample.new(seed: u64) -> Sample {
   draw_sample(edit rng, conclusions, rules)
 }
 
+// Rules that may rely on or deny any conclusion, so that they're often rejected for a circle. They
+// have no other mistake.
+pub fn Sample.tangled(seed: u64) -> Sample {
+  var rng = random.new(seed), rules = List<SampleRule>()
+  conclusions = draw_conclusions(edit rng, 1 + rng.below(6))
+  for head in conclusions {
+    for _ in 0..1 + rng.below(2) {
+      // Few rules may name their own conclusion, or most circles would have just one link.
+      usable = conclusions.filter(other => other != head or rng.below(8) == 0)
+      deniable = usable.first_items(rng.below(3))
+      rules.push(draw_rule(edit rng, head, usable, deniable))
+    }
+  }
+
+  draw_sample(edit rng, conclusions, rules)
+}
+
 fn draw_sample(
   edit rng: Rng,
   take conclusions: List<Heading>,

@@ -27,3 +27,17 @@ pub table truth_of(holds: Bool?) -> Truth {
   some(false) => :no
   none        => :open
 }
+
+// `a` and `b` could only support each other, while `plain` fails by an answer. So does the second
+// rule for `b`, though it's on the circle.
+pub fn circle_case() -> Case {
+  rules = """
+    ask x decide a
+    rule a if b
+    rule a if plain
+    rule b if a
+    rule b if a and x
+    rule plain if x
+    """
+  case_of(rules, "people p x = no")
+}

@@ -1,4 +1,5 @@
 import ./helpers { case_from, case_of }
+import ./household { Answer }
 import ./samples { Sample }
 
 const rules = """
@@ -62,4 +63,67 @@ test "every step that a report refers to is in it, once" (seed: u64, choice: u8)
   for line in text.lines() {
     if line.cut_text("see ") is (_, some(step)) { expect text.count("\n{step} ") == 1 }
   }
+}
+
+test "a report lists every altered answer, every missing one and every rule" {
+  alternatives = """
+    ask v ask w ask x ask y ask z ask m number ask n number decide a decide b
+    rule a if x
+    rule a if y
+    rule b if m < n
+    rule b unless z
+    """
+  var inquiry = Inquiry.new(case_of(alternatives, "people p w = yes x = yes"))
+  for (question, answer) in [(3, some(Answer.no)), (0, :yes), (2, :no), (1, none), (0, none)] {
+    inquiry.alter(question, answer)
+  }
+
+  expect write(inquiry, inquiry.case.decisions) == """
+    People (household line 1): p
+    What if: y = no (altered from unknown)
+    What if: x = no (altered from yes)
+    What if: w = unknown (altered from yes)
+
+    CONCLUSIONS
+
+    a: refused, see [1]
+    b: open, see [2]
+        held up by z: z?
+        held up by m: m?
+        held up by n: n?
+
+    REASONS
+
+    [1] a: refused (stage 1, round 2)
+        Rule at line 2 fails:
+          a if x
+          fails x: no (altered from yes)
+        Rule at line 3 fails:
+          a if y
+          fails y: no (altered from unknown)
+
+    [2] b: open (stage 1, round 1)
+        Rule at line 4 may hold:
+          b if m < n
+          open  m < n: m = unknown (not supplied), n = unknown (not supplied)
+        Rule at line 5 may hold:
+          b if not z
+          open  not z: z = unknown (not supplied)
+
+    """
+}
+
+test "a report blames a circle only where nothing else failed" {
+  inquiry = Inquiry.new(helpers.circle_case())
+  lines = write(inquiry, inquiry.case.decisions).lines().map(line => copy line.trim())
+  expect lines.filter(line => line.starts_with("[") or line.starts_with("fails")) == [
+    "[1] a: refused (stage 1, round 2)",
+    "fails b: only a circle could support it, see [2]",
+    "fails plain: see [3]",
+    "[2] b: no (stage 1, round 2)",
+    "fails a: only a circle could support it, see [1]",
+    "fails x: no (household line 1)",
+    "[3] plain: no (stage 1, round 1)",
+    "fails x: no (household line 1)",
+  ]
 }

@@ -7,10 +7,12 @@ pub data Instance { line: Int, cast: Map<Text, Text>, literals: List<Literal> }
 
 pub type Model {
   pub readonly sample: Sample,
-  instances: Map<Atom, List<Instance>> = Map(),
+  pub readonly instances: Map<Atom, List<Instance>> = Map(),
   // The facts that are certain, and those that the missing answers might allow.
   certain: Set<Atom> = Set(),
   possible: Set<Atom> = Set(),
+  // The facts whose failure can be traced back to answers, without going round a circle.
+  refuted: Set<Atom> = Set(),
 }
 
 // This has no stages. It starts with nothing certain, and works out what's possible and what's
@@ -21,32 +23,23 @@ pub fn Model.new(take sample: Sample) -> Model {
   loop {
     model.possible = model.derive(missing_is_met: true, exceptions: model.certain)
     certain = model.derive(missing_is_met: false, exceptions: model.possible)
-    if certain == model.certain { return model }
+    if certain == model.certain { break }
     model.certain = certain
   }
+
+  model.refute()
+  model
 }
 
 fn cast_atom(atom: Atom, cast: Map<Text, Text>) -> Atom {
   Atom { name: atom.name, about: atom.about.map(variable => cast[variable]) }
 }
 
-fn cast_literal(literal: Literal, cast: Map<Text, Text>) -> Literal? {
-  check: Check = match literal.check {
-    :answered(atom) => :answered(cast_atom(atom, cast))
-    :concluded(atom) => :concluded(cast_atom(atom, cast))
-    :against_number(left, symbol, right) => :against_number(cast_atom(left, cast), symbol, right)
-    :against_answer(left, symbol, right) =>
-      :against_answer(cast_atom(left, cast), symbol, cast_atom(right, cast))
-    :different(_, _) => return none
-  }
-
-  Literal { check, is_denied: literal.is_denied }
-}
-
 fn Model.apply_rules(edit self) {
   for fact in @facts_of(@sample.conclusions) { @instances[fact] = [] }
   for at, rule in @sample.rules {
     (variables, literals) = (rule.variables(), rule.literals())
+    conditions = literals.filter(literal => literal.check is not :different(_, _))
     for people in samples.choices(@sample.people, variables.size) {
       cast = Map.of_pairs(List.filled_by(people.size, place => (variables[place], people[place])))
       if literals.any(literal => literal.check is :different(x, y) and cast[x] == cast[y]) {
@@ -55,7 +48,7 @@ fn Model.apply_rules(edit self) {
 
       @instances[cast_atom(rule.head, cast)].push(Instance {
         line: at + 2,
-        literals: literals.filter_map(literal => cast_literal(literal, cast)),
+        literals: conditions.map(literal => literal.with_atoms(atom => cast_atom(atom, cast))),
         cast,
       })
     }
@@ -80,6 +73,64 @@ fn Model.derive(self, missing_is_met: Bool, exceptions: Set<Atom>) -> Set<Atom> 
 
     if derived.size == known { return derived }
   }
+}
+
+fn Model.refute(edit self) {
+  loop {
+    known = @refuted.size
+    for fact, instances in @instances {
+      if instances.all(instance => instance.literals.any(literal => @is_refuted(literal))) {
+        @refuted.add(fact)
+      }
+    }
+
+    if @refuted.size == known { return }
+  }
+}
+
+fn Model.is_refuted(self, literal: Literal) -> Bool {
+  if literal.check is :concluded(fact) and not literal.is_denied { return @refuted.has(fact) }
+  @is_met(literal) == false
+}
+
+// Whether a fact fails only because nothing may support itself.
+pub fn Model.needs_circle(self, fact: Atom) -> Bool {
+  @holds(fact) == false and not @refuted.has(fact)
+}
+
+pub fn Model.has_failed(self, instance: Instance) -> Bool {
+  instance.literals.any(literal => @is_met(literal) == false)
+}
+
+// The unanswered questions that a fact is waiting for, in the order that they're asked.
+pub fn Model.missing_for(self, fact: Atom) -> List<Atom> {
+  var reached = Set<Atom>()
+  @follow_open_rules(fact, edit reached)
+  headings =
+    samples.Question.all.map(question => Heading { name: question.name, arity: question.arity })
+  questions = Set.of(@facts_of(headings).map(as_asked)).keys()
+  questions.filter(question => reached.has(question) and @answer(question) is none)
+}
+
+fn Model.follow_open_rules(self, fact: Atom, edit reached: Set<Atom>) {
+  if reached.has(fact) or @holds(fact) is not none { return }
+  reached.add(fact)
+  for instance in @instances[fact] {
+    if @has_failed(instance) { continue }
+    for literal in instance.literals {
+      if literal.check is :concluded(other) {
+        @follow_open_rules(other, edit reached)
+      } else {
+        reached.extend(literal.check.atoms().map(as_asked))
+      }
+    }
+  }
+}
+
+// A mutual question is shown with its people sorted.
+pub fn as_asked(question: Atom) -> Atom {
+  if not samples.question_named(question.name).is_mutual { return question }
+  Atom { name: question.name, about: question.about.sorted() }
 }
 
 pub fn Model.facts_of(self, headings: [Heading]) -> List<Atom> {

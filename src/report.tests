@@ -1,5 +1,7 @@
-import ./helpers { case_from, case_of }
+import ./audit
+import ./helpers { atom_of, case_from, case_of, every_fact }
 import ./household { Answer }
+import ./model { Model }
 import ./samples { Sample }
 
 const rules = """
@@ -126,4 +128,24 @@ test "a report blames a circle only where nothing else failed" {
     "[3] plain: no (stage 1, round 1)",
     "fails x: no (household line 1)",
   ]
+}
+
+// Returns the report of every fact.
+fn audited_report(sample: Sample) -> Text {
+  (inquiry, model) = (Inquiry.new(case_from(sample)), Model.new(sample))
+  audit.check(write(inquiry, inquiry.case.decisions), model.facts_of(sample.decisions), model)
+  text = write(inquiry, every_fact(inquiry.case))
+  audit.check(text, inquiry.case.facts.items.map(atom_of), model)
+  text
+}
+
+test "all that a report says is true, and it leaves nothing out" (seed: u64) {
+  _ = audited_report(Sample.new(seed))
+}
+
+test "drawn reports often have each of the rarer kinds of line" {
+  reports = List.filled_by(100, seed => audited_report(Sample.new(u64(seed))))
+  for phrase in ["a circle", "nobody here", "fails for every", "holds with", "every other"] {
+    expect reports.count(text => text.contains(phrase)) >= 10
+  }
 }

@@ -219,6 +219,18 @@ pub fn Check.atoms(self) -> List<Atom> {
   }
 }
 
+pub fn Literal.with_atoms(self, replaced: fn(Atom) -> Atom) -> Literal {
+  check: Check = match @check {
+    :answered(atom) => :answered(replaced(atom))
+    :concluded(atom) => :concluded(replaced(atom))
+    :against_number(left, symbol, right) => :against_number(replaced(left), symbol, right)
+    :against_answer(left, symbol, right) => :against_answer(replaced(left), symbol, replaced(right))
+    :different(one, other) => :different(one, other)
+  }
+
+  Literal { check, is_denied: @is_denied }
+}
+
 pub fn SampleRule.literals(self) -> List<Literal> {
   @conditions + @exceptions.map(check => Literal { check, is_denied: true })
 }

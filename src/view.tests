@@ -1,4 +1,5 @@
 // A Session runs the view with no terminal.
+import ./grounding { Case }
 import ./helpers { case_from, case_of }
 import ./samples { Sample }
 
@@ -106,6 +107,33 @@ test "she can go through the run a round at a time" {
 test "a page remembers its row, and the rules have line numbers" {
   expect highlighted_after("{to_ida_pension}{right}341") == "? ida open"
   expect screen_after("4").contains("12 decide child_allowance(P)")
+}
+
+// The text of a screen that's large enough for nothing to wrap or scroll.
+fn large_screen(case: Case, keys: Str) -> Text {
+  var app = App.new(case), session = ui.Session.new((160, 40), theme)
+  session.send_keys(keys, uses_alt: false)
+  render(edit session, edit app).text().words().list().join(" ")
+}
+
+test "either answer of a comparison can be altered from there" {
+  case = case_of("ask m number ask n number decide a rule a if m < n", "people p\nm = 1\nn = 2")
+  screen = large_screen(case, "")
+  expect screen.contains("m = 1 (household line 2)") and screen.contains("n = 2 (household line 3)")
+  expect large_screen(case, "{right}=5\r").contains("Set m = 5. 1 decision changed: a refused.")
+  expect large_screen(case, "{right}{down}=0\r")
+    .contains("Set n = 0. 1 decision changed: a refused.")
+
+  // She stays on the second answer.
+  expect large_screen(case, "{right}{down}=0\r?")
+    .contains("Set n = unknown. 1 decision changed: a open.")
+}
+
+test "the screen blames a circle only where nothing else failed" {
+  (case, note) = (helpers.circle_case(), "only a circle could support it")
+  screen = large_screen(case, "").replace("│ ", "").replace("│", "")
+  expect screen.contains("✗ b {note}") and screen.contains("✗ plain") and screen.count(note) == 1
+  expect not large_screen(case, "{right}{down}{right}").contains(note)
 }
 
 test "a reload keeps her row, though the people have changed" {

@@ -1,0 +1,110 @@
+import ./audit { Citation }
+import ./grounding
+import ./helpers { atom_of, case_from, case_of, every_fact, truth_of }
+import ./model { Model }
+import ./report
+import ./samples { Sample }
+
+// An entry as a line of text, which ends with what she'd step into or alter there.
+fn outline(inquiry: Inquiry, entry: Entry) -> Text {
+  parts = [
+    entry.heading,
+    entry.subheading,
+    entry.truth?.name else "",
+    entry.text,
+    entry.value,
+    entry.note,
+    entry.subject.map(subject => name(inquiry, subject)) else "",
+  ]
+
+  parts.filter(part => not part.is_empty()).join(" | ")
+}
+
+test "each page says what an altered answer has changed" {
+  rules = """
+    ask age(P) number ask funded ask unread(P) decide fund decide grant(P)
+    rule fund if funded
+    rule grant(P) if age(P) > 1 and fund
+    """
+  var inquiry = Inquiry.new(case_of(rules, "people b, a every other age = 2 unread(a) = no"))
+  inquiry.alter(0, :number(0))
+  expect decisions(inquiry).map(entry => outline(inquiry, entry)) == [
+    "fund | open | the household | open | fund",
+    "grant | no | b | refused | was open | grant(b)",
+    "open | a | open | grant(a)",
+  ]
+  expect answers(inquiry).map(entry => outline(inquiry, entry)) == [
+    "Holding up decisions | open | funded | funded",
+    "age | b | 0 | was 2 | age(b)",
+    "a | 2 | age(a)",
+    "funded | the household | unknown | funded",
+    "unread | a | no | unread(a)",
+  ]
+  expect rounds(inquiry).map(entry => outline(inquiry, entry)) == [
+    "stage 1, round 1 | open | fund | fund",
+    "stage 1, round 2 | open | grant(a) | grant(a)",
+    "stage 1, round 3 | no | grant(b) | grant(b)",
+  ]
+  expect details(inquiry, :question(2)).map(entry => outline(inquiry, entry))
+    == ["Decisions that it holds up | open | fund | fund", "open | grant(a) | grant(a)"]
+  expect outline(inquiry, summary(inquiry, :question(0))) == "age(b)? | age(b) = 0 (altered from 2)"
+}
+
+// The entries that say what a line of a saved explanation does: one for each of its sources.
+fn entries_for(citation: Citation, case: grounding.Case) -> List<Entry> {
+  truth: Truth = match citation.status {
+    "met" => :yes
+    "fails" => :no
+    else => :open
+  }
+
+  entry = Entry { truth, text: citation.condition }
+  if citation.sources.cut_text("see [") is (note, some(step)) {
+    number = step.trim_suffix("]").to_int() else panic("a step has a number")
+    return [Entry { ..entry, note: note.trim_suffix(", "), subject: :fact(number - 1) }]
+  }
+
+  citation.sources.replace("), ", ")\n").lines().map(note => {
+    named = if note.cut_text(" = ") is (question, some(_)) {
+      question
+    } else {
+      citation.condition[..]
+    }
+
+    question =
+      case.questions.items.find_where(term => term.text() == named) else panic("it's asked")
+    Entry { ..entry, note, subject: :question(question) }
+  })
+}
+
+// report.tests checks the saved explanation against the model.
+test "the details of a fact say all that its saved explanation does" (seed: u64) {
+  sample = Sample.new(seed)
+  (inquiry, model) = (Inquiry.new(case_from(sample)), Model.new(sample))
+  case = inquiry.case
+  for fact, step in audit.read_steps(report.write(inquiry, every_fact(case))) {
+    var expected = model.missing_for(step.fact).map(question => Entry {
+      truth: :open,
+      text: "{question}?",
+      subject: case.questions.items.map(atom_of).find(question).map(at => Subject.question(at)),
+    })
+
+    if not expected.is_empty() {
+      expected[0].heading =
+        "Held up by {expected.size.with_noun("missing answer", "missing answers")}"
+    }
+
+    for section in step.sections {
+      var group = section.citations.flat_map(citation => entries_for(citation, case))
+      if group.is_empty() { group.push(Entry { text: "(none)" }) }
+      group[0] = Entry { ..group[0], heading: section.heading, subheading: section.rule }
+      expected.append(group)
+    }
+
+    expect details(inquiry, :fact(fact)) == expected
+    title = summary(inquiry, :fact(fact))
+    expect title.text == "{step.fact}: {step.verdict}"
+      and title.note.ends_with("round {step.round}")
+    expect title.truth == truth_of(model.holds(step.fact))
+  }
+}

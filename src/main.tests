@@ -55,6 +55,14 @@ test "rules that depend on their own denial are rejected before the screen opens
     == ["eligibility: a.rules:2: `a` depends on its own denial: `a` needs `not a` (line 2)"]
 }
 
+test "so are rules that only support each other" {
+  Fs.write_file("a.rules", "decide a\nrule a if b\nrule b if a")
+  expect main() == 1 and Stdout.out.is_empty()
+  expect Log.lines == [
+    "eligibility: a.rules:2: every rule for `a` leads into a circle, so it can't rest on supplied facts",
+  ]
+}
+
 test "a mistake in the household names that file" {
   Fs.write_file("a.household", "people ada\nage(bo) = 3")
   expect main() == 1 and Log.lines == ["eligibility: a.household:2: `bo` isn't one of the people"]
@@ -80,6 +88,44 @@ test "each save is a new file, with the answers as they were then" {
     .contains("What if: age(ada) = 70 (altered from unknown)")
   expect saved("explanations/all-decisions.txt").contains("pension(ada): approved")
   expect saved("a.household") == "people ada" and Fs.files.size == 5
+}
+
+test "s saves the conclusion that she's at, or the last one on her way to a question" {
+  run_as_written()
+  Fs.write_file("a.rules", "ask x decide a rule a if b rule b if c rule c if x")
+  Fs.write_file("a.household", "people ada x = yes")
+
+  // Each Enter takes her a step along a, b, c and x, and each Backspace takes her back.
+  (keys, name, verdict) = each(
+    ("", "a", "approved"),
+    ("\r", "a", "approved"),
+    ("\r\r", "b", "yes"),
+    ("\r\r\r", "c", "yes"),
+    ("\r\r\r\r", "c", "yes"),
+    ("\r\r\r\r\x7f\x7f", "b", "yes"),
+    ("3", "c", "yes"),
+  )
+  Stdin.after(1s, "{keys}sq")
+  expect main() == 0 and Fs.files.size == 3
+  expect saved("explanations/{name}.txt")
+    .contains("CONCLUSIONS\n\n{name}: {verdict}, see [1]\n\nREASONS")
+}
+
+test "s saves nothing at a question that she didn't reach from a conclusion" {
+  run_as_written()
+  Stdin.after(1s, "2s\rs4sq")
+  expect main() == 0 and Fs.files.size == 2
+}
+
+test "S saves every decision, past the explanations of earlier runs" {
+  run_as_written()
+  Fs.write_file("a.household", "people ada, bo age(ada) = 66 age(bo) = 65")
+  earlier = ["explanations/all-decisions.txt", "explanations/all-decisions-2.txt"]
+  for name in earlier { Fs.write_file(name, "earlier") }
+  Stdin.after(1s, "Sq")
+  expect main() == 0 and earlier.all(name => saved(name) == "earlier")
+  expect saved("explanations/all-decisions-3.txt")
+    .contains("pension(ada): approved, see [1]\npension(bo): refused, see [2]\n")
 }
 
 test "an input that has an explanation's name isn't overwritten" {

@@ -145,6 +145,15 @@ test "a reload keeps her row, though the people have changed" {
     == ["✗", "ida", "refused"]
 }
 
+test "after a reload, she alters the question that she was on" {
+  var app = example(), session = ui.Session.new((80, 24), theme)
+  session.send_keys("2]{down}")
+  _ = render(edit session, edit app)
+  app.reload(case_of(rules.utf8_lossy(), "people ben, ada every other age = 3"))
+  session.send_keys("=9\r")
+  expect render(edit session, edit app).text().contains("Set age(ben) = 9.")
+}
+
 test "whatever she presses, on any screen, she sees what follows from the answers" (
   seed: u64,
   choices: List<u8>,

@@ -45,31 +45,39 @@ pub type App {
   // While it's empty she's moving among the rows, and otherwise among the details.
   pub readonly trail: List<Subject> = [],
   // These are about `subject()`.
-  pub readonly details: Listing = Listing.new([], none),
+  pub readonly details: Listing,
   pub notice: Notice = Notice { text: "" },
   // The number that she's typing for `question()`.
   pub draft: Text? = none,
 }
+  // Neither list is left over from an earlier answer, page or subject.
+  claim @rows.entries.value == @page.rows(@inquiry)
+  claim @details.entries.value == details_at(@inquiry, @rows, @trail)
 
 pub fn App.new(take case: Case) -> App {
   inquiry = Inquiry.new(case)
-  var app = App { rows: Listing.new(entries.decisions(inquiry), none), inquiry }
-  app.list_details(none)
-  app
+  App.showing(inquiry, :decisions, none)
+}
+
+fn App.showing(take inquiry: Inquiry, page: Page, row: Subject?) -> App {
+  rows = Listing.new(page.rows(inquiry), row)
+  details = Listing.new(details_at(inquiry, rows, []), none)
+  App { inquiry, page, rows, details }
 }
 
 // What's being explained.
-pub fn App.subject(self) -> Subject? { @trail.last() else @rows.subject() }
+pub fn App.subject(self) -> Subject? { subject_at(@rows, @trail) }
 
-fn App.list_details(edit self, wanted: Subject?) {
-  listed = if @subject() is some(subject) { entries.details(@inquiry, subject) } else { [] }
-  @details = Listing.new(listed, wanted)
+fn subject_at(rows: Listing, trail: [Subject]) -> Subject? { trail.last() else rows.subject() }
+
+fn details_at(inquiry: Inquiry, rows: Listing, trail: [Subject]) -> List<Entry> {
+  if subject_at(rows, trail) is some(subject) { entries.details(inquiry, subject) } else { [] }
 }
 
 pub fn App.select_row(edit self, row: Size) {
   if row == @rows.selected or not @trail.is_empty() { return }
   @rows.selected = row
-  @list_details(none)
+  @details = Listing.new(details_at(@inquiry, @rows, @trail), none)
 }
 
 pub fn App.turn_to(edit self, page: Page) {
@@ -77,7 +85,7 @@ pub fn App.turn_to(edit self, page: Page) {
   @page = page
   @rows = Listing.new(page.rows(@inquiry), @bookmarks.get(page) else none)
   @trail.clear()
-  @list_details(none)
+  @details = Listing.new(details_at(@inquiry, @rows, @trail), none)
 }
 
 // On the page of rounds, each group is a round.
@@ -108,12 +116,12 @@ pub fn App.highlighted(self) -> Subject? {
 pub fn App.step_in(edit self) {
   subject = @highlighted() else return
   @trail.push(subject)
-  @list_details(none)
+  @details = Listing.new(details_at(@inquiry, @rows, @trail), none)
 }
 
 pub fn App.step_out(edit self) {
   left = @trail.pop() else return
-  @list_details(left)
+  @details = Listing.new(details_at(@inquiry, @rows, @trail), left)
 }
 
 // The conclusion that's being explained, or the one from which she stepped to a question.
@@ -129,9 +137,9 @@ pub fn App.question(self) -> Size? {
 }
 
 pub fn App.alter(edit self, question: Size, answer: Answer?) {
-  before = @inquiry.outcome
-  @inquiry.alter(question, answer)
-  @show_change("Set", question, before)
+  var altered = @inquiry
+  altered.alter(question, answer)
+  @show_change("Set", question, altered)
 }
 
 // Anything but a whole number leaves the draft there, to be corrected.
@@ -147,9 +155,9 @@ pub fn App.accept_draft(edit self) {
 }
 
 pub fn App.undo(edit self) {
-  before = @inquiry.outcome
-  match @inquiry.undo() {
-    some(question) => @show_change("Back to", question, before)
+  var altered = @inquiry
+  match altered.undo() {
+    some(question) => @show_change("Back to", question, altered)
     none => @notice = Notice { text: "There's nothing to undo." }
   }
 }
@@ -165,12 +173,12 @@ pub fn App.reload(edit self, take case: Case) {
     none => none
   }
 
-  self = App { page: @page, rows: Listing.new(@page.rows(fresh), same_row), inquiry: fresh }
-  @list_details(none)
+  self = App.showing(fresh, @page, same_row)
 }
 
-fn App.show_change(edit self, verb: Str, question: Size, before: Outcome) {
-  (case, after) = (@inquiry.case, @inquiry.outcome)
+// Moves on to altered answers, and keeps her place in both lists.
+fn App.show_change(edit self, verb: Str, question: Size, take altered: Inquiry) {
+  (case, before, after) = (altered.case, @inquiry.outcome, altered.outcome)
   changes = case.decisions.filter(fact => before.truth(fact) != after.truth(fact)).map(fact => {
     "{case.facts.items[fact]} {explain.verdict(case, fact, after.truth(fact))}"
   })
@@ -183,11 +191,7 @@ fn App.show_change(edit self, verb: Str, question: Size, before: Outcome) {
 
   answer = household.answer_text(after.answers[question])
   @notice = Notice { text: "{verb} {case.questions.items[question]} = {answer}. {effect}" }
-  @list_again()
-}
-
-// Brings both lists up to date, and keeps her place in each.
-fn App.list_again(edit self) {
+  @inquiry = altered
   @rows = Listing.new(@page.rows(@inquiry), @rows.subject())
-  @list_details(@details.subject())
+  @details = Listing.new(details_at(@inquiry, @rows, @trail), @details.subject())
 }

@@ -17,8 +17,11 @@ pub type Inquiry {
 }
   // Nothing is left over from an earlier answer.
   claim identical(@outcome.value, Outcome.new(@case.value, @outcome.answers))
+  claim identical(@hold_ups.value, HoldUps.new(@case.value, @outcome.value))
 
 pub fn Inquiry.new(take case: Case) -> Inquiry {
+  claim result.outcome.answers == result.case.supplied_answers()
+
   outcome = Frozen.of(Outcome.new(case, case.supplied_answers()))
   hold_ups = Frozen.of(HoldUps.new(case, outcome))
   Inquiry { case: Frozen.of(case), original: outcome, outcome, hold_ups }

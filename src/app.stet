@@ -126,6 +126,13 @@ pub fn App.step_out(edit self) {
 
 // The conclusion that's being explained, or the one from which she stepped to a question.
 pub fn App.conclusion(self) -> Size? {
+  claim every at, step in @trail {
+    if step is :fact(fact)
+        and every later in at + 1..@trail.size { @trail[later] is :question(_) } {
+      result == fact
+    }
+  }
+
   if @subject() is some(:fact(fact)) { return fact }
   if @trail.last_where(step => step is :fact(_)) is some(:fact(fact)) { fact } else { none }
 }
@@ -137,6 +144,9 @@ pub fn App.question(self) -> Size? {
 }
 
 pub fn App.alter(edit self, question: Size, answer: Answer?) {
+  claim @inquiry.outcome.answers == (old @inquiry.outcome.answers).with_item_at(question, answer)
+  claim identical(@inquiry.case, old @inquiry.case)
+
   var altered = @inquiry
   altered.alter(question, answer)
   @show_change("Set", question, altered)

@@ -56,6 +56,21 @@ pub fn Inquiry.undo(edit self) -> Size? {
   last.question
 }
 
+// Undo takes back just the last alteration, so that those before it can be undone in turn.
+pub proof fn undo_takes_back_an_alteration(inquiry: Inquiry, question: Size, answer: Answer?) {
+  require question < inquiry.outcome.answers.size and answer != inquiry.outcome.answers[question]
+
+  claim if altered_and_undone(inquiry, question, answer) returns after {
+    after.outcome.answers == inquiry.outcome.answers and after.alterations == inquiry.alterations
+  }
+}
+
+fn altered_and_undone(take inquiry: Inquiry, question: Size, answer: Answer?) -> Inquiry {
+  inquiry.alter(question, answer)
+  _ = inquiry.undo()
+  inquiry
+}
+
 pub fn Inquiry.is_altered(self, question: Size) -> Bool {
   @outcome.answers[question] != @original.answers[question]
 }

@@ -96,6 +96,7 @@ fn run_round(
     and is_underway(plan, givens, findings, stage, round)
   claim is_underway(plan, givens, result, stage, round + 1)
   claim only_adds(plan, findings, result, stage, phase.truth)
+  claim only_settles(findings, result)
   claim if result == findings { is_exhausted(plan, givens, findings, stage, phase) }
 
   List.filled_by(findings.size, at => {
@@ -124,8 +125,11 @@ fn run_phase(
   claim is_exhausted(plan, givens, findings, stage, phase)
 
   loop {
+    decreases unsettled_count(findings)
+
     next = run_round(plan, givens, findings, stage, phase, round)
     if next == findings { return }
+    proof settles_some(findings, next)
     findings = next
     round += 1
   }
@@ -135,6 +139,7 @@ fn run_phase(
 pub fn run(plan: Plan, givens: [Truth]) -> List<Finding> {
   require givens.size == plan.given_count
   claim is_justified(plan, givens, result)
+  claim terminates
 
   var findings = List.filled(plan.facts.size, unsettled), round: Size = 1
   for stage in 0..plan.stage_count {

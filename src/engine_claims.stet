@@ -140,3 +140,23 @@ proof fn still_misses_nothing(
   require misses_nothing(plan, givens, before, stages, level)
   claim misses_nothing(plan, givens, after, stages, level)
 }
+
+spec fn unsettled_count(findings: [Finding]) -> Int {
+  findings.count(finding => finding.round == 0)
+}
+
+spec fn only_settles(before: [Finding], after: [Finding]) -> Bool {
+  after.size == before.size and every at, finding in before {
+    after[at] == finding or (finding.round == 0 and after[at].round > 0)
+  }
+}
+
+// A round that changes anything leaves fewer facts to settle, so the rounds come to an end.
+proof fn settles_some(before: [Finding], after: [Finding]) {
+  require only_settles(before, after)
+  claim after == before or unsettled_count(after) < unsettled_count(before)
+
+  if before.size > 0 {
+    settles_some(before[..before.size - 1], after[..after.size - 1])
+  }
+}

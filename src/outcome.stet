@@ -11,6 +11,10 @@ pub type Outcome {
 }
 
 pub fn Outcome.new(case: Case, answers: [Answer?]) -> Outcome {
+  claim result.answers == answers and result.givens.size == case.tests.size
+  claim every at, test in case.tests { result.givens[at] == test.truth(answers) }
+  claim engine.is_justified(case.plan, result.givens, result.findings)
+
   truths = givens.truths(case.tests, answers)
   Outcome { answers: copy answers, findings: engine.run(case.plan, truths), givens: truths }
 }

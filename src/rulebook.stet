@@ -1,4 +1,6 @@
 // A set of rules that make sense together, and so can be run.
+part rulebook_claims
+
 import ./stages { Dependency }
 import ./syntax { AnswerKind, Ask, Rule }
 import ./terms { Mistake, Term }
@@ -15,10 +17,18 @@ pub type Rulebook {
 }
 
 pub fn parse(text: Str) -> Rulebook {
+  claim if succeeds { files_all(result.conclusions, syntax.parse(text).rules) }
+  claim if succeeds { is_staged(result.conclusions) }
+
   statements = syntax.parse(text)
   var book = Rulebook { text }
   for ask in statements.asks { book.add_ask(ask) }
-  for rule in statements.rules { book.add_rule(rule) }
+  for at, rule in statements.rules {
+    invariant files_all(book.conclusions, statements.rules[..at])
+
+    book.add_rule(rule)
+  }
+
   for rule in statements.rules {
     book.check_terms(rule)
     check_variables(rule)
@@ -53,6 +63,8 @@ fn check_distinct(term: Term, line: Int) {
 }
 
 fn Rulebook.add_ask(edit self, ask: Ask) {
+  claim identical(@conclusions, old @conclusions)
+
   (name, line) = (ask.term.name, ask.line)
   if @asks.get(name) is some(first) {
     fail Mistake { line, message: "`{name}` is already asked at line {first.line}" }
@@ -71,6 +83,15 @@ fn Rulebook.add_ask(edit self, ask: Ask) {
 }
 
 fn Rulebook.add_rule(edit self, rule: Rule) {
+  claim if succeeds {
+    @conclusions.get(rule.head.name) is some(now)
+      and now.rules == ((old @conclusions).get(rule.head.name)?.rules else []) + [rule]
+  }
+
+  claim every other: Text {
+    other == rule.head.name or @conclusions.get(other) == (old @conclusions).get(other)
+  }
+
   name = rule.head.name
   if @asks.has(name) {
     fail Mistake { line: rule.line, message: "`{name}` is asked, so a rule can't conclude it" }
@@ -143,16 +164,40 @@ fn check_variables(rule: Rule) {
   }
 }
 
+// The dependencies of conclusion number `from`, which has these rules.
+fn dependencies_of(from: Size, rules: [Rule], numbers: Map<Text, Size>) -> List<Dependency> {
+  claim covers(result, from, rules, numbers)
+
+  rules.flat_map(rule => rule.clauses).filter_map(clause => {
+    :fact(term) = clause.check else return none
+    Dependency {
+      from,
+      on: try numbers.get(term.name),
+      is_denial: clause.is_denied,
+      line: clause.line,
+    }
+  })
+}
+
 fn Rulebook.assign_stages(edit self) {
+  claim if succeeds {
+    is_staged(@conclusions) and same_rules(old @conclusions, @conclusions)
+  }
+
   names = @conclusions.keys()
   var numbers = Map<Text, Size>(), dependencies = List<Dependency>()
-  for number, name in names { numbers[name] = number }
+  for number, name in names {
+    invariant every at in 0..number { numbers.get(names[at]) is some(found) and found == at }
+
+    numbers[name] = number
+  }
+
   for from, name in names {
-    for clause in @conclusions[name].rules.flat_map(rule => rule.clauses) {
-      if clause.check is :fact(term) and numbers.get(term.name) is some(on) {
-        dependencies.push(Dependency { from, on, is_denial: clause.is_denied, line: clause.line })
-      }
+    invariant every at in 0..from {
+      covers(dependencies, at, @conclusions[names[at]].rules, numbers)
     }
+
+    dependencies += dependencies_of(from, @conclusions[name].rules, numbers)
   }
 
   assigned = stages.assign(names.size, dependencies) catch denial {
@@ -167,7 +212,12 @@ fn Rulebook.assign_stages(edit self) {
     }
   }
 
-  for number, name in names { @conclusions[name].stage = assigned[number] }
+  for number, name in names {
+    invariant same_rules(old @conclusions, @conclusions)
+    invariant every at in 0..number { @conclusions.get(names[at])?.stage == assigned[at] }
+
+    @conclusions[name].stage = assigned[number]
+  }
 }
 
 // Each conclusion needs some chain of rules that begins with answers alone.

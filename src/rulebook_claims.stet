@@ -1,0 +1,89 @@
+// What's true of every text that's accepted, and the terms that its proof needs. None of this is
+// built.
+part of rulebook
+
+spec fn mentions(rule: Rule, name: Text) -> Bool {
+  any clause in rule.clauses { clause.check is :fact(term) and term.name == name }
+}
+
+spec fn denies(rule: Rule, name: Text) -> Bool {
+  any clause in rule.clauses {
+    clause.is_denied and clause.check is :fact(term) and term.name == name
+  }
+}
+
+// Each of `rules` is filed under its conclusion's name, and no other rule is.
+spec fn files_all(conclusions: Map<Text, Conclusion>, rules: [Rule]) -> Bool {
+  (every rule in rules {
+    conclusions.get(rule.head.name) is some(conclusion) and conclusion.rules.has(rule)
+  })
+    and every name, conclusion in conclusions {
+      every rule in conclusion.rules { rule.head.name == name and rules.has(rule) }
+    }
+}
+
+spec fn same_rules(before: Map<Text, Conclusion>, after: Map<Text, Conclusion>) -> Bool {
+  every name: Text { after.get(name)?.rules == before.get(name)?.rules }
+}
+
+// There's a dependency for each condition of these rules that's about a conclusion.
+spec fn covers(links: [Dependency], from: Int, rules: [Rule], numbers: Map<Text, Size>) -> Bool {
+  every rule in rules {
+    every clause in rule.clauses {
+      if clause.check is :fact(term) and numbers.get(term.name) is some(on) {
+        any link in links {
+          link.from == from and link.on == on and link.is_denial == clause.is_denied
+        }
+      }
+    }
+  }
+}
+
+// No rule relies on a conclusion of a later stage, or denies one of its own.
+spec fn is_staged(conclusions: Map<Text, Conclusion>) -> Bool {
+  every _, conclusion in conclusions {
+    every rule in conclusion.rules {
+      every clause in rule.clauses {
+        if clause.check is :fact(term) and conclusions.get(term.name) is some(other) {
+          other.stage <= conclusion.stage
+            and (not clause.is_denied or other.stage < conclusion.stage)
+        }
+      }
+    }
+  }
+}
+
+// Each rule has a condition about the next one's conclusion.
+spec fn is_chain(chain: [Rule]) -> Bool {
+  chain.size > 0 and every at in 1..chain.size { mentions(chain[at - 1], chain[at].head.name) }
+}
+
+// A text is never accepted if a chain of its rules, of any length, ends by denying its start.
+pub proof fn self_denial_is_rejected(text: Str, chain: [Rule]) {
+  require is_chain(chain) and denies(chain[chain.size - 1], chain[0].head.name)
+
+  claim if syntax.parse(text) returns statements and parse(text) returns _ {
+    not every rule in chain { statements.rules.has(rule) }
+  }
+
+  if syntax.parse(text) returns statements
+      and parse(text) returns book
+      and every rule in chain { statements.rules.has(rule) } {
+    stages_never_rise(book.conclusions, statements.rules, chain, chain.size - 1)
+  }
+}
+
+proof fn stages_never_rise(
+  conclusions: Map<Text, Conclusion>,
+  rules: [Rule],
+  chain: [Rule],
+  at: Int,
+) {
+  require files_all(conclusions, rules) and is_staged(conclusions)
+  require is_chain(chain) and 0 <= at < chain.size and every rule in chain { rules.has(rule) }
+  claim conclusions.get(chain[0].head.name) is some(first)
+    and conclusions.get(chain[at].head.name) is some(last)
+    and last.stage <= first.stage
+
+  if at > 0 { stages_never_rise(conclusions, rules, chain, at - 1) }
+}

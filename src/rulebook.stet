@@ -18,13 +18,15 @@ pub type Rulebook {
 
 pub fn parse(text: Str) -> Rulebook {
   claim if succeeds { files_all(result.conclusions, syntax.parse(text).rules) }
-  claim if succeeds { is_staged(result.conclusions) }
+  claim if succeeds {
+    is_staged(result.conclusions) and is_founded(result.conclusions)
+  }
 
   statements = syntax.parse(text)
   var book = Rulebook { text }
   for ask in statements.asks { book.add_ask(ask) }
   for at, rule in statements.rules {
-    invariant files_all(book.conclusions, statements.rules[..at])
+    invariant files_all(book.conclusions, statements.rules[..at]) and book.has_distinct_names()
 
     book.add_rule(rule)
   }
@@ -83,6 +85,7 @@ fn Rulebook.add_ask(edit self, ask: Ask) {
 }
 
 fn Rulebook.add_rule(edit self, rule: Rule) {
+  claim if succeeds { not @asks.has(rule.head.name) }
   claim if succeeds {
     @conclusions.get(rule.head.name) is some(now)
       and now.rules == ((old @conclusions).get(rule.head.name)?.rules else []) + [rule]
@@ -222,10 +225,17 @@ fn Rulebook.assign_stages(edit self) {
 
 // Each conclusion needs some chain of rules that begins with answers alone.
 fn Rulebook.check_foundations(self) {
+  proved require @has_distinct_names()
+  claim if succeeds { is_founded(@conclusions) }
+
   var founded = Set.of(@asks.keys())
   loop {
+    invariant avoids_circles(@conclusions, founded)
+
     known = founded.size
     for name, conclusion in @conclusions {
+      invariant avoids_circles(@conclusions, founded)
+
       if not founded.has(name) and conclusion.rules.any(rule => rests_on(rule, founded)) {
         founded.add(name)
       }
@@ -244,5 +254,9 @@ fn Rulebook.check_foundations(self) {
 }
 
 fn rests_on(rule: Rule, names: Set<Text>) -> Bool {
+  claim every name: Text {
+    if result and mentions(rule, name) { names.has(name) }
+  }
+
   rule.clauses.all(clause => clause.check.terms().all(term => names.has(term.name)))
 }

@@ -87,3 +87,60 @@ proof fn stages_never_rise(
 
   if at > 0 { stages_never_rise(conclusions, rules, chain, at - 1) }
 }
+
+spec fn leads_into(rule: Rule, circle: [Text]) -> Bool {
+  any name in circle { mentions(rule, name) }
+}
+
+// Each of these is a conclusion, and every rule for it has a condition about one of them.
+spec fn is_closed(conclusions: Map<Text, Conclusion>, circle: [Text]) -> Bool {
+  every name in circle {
+    conclusions.get(name) is some(conclusion)
+      and every rule in conclusion.rules { leads_into(rule, circle) }
+  }
+}
+
+spec fn is_founded(conclusions: Map<Text, Conclusion>) -> Bool {
+  every circle: List<Text> { circle.size == 0 or not is_closed(conclusions, circle) }
+}
+
+spec fn avoids_circles(conclusions: Map<Text, Conclusion>, names: Set<Text>) -> Bool {
+  every circle: List<Text> {
+    if is_closed(conclusions, circle) {
+      every name in circle { not names.has(name) }
+    }
+  }
+}
+
+// Nothing is both asked and concluded.
+spec fn Rulebook.has_distinct_names(self) -> Bool {
+  every name, _ in @conclusions { not @asks.has(name) }
+}
+
+// A text is never accepted if every rule for some of its conclusions leads back to one of them.
+pub proof fn mutual_support_is_rejected(text: Str, circle: List<Text>) {
+  require circle.size > 0
+
+  claim if syntax.parse(text) returns statements
+      and parse(text) returns _
+      and every name in circle {
+        any rule in statements.rules { rule.head.name == name }
+      } {
+    any rule in statements.rules { circle.has(rule.head.name) and not leads_into(rule, circle) }
+  }
+
+  if syntax.parse(text) returns statements and parse(text) returns book {
+    has_a_way_in(book.conclusions, statements.rules, circle)
+  }
+}
+
+proof fn has_a_way_in(conclusions: Map<Text, Conclusion>, rules: [Rule], circle: List<Text>) {
+  require files_all(conclusions, rules) and is_founded(conclusions) and circle.size > 0
+  claim if every name in circle {
+    any rule in rules { rule.head.name == name }
+  } {
+    any rule in rules { circle.has(rule.head.name) and not leads_into(rule, circle) }
+  }
+
+  prove not is_closed(conclusions, circle)
+}

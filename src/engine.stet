@@ -1,6 +1,6 @@
 // Derives facts in rounds. Facts are only numbers here: this module knows nothing of people, of
 // the rules' text or of the screen.
-part engine_claims, engine_stability
+part engine_claims, engine_stability, engine_waiting
 
 // `open` means that a missing answer leaves it undecided.
 pub table Truth | rank: Int {

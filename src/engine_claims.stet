@@ -12,7 +12,7 @@ spec fn rank_of(condition: Condition, givens: [Truth], findings: [Finding]) -> I
   }
 }
 
-spec fn meets(way: Way, level: Truth, givens: [Truth], findings: [Finding]) -> Bool {
+pub spec fn meets(way: Way, level: Truth, givens: [Truth], findings: [Finding]) -> Bool {
   every condition in way.conditions { rank_of(condition, givens, findings) >= level.rank }
 }
 

@@ -35,7 +35,10 @@
 - `every other` also covers people who are added to the file later.
 - A fact that only a circle could support is no, once every way into the circle has failed. While
   one of those is open, so is the fact.
-- A refusal cites one failed condition for each choice of people, which is the one settled earliest.
+- A refusal cites the earliest failed condition for each choice of people, unless one that's already
+  cited rules that choice out without a circle.
+- A failed condition is marked "only a circle could support it" just when it was settled in the same
+  round as the fact that needs it.
 - The answers page leaves out questions that no rule reads and the household doesn't mention.
 - Altered answers are never written to the household's file, and end when the program does. A saved
   explanation lists them.

@@ -135,8 +135,31 @@ fn Audit.check_refusal(self, step: Step) {
     literals = instances.flat_map(instance => instance.literals)
     cited = section.citations.map(citation => meaning(@check_failure(step, citation, literals)))
     expect Set.of(cited).size == cited.size
-    expect instances.all(instance => instance.literals.any(literal => cited.has(meaning(literal))))
+    @check_coverage(step, cited, instances)
   }
+}
+
+// Each choice of people is ruled out by something that's cited, and by a circle only if nothing
+// else failed. Whatever is cited was the first to fail for some choice.
+fn Audit.check_coverage(self, step: Step, cited: [Literal], instances: [Instance]) {
+  var earliest = Set<Literal>()
+  for instance in instances {
+    failed = instance.literals.filter(literal => @model.is_met(literal) == false).map(meaning)
+
+    // Only the facts that have a step have a known round.
+    dated = failed.filter(literal => match literal.check {
+      :concluded(fact) => @steps.any(other => other.fact == fact)
+      else => true
+    })
+
+    first = dated.map(literal => @round(literal)).min() else panic("nothing rules a choice out")
+    earliest.extend(dated.filter(literal => @round(literal) == first))
+    expect dated.any(
+      literal => cited.has(literal) and (@round(literal) < step.round or first == step.round)
+    )
+  }
+
+  expect cited.all(literal => earliest.has(literal))
 }
 
 // A condition on a mutual question is the same condition in either order.

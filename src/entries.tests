@@ -108,3 +108,23 @@ test "the details of a fact say all that its saved explanation does" (seed: u64)
     expect title.truth == truth_of(model.holds(step.fact))
   }
 }
+
+test "the answers page has every question that holds up a decision, and all that it holds up" (
+  seed: u64,
+) {
+  sample = Sample.new(seed)
+  (inquiry, model) = (Inquiry.new(case_from(sample)), Model.new(sample))
+  var expected = Map<Text, List<Text>>()
+  for fact in model.facts_of(sample.decisions) {
+    for question in model.missing_for(fact) {
+      expected.get_or_insert(question.text(), []).push(fact.text())
+    }
+  }
+
+  listed = answers(inquiry).filter(entry => entry.truth == Truth.open)
+  expect listed.size == expected.size
+  for entry in listed {
+    question = entry.subject else panic("a missing answer can be altered")
+    expect details(inquiry, question).map(held => held.text) == expected.get(entry.text)
+  }
+}

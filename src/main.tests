@@ -68,6 +68,16 @@ test "a mistake in the household names that file" {
   expect main() == 1 and Log.lines == ["eligibility: a.household:2: `bo` isn't one of the people"]
 }
 
+test "a rule that's too wide for the household is a mistake in the rules" {
+  Fs.write_file(
+    "a.rules",
+    "decide a rule a if x ask x\nask wide({List.filled_by(64, at => "V{at}").join(", ")})",
+  )
+  Fs.write_file("a.household", "people ada, bo")
+  expect main() == 1
+  expect Log.lines == ["eligibility: a.rules:2: there are too many ways to choose people for this"]
+}
+
 test "a missing household isn't taken as an empty one" {
   _ = Fs.files.swap_remove("a.household")
   expect main() == 1 and Log.lines == ["eligibility: a.household: no such file or folder"]
@@ -164,6 +174,12 @@ fn run_with_edit(rules: Str) -> u8 {
 test "r runs the edited rules on the altered answers" {
   expect run_with_edit("ask age(P) number decide pension(P) rule pension(P) if age(P) >= 60") == 0
   expect saved("explanations/all-decisions.txt").contains("pension(ada): approved")
+}
+
+test "r says so when it drops an altered answer" {
+  expect run_with_edit("ask age(P) decide pension(P) rule pension(P) if age(P)") == 0
+  expect Stdout.out.contains("0, of 1 before")
+  expect saved("explanations/all-decisions.txt").contains("pension(ada): open")
 }
 
 test "rules that are rejected at a reload leave the old ones in place" {

@@ -58,6 +58,10 @@ test "declarations are checked" {
   expect problem(`ask b(P) "Is {Q}?"`).contains("braces")
   expect problem("") == "1: no rule concludes `a`"
   expect problem("rule a if open decide a") == "2: `a` is already decided"
+  expect problem("rule a if open rule b(P) if open decide b")
+    == "2: `b` is about 1 person, unlike `b`"
+  expect problem("rule a if open rule b(P, Q) if open decide b(P, P)")
+    == "2: `b(P, P)` repeats a variable"
   expect parse("") fails Mistake { line: 1, .. }
 }
 

@@ -24,6 +24,11 @@ test "a question has a kind, and may have wording" {
     == [("âge(P)", :number, false, "Age of #\{P}?", 1), ("near(A, B)", :yes_or_no, true, none, 2)]
 }
 
+test "wording puts each person in their own place" {
+  ask = parse(`ask parent(A, B) "Is {B} a child of {A}, and does {B} know?"`).asks[0]
+  expect ask.worded_for(["ida", "ada"]) == "Is ada a child of ida, and does ada know?"
+}
+
 test "a name may begin with a keyword" {
   expect parse("rule a if notice and order").rules[0].text() == "a if notice and order"
 }

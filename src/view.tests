@@ -129,6 +129,20 @@ test "either answer of a comparison can be altered from there" {
     .contains("Set n = unknown. 1 decision changed: a open.")
 }
 
+test "the screen shows the way that she came, and a question can be answered at its end" {
+  case = case_of("ask x decide a decide b rule a if b rule b unless x", "people p")
+  expect large_screen(case, "").contains("a if b")
+
+  // The missing answer comes first among the details of `a`, so she moves past it to `b`.
+  to_question = "{right}{down}{right}{right}"
+  expect large_screen(case, to_question).contains("from b ‹ a")
+  expect large_screen(case, "{to_question}\x1b").contains("b: open")
+  expect large_screen(case, "{to_question}y")
+    .contains("Set x = yes. 2 decisions changed: a refused, b refused.")
+  expect large_screen(case, "{to_question}yu")
+    .contains("Back to x = unknown. 2 decisions changed: a open, b open.")
+}
+
 test "the screen blames a circle only where nothing else failed" {
   (case, note) = (helpers.circle_case(), "only a circle could support it")
   screen = large_screen(case, "").replace("│ ", "").replace("│", "")

@@ -129,7 +129,6 @@ fn run_phase(
 
     next = run_round(plan, givens, findings, stage, phase, round)
     if next == findings { return }
-    proof settles_some(findings, next)
     findings = next
     round += 1
   }

@@ -150,13 +150,3 @@ spec fn only_settles(before: [Finding], after: [Finding]) -> Bool {
     after[at] == finding or (finding.round == 0 and after[at].round > 0)
   }
 }
-
-// A round that changes anything leaves fewer facts to settle, so the rounds come to an end.
-proof fn settles_some(before: [Finding], after: [Finding]) {
-  require only_settles(before, after)
-  claim after == before or unsettled_count(after) < unsettled_count(before)
-
-  if before.size > 0 {
-    settles_some(before[..before.size - 1], after[..after.size - 1])
-  }
-}

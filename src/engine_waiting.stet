@@ -73,6 +73,8 @@ pub proof fn awaited_tests_settle(runs: Rerun, facts: [Bool], tests: [Bool], at:
 
   keeps_what_is_settled(runs)
   ways = runs.plan.facts[at].ways
+
+  // A way that hasn't failed now hadn't failed before, so its conditions are marked.
   prove every way in ways {
     if meets(way, :open, runs.many, runs.late) { meets(way, :open, runs.few, runs.early) }
   }
@@ -141,6 +143,7 @@ pub proof fn other_tests_leave_open(
     if condition is :unless(other) { other_tests_leave_open(runs, facts, tests, other, :no) }
   }
 
+  // A way that holds now hadn't failed before, so its conditions are marked.
   prove every way in ways {
     if meets(way, :yes, runs.many, runs.late) { meets(way, :open, runs.few, runs.early) }
   }

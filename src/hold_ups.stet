@@ -37,13 +37,10 @@ fn add_waits(edit waits: Graph, ways: [Way], case: Case, outcome: Outcome) {
 
   for at, way in ways {
     invariant has_waits(last_targets(waits), ways[..at], case, outcome)
-    invariant only_adds_edges(old waits, waits)
 
     // A way that has already failed waits for nothing, whatever else it lacks.
     if not way.reaches(:open, outcome.givens, outcome.findings) { continue }
     for done, condition in way.conditions {
-      invariant has_waits(last_targets(waits), ways[..at], case, outcome)
-      invariant only_adds_edges(old waits, waits)
       invariant every earlier in way.conditions[..done] {
         has_nodes_for(last_targets(waits), earlier, case, outcome)
       }

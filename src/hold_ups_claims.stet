@@ -110,7 +110,6 @@ pub proof fn named_answers_hold_a_fact_up(case: Case, few: [Answer?], many: [Ans
       late: late.findings,
     }
 
-    prove runs.is_valid()
     if every question in named { not is_missing(many, question) } {
       engine.awaited_tests_settle(runs, marks, tests, fact)
     }

@@ -141,6 +141,4 @@ proof fn has_a_way_in(conclusions: Map<Text, Conclusion>, rules: [Rule], circle:
   } {
     any rule in rules { circle.has(rule.head.name) and not leads_into(rule, circle) }
   }
-
-  prove not is_closed(conclusions, circle)
 }

@@ -39,7 +39,8 @@
   cited rules that choice out without a circle.
 - A failed condition is marked "only a circle could support it" just when it was settled in the same
   round as the fact that needs it.
-- The answers page leaves out questions that no rule reads and the household doesn't mention.
+- The answers page leaves out questions that no rule reads and the household doesn't mention,
+  unless they've been altered.
 - Altered answers are never written to the household's file, and end when the program does. A saved
   explanation lists them.
 - A reload keeps each altered answer whose question is still asked and takes the same kind of answer.

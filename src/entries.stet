@@ -54,8 +54,8 @@ pub fn decisions(inquiry: Inquiry) -> List<Entry> {
   entries
 }
 
-// The questions that a rule reads or the household mentions. Those that hold up a decision come
-// first.
+// The questions that a rule reads or the household mentions, and any that she has altered. Those
+// that hold up a decision come first.
 pub fn answers(inquiry: Inquiry) -> List<Entry> {
   case = inquiry.case
   var entries = List<Entry>(), by_name = Map<Text, List<Entry>>()
@@ -70,7 +70,8 @@ pub fn answers(inquiry: Inquiry) -> List<Entry> {
 
   tested = Set.of(case.tests.flat_map(test => test.questions()))
   for question, term in case.questions.items {
-    if not tested.has(question) and not case.household.statements.has(term) { continue }
+    is_stated = case.household.statements.has(term) or inquiry.is_altered(question)
+    if not tested.has(question) and not is_stated { continue }
     by_name.get_or_insert(term.name, []).push(Entry {
       text: people_in(term),
       value: household.answer_text(inquiry.outcome.answers[question]),

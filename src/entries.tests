@@ -128,3 +128,11 @@ test "the answers page has every question that holds up a decision, and all that
     expect details(inquiry, question).map(held => held.text) == expected.get(entry.text)
   }
 }
+
+test "an altered answer stays on the answers page, though the reloaded rules don't read it" {
+  var inquiry = Inquiry.new(case_of("ask x ask y decide a rule a if x and y", "people p y = no"))
+  inquiry.alter(0, :yes)
+  fresh = inquiry.reloaded(case_of("ask x ask y decide a rule a if y", "people p y = no"))
+  expect answers(fresh).map(entry => outline(fresh, entry))
+    == ["x | the household | yes | was unknown | x", "y | the household | no | y"]
+}

@@ -56,9 +56,13 @@ The work grows as the number of people to the power of a rule's variables. Ten p
 six variables take about 1.5 seconds and 300 MB to load, so split a wider rule in two.
 
 ## What's proved
-These are about the rules once they've been read and applied to the people. Those two jobs, and what
-each comparison gives, are only tested, against a slow model on random rulebooks.
+**Rejecting rules.** These start from the rules as they've been read from the text.
+- Rules are never accepted if a conclusion leads back to its own denial, by a chain of any length.
+- Nor are they if every rule for some group of conclusions leads back into that group.
 
+Reading the text, the messages, and accepting rules that have no such circle are only tested.
+
+**Deciding.** These start from the rules once they've been applied to the people.
 - A condition on a missing answer is open. However the missing answers are filled in, no approval or
   refusal changes.
 - A fact that holds has a rule whose conditions were all met by answers or in earlier rounds, so
@@ -66,10 +70,27 @@ each comparison gives, are only tested, against a slow model on random rulebooks
   choice of people. It's open only if no rule holds and one still may.
 - A fact is settled in a later round than each of its exceptions. That exceptions belong to earlier
   stages, which this relies on, is checked at every load.
-- No dependencies are accepted in which a conclusion leads back to its own denial. Collecting them
-  from the rules, and not rejecting any others for that reason, are only tested.
-- Altering an answer changes only that answer, and the findings are always those of a fresh run.
+- The rounds come to an end.
+- Giving all the answers that are found to hold up a decision settles it, whatever they are. Giving
+  only others leaves it open.
+
+Reading the household, applying the rules to its people, what a condition gives once it's answered,
+and that no needless question is said to hold up a decision are only tested.
+
+**Altering and saving.**
+- Altering an answer changes only that answer, and undoing that alteration puts it back.
+- The findings, the answers that hold them up and the screen's two lists are always what would be
+  worked out afresh from the current answers.
+- Once you've stepped into conclusions, the one that's picked for saving is the last on your way.
 - The program's only ways to write are making a folder and saving under a name that's free.
 
-Everything else is only tested: which missing answers hold up a decision, the explanations, undo,
-reloading and the screen. So is the fact that a run finishes.
+What the lists and the explanations say, drawing the screen, the keys and reloading are only tested.
+So is the fact that loading finishes, and that nothing crashes.
+
+## How the rest is tested
+Besides examples, the tests draw rulebooks, and households of one to four people
+(src/samples.tests). A slow model that shares no code with the program says what they should decide
+(src/model.tests). Their saved explanations are read back and checked against it line by line
+(src/audit.tests), and the screen's details have to say the same. Rules that are drawn with circles
+go from their text to their rejection (src/rulebook.tests), and test/run.py types into the built
+program.

@@ -141,4 +141,7 @@ proof fn has_a_way_in(conclusions: Map<Text, Conclusion>, rules: [Rule], circle:
   } {
     any rule in rules { circle.has(rule.head.name) and not leads_into(rule, circle) }
   }
+
+  // `is_founded` is about every group of conclusions, and this is the one that's needed.
+  prove not is_closed(conclusions, circle)
 }

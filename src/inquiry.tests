@@ -1,7 +1,9 @@
 import random
+import ./engine { Truth }
 import ./helpers { atom_of, case_from, case_of, outcome_of }
 import ./model
 import ./samples { Sample }
+import ./terms { Term }
 
 test "an altered answer gives what a household with that answer would, until it's undone" (
   seed: u64,
@@ -50,4 +52,32 @@ test "a reload keeps an altered answer by its name, unless its question has gone
   expect fresh.altered_questions().map(
     question => (fresh.case.questions.items[question].text(), fresh.outcome.answers[question])
   ) == [("x", none), ("near(p, q)", :no)]
+}
+
+// The file doesn't say whether Ada and Ben live together.
+fn sharing_case(mutual: Str) -> Case {
+  case_of(
+    "ask near(A, B) {mutual} decide shares(P) rule shares(P) if near(P, Q) and P != Q",
+    "people ada, ben",
+  )
+}
+
+fn Inquiry.alter_near(edit self, people: List<Text>, answer: Answer) {
+  question = @case.find_question(Term { name: "near", arguments: people }) else panic("it's asked")
+  @alter(question, answer)
+}
+
+fn Inquiry.verdicts(self) -> List<Truth> { @case.decisions.map(fact => @outcome.truth(fact)) }
+
+test "an altered answer still covers both orders when its question stops being mutual" {
+  var inquiry = Inquiry.new(sharing_case("mutual"))
+  inquiry.alter_near(["ben", "ada"], :yes)
+  expect inquiry.reloaded(sharing_case("")).verdicts() == [:yes, :yes]
+}
+
+test "altered answers that disagree decide nothing when their question becomes mutual" {
+  var inquiry = Inquiry.new(sharing_case(""))
+  inquiry.alter_near(["ada", "ben"], :yes)
+  inquiry.alter_near(["ben", "ada"], :no)
+  expect inquiry.reloaded(sharing_case("mutual")).verdicts() == [:open, :open]
 }

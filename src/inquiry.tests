@@ -81,3 +81,61 @@ test "altered answers that disagree decide nothing when their question becomes m
   inquiry.alter_near(["ben", "ada"], :no)
   expect inquiry.reloaded(sharing_case("mutual")).verdicts() == [:open, :open]
 }
+
+// The same few names are asked in every form, or not at all, of changing people and with changing
+// answers. So any two of these are like the files before and after an edit.
+fn draw_version(edit rng: random.Rng) -> Case {
+  var people: List<Text> = ["p", "q", "r"]
+  rng.shuffle(edit people)
+  var rules = "ask x decide a rule a if x"
+  var home: Text = "people {people[rng.below(2)..].join(", ")}"
+  for name in ["j", "k"] {
+    if rng.below(8) == 0 { continue }
+    is_number = rng.below(4) == 0
+    (about, mutual) = match rng.below(7) {
+      0 => ("(A)", "")
+      1..=3 => ("(A, B)", "")
+      else => ("(A, B)", "mutual")
+    }
+
+    rules += " ask {name}{about} {if is_number { "number" } else { "" }} {mutual}"
+    home += " every other {name} = {samples.written(draw_answer(edit rng, is_number))}"
+  }
+
+  case_of(rules, home)
+}
+
+fn draw_answer(edit rng: random.Rng, is_number: Bool) -> Answer? {
+  samples.draw_answer_or_unknown(edit rng, if is_number { "age" } else { "here" })
+}
+
+fn draw_altered(edit rng: random.Rng) -> Inquiry {
+  var inquiry = Inquiry.new(draw_version(edit rng))
+  for _ in 0..rng.below(20) {
+    question = rng.below(inquiry.outcome.answers.size)
+    inquiry.alter(question, draw_answer(edit rng, inquiry.case.is_number(question)))
+  }
+
+  inquiry
+}
+
+test "after a reload, each answer is the one that she gave it, or else the file's" (seed: u64) {
+  var rng = random.new(seed)
+  inquiry = draw_altered(edit rng)
+  edited = draw_version(edit rng)
+  var expected = edited.supplied_answers()
+  for question, term in edited.questions.items {
+    orders = [term, Term { ..term, arguments: term.arguments.reversed() }].filter(
+      order => edited.find_question(order) == question
+    )
+    given = orders
+      .filter_map(order => inquiry.case.find_question(order))
+      .filter(
+        was => inquiry.is_altered(was) and inquiry.case.is_number(was) == edited.is_number(question)
+      )
+      .map(was => inquiry.outcome.answers[was])
+    if given.size > 0 and given[0] == given[given.size - 1] { expected[question] = given[0] }
+  }
+
+  expect inquiry.reloaded(edited).outcome.answers == expected
+}

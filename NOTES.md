@@ -43,5 +43,7 @@
   unless they've been altered.
 - Altered answers are never written to the household's file, and end when the program does. A saved
   explanation lists them.
-- A reload keeps each altered answer whose question is still asked and takes the same kind of answer.
+- A reload keeps each altered answer whose question is still asked and takes the same kind of answer,
+  and names those that it drops. If a question stops being mutual, both orders keep the answer. If
+  it becomes mutual and its orders were altered differently, the household's answer applies.
 - If an explanation's file name is taken, it gets a number, as in pension-ida-2.txt.

@@ -81,16 +81,40 @@ pub fn Inquiry.altered_questions(self) -> List<Size> {
     .filter(question => @is_altered(question))
 }
 
-// Starts again from edited files. It keeps each altered answer whose question is still asked, and
-// still takes that kind of answer.
+// Starts again from edited files, with the altered answers that still apply.
 pub fn Inquiry.reloaded(self, take case: Case) -> Inquiry {
+  answers = @carried_over(@outcome.answers, case)
   var fresh = Inquiry.new(case)
   for question in @altered_questions() {
-    same = fresh.case.find_question(@case.questions.items[question]) else continue
-    if fresh.case.is_number(same) == @case.is_number(question) {
-      fresh.alter(same, @outcome.answers[question])
-    }
+    for same in @case.same_questions(question, fresh.case) { fresh.alter(same, answers[same]) }
   }
 
   fresh
+}
+
+// The edited household's answers, altered as `answers` are. If a question has become mutual and its
+// two orders were altered differently, neither counts.
+fn Inquiry.carried_over(self, answers: [Answer?], edited: Case) -> List<Answer?> {
+  var altered = Map<Size, List<Answer?>>()
+  for question, answer in answers {
+    if answer == @original.answers[question] { continue }
+    for same in @case.same_questions(question, edited) {
+      altered.get_or_insert(same, []).push_unique(answer)
+    }
+  }
+
+  var carried = edited.supplied_answers()
+  for question, given in altered {
+    if given is [answer] { carried[question] = answer }
+  }
+
+  carried
+}
+
+// The altered answers that don't hold any more in `fresh`, which was reloaded from this.
+pub fn Inquiry.dropped_in(self, fresh: Inquiry) -> List<Size> {
+  @altered_questions().filter(question => {
+    @case.same_questions(question, fresh.case)
+      .all(same => fresh.outcome.answers[same] != @outcome.answers[question])
+  })
 }

@@ -72,14 +72,17 @@ fn Inquiry.verdicts(self) -> List<Truth> { @case.decisions.map(fact => @outcome.
 test "an altered answer still covers both orders when its question stops being mutual" {
   var inquiry = Inquiry.new(sharing_case("mutual"))
   inquiry.alter_near(["ben", "ada"], :yes)
-  expect inquiry.reloaded(sharing_case("")).verdicts() == [:yes, :yes]
+  fresh = inquiry.reloaded(sharing_case(""))
+  expect fresh.verdicts() == [:yes, :yes] and inquiry.dropped_in(fresh).is_empty()
 }
 
 test "altered answers that disagree decide nothing when their question becomes mutual" {
   var inquiry = Inquiry.new(sharing_case(""))
   inquiry.alter_near(["ada", "ben"], :yes)
   inquiry.alter_near(["ben", "ada"], :no)
-  expect inquiry.reloaded(sharing_case("mutual")).verdicts() == [:open, :open]
+  fresh = inquiry.reloaded(sharing_case("mutual"))
+  expect fresh.verdicts() == [:open, :open]
+  expect inquiry.dropped_in(fresh) == inquiry.altered_questions()
 }
 
 // The same few names are asked in every form, or not at all, of changing people and with changing

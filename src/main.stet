@@ -9,6 +9,7 @@ import terminal
 import extra/term_ui as ui
 import ./app { App, Notice }
 import ./files { Files }
+import ./inquiry { Inquiry }
 import ./report
 import ./view { Request }
 
@@ -42,12 +43,19 @@ fn carry_out(request: Request, places: Files, edit app: App) -> Text {
     }
     :save_all => "Saved {places.save("all-decisions", report.write(app.inquiry, case.decisions))}"
     :reload => {
-      altered = app.inquiry.altered_questions().size
+      before = app.inquiry
       app.reload(places.load())
-      if altered == 0 { return "Reloaded." }
-      "Reloaded. Answers that differ from the file: {app.inquiry.altered_questions().size}, of {altered} before."
+      reload_notice(before, app.inquiry)
     }
   }
+}
+
+fn reload_notice(before: Inquiry, after: Inquiry) -> Text {
+  altered = before.altered_questions().size
+  if altered == 0 { return "Reloaded." }
+  dropped = before.dropped_in(after).map(question => before.case.questions.items[question].text())
+  ending: Text = if dropped.is_empty() { "" } else { " Dropped: {dropped.join(", ")}." }
+  "Reloaded. Answers that differ from the file: {after.altered_questions().size}, of {altered} before.{ending}"
 }
 
 // Takes over the terminal, runs the view until it ends, and then puts the terminal back.

@@ -173,12 +173,13 @@ fn run_with_edit(rules: Str) -> u8 {
 
 test "r runs the edited rules on the altered answers" {
   expect run_with_edit("ask age(P) number decide pension(P) rule pension(P) if age(P) >= 60") == 0
+  expect not Stdout.out.contains("Dropped")
   expect saved("explanations/all-decisions.txt").contains("pension(ada): approved")
 }
 
 test "r says so when it drops an altered answer" {
   expect run_with_edit("ask age(P) decide pension(P) rule pension(P) if age(P)") == 0
-  expect Stdout.out.contains("0, of 1 before")
+  expect Stdout.out.contains("0, of 1 before. Dropped: age(ada).")
   expect saved("explanations/all-decisions.txt").contains("pension(ada): open")
 }
 

@@ -142,3 +142,12 @@ test "after a reload, each answer is the one that she gave it, or else the file'
 
   expect inquiry.reloaded(edited).outcome.answers == expected
 }
+
+test "undo takes back the last alteration, though she has reloaded since" {
+  case = case_of("ask m number ask n number decide a rule a if m < n", "people p m = 1 n = 2")
+  var inquiry = Inquiry.new(case)
+  for (question, number) in [(0, 5), (1, 6), (0, 7)] { inquiry.alter(question, :number(number)) }
+  var fresh = inquiry.reloaded(case)
+  expect fresh.undo() == 0
+  expect fresh.outcome.answers == [:number(5), :number(6)]
+}

@@ -151,3 +151,18 @@ test "undo takes back the last alteration, though she has reloaded since" {
   expect fresh.undo() == 0
   expect fresh.outcome.answers == [:number(5), :number(6)]
 }
+
+test "after a reload, undo goes back through what she'd have got by reloading sooner" (seed: u64) {
+  var rng = random.new(seed)
+  var inquiry = draw_altered(edit rng)
+  edited = if rng.below(3) == 0 { inquiry.case.value } else { draw_version(edit rng) }
+  var fresh = inquiry.reloaded(edited)
+  while inquiry.undo() is not none {
+    sooner = inquiry.reloaded(edited).outcome.answers
+    differences = List.filled_by(sooner.size, at => sooner[at] != fresh.outcome.answers[at])
+    for _ in 0..differences.count(differs => differs) { _ = fresh.undo() }
+    expect fresh.outcome.answers == sooner
+  }
+
+  expect fresh.undo() is none
+}

@@ -46,4 +46,5 @@
 - A reload keeps each altered answer whose question is still asked and takes the same kind of answer,
   and names those that it drops. If a question stops being mutual, both orders keep the answer. If
   it becomes mutual and its orders were altered differently, the household's answer applies.
+- Undo goes back past a reload, and skips the alterations that make no difference any more.
 - If an explanation's file name is taken, it gets a number, as in pension-ida-2.txt.

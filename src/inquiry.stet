@@ -30,6 +30,10 @@ pub fn Inquiry.new(take case: Case) -> Inquiry {
 fn Inquiry.set_answer(edit self, question: Size, answer: Answer?) {
   var answers = copy @outcome.answers
   answers[question] = answer
+  @set_answers(answers)
+}
+
+fn Inquiry.set_answers(edit self, answers: [Answer?]) {
   outcome = Outcome.new(@case, answers)
   @hold_ups = Frozen.of(HoldUps.new(@case, outcome))
   @outcome = Frozen.of(outcome)
@@ -81,29 +85,38 @@ pub fn Inquiry.altered_questions(self) -> List<Size> {
     .filter(question => @is_altered(question))
 }
 
-// Starts again from edited files, with the altered answers that still apply.
+// Starts again from edited files, with the altered answers that still apply. Each earlier set of
+// answers is carried over too, so that undo goes back the way she came.
 pub fn Inquiry.reloaded(self, take case: Case) -> Inquiry {
-  answers = @carried_over(@outcome.answers, case)
-  var fresh = Inquiry.new(case)
-  for question in @altered_questions() {
-    for same in @case.same_questions(question, fresh.case) { fresh.alter(same, answers[same]) }
+  var fresh = Inquiry.new(case), answers = copy @outcome.answers
+  var later = @carried_over(answers, fresh)
+  if later != fresh.outcome.answers { fresh.set_answers(later) }
+  for alteration in reverse @alterations {
+    answers[alteration.question] = alteration.before
+    earlier = @carried_over(answers, fresh)
+    for question, before in earlier {
+      if before != later[question] { fresh.alterations.push(Alteration { question, before }) }
+    }
+
+    later = earlier
   }
 
+  fresh.alterations.reverse()
   fresh
 }
 
-// The edited household's answers, altered as `answers` are. If a question has become mutual and its
-// two orders were altered differently, neither counts.
-fn Inquiry.carried_over(self, answers: [Answer?], edited: Case) -> List<Answer?> {
+// The answers of `fresh`'s household, altered as `answers` are. If a question has become mutual and
+// its two orders were altered differently, neither counts.
+fn Inquiry.carried_over(self, answers: [Answer?], fresh: Inquiry) -> List<Answer?> {
   var altered = Map<Size, List<Answer?>>()
   for question, answer in answers {
     if answer == @original.answers[question] { continue }
-    for same in @case.same_questions(question, edited) {
+    for same in @case.same_questions(question, fresh.case) {
       altered.get_or_insert(same, []).push_unique(answer)
     }
   }
 
-  var carried = edited.supplied_answers()
+  var carried = copy fresh.original.answers
   for question, given in altered {
     if given is [answer] { carried[question] = answer }
   }

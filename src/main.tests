@@ -187,3 +187,11 @@ test "rules that are rejected at a reload leave the old ones in place" {
   expect run_with_edit("decide a rule a unless a") == 0 and Stdout.out.contains("its own denial")
   expect saved("explanations/all-decisions.txt").contains("pension(ada): refused")
 }
+
+test "a comment doesn't swallow an exception in a file whose lines end with CR" {
+  run_as_written()
+  Fs.write_file("a.rules", "ask x ask y decide a\rrule a if x # but\r  unless y\r")
+  Fs.write_file("a.household", "people ada x = yes y = yes")
+  Stdin.after(1s, "sq")
+  expect main() == 0 and saved("explanations/a.txt").contains("a: refused")
+}

@@ -10,8 +10,14 @@ pub data Files { rules: Path, household: Path, explanations: Path }
 // A message for the analyst.
 pub data Problem { message: Text }
 
+// CR LF comes before CR, so that it ends only one line.
+const other_line_ends = ["\r\n", "\r", "\u{85}", "\u{2028}", "\u{2029}"]
+
+// Every line of the result ends with LF.
 fn read(path: Path) -> Text {
-  io.read_text(path) catch e { fail Problem { message: "{e.unquoted()}" } }
+  var text = io.read_text(path) catch e { fail Problem { message: "{e.unquoted()}" } }
+  for line_end in other_line_ends { text = text.replace(line_end, "\n") }
+  text
 }
 
 fn located(path: Path, mistake: Mistake) -> Problem {

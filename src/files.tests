@@ -35,3 +35,30 @@ test "comments and the way that lines end change no decision, and no line number
   home = with_drawn_line_ends(edit rng, sample.household_text())
   expect explained(loaded(rules, home)) == explained(case_from(sample))
 }
+
+test "a name may have vowel signs and accents, in any script" {
+  run_as_written()
+  name = each("प्रिया", "கண்ணன்", "น้ำ", "Ọláyẹ̀mí")
+  case = loaded("ask x(P) decide a(P) rule a(P) if x(P)", "people {name} x({name}) = yes")
+  expect explained(case).contains("a({name}): approved")
+}
+
+test "a name is the same whether its accents are typed with their letters or after them" {
+  run_as_written()
+  rules = "ask \u{e2}g\u{e9}(P) decide a(P) rule a(P) if a\u{302}ge\u{301}(P)"
+  case = loaded(rules, "people zoe\u{308} \u{e2}ge\u{301}(zo\u{eb}) = yes")
+  expect explained(case).contains("a(zo\u{eb}): approved")
+  expect loaded(rules, "people zoe\u{308}, zo\u{eb}") fails Problem { .. }
+}
+
+test "a variable may begin with any capital" {
+  run_as_written()
+  rules = "ask x(Élève) decide a(Élève) rule a(Élève) if x(Я) and Я != Élève"
+  text = explained(loaded(rules, "people p, q x(p) = yes x(q) = no"))
+  expect text.contains("a(p): refused") and text.contains("a(q): approved")
+}
+
+test "a mark that can't be seen doesn't make a second variable" {
+  run_as_written()
+  expect loaded("ask x(P) decide a(P) rule a(P) if x(P\u{fe0f})", "people p") fails Problem { .. }
+}

@@ -26,6 +26,8 @@
 - A mistake in either file is reported with its line, and the program exits with 1 before the screen
   opens. At a reload, the files that were already loaded stay in use.
 - A line, and so a comment, ends at LF, CR, both, or one of Unicode's line or paragraph separators.
+- A name has letters of any script, with their accents, and digits or `_`. It's the same name however
+  an accent was typed. Only a variable or a person may begin with a capital.
 - Self-denial goes by the names of conclusions, whoever they're about, and even if nothing uses them.
 - A name that's neither asked nor concluded is a mistake, and never a no. So is a rules file that
   decides nothing, and an answer to a question that the rules don't ask.

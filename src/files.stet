@@ -1,5 +1,6 @@
 // All that the program reads and writes.
 import io
+import unicode
 import ./grounding { Case }
 import ./household
 import ./rulebook
@@ -13,11 +14,11 @@ pub data Problem { message: Text }
 // CR LF comes before CR, so that it ends only one line.
 const other_line_ends = ["\r\n", "\r", "\u{85}", "\u{2028}", "\u{2029}"]
 
-// Every line of the result ends with LF.
+// Every line of the result ends with LF, and each accented letter has just one spelling.
 fn read(path: Path) -> Text {
   var text = io.read_text(path) catch e { fail Problem { message: "{e.unquoted()}" } }
   for line_end in other_line_ends { text = text.replace(line_end, "\n") }
-  text
+  unicode.nfc(text)
 }
 
 fn located(path: Path, mistake: Mistake) -> Problem {

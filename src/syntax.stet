@@ -1,4 +1,5 @@
 // Reads the statements of a rules file. Whether they make sense together is for rulebook.stet.
+import unicode
 import ./terms { Mistake, Reader, Term }
 
 // A symbol comes before any that it starts with, since they're tried in this order.
@@ -81,7 +82,9 @@ pub Rule is Shown {
   }
 }
 
-fn is_variable(word: Str) -> Bool { word.get(0) is some('A'..='Z') }
+fn is_variable(word: Str) -> Bool {
+  word.decode_char(0) is some((first, _)) and unicode.is_upper(first)
+}
 
 fn read_term(edit reader: Reader) -> Term {
   line = reader.line()

@@ -16,6 +16,15 @@ pub data Mistake { line: Int, message: Text }
 
 const keywords = ["and", "ask", "decide", "every", "if", "not", "or", "people", "rule", "unless"]
 
+// Accents and vowel signs are marks. One that can't be seen would make two names look the same.
+fn is_in_word(char: Char) -> Bool {
+  if unicode.category(char) is :nonspacing_mark | :spacing_mark {
+    return not unicode.is_default_ignorable(char)
+  }
+
+  unicode.is_letter(char) or char.is_digit() or char == '_'
+}
+
 // Line breaks count as spaces, and a comment runs from # to the end of its line.
 pub type Reader { scanner: Scanner, lines: scan.LineIndex }
 
@@ -49,7 +58,7 @@ pub fn Reader.expected(edit self, wanted: Str) -> Mistake {
 pub fn Reader.peek_word(edit self) -> Text {
   _ = @scanner.skip_to_token()
   var ahead = copy @scanner
-  ahead.eat_chars_while(char => unicode.is_letter(char) or char.is_digit() or char == '_')
+  ahead.eat_chars_while(is_in_word)
 }
 
 pub fn Reader.eat_word(edit self, word: Str) -> Bool { @peek_word() == word and @scanner.eat(word) }

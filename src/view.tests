@@ -216,3 +216,20 @@ test "whatever she presses, on any screen, she sees what follows from the answer
     }
   }
 }
+
+// One rule with `count` conditions, of which the first has this answer and the rest are met.
+fn long_rule_case(count: Size, first_answer: Str) -> Case {
+  terms = List.filled_by(count, at => "meets_requirement_{at}(P)")
+  asks = terms.map(term => "ask {term}").join(" ")
+  answers = List.filled_by(count, at => {
+    "meets_requirement_{at}(p) = {if at == 0 { first_answer } else { "yes" }}"
+  })
+
+  case_of("{asks} decide a(P) rule a(P) if {terms.join(" and ")}", "people p {answers.join(" ")}")
+}
+
+test "the reason for a refusal is on the screen, though its rule is long" {
+  var app = App.new(long_rule_case(16, "no")), session = ui.Session.new((80, 24), theme)
+  session.send_keys(right)
+  expect render(edit session, edit app).text().contains("✗ meets_requirement_0(p)")
+}

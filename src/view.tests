@@ -1,4 +1,5 @@
 // A Session runs the view with no terminal.
+import random
 import ./grounding { Case }
 import ./helpers { case_from, case_of }
 import ./samples { Sample }
@@ -232,4 +233,19 @@ test "the reason for a refusal is on the screen, though its rule is long" {
   var app = App.new(long_rule_case(16, "no")), session = ui.Session.new((80, 24), theme)
   session.send_keys(right)
   expect render(edit session, edit app).text().contains("✗ meets_requirement_0(p)")
+}
+
+test "she can see each condition that she moves to, with its answer, however long the rule" (
+  seed: u64,
+) {
+  var rng = random.new(seed)
+  var app = App.new(long_rule_case(1 + rng.below(40), each("yes", "no", "unknown")))
+  var session = ui.Session.new((60 + rng.below(100), 16 + rng.below(30)), theme)
+  for key in [right, down, down, "\x1b[F"] {
+    session.send_keys(key)
+    frame = render(edit session, edit app)
+    selected = app.details.entries[app.details.selected]
+    expect ui.highlighted_text(frame).contains(selected.text)
+    expect frame.text().contains(selected.note)
+  }
 }

@@ -42,6 +42,8 @@
   cited rules that choice out without a circle.
 - A failed condition is marked "only a circle could support it" just when it was settled in the same
   round as the fact that needs it.
+- A rule that would crowd out its conditions is cut short on the screen. The page of rules and a
+  saved explanation have all of it.
 - The answers page leaves out questions that no rule reads and the household doesn't mention,
   unless they've been altered.
 - Altered answers are never written to the household's file, and end when the program does. A saved

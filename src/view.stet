@@ -12,6 +12,10 @@ pub const theme = ui.Theme { selection: Style {}, inactive_selection: Style {} }
 const bold = Style { bold: true }
 const muted = Style { dim: true }
 
+// A list can't scroll within an entry, so a long rule is cut short. That leaves these rows for its
+// heading, its first condition and that condition's answer.
+const rows_beside_rule = 7
+
 table mark(truth: Truth) -> Str {
   :yes  => "✓"
   :no   => "✗"
@@ -165,27 +169,31 @@ fn details(edit app: App) {
   ui.separator()
   (listing, is_active) = (app.details, not app.trail.is_empty())
   selected = if is_active { listing.selected } else { 0 }
-  ui.component("{subject}", () => {
+  ui.component("{subject}", () => ui.with_size((_, height) => {
     row = ui.list("details", listing.entries.size, selected, takes_focus: is_active, at => {
       entry(
         listing.entries[at],
         Style { reverse: is_active and at == selected },
         is_first: at == 0,
         wraps: true,
+        subheading_rows: max(height - rows_beside_rule, 1),
       )
     })
 
     app.select_detail(row)
-  })
+  }))
 }
 
-fn entry(item: Entry, style: Style, is_first: Bool, wraps: Bool) {
+fn entry(item: Entry, style: Style, is_first: Bool, wraps: Bool, subheading_rows: Size = 1) {
   if not item.heading.is_empty() {
     if not is_first { ui.label("") }
     ui.text(item.heading, style: bold)
   }
 
-  if not item.subheading.is_empty() { ui.text(item.subheading, style: muted) }
+  if not item.subheading.is_empty() {
+    ui.column(height: :at_most(subheading_rows), () => ui.text(item.subheading, style: muted))
+  }
+
   ui.row(style: Style { ..style, color: color(item.truth) }, () => {
     ui.label(if item.truth is some(truth) { mark(truth) } else { "" }, width: :fixed(2))
     if wraps { ui.text(item.text, width: :fill) } else { ui.label(item.text, width: :fill) }

@@ -9,6 +9,16 @@
 - **Is a decision open if every possible answer would give the same result,** as with one rule for
   `age < 18` and another for `age >= 18`? We leave it open and ask for the age, because no single
   chain of rules supports it yet.
+- **May a question be named that can't change the decision?** We name every missing answer in a rule
+  that hasn't failed. With portal.rules, if Dev could only be resident through Ida, her pension is
+  said to wait for whether they're partners, though that could only help her by a circle. Leaving
+  out all such questions would mean searching through combinations of answers, which can be slow.
+- **Should a rule that's very wide be refused?** The spec gives no size, so we set no limit. With ten
+  people, seven variables take about 9 seconds and 1.2 GB, and each one more takes ten times that.
+  Ctrl-C waits for a reload to finish, and running out of memory there would lose the altered answers.
+- **Where should the highlight go when the question that she has just answered leaves the list?** It
+  goes to the first entry. So `y` and then `n` at Ada's allowance alters two different answers, and
+  a slip has to be corrected with `u`. The answered question could stay on the list instead.
 
 ## Rules that must always hold
 1. A missing answer is never treated as no. An approval or a refusal stays the same however the

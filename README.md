@@ -53,7 +53,8 @@ an answer to all the rest of one question, and a line such as `lives_with(tom, s
 an exception to it.
 
 The work grows as the number of people to the power of a rule's variables. Ten people and a rule with
-six variables take about 1.5 seconds and 300 MB to load, so split a wider rule in two.
+six variables take about 1.5 seconds and 300 MB to load, so split a wider rule in two. Nothing stops
+a load that's too large for memory.
 
 ## What's proved
 **Rejecting rules.** These start from the rules as they've been read from the text.
@@ -75,10 +76,11 @@ Reading the text, the messages, and accepting rules that have no such circle are
   only others leaves it open.
 
 Reading the household, applying the rules to its people, what a condition gives once it's answered,
-and that no needless question is said to hold up a decision are only tested.
+and which questions are said to hold up a decision are only tested. Those are the unanswered ones in
+rules that haven't failed, so one of them may make no difference (see NOTES.md).
 
 **Altering and saving.**
-- Altering an answer changes only that answer, and undoing that alteration puts it back.
+- Altering an answer changes only that answer, and an undo straight afterward puts it back.
 - The findings, the answers that hold them up and the screen's two lists are always what would be
   worked out afresh from the current answers.
 - Once you've stepped into conclusions, the one that's picked for saving is the last on your way.
@@ -92,5 +94,5 @@ Besides examples, the tests draw rulebooks, and households of one to four people
 (src/samples.tests). A slow model that shares no code with the program says what they should decide
 (src/model.tests). Their saved explanations are read back and checked against it line by line
 (src/audit.tests), and the screen's details have to say the same. Rules that are drawn with circles
-go from their text to their rejection (src/rulebook.tests), and test/run.py types into the built
-program.
+go from their text to their rejection (src/rulebook.tests). Altered answers are carried between drawn
+versions of the files, and then undone (src/inquiry.tests). test/run.py types into the built program.

@@ -1,18 +1,6 @@
 # Notes
 
 ## Open questions about the spec
-- **Can a person be missing, as an answer can?** We take the household's list of people as a
-  supplied fact. "Nobody lives with Ada" means nobody on that list.
-- **What about rules that only support each other,** such as `a if b` and `b if a` with no other
-  rule for either? Nothing that they conclude could end in a supplied fact, so they're rejected
-  before the run, like rules that depend on their own denial.
-- **Is a decision open if every possible answer would give the same result,** as with one rule for
-  `age < 18` and another for `age >= 18`? We leave it open and ask for the age, because no single
-  chain of rules supports it yet.
-- **May a question be named that can't change the decision?** We name every missing answer in a rule
-  that hasn't failed. With portal.rules, if Dev could only be resident through Ida, her pension is
-  said to wait for whether they're partners, though that could only help her by a circle. Leaving
-  out all such questions would mean searching through combinations of answers, which can be slow.
 - **Should a rule that's very wide be refused?** The spec gives no size, so we set no limit. With ten
   people, seven variables take about 9 seconds and 1.2 GB, and each one more takes ten times that.
   Ctrl-C waits for a reload to finish, and running out of memory there would lose the altered answers.
@@ -33,6 +21,12 @@
 7. Saving an explanation never overwrites my rules, my household or an earlier explanation.
 
 ## Other rules
+- The household's list of people is complete. "Nobody lives with Ada" means nobody on that list.
+- Rules that only support each other, such as `a if b` and `b if a` with no other rule for either,
+  are rejected before the run.
+- A decision stays open even if every possible answer would give the same result, as with one rule
+  for `age < 18` and another for `age >= 18`.
+- Every missing answer in a rule that hasn't failed is named, even one that can't change the decision.
 - A mistake in either file is reported with its line, and the program exits with 1 before the screen
   opens. At a reload, the files that were already loaded stay in use.
 - A line, and so a comment, ends at LF, CR, both, or one of Unicode's line or paragraph separators.

@@ -121,6 +121,22 @@ test "s saves the conclusion that she's at, or the last one on her way to a ques
     .contains("CONCLUSIONS\n\n{name}: {verdict}, see [1]\n\nREASONS")
 }
 
+const example_rules = embed "../examples/portal.rules"
+const example_household = embed "../examples/okafor.household"
+
+test "after no and then yes, she saves an approval with that one answer altered" {
+  run_as_written()
+  Fs.write_file("a.rules", example_rules)
+  Fs.write_file("a.household", example_household)
+  Stdin.after(1s, "\x1b[Cnysq")
+  expect main() == 0
+
+  text = saved("explanations/child_allowance-ada.txt")
+  expect text.lines().filter(line => line.starts_with("What if"))
+    == ["What if: student(cleo) = yes (altered from unknown)"]
+  expect text.contains("child_allowance(ada): approved") and not text.contains("Just answered")
+}
+
 test "s saves nothing at a question that she didn't reach from a conclusion" {
   run_as_written()
   Stdin.after(1s, "2s\rs4sq")

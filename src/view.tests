@@ -249,3 +249,61 @@ test "she can see each condition that she moves to, with its answer, however lon
     expect frame.text().contains(selected.note)
   }
 }
+
+test "yes, no and unknown all go to the question that she's on" {
+  education = "Is cleo in full-time education?"
+  approved = screen_after("{right}y")
+  expect approved.contains("child_allowance(ada): approved") and approved.contains("Just answered")
+  expect highlighted_after("{right}y") == "{education} yes"
+
+  refused = screen_after("{right}yn")
+  expect refused.contains("Set student(cleo) = no.")
+    and refused.contains("child_allowance(ada): refused")
+  expect highlighted_after("{right}yn") == "{education} no"
+
+  open = screen_after("{right}yn?")
+  expect open.contains("Set student(cleo) = unknown.")
+    and open.contains("child_allowance(ada): open")
+  expect open.contains("Held up by 1 missing answer") and not open.contains("Just answered")
+  expect highlighted_after("{right}yn?") == "? {education}"
+}
+
+test "she stays on a number while she tries several, and undoes one" {
+  four = "{to_ida_pension}{right}=4\r"
+  expect screen_after(four).contains("pension(ida): refused")
+
+  five = screen_after("{four}=5\r")
+  expect five.contains("pension(ida): open") and five.contains("Held up by 1 missing answer")
+  expect five.contains("? Does ida live in a care home?")
+
+  undone = screen_after("{four}=5\ru")
+  expect undone.contains("Back to years_here(ida) = 4.")
+    and undone.contains("pension(ida): refused")
+
+  six = screen_after("{four}=5\ru=6\r")
+  expect six.contains("Set years_here(ida) = 6.") and six.contains("pension(ida): open")
+}
+
+test "Left brings her back to the question that she stepped into and answered" {
+  back = "{right}{right}y{left}"
+  expect highlighted_after(back) == "Is cleo in full-time education? yes"
+  expect screen_after("{back}n").contains("Set student(cleo) = no.")
+  expect screen_after("{back}ny").contains("✓ parent_of(ada, cleo)")
+}
+
+// She's on the answers page at b, which is only listed there because she altered it to yes.
+fn at_unread_answer(edit session: ui.Session) -> App {
+  var app = App.new(case_of("ask a ask b decide g rule g if a and b", "people ann"))
+  session.send_keys("2{down}y")
+  _ = render(edit session, edit app)
+  app.reload(case_of("ask a ask b decide g rule g if a", "people ann"))
+  app
+}
+
+test "she stays on an answer that leaves the answers page" {
+  var session = ui.Session.new((80, 24), theme)
+  var app = at_unread_answer(edit session)
+  session.send_keys("?y")
+  expect render(edit session, edit app).text().contains("0 approved 0 refused 1 open")
+  expect app.inquiry.outcome.answers == [none, :yes]
+}

@@ -53,6 +53,21 @@ pub type App {
   // Neither list is left over from an earlier answer, page or subject.
   claim @rows.entries.value == @page.rows(@inquiry)
   claim @details.entries.value == details_at(@inquiry, @rows, @trail)
+  // A question stays highlighted until she moves or reloads, so her next key alters the same one.
+  claim every pub method except [
+    select_row,
+    select_detail,
+    turn_to,
+    next_group,
+    previous_group,
+    step_in,
+    step_out,
+    reload,
+  ] {
+    if highlighted_at(old @rows, old @trail, old @details) is some(:question(question)) {
+      highlighted_at(@rows, @trail, @details) == Subject.question(question)
+    }
+  }
 
 pub fn App.new(take case: Case) -> App {
   inquiry = Inquiry.new(case)
@@ -109,8 +124,10 @@ pub fn App.select_detail(edit self, row: Size) {
 }
 
 // The subject of the entry that's highlighted.
-pub fn App.highlighted(self) -> Subject? {
-  if @trail.is_empty() { @rows.subject() } else { @details.subject() }
+pub fn App.highlighted(self) -> Subject? { highlighted_at(@rows, @trail, @details) }
+
+fn highlighted_at(rows: Listing, trail: [Subject], details: Listing) -> Subject? {
+  if trail.is_empty() { rows.subject() } else { details.subject() }
 }
 
 pub fn App.step_in(edit self) {
@@ -120,6 +137,10 @@ pub fn App.step_in(edit self) {
 }
 
 pub fn App.step_out(edit self) {
+  claim if (old @trail).last() is some(:question(question)) {
+    @highlighted() == Subject.question(question)
+  }
+
   left = @trail.pop() else return
   @details = Listing.new(details_at(@inquiry, @rows, @trail), left)
 }

@@ -307,3 +307,35 @@ test "she stays on an answer that leaves the answers page" {
   expect render(edit session, edit app).text().contains("0 approved 0 refused 1 open")
   expect app.inquiry.outcome.answers == [none, :yes]
 }
+
+test "a highlighted question stays highlighted and in view, whatever she alters or undoes" (
+  seed: u64,
+) {
+  moves = ["1", "2", "3", "]", "\x1b[F", down, down, right, right, left]
+  changes = ["y", "n", "?", "=0\r", "=2\r", "u"]
+  sample = Sample.new(seed)
+  var rng = random.new(seed), app = App.new(case_from(sample))
+  var session = ui.Session.new((80 + rng.below(20), 20 + rng.below(10)), theme)
+  for _ in 0..40 {
+    // Under other rules, some answers are only listed for as long as they're altered.
+    if rng.below(10) == 0 {
+      other = Sample.new(u64(rng.below(1000)))
+      app.reload(case_from(Sample { ..other, people: sample.people, lines: [] }))
+    }
+
+    (before, is_change) = (app.highlighted(), rng.below(2) == 0)
+    keys = if is_change { changes[..] } else { moves[..] }
+    var key = keys[rng.below(keys.size)]
+    is_number = app.question() is some(question) and app.inquiry.case.is_number(question)
+    if key.starts_with("=") and not is_number { key = "u" }
+    session.send_keys(key)
+    frame = render(edit session, edit app)
+    if is_change and before is some(:question(question)) {
+      expect app.highlighted() == before
+
+      shown = ui.highlighted_text(frame)
+      people = app.inquiry.case.questions.items[question].arguments
+      expect not shown.is_blank() and people.all(person => shown.contains(person))
+    }
+  }
+}

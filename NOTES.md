@@ -4,9 +4,6 @@
 - **Should a rule that's very wide be refused?** The spec gives no size, so we set no limit. With ten
   people, seven variables take about 9 seconds and 1.2 GB, and each one more takes ten times that.
   Ctrl-C waits for a reload to finish, and running out of memory there would lose the altered answers.
-- **Where should the highlight go when the question that she has just answered leaves the list?** It
-  goes to the first entry. So `y` and then `n` at Ada's allowance alters two different answers, and
-  a slip has to be corrected with `u`. The answered question could stay on the list instead.
 
 ## Rules that must always hold
 1. A missing answer is never treated as no. An approval or a refusal stays the same however the
@@ -16,9 +13,10 @@
 4. Rules that depend on their own denial are rejected before the run starts.
 5. An open decision names the missing answers that hold it up. Giving them all settles it, and
    giving only others doesn't.
-6. After I alter an answer, what I see and save is what I'd get by loading a household with that
-   answer.
+6. After I alter an answer, the verdicts, reasons and missing answers that I see and save are what
+   I'd get by loading a household with that answer.
 7. Saving an explanation never overwrites my rules, my household or an earlier explanation.
+8. Altering an answer or undoing never moves the highlight off the question that it's on.
 
 ## Other rules
 - The household's list of people is complete. "Nobody lives with Ada" means nobody on that list.
@@ -48,6 +46,10 @@
   round as the fact that needs it.
 - A rule that would crowd out its conditions is cut short on the screen. The page of rules and a
   saved explanation have all of it.
+- A list has at most one "Just answered" entry, at its top, with no mark or color. It goes when the
+  list has the question again, or the highlight moves to another entry.
+- The answers page keeps that entry over a reload or a visit to another page. If it's a reload that
+  takes the highlighted question off that page, the highlight goes to the first row.
 - The answers page leaves out questions that no rule reads and the household doesn't mention,
   unless they've been altered.
 - Altered answers are never written to the household's file, and end when the program does. A saved

@@ -23,6 +23,9 @@ rejected, use examples/self-denial.rules.
 | `r` | Reloads both files, after you've edited them |
 | `q` | Quits |
 
+The highlight stays on a question while you alter it or undo, and Left brings you back to it. If its
+list no longer has it, it's shown under "Just answered". That only marks your place, and isn't saved.
+
 ## Rules
 
     ask age(P) number "How old is {P}?"     # a whole number, with optional wording
@@ -81,13 +84,16 @@ rules that haven't failed, so one of them may make no difference (see NOTES.md).
 
 **Altering and saving.**
 - Altering an answer changes only that answer, and an undo straight afterward puts it back.
-- The findings, the answers that hold them up and the screen's two lists are always what would be
-  worked out afresh from the current answers.
+- The findings, the answers that hold them up and the screen's two lists, apart from "Just answered",
+  are always what would be worked out afresh from the current answers.
+- Altering an answer or undoing leaves a selected question selected, and returning from a question
+  selects it. A list never has a question both as "Just answered" and among its other entries.
 - Once you've stepped into conclusions, the one that's picked for saving is the last on your way.
 - The program's only ways to write are making a folder and saving under a name that's free.
 
 What the lists and the explanations say, drawing the screen, the keys and reloading are only tested.
-So is the fact that loading finishes, and that nothing crashes.
+So is the fact that the selected question is highlighted and in view, that loading finishes, and that
+nothing crashes.
 
 ## How the rest is tested
 Besides examples, the tests draw rulebooks, and households of one to four people

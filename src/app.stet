@@ -22,15 +22,34 @@ fn Page.rows(self, inquiry: Inquiry) -> List<Entry> {
   }
 }
 
-pub type Listing { pub readonly entries: Frozen<List<Entry>>, pub readonly selected: Size }
+pub type Listing {
+  pub readonly entries: Frozen<List<Entry>>,
+  // The question that she's on, if the entries don't have it. It stands before them until she
+  // moves.
+  pub readonly just_answered: Size? = none,
+  // Her position, which is 0 while she's on `just_answered`.
+  pub readonly selected: Size = 0,
+}
+  claim if @just_answered is some(question) {
+    @selected == 0 and every entry in @entries.value { entry.subject != Subject.question(question) }
+  }
 
-// It selects `wanted` if that's listed, and otherwise the first entry.
+// It selects `wanted` if that's listed or is a question, and otherwise the first entry.
 fn Listing.new(take listed: List<Entry>, wanted: Subject?) -> Listing {
-  selected = listed.find_where(entry => entry.subject == wanted and wanted is not none) else 0
-  Listing { entries: Frozen.of(listed), selected }
+  found = listed.find_where(entry => entry.subject == wanted and wanted is not none)
+  if found is none and wanted is some(:question(question)) {
+    return Listing { entries: Frozen.of(listed), just_answered: question }
+  }
+
+  Listing { entries: Frozen.of(listed), selected: found else 0 }
 }
 
-fn Listing.subject(self) -> Subject? { (try @entries.get(@selected)).subject }
+fn Listing.subject(self) -> Subject? {
+  if @just_answered is some(question) { return :question(question) }
+  (try @entries.get(@selected)).subject
+}
+
+fn Listing.select(edit self, entry: Size) { (@just_answered, @selected) = (none, entry) }
 
 // What came of her last action.
 pub data Notice { text: Text, is_problem: Bool = false }
@@ -53,6 +72,10 @@ pub type App {
   // Neither list is left over from an earlier answer, page or subject.
   claim @rows.entries.value == @page.rows(@inquiry)
   claim @details.entries.value == details_at(@inquiry, @rows, @trail)
+  // If she stepped in from a question's row, that row is there to come back to.
+  claim if @trail.first() is some(:question(question)) {
+    @rows.subject() == Subject.question(question)
+  }
   // A question stays highlighted until she moves or reloads, so her next key alters the same one.
   claim every pub method except [
     select_row,
@@ -89,9 +112,15 @@ fn details_at(inquiry: Inquiry, rows: Listing, trail: [Subject]) -> List<Entry> 
   if subject_at(rows, trail) is some(subject) { entries.details(inquiry, subject) } else { [] }
 }
 
+// While she's among the rows, she has no place in the details to keep.
+fn details_on(inquiry: Inquiry, rows: Listing, trail: [Subject], place: Subject?) -> Listing {
+  Listing.new(details_at(inquiry, rows, trail), if trail.is_empty() { none } else { place })
+}
+
 pub fn App.select_row(edit self, row: Size) {
-  if row == @rows.selected or not @trail.is_empty() { return }
-  @rows.selected = row
+  is_there = row == @rows.selected and @rows.just_answered is none
+  if is_there or not @trail.is_empty() { return }
+  @rows.select(row)
   @details = Listing.new(details_at(@inquiry, @rows, @trail), none)
 }
 
@@ -105,7 +134,7 @@ pub fn App.turn_to(edit self, page: Page) {
 
 // On the page of rounds, each group is a round.
 pub fn App.next_group(edit self) {
-  from = @rows.selected + 1
+  from = if @rows.just_answered is none { @rows.selected + 1 } else { 0 }
   if from > @rows.entries.size { return }
   if @rows.entries[from..].find_where(entry => not entry.heading.is_empty()) is some(offset) {
     @select_row(from + offset)
@@ -120,7 +149,7 @@ pub fn App.previous_group(edit self) {
 }
 
 pub fn App.select_detail(edit self, row: Size) {
-  if not @trail.is_empty() { @details.selected = row }
+  if not @trail.is_empty() { @details.select(row) }
 }
 
 // The subject of the entry that's highlighted.
@@ -142,7 +171,7 @@ pub fn App.step_out(edit self) {
   }
 
   left = @trail.pop() else return
-  @details = Listing.new(details_at(@inquiry, @rows, @trail), left)
+  @details = details_on(@inquiry, @rows, @trail, left)
 }
 
 // The conclusion that's being explained, or the one from which she stepped to a question.
@@ -204,7 +233,11 @@ pub fn App.reload(edit self, take case: Case) {
     none => none
   }
 
+  was_listed = @rows.just_answered is none
   self = App.showing(fresh, @page, same_row)
+
+  // If it's the edit that took her question off the list, she hasn't just answered it.
+  if was_listed and @rows.just_answered is not none { @select_row(0) }
 }
 
 // Moves on to altered answers, and keeps her place in both lists.
@@ -224,5 +257,5 @@ fn App.show_change(edit self, verb: Str, question: Size, take altered: Inquiry) 
   @notice = Notice { text: "{verb} {case.questions.items[question]} = {answer}. {effect}" }
   @inquiry = altered
   @rows = Listing.new(@page.rows(@inquiry), @rows.subject())
-  @details = Listing.new(details_at(@inquiry, @rows, @trail), @details.subject())
+  @details = details_on(@inquiry, @rows, @trail, @details.subject())
 }

@@ -110,6 +110,21 @@ pub fn rounds(inquiry: Inquiry) -> List<Entry> {
   entries
 }
 
+// Marks her place at a question that has left its list. It has no truth, so that it doesn't look
+// like a reason or a missing answer.
+pub fn just_answered(inquiry: Inquiry, question: Size, is_worded: Bool) -> Entry {
+  Entry {
+    heading: "Just answered",
+    text: if is_worded {
+      explain.wording(inquiry.case, question)
+    } else {
+      name(inquiry, :question(question))
+    },
+    value: household.answer_text(inquiry.outcome.answers[question]),
+    subject: :question(question),
+  }
+}
+
 // What stands above a subject's details.
 pub fn summary(inquiry: Inquiry, subject: Subject) -> Entry {
   (case, outcome) = (inquiry.case, inquiry.outcome)

@@ -1,7 +1,7 @@
 // What the screen shows, and what each key does.
 import extra/term_ui as ui
 import extra/tui { Style }
-import ./app { App, Page }
+import ./app { App, Listing, Page }
 import ./engine { Truth }
 import ./entries { Entry }
 import ./explain
@@ -141,21 +141,45 @@ fn number_dialog(edit app: App) {
   })
 }
 
-fn rows(edit app: App) {
-  (listing, is_active) = (app.rows, app.trail.is_empty())
+// Draws the entries, below any `placeholder`. Returns the one that she's on, or none if she's on
+// the placeholder.
+fn entry_list(
+  name: Str,
+  listing: Listing,
+  placeholder: Entry?,
+  is_active: Bool,
+  draw: fn(Entry, Size),
+) -> Size? {
+  first = if placeholder is none { 0 } else { 1 }
   row = ui.list(
-    app.page.name,
-    listing.entries.size,
+    name,
+    first + listing.entries.size,
     listing.selected,
     takes_focus: is_active,
     at => {
-      is_selected = at == listing.selected
-      style = Style { reverse: is_selected and is_active, underline: is_selected and not is_active }
-      entry(listing.entries[at], style, is_first: at == 0, wraps: false)
+      if at == 0 and placeholder is some(item) {
+        draw(item, at)
+      } else {
+        draw(listing.entries[at - first], at)
+      }
     },
   )
 
-  app.select_row(row)
+  Size.of(row - first)
+}
+
+fn rows(edit app: App) {
+  (listing, is_active) = (app.rows, app.trail.is_empty())
+  placeholder = listing.just_answered.map(
+    question => entries.just_answered(app.inquiry, question, is_worded: false)
+  )
+  chosen = entry_list(app.page.name, listing, placeholder, is_active, (item, at) => {
+    is_selected = at == listing.selected
+    style = Style { reverse: is_selected and is_active, underline: is_selected and not is_active }
+    entry(item, style, is_first: at == 0, wraps: false)
+  })
+
+  if chosen is some(row) { app.select_row(row) }
 }
 
 fn details(edit app: App) {
@@ -168,19 +192,21 @@ fn details(edit app: App) {
   entry(entries.summary(app.inquiry, subject), bold, is_first: true, wraps: true)
   ui.separator()
   (listing, is_active) = (app.details, not app.trail.is_empty())
-  selected = if is_active { listing.selected } else { 0 }
+  placeholder = listing.just_answered.map(
+    question => entries.just_answered(app.inquiry, question, is_worded: true)
+  )
   ui.component("{subject}", () => ui.with_size((_, height) => {
-    row = ui.list("details", listing.entries.size, selected, takes_focus: is_active, at => {
+    chosen = entry_list("details", listing, placeholder, is_active, (item, at) => {
       entry(
-        listing.entries[at],
-        Style { reverse: is_active and at == selected },
+        item,
+        Style { reverse: is_active and at == listing.selected },
         is_first: at == 0,
         wraps: true,
         subheading_rows: max(height - rows_beside_rule, 1),
       )
     })
 
-    app.select_detail(row)
+    if chosen is some(row) { app.select_detail(row) }
   }))
 }
 

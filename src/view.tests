@@ -13,6 +13,7 @@ fn render(edit session: ui.Session, edit app: App) -> tui.Frame {
   session.render((edit provider) => with ui.View = edit provider { _ = show(edit app) })
 }
 
+const up = "\x1b[A"
 const down = "\x1b[B"
 const right = "\x1b[C"
 const left = "\x1b[D"
@@ -308,6 +309,49 @@ test "she stays on an answer that leaves the answers page" {
   expect app.inquiry.outcome.answers == [none, :yes]
 }
 
+// The screen and its highlight, once she has pressed these keys at that answer.
+fn after_unread_answer(keys: Str) -> (Text, Text) {
+  var session = ui.Session.new((80, 24), theme)
+  var app = at_unread_answer(edit session)
+  session.send_keys(keys)
+  frame = render(edit session, edit app)
+  (frame.text(), ui.highlighted_text(frame).words().list().join(" "))
+}
+
+test "the answers page marks her place after an undo, a step or a visit to another page" {
+  keys = each("?", "u", "{right}?{left}", "?{right}{left}", "?12", "1u2", "?[", "?{up}")
+  (screen, highlight) = after_unread_answer(keys)
+  expect screen.count("Just answered") == 1 and highlight == "b unknown"
+}
+
+test "the mark leaves the answers page when she moves on, or the answer is listed again" {
+  (keys, expected) = each((down, "? a"), ("]", "? a"), ("n", "the household no"))
+  (screen, highlight) = after_unread_answer("?{keys}")
+  expect not screen.contains("Just answered") and highlight == expected
+}
+
+test "a reload keeps the mark, but doesn't make one" {
+  var session = ui.Session.new((80, 24), theme)
+  var app = at_unread_answer(edit session)
+  (keys, is_marked) = each(("?", true), ("?{down}", false))
+  session.send_keys(keys)
+  _ = render(edit session, edit app)
+  app.reload(case_of("ask c ask a ask b decide g rule g if c", "people ann"))
+
+  frame = render(edit session, edit app)
+  expect frame.text().contains("Just answered") == is_marked
+  expect ui.highlighted_text(frame).words().list().join(" ")
+    == if is_marked { "b unknown" } else { "? c" }
+}
+
+test "the details mark her place only while she's on it" {
+  expect highlighted_after("{right}y{down}") == "✓ parent_of(ada, cleo)"
+  expect highlighted_after("{right}y{right}{left}") == "Is cleo in full-time education? yes"
+
+  keys = each("y{down}", "y{left}", "y?{left}u", "y{right}", "yu")
+  expect not screen_after("{right}{keys}").contains("Just answered")
+}
+
 test "a highlighted question stays highlighted and in view, whatever she alters or undoes" (
   seed: u64,
 ) {
@@ -336,6 +380,12 @@ test "a highlighted question stays highlighted and in view, whatever she alters 
       shown = ui.highlighted_text(frame)
       people = app.inquiry.case.questions.items[question].arguments
       expect not shown.is_blank() and people.all(person => shown.contains(person))
+
+      listing = if app.trail.is_empty() { app.rows } else { app.details }
+      if listing.entries.all(entry => entry.subject != before) {
+        expect frame.text().contains("Just answered")
+        expect shown.words().has(samples.written(app.inquiry.outcome.answers[question]))
+      }
     }
   }
 }

@@ -204,6 +204,27 @@ test "rules that are rejected at a reload leave the old ones in place" {
   expect saved("explanations/all-decisions.txt").contains("pension(ada): refused")
 }
 
+test "a reload that's too large is refused, and keeps her altered answer and its undo" {
+  run_as_written()
+  rules = "ask s(P)\ndecide g(P)\nrule g(A) if s(A)"
+  Fs.write_file("a.rules", rules)
+  Fs.write_file("a.household", "people a, b, c, d, e, f, g, h, i, j")
+  Stdin.after(1s, "\ry")
+  Stdin.after(3s, "r")
+  Stdin.after(4s, "susq")
+  (code, _) = tasks.all(
+    () => main(),
+    () => {
+      _ = tasks.sleep(2s)
+      Fs.write_file("a.rules", "{rules}\nrule w(A, A, A, A, A, A, A) if s(A)")
+    },
+  )
+
+  expect code == 0 and Stdout.out.contains("a.rules:4: 7 places and 10 people")
+  expect saved("explanations/g-a.txt").contains("g(a): approved")
+  expect saved("explanations/g-a-2.txt").contains("g(a): open")
+}
+
 test "a comment doesn't swallow an exception in a file whose lines end with CR" {
   run_as_written()
   Fs.write_file("a.rules", "ask x ask y decide a\rrule a if x # but\r  unless y\r")

@@ -3,6 +3,7 @@
 import fcntl
 import os
 import pty
+import string
 import struct
 import subprocess
 import termios
@@ -47,6 +48,25 @@ def test_self_denial():
     assert result.returncode == 1 and "`pension` depends on its own denial" in result.stderr
 
 
+def write_ten_people():
+    Path("ten.household").write_text("people " + ", ".join(f"p{n}" for n in range(10)))
+
+
+def write_wide_rule(variables):
+    conditions = " and ".join(f"s({name})" for name in string.ascii_uppercase[:variables])
+    Path("wide.rules").write_text(f"ask s(P)\ndecide g(P)\nrule g(A) if {conditions}")
+
+
+def test_too_wide(variables):
+    write_ten_people()
+    write_wide_rule(variables)
+    command = [os.environ["PROGRAM"], "wide.rules", "ten.household"]
+    result = subprocess.run(command, capture_output=True, text=True, timeout=1)
+    assert result.returncode == 1
+    for part in ["wide.rules:3:", "10 people", f"{variables} variables", "2,000,000"]:
+        assert part in result.stderr
+
+
 def test_large(people=40, links=2000):
     """A line of descent through everybody, and then a long chain of exceptions."""
     rules = [
@@ -73,4 +93,6 @@ def test_large(people=40, links=2000):
 
 test_example()
 test_self_denial()
+test_too_wide(7)
+test_too_wide(25)
 test_large()

@@ -6,6 +6,7 @@ import ./household { Answer, Household }
 import ./rulebook { Conclusion, Rulebook }
 import ./syntax { Clause, Rule }
 import ./terms { Mistake, Term }
+import ./workload
 
 // One of a conclusion's rules, with the `choice`th way of choosing people for its variables.
 pub data Application { rule: Size, choice: Size }
@@ -126,6 +127,10 @@ fn Builder.condition(edit self, clause: Clause, casting: Casting) -> Condition? 
 
 // A Mistake from here is in the rules.
 pub fn Case.new(book: Rulebook, home: Household) -> Case {
+  // Just the files that are over the limit are refused, and before anyone is chosen for anything.
+  claim fails == (workload.total(book, home.people.size) > 2_000_000)
+  claim if fails { choose never called }
+
   var builder = Builder { book, people: home.people }
   builder.number_terms()
   var facts = builder.facts.items.map(term => engine.Fact {

@@ -1,9 +1,7 @@
 # Notes
 
 ## Open questions about the spec
-- **Should a rule that's very wide be refused?** The spec gives no size, so we set no limit. With ten
-  people, seven variables take about 9 seconds and 1.2 GB, and each one more takes ten times that.
-  Ctrl-C waits for a reload to finish, and running out of memory there would lose the altered answers.
+None.
 
 ## Rules that must always hold
 1. A missing answer is never treated as no. An approval or a refusal stays the same however the
@@ -17,6 +15,8 @@
    I'd get by loading a household with that answer.
 7. Saving an explanation never overwrites my rules, my household or an earlier explanation.
 8. Altering an answer or undoing never moves the highlight off the question that it's on.
+9. Files over the limit in README.md are refused before the rules are applied to anyone, and a refused
+   reload loses none of my altered answers or my undo history.
 
 ## Other rules
 - The household's list of people is complete. "Nobody lives with Ada" means nobody on that list.
@@ -27,7 +27,10 @@
 - Every missing answer in a rule that hasn't failed is named, even one that can't change the decision.
 - A mistake in either file is reported with its line, and the program exits with 1 before the screen
   opens. At a reload, the files that were already loaded stay in use.
-- A line, and so a comment, ends at LF, CR, both, or one of Unicode's line or paragraph separators.
+- Files over the limit are reported at the ask or rule that counts most, or the earliest of those,
+  with its number of variables or places, the number of people and the limit. Any other mistake in
+  either file is reported first.
+, ends at LF, CR, both, or one of Unicode's line or paragraph separators.
 - A name has letters of any script, with their accents, and digits or `_`. It's the same name however
   an accent was typed. Only a variable or a person may begin with a capital.
 - Self-denial goes by the names of conclusions, whoever they're about, and even if nothing uses them.

@@ -55,9 +55,14 @@ An answer that isn't there is unknown, so Ida's grant is held up by Tom's age. `
 an answer to all the rest of one question, and a line such as `lives_with(tom, sam) = unknown` makes
 an exception to it.
 
-The work grows as the number of people to the power of a rule's variables. Ten people and a rule with
-six variables take about 1.5 seconds and 300 MB to load, so split a wider rule in two. Nothing stops
-a load that's too large for memory.
+## The limit
+Each `ask` counts as the number of people to the power of its places. Each rule counts as the number
+of people to the power of its different variables, or of its head's places if there are more of those.
+`mutual` and `!=` take nothing off. If these add up to more than **2,000,000**, that's a mistake in the
+rules file, and the message names the line that counts most.
+
+So with ten people a rule may have six variables, and a wider one has to be split in two. Files near
+the limit can still take several seconds and a gigabyte or two, or more if their rules are long.
 
 ## What's proved
 **Rejecting rules.** These start from the rules as they've been read from the text.
@@ -65,6 +70,11 @@ a load that's too large for memory.
 - Nor are they if every rule for some group of conclusions leads back into that group.
 
 Reading the text, the messages, and accepting rules that have no such circle are only tested.
+
+**The limit.** Once both files have been read without a mistake, they're refused if they count for
+more than 2,000,000, and only then. That happens before any people are chosen for an ask or a rule.
+
+Finding a rule's variables, the message and its line, and what a refused reload keeps are only tested.
 
 **Deciding.** These start from the rules once they've been applied to the people.
 - A condition on a missing answer is open. However the missing answers are filled in, no approval or

@@ -59,11 +59,6 @@ fn Casting.allows(self, rule: Rule) -> Bool {
   )
 }
 
-fn choice_count(people: [Text], places: Size, line: Int) -> Int {
-  people.size.checked_pow(places)
-    else fail Mistake { line, message: "there are too many ways to choose people for this" }
-}
-
 // Reads `choice` as a number with a digit for each place, and a person for each digit.
 fn choose(people: [Text], places: Size, choice: Size) -> List<Text> {
   List.filled_by(
@@ -83,13 +78,13 @@ type Builder {
 fn Builder.number_terms(edit self) {
   for _, ask in @book.asks {
     arity = ask.term.arguments.size
-    for choice in 0..choice_count(@people, arity, ask.line) {
+    for choice in 0..@people.size.pow(arity) {
       _ = @questions.add(ask.question_for(choose(@people, arity, choice)))
     }
   }
 
   for name, conclusion in @book.conclusions {
-    for choice in 0..choice_count(@people, conclusion.arity, conclusion.rules[0].line) {
+    for choice in 0..@people.size.pow(conclusion.arity) {
       _ = @facts.add(Term { name, arguments: choose(@people, conclusion.arity, choice) })
     }
   }
@@ -131,6 +126,7 @@ pub fn Case.new(book: Rulebook, home: Household) -> Case {
   claim fails == (workload.total(book, home.people.size) > 2_000_000)
   claim if fails { choose never called }
 
+  workload.check(book, home.people.size)
   var builder = Builder { book, people: home.people }
   builder.number_terms()
   var facts = builder.facts.items.map(term => engine.Fact {
@@ -142,7 +138,7 @@ pub fn Case.new(book: Rulebook, home: Household) -> Case {
   for _, conclusion in book.conclusions {
     for at, rule in conclusion.rules {
       variables = rule.variables()
-      for choice in 0..choice_count(home.people, variables.size, rule.line) {
+      for choice in 0..home.people.size.pow(variables.size) {
         casting = Casting.new(variables, home.people, choice)
         if not casting.allows(rule) { continue }
         head = builder.fact(casting.term(rule.head))

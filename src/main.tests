@@ -75,7 +75,9 @@ test "a rule that's too wide for the household is a mistake in the rules" {
   )
   Fs.write_file("a.household", "people ada, bo")
   expect main() == 1
-  expect Log.lines == ["eligibility: a.rules:2: there are too many ways to choose people for this"]
+  expect Log.lines == [
+    "eligibility: a.rules:2: 64 places and 2 people make this the largest part of a load that's over the limit of 2,000,000 choices of people",
+  ]
 }
 
 test "a missing household isn't taken as an empty one" {

@@ -48,8 +48,9 @@ def test_self_denial():
     assert result.returncode == 1 and "`pension` depends on its own denial" in result.stderr
 
 
-def write_ten_people():
-    Path("ten.household").write_text("people " + ", ".join(f"p{n}" for n in range(10)))
+def write_household(people, answers=""):
+    names = ", ".join(f"p{n}" for n in range(people))
+    Path("wide.household").write_text(f"people {names}\n{answers}")
 
 
 def write_wide_rule(variables):
@@ -58,13 +59,24 @@ def write_wide_rule(variables):
 
 
 def test_too_wide(variables):
-    write_ten_people()
+    write_household(10)
     write_wide_rule(variables)
-    command = [os.environ["PROGRAM"], "wide.rules", "ten.household"]
+    command = [os.environ["PROGRAM"], "wide.rules", "wide.household"]
     result = subprocess.run(command, capture_output=True, text=True, timeout=1)
     assert result.returncode == 1
     for part in ["wide.rules:3:", "10 people", f"{variables} variables", "2,000,000"]:
         assert part in result.stderr
+
+
+def test_at_the_limit():
+    write_household(10, "every other s = yes")
+    write_wide_rule(6)
+    assert "g(p0): refused" in run("wide.rules", "wide.household", b"\rn", "six")
+
+    write_household(10, "every other w = yes")
+    term = "w(A, B, C, D, E, F)"
+    Path("limit.rules").write_text(f"ask {term}\ndecide g(P)\nrule g(A) if {term}")
+    assert "g(p0): approved" in run("limit.rules", "wide.household", b"\rn", "limit")
 
 
 def test_large(people=40, links=2000):
@@ -95,4 +107,5 @@ test_example()
 test_self_denial()
 test_too_wide(7)
 test_too_wide(25)
+test_at_the_limit()
 test_large()

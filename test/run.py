@@ -58,13 +58,13 @@ def write_wide_rule(variables):
     Path("wide.rules").write_text(f"ask s(P)\ndecide g(P)\nrule g(A) if {conditions}")
 
 
-def test_too_wide(variables):
-    write_household(10)
+def test_too_wide(people, variables):
+    write_household(people, "\n".join(f"s(p{n}) = yes" for n in range(people)))
     write_wide_rule(variables)
     command = [os.environ["PROGRAM"], "wide.rules", "wide.household"]
     result = subprocess.run(command, capture_output=True, text=True, timeout=1)
     assert result.returncode == 1
-    for part in ["wide.rules:3:", "10 people", f"{variables} variables", "2,000,000"]:
+    for part in ["wide.rules:3:", f"{people:,} people", f"{variables} variables", "2,000,000"]:
         assert part in result.stderr
 
 
@@ -105,7 +105,8 @@ def test_large(people=40, links=2000):
 
 test_example()
 test_self_denial()
-test_too_wide(7)
-test_too_wide(25)
+test_too_wide(people=10, variables=7)
+test_too_wide(people=10, variables=25)
+test_too_wide(people=50_000, variables=2)
 test_at_the_limit()
 test_large()

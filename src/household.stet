@@ -35,10 +35,13 @@ pub fn parse(text: Str, book: Rulebook) -> Household {
   people_line = reader.line()
   if not reader.eat_word("people") { fail reader.expected("`people` and their names") }
   var household = Household { people: reader.names("a person's name"), people_line }
-  for at, person in household.people {
-    if household.people[..at].has(person) {
+  var listed = Set<Text>()
+  for person in household.people {
+    if listed.has(person) {
       fail Mistake { line: people_line, message: "`{person}` is listed twice" }
     }
+
+    listed.add(person)
   }
 
   while not reader.is_at_end() {
@@ -46,18 +49,24 @@ pub fn parse(text: Str, book: Rulebook) -> Household {
     if reader.eat_word("every") {
       household.read_every_other(edit reader, book, line)
     } else {
-      household.read_statement(edit reader, book, line)
+      household.read_statement(edit reader, book, listed, line)
     }
   }
 
   household
 }
 
-fn Household.read_statement(edit self, edit reader: Reader, book: Rulebook, line: Int) {
+fn Household.read_statement(
+  edit self,
+  edit reader: Reader,
+  book: Rulebook,
+  listed: Set<Text>,
+  line: Int,
+) {
   term = reader.term("a person's name")
   ask = find_ask(book, term.name, line)
   rulebook.check_arity(term, ask.term.arguments.size, line)
-  if term.arguments.first_where(person => not @people.has(person)) is some(stranger) {
+  if term.arguments.first_where(person => not listed.has(person)) is some(stranger) {
     fail Mistake { line, message: "`{stranger}` isn't one of the people" }
   }
 

@@ -111,4 +111,6 @@ Besides examples, the tests draw rulebooks, and households of one to four people
 (src/model.tests). Their saved explanations are read back and checked against it line by line
 (src/audit.tests), and the screen's details have to say the same. Rules that are drawn with circles
 go from their text to their rejection (src/rulebook.tests). Altered answers are carried between drawn
-versions of the files, and then undone (src/inquiry.tests). test/run.py types into the built program.
+versions of the files, and then undone (src/inquiry.tests). Drawn keys have to leave a highlighted
+question on the screen (src/view.tests). test/run.py types into the built program, with files up to
+the limit, and times the refusal of larger ones.

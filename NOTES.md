@@ -30,7 +30,7 @@ None.
 - Files over the limit are reported at the ask or rule that counts most, or the earliest of those,
   with its number of variables or places, the number of people and the limit. Any other mistake in
   either file is reported first.
-, ends at LF, CR, both, or one of Unicode's line or paragraph separators.
+- A line, and so a comment, ends at LF, CR, both, or one of Unicode's line or paragraph separators.
 - A name has letters of any script, with their accents, and digits or `_`. It's the same name however
   an accent was typed. Only a variable or a person may begin with a capital.
 - Self-denial goes by the names of conclusions, whoever they're about, and even if nothing uses them.

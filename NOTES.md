@@ -17,6 +17,10 @@ None.
 8. Altering an answer or undoing never moves the highlight off the question that it's on.
 9. Files over the limit in README.md are refused before the rules are applied to anyone, and a refused
    reload loses none of my altered answers or my undo history.
+10. However the missing answers turn out, a figure's value is within the range that I was shown.
+    Giving all that hold it up makes it one number.
+11. A figure is worked out only after everything that it relies on is settled. One that depends on
+    itself is rejected before the run starts.
 
 ## Other rules
 - The household's list of people is complete. "Nobody lives with Ada" means nobody on that list.
@@ -24,27 +28,37 @@ None.
   are rejected before the run.
 - A decision stays open even if every possible answer would give the same result, as with one rule
   for `age < 18` and another for `age >= 18`.
-- Every missing answer in a rule that hasn't failed is named, even one that can't change the decision.
+- Every missing answer that an open condition waits for is named, if its rule hasn't failed, even one
+  that can't change the decision. A comparison that its ranges have settled waits for nothing.
 - A mistake in either file is reported with its line, and the program exits with 1 before the screen
   opens. At a reload, the files that were already loaded stay in use.
-- Files over the limit are reported at the ask or rule that counts most, or the earliest of those,
-  with its number of variables or places, the number of people and the limit. Any other mistake in
-  either file is reported first.
+- Files over the limit are reported at the ask, rule or figure that counts most, or the earliest of
+  those, with its number of variables or places, the number of people and the limit. Any other mistake
+  in either file is reported first.
 - A line, and so a comment, ends at LF, CR, both, or one of Unicode's line or paragraph separators.
 - A name has letters of any script, with their accents, and digits or `_`. It's the same name however
   an accent was typed. Only a variable or a person may begin with a capital.
 - Self-denial goes by the names of conclusions, whoever they're about, and even if nothing uses them.
-- A name that's neither asked nor concluded is a mistake, and never a no. So is a rules file that
+- A name that isn't asked, concluded or a figure is a mistake, and never a no. So is a rules file that
   decides nothing, and an answer to a question that the rules don't ask.
 - A variable in an exception or in `!=` has to appear in the rule's head or in a condition that isn't
   denied. `unless lives_with(P, Q)` could otherwise mean "with anybody" or "with everybody".
-- Rules can't name a person, and each needs a condition other than `!=`.
+- Rules can't name a person, and each needs a condition other than `!=`. A figure may have only `!=`.
+- If a figure shares its name with an ask, a rule or another figure, the later line is the mistake.
+- A figure's circle goes by names too, even through `0 *`. It's reported at a figure that's on it.
+- A constant, like an answer, is at most 9223372036854775807. Only what's worked out can be larger.
+- A range stands for every whole number between its ends, even one that no answers could give.
 - A household may repeat an answer, but not contradict it. Numbers are whole, and not negative.
 - `every other` also covers people who are added to the file later.
 - A fact that only a circle could support is no, once every way into the circle has failed. While
   one of those is open, so is the fact.
 - A refusal cites the earliest failed condition for each choice of people, unless one that's already
-  cited rules that choice out without a circle.
+  cited rules that choice out without a circle. So does a person who's out of a figure. A comparison
+  is as late as its latest figure.
+- A figure lists those who are in, then the undecided and then those who are out, each in the
+  household's order. The figures of a stage share its first round.
+- `s` saves the last conclusion or figure that I stepped into. To save the decision that led me to a
+  figure, I step out of the figure first, or press `S`.
 - A failed condition is marked "only a circle could support it" just when it was settled in the same
   round as the fact that needs it.
 - A rule that would crowd out its conditions is cut short on the screen. The page of rules and a
@@ -53,8 +67,8 @@ None.
   list has the question again, or the highlight moves to another entry.
 - The answers page keeps that entry over a reload or a visit to another page. If it's a reload that
   takes the highlighted question off that page, the highlight goes to the first row.
-- The answers page leaves out questions that no rule reads and the household doesn't mention,
-  unless they've been altered.
+- The answers page leaves out questions that no rule or figure reads and the household doesn't
+  mention, unless they've been altered.
 - Altered answers are never written to the household's file, and end when the program does. A saved
   explanation lists them.
 - A reload keeps each altered answer whose question is still asked and takes the same kind of answer,

@@ -1,10 +1,10 @@
 // An invented household: its people, and what they've answered.
 import ./rulebook { Rulebook }
 import ./syntax { Ask }
-import ./terms { Mistake, Reader, Term }
+import ./terms { Mistake, Reader, Term, Whole }
 
 // A missing answer isn't one of these. It's `none`.
-pub type Answer = yes | no | number(Int)
+pub type Answer = yes | no | number(Whole)
 
 // What a line of the file says. It may say that the answer is unknown.
 pub data Statement { answer: Answer?, line: Int, is_for_every_other: Bool }

@@ -11,6 +11,9 @@ pub Term is Shown {
   }
 }
 
+// A constant in a rule, or the answer to a number question.
+pub type Whole = Int where it >= 0
+
 // Why a file is rejected.
 pub data Mistake { line: Int, message: Text }
 
@@ -92,7 +95,7 @@ pub fn Reader.term(edit self, argument: Str) -> Term {
 }
 
 // Reads a whole number, if a digit comes next.
-pub fn Reader.number(edit self) -> Int? {
+pub fn Reader.number(edit self) -> Whole? {
   word = @peek_word()
   if word.is_empty() or not word[0].is_digit() { return none }
   number = word.to_int() else fail @expected("a whole number from 0 to {Int.max_value()}")

@@ -68,7 +68,7 @@ pub fn answers(inquiry: Inquiry) -> List<Entry> {
     }))
   }
 
-  tested = Set.of(case.tests.flat_map(test => test.questions()))
+  tested = case.questions_read()
   for question, term in case.questions.items {
     is_stated = case.household.statements.has(term) or inquiry.is_altered(question)
     if not tested.has(question) and not is_stated { continue }

@@ -1,5 +1,6 @@
 // Takes one step back from a fact, to the conditions that it rests on.
 import ./engine { Condition, Truth }
+import ./givens { Source }
 import ./grounding { Case, Casting }
 import ./household
 import ./outcome { Outcome }
@@ -41,10 +42,18 @@ pub fn when_settled(case: Case, outcome: Outcome, fact: Size) -> Text {
   "stage {case.plan.facts[fact].stage + 1}, round {outcome.findings[fact].round}"
 }
 
+pub fn subject_of(source: Source) -> Subject? {
+  match source {
+    :constant(_) => none
+    :answer(question) => :question(question)
+  }
+}
+
 pub fn subjects(case: Case, condition: Condition) -> List<Subject> {
   match condition {
     :holds(fact) | :unless(fact) => [:fact(fact)]
-    :given(test) => case.tests[test].questions().map(question => Subject.question(question))
+    :given(test) =>
+      Set.of(case.tests[test].parts().filter_map(part => subject_of(part.source))).keys()
   }
 }
 

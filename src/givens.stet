@@ -1,24 +1,58 @@
 // Turns answers into the truths that a run starts from. Questions are numbered here.
 import ./engine { Truth }
 import ./household { Answer }
+import ./ranges { Range }
 import ./syntax { Comparison }
+import ./terms { Whole }
 
-pub type Side = constant(Int) | answer(Size)
+// Where a value comes from.
+pub type Source = constant(Whole) | answer(Size)
 
-// It asks whether the answer is yes or, if there's a comparison, whether the number passes it.
-pub data Test { question: Size, comparison: (Comparison, Side)?, is_denied: Bool }
+// A part of a sum.
+pub data Part { factor: Whole = 1, source: Source }
 
-pub fn Test.questions(self) -> List<Size> {
-  if @comparison is some((_, :answer(other))) and other != @question {
-    [@question, other]
-  } else {
-    [@question]
+pub type Check =
+  | is_yes(Size)
+  // A comparison with no `+` or `*`, which is open while an answer in it is missing.
+  | numbers(Source, Comparison, Source)
+  | ranges(List<Part>, Comparison, List<Part>)
+
+pub data Test { check: Check, is_denied: Bool }
+
+// All that the test reads.
+pub fn Test.parts(self) -> List<Part> {
+  match @check {
+    :is_yes(question) => [Part { source: :answer(question) }]
+    :numbers(left, _, right) => [Part { source: left }, Part { source: right }]
+    :ranges(left, _, right) => left + right
   }
 }
 
-fn number_in(answer: Answer) -> Int {
-  :number(number) = answer else panic("only numbers are compared")
-  number
+pub fn Source.question(self) -> Size? {
+  if self is :answer(question) { question } else { none }
+}
+
+fn Source.number(self, answers: [Answer?]) -> Whole? {
+  match self {
+    :constant(number) => number
+    :answer(question) => {
+      :number(number) = try answers[question] else panic("only numbers are compared")
+      number
+    }
+  }
+}
+
+fn Source.range(self, answers: [Answer?]) -> Range {
+  Range.exactly(@number(answers) else return Range.unknown())
+}
+
+pub fn sum(parts: [Part], answers: [Answer?]) -> Range {
+  var total = Range.exactly(0)
+  for part in parts {
+    total = total.plus(part.source.range(answers).times(part.factor))
+  }
+
+  total
 }
 
 fn compare(left: Int, comparison: Comparison, right: Int) -> Bool {
@@ -32,19 +66,30 @@ fn compare(left: Int, comparison: Comparison, right: Int) -> Bool {
   }
 }
 
-pub fn Test.truth(self, answers: [Answer?]) -> Truth {
-  // A missing answer is neither yes nor no, even in an exception.
-  claim (result is :open) == @questions().any(question => answers.get(question) is some(none))
-
-  answer = answers[@question] else return :open
-  passes = match @comparison {
-    none => answer is :yes
-    some((comparison, :constant(right))) => compare(number_in(answer), comparison, right)
-    some((comparison, :answer(other))) =>
-      compare(number_in(answer), comparison, number_in(answers[other] else return :open))
+fn Check.truth(self, answers: [Answer?]) -> Truth {
+  passes = match self {
+    :is_yes(question) => (answers[question] else return :open) is :yes
+    :numbers(left, comparison, right) => compare(
+      left.number(answers) else return :open,
+      comparison,
+      right.number(answers) else return :open,
+    )
+    :ranges(left, comparison, right) =>
+      return ranges.compare(sum(left, answers), comparison, sum(right, answers))
   }
 
-  if passes != @is_denied { :yes } else { :no }
+  if passes { :yes } else { :no }
+}
+
+pub fn Test.truth(self, answers: [Answer?]) -> Truth {
+  // A missing answer is neither yes nor no, even in an exception.
+  claim if @check is not :ranges(_, _, _) {
+    (result is :open) == @parts()
+      .any(part => part.source is :answer(question) and answers.get(question) is some(none))
+  }
+
+  truth = @check.truth(answers)
+  if @is_denied { truth.opposite() } else { truth }
 }
 
 pub fn truths(tests: [Test], answers: [Answer?]) -> List<Truth> {

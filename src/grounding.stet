@@ -1,10 +1,10 @@
 // Applies the rules to a household's people. This numbers every question and every fact that could
 // be concluded. It doesn't look at the answers, so the numbers hold however those are altered.
 import ./engine { Condition, Plan, Way }
-import ./givens { Side, Test }
+import ./givens { Part, Source, Test }
 import ./household { Answer, Household }
 import ./rulebook { Conclusion, Rulebook }
-import ./syntax { Clause, Rule }
+import ./syntax { Clause, Operand, Rule }
 import ./terms { Mistake, Term }
 import ./workload
 
@@ -97,27 +97,38 @@ fn Builder.question(self, term: Term) -> Size {
 
 fn Builder.fact(self, term: Term) -> Size { @facts.find(term) else panic("every fact is numbered") }
 
+fn Builder.source(self, term: Term) -> Source { :answer(@question(term)) }
+
+fn Builder.part(self, operand: Operand, casting: Casting) -> Part {
+  match operand {
+    :constant(number) => Part { source: :constant(number) }
+    :named(term) => Part { source: @source(casting.term(term)) }
+    :multiple(factor, term) => Part { factor, source: @source(casting.term(term)) }
+  }
+}
+
+fn is_plain(operand: Operand) -> Bool { operand is not :multiple(_, _) }
+
 // A clause such as `A != B` has no condition, since it only limits who a rule applies to.
 fn Builder.condition(edit self, clause: Clause, casting: Casting) -> Condition? {
   is_denied = clause.is_denied
-  test = match clause.check {
+  check: givens.Check = match clause.check {
     :different(_, _) => return none
     :fact(term) if @book.conclusions.has(term.name) => {
       fact = @fact(casting.term(term))
       return if is_denied { :unless(fact) } else { :holds(fact) }
     }
-    :fact(term) => Test { question: @question(casting.term(term)), comparison: none, is_denied }
-    :compare(left, comparison, right) => {
-      side: Side = match right {
-        :constant(number) => :constant(number)
-        :answer(term) => :answer(@question(casting.term(term)))
-      }
-
-      Test { question: @question(casting.term(left)), comparison: (comparison, side), is_denied }
-    }
+    :fact(term) => :is_yes(@question(casting.term(term)))
+    :compare([left], comparison, [right]) if is_plain(left) and is_plain(right) =>
+      :numbers(@part(left, casting).source, comparison, @part(right, casting).source)
+    :compare(left, comparison, right) => :ranges(
+      left.map(operand => @part(operand, casting)),
+      comparison,
+      right.map(operand => @part(operand, casting)),
+    )
   }
 
-  :given(@tests.add(test))
+  :given(@tests.add(Test { check, is_denied }))
 }
 
 // A Mistake from here is in the rules.
@@ -175,6 +186,10 @@ pub fn Case.new(book: Rulebook, home: Household) -> Case {
 // What the household's file says to each question.
 pub fn Case.supplied_answers(self) -> List<Answer?> {
   @questions.items.map(question => (try @household.statement_for(question)).answer)
+}
+
+pub fn Case.questions_read(self) -> Set<Size> {
+  Set.of(@tests.flat_map(test => test.parts()).filter_map(part => part.source.question()))
 }
 
 pub fn Case.is_number(self, question: Size) -> Bool {

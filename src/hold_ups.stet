@@ -56,8 +56,14 @@ fn add_wait(edit waits: Graph, condition: Condition, case: Case, outcome: Outcom
 
   match condition {
     :holds(fact) | :unless(fact) => waits.add(fact)
-    :given(test) => for question in case.tests[test].questions() {
-      if outcome.answers[question] is none { waits.add(case.plan.facts.size + question) }
+    :given(test) => if outcome.givens[test] is :open {
+      for part in case.tests[test].parts() {
+        if part.factor > 0
+            and part.source is :answer(question)
+            and outcome.answers[question] is none {
+          waits.add(case.plan.facts.size + question)
+        }
+      }
     }
   }
 }

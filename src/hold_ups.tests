@@ -24,6 +24,12 @@ test "a comparison waits only for the side that's missing" {
   expect missing("rule a if m < n", "") == "m n"
 }
 
+test "nothing is asked for a part that's sure to be 0, or for a sum that's already settled" {
+  expect missing("rule a if m + n < 5", "") == "m n"
+  expect missing("rule a if 0 * m + n < 5", "") == "n"
+  expect missing("rule a if m + n > 5 and x", "m = 6") == "x"
+}
+
 test "the answers that are named settle a decision, and the others don't" (seed: u64) {
   sample = Sample.new(seed)
   case = case_from(sample)

@@ -1,9 +1,10 @@
 // That the answers which are named are those that hold a fact up. None of this is built.
 part of hold_ups
 
-// The same as `test.question`, unless two answers are compared.
-spec fn second_question(test: Test) -> Int {
-  if test.comparison is some((_, :answer(other))) { other } else { test.question }
+spec fn reads(test: Test, question: Int) -> Bool {
+  any part in test.parts() {
+    part.factor > 0 and part.source is :answer(asked) and asked == question
+  }
 }
 
 spec fn is_missing(answers: [Answer?], question: Int) -> Bool {
@@ -14,11 +15,10 @@ spec fn is_missing(answers: [Answer?], question: Int) -> Bool {
 spec fn has_nodes_for(nodes: [Int], condition: Condition, case: Case, outcome: Outcome) -> Bool {
   match condition {
     :holds(fact) | :unless(fact) => nodes.has(fact)
-    :given(at) => if case.tests.get(at) is some(test) {
-      (not is_missing(outcome.answers, test.question)
-          or nodes.has(case.plan.facts.size + test.question))
-        and (not is_missing(outcome.answers, second_question(test))
-          or nodes.has(case.plan.facts.size + second_question(test)))
+    :given(at) => if case.tests.get(at) is some(test) and outcome.givens.get(at) == Truth.open {
+      every question, answer in outcome.answers {
+        if answer is none and reads(test, question) { nodes.has(case.plan.facts.size + question) }
+      }
     } else {
       true
     }
@@ -75,9 +75,11 @@ spec fn names_marked(named: [Size], marks: [Bool], fact_count: Int) -> Bool {
 
 // Whether a test's missing answers are all among those named.
 spec fn lacks_only(test: Test, answers: [Answer?], named: [Size]) -> Bool {
-  (not is_missing(answers, test.question) or named.has(test.question))
-    and (not is_missing(answers, second_question(test))
-      or any question in named { question == second_question(test) })
+  every question, answer in answers {
+    if answer is none and reads(test, question) {
+      any other in named { other == question }
+    }
+  }
 }
 
 // Giving all the answers that are named settles a fact, whatever they are. Giving only others

@@ -27,6 +27,21 @@ test "each comparison, at its boundary and with no answer" {
   expect decide("{start} unless {check}", home) == denied
 }
 
+test "a missing answer is 0 or more in a sum or a multiple, but leaves a plain comparison open" {
+  (condition, expected) = each(
+    ("total(P) >= count", "open"),
+    ("0 <= total(P)", "open"),
+    ("total(P) + 1 >= count", "yes"),
+    ("1 * total(P) >= count", "yes"),
+    ("not total(P) >= count + 0", "no"),
+    ("total(P) + 1 > 1", "open"),
+    ("0 * total(P) = count", "yes"),
+    ("total(P) + 1 > total(P)", "open"),
+  )
+  rules = "ask count number ask total(P) number decide of(P) rule of(P) if {condition}"
+  expect decide(rules, "people ann count = 0") == expected
+}
+
 test "living alone needs a no about everybody else" {
   rules = """
     ask near(A, B) mutual

@@ -1,6 +1,6 @@
 // Reads the statements of a rules file. Whether they make sense together is for rulebook.stet.
 import unicode
-import ./terms { Mistake, Reader, Term }
+import ./terms { Mistake, Reader, Term, Whole }
 
 // A symbol comes before any that it starts with, since they're tried in this order.
 pub table Comparison | symbol: Str {
@@ -12,11 +12,12 @@ pub table Comparison | symbol: Str {
   unequal            | "!="
 }
 
-pub type Operand = constant(Int) | answer(Term)
+// Each side of a comparison is one or more of these, joined by `+`.
+pub type Operand = constant(Whole) | named(Term) | multiple(Whole, Term)
 
 pub type Check =
   | fact(Term)  // a yes-or-no answer, or a conclusion
-  | compare(Term, Comparison, Operand)
+  | compare(List<Operand>, Comparison, List<Operand>)
   | different(Text, Text)
 
 // A condition of a rule. One that follows `not` or `unless` is denied.
@@ -45,10 +46,14 @@ pub fn Ask.worded_for(self, people: [Text]) -> Text {
   text
 }
 
+fn Operand.term(self) -> Term? {
+  if self is :named(term) | :multiple(_, term) { term } else { none }
+}
+
 pub fn Check.terms(self) -> List<Term> {
   match self {
-    :fact(term) | :compare(term, _, :constant(_)) => [term]
-    :compare(left, _, :answer(right)) => [left, right]
+    :fact(term) => [term]
+    :compare(left, _, right) => (left + right).filter_map(operand => operand.term())
     :different(_, _) => []
   }
 }
@@ -63,13 +68,22 @@ pub fn Rule.variables(self) -> List<Text> {
   Set.of(@head.arguments + @clauses.flat_map(clause => clause.check.variables())).keys()
 }
 
+fn side_text(side: [Operand], replaced: fn(Term) -> Term) -> Text {
+  parts = side.map(operand => match operand {
+    :constant(number) => "{number}"
+    :named(term) => "{replaced(term)}"
+    :multiple(factor, term) => "{factor} * {replaced(term)}"
+  })
+
+  parts.join(" + ")
+}
+
 // Writes the clause with each of its terms replaced, as when its variables stand for people.
 pub fn Clause.text_for(self, replaced: fn(Term) -> Term) -> Text {
   check: Text = match @check {
     :fact(term) => "{replaced(term)}"
-    :compare(left, comparison, :constant(right)) => "{replaced(left)} {comparison.symbol} {right}"
-    :compare(left, comparison, :answer(right)) =>
-      "{replaced(left)} {comparison.symbol} {replaced(right)}"
+    :compare(left, comparison, right) =>
+      "{side_text(left, replaced)} {comparison.symbol} {side_text(right, replaced)}"
     :different(one, other) => "{one} != {other}"
   }
 
@@ -100,6 +114,22 @@ fn read_term(edit reader: Reader) -> Term {
   term
 }
 
+fn read_operand(edit reader: Reader) -> Operand {
+  number = reader.number() else return :named(read_term(edit reader))
+  if reader.eat_symbol("*") { :multiple(number, read_term(edit reader)) } else { :constant(number) }
+}
+
+fn read_side(edit reader: Reader) -> List<Operand> {
+  var side: List<Operand> = [read_operand(edit reader)]
+  while reader.eat_symbol("+") { side.push(read_operand(edit reader)) }
+  line = reader.line()
+  if reader.eat_symbol("*") {
+    fail Mistake { line, message: "only a constant may come before `*`" }
+  }
+
+  side
+}
+
 fn read_clause(edit reader: Reader, is_denied: Bool) -> Clause {
   line = reader.line()
   if not is_denied and is_variable(reader.peek_word()) {
@@ -108,17 +138,18 @@ fn read_clause(edit reader: Reader, is_denied: Bool) -> Clause {
     return Clause { check: :different(one, reader.name("a variable")), is_denied, line }
   }
 
-  term = read_term(edit reader)
+  left = read_side(edit reader)
   for comparison in Comparison.all {
     if not reader.eat_symbol(comparison.symbol) { continue }
-    right: Operand = match reader.number() {
-      some(number) => :constant(number)
-      none => :answer(read_term(edit reader))
+    check = Check.compare(left, comparison, read_side(edit reader))
+    if check.terms().is_empty() {
+      fail Mistake { line, message: "this compares only constants" }
     }
 
-    return Clause { check: :compare(term, comparison, right), is_denied, line }
+    return Clause { check, is_denied, line }
   }
 
+  [:named(term)] = left else fail reader.expected("a comparison such as `<`")
   Clause { check: :fact(term), is_denied, line }
 }
 

@@ -18,6 +18,23 @@ test "each comparison reads back as it was written" {
   expect parse("rule {rule}").rules[0].text() == rule
 }
 
+test "either side may be a constant, a multiple or a sum" {
+  side = each("7", "1 * age(A)", "age(A) + 2 + 0 * age(B)")
+  rule = "a if {each("{side} < limit", "not limit + 1 >= {side}")}"
+  expect parse("rule {rule}").rules[0].text() == rule
+  expect parse("rule {rule.replace(" + ", "+").replace(" * ", "*")}").rules[0].text() == rule
+}
+
+test "a sum has to be compared, and with more than constants" {
+  expect problem("rule a if b and\n{each("1 < 2", "not 1 + 2 = 3")}")
+    == "2: this compares only constants"
+  expect problem("rule a if {each("b + c", "2 * b", "2")}").starts_with("1: expected a comparison")
+  expect problem("rule a if {each("b * 2 < 1", "1 < 2 * b * c")}")
+    == "1: only a constant may come before `*`"
+  expect problem("rule a if b < 2 * 3") == "1: expected a name, but found `3`"
+  expect problem("rule a if b + < 2") == "1: expected a name, but found `<`"
+}
+
 test "a question has a kind, and may have wording" {
   asks = parse("\u{feff}ask âge(P) number \"Age of #\{P}?\"\r\nask near(A, B) mutual\r\n").asks
   expect asks.map(ask => (ask.term.text(), ask.kind, ask.is_mutual, ask.wording, ask.line))

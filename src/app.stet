@@ -174,11 +174,12 @@ pub fn App.step_out(edit self) {
   @details = details_on(@inquiry, @rows, @trail, left)
 }
 
-// The conclusion that's being explained, or the one from which she stepped to a question.
+// The conclusion that's being explained, or the one from which she stepped to a question or a
+// comparison.
 pub fn App.conclusion(self) -> Size? {
   claim every at, step in @trail {
     if step is :fact(fact)
-        and every later in at + 1..@trail.size { @trail[later] is :question(_) } {
+        and every later in at + 1..@trail.size { @trail[later] is :question(_) | :comparison(_) } {
       result == fact
     }
   }
@@ -230,6 +231,7 @@ pub fn App.reload(edit self, take case: Case) {
       fresh.case.facts.find(@inquiry.case.facts.items[fact]).map(found => Subject.fact(found))
     some(:question(question)) => fresh.case.find_question(@inquiry.case.questions.items[question])
       .map(found => Subject.question(found))
+    some(:comparison(_)) => panic("no page lists comparisons")
     none => none
   }
 

@@ -1,6 +1,7 @@
 // What the screen's lists say. How they look is for view.stet.
 import ./engine { Truth }
 import ./explain { Reason, Subject }
+import ./givens { Part }
 import ./household
 import ./inquiry { Inquiry }
 import ./terms { Term }
@@ -31,6 +32,7 @@ pub fn name(inquiry: Inquiry, subject: Subject) -> Text {
   match subject {
     :fact(fact) => inquiry.case.facts.items[fact].text()
     :question(question) => inquiry.case.questions.items[question].text()
+    :comparison(_) => "comparison"
   }
 }
 
@@ -138,10 +140,18 @@ pub fn summary(inquiry: Inquiry, subject: Subject) -> Entry {
       text: explain.wording(case, question),
       note: explain.describe_answer(case, outcome, question),
     }
+    :comparison(test) => {
+      :ranges(_, comparison, _) = case.tests[test].check else panic("the test compares ranges")
+      Entry {
+        truth: outcome.givens[test],
+        text: "{if case.tests[test].is_denied { "not " } else { "" }}left side {comparison.symbol} right side",
+        note: explain.describe_sides(case, outcome, test),
+      }
+    }
   }
 }
 
-// What a fact rests on, or what a question holds up.
+// What a question holds up, or what anything else rests on.
 pub fn details(inquiry: Inquiry, subject: Subject) -> List<Entry> {
   var entries = List<Entry>()
   match subject {
@@ -171,9 +181,33 @@ pub fn details(inquiry: Inquiry, subject: Subject) -> List<Entry> {
         .map(fact => Entry { truth: :open, text: name(inquiry, :fact(fact)), subject: :fact(fact) })
       add_group(edit entries, "Decisions that it holds up", "", held)
     }
+    :comparison(test) => for at, side in explain.sides(inquiry.case, inquiry.outcome, test) {
+      group = side.parts.map(part => part_entry(inquiry, part))
+      add_group(
+        edit entries,
+        "{if at == 0 { "Left" } else { "Right" }} side: {side.range}",
+        "",
+        group,
+      )
+    }
   }
 
   entries
+}
+
+fn part_entry(inquiry: Inquiry, part: Part) -> Entry {
+  (subject, note) = match part.source {
+    :constant(number) => return Entry { text: "{number}" }
+    :answer(question) =>
+      (Subject.question(question), explain.describe_answer(inquiry.case, inquiry.outcome, question))
+  }
+
+  term = name(inquiry, subject)
+  Entry {
+    text: if part.factor == 1 { term } else { "{part.factor} * {term}" },
+    note: if part.factor == 1 { note.trim_prefix("{term} = ") } else { note },
+    subject,
+  }
 }
 
 // A comparison of two answers has an entry for each, so that either can be altered.
@@ -184,6 +218,7 @@ fn reason_entries(inquiry: Inquiry, reason: Reason) -> List<Entry> {
     note: match subject {
       :question(question) => explain.answer_behind(inquiry.case, inquiry.outcome, reason, question)
       :fact(_) => if reason.is_circular { explain.circle_note } else { "" }
+      :comparison(test) => explain.describe_sides(inquiry.case, inquiry.outcome, test)
     },
     subject,
   })

@@ -1,15 +1,19 @@
 // Takes one step back from a fact, to the conditions that it rests on.
 import ./engine { Condition, Truth }
-import ./givens { Source }
+import ./givens { Part, Source }
 import ./grounding { Case, Casting }
 import ./household
 import ./outcome { Outcome }
+import ./ranges { Range }
 import ./syntax { Rule }
 
 pub const circle_note = "only a circle could support it"
 
 // Something that the analyst can look into.
-pub type Subject = fact(Size) | question(Size)
+pub type Subject =
+  | fact(Size)
+  | question(Size)
+  | comparison(Size)  // a test that compares ranges
 
 // A condition of a rule, with people in place of its variables.
 pub data Reason {
@@ -52,9 +56,25 @@ pub fn subject_of(source: Source) -> Subject? {
 pub fn subjects(case: Case, condition: Condition) -> List<Subject> {
   match condition {
     :holds(fact) | :unless(fact) => [:fact(fact)]
-    :given(test) =>
-      Set.of(case.tests[test].parts().filter_map(part => subject_of(part.source))).keys()
+    :given(test) if case.tests[test].check is :ranges(_, _, _) => [:comparison(test)]
+    :given(test) => subjects_in(case, test)
   }
+}
+
+// All that a test reads, once each.
+pub fn subjects_in(case: Case, test: Size) -> List<Subject> {
+  Set.of(case.tests[test].parts().filter_map(part => subject_of(part.source))).keys()
+}
+
+pub data Side { parts: List<Part>, range: Range }
+
+pub fn sides(case: Case, outcome: Outcome, test: Size) -> List<Side> {
+  :ranges(left, _, right) = case.tests[test].check else panic("the test compares ranges")
+  [left, right].map(parts => Side { parts, range: givens.sum(parts, outcome.answers) })
+}
+
+pub fn describe_sides(case: Case, outcome: Outcome, test: Size) -> Text {
+  sides(case, outcome, test).map(side => side.range.text()).join(" against ")
 }
 
 // Where the current answer to a question comes from.

@@ -66,7 +66,12 @@ fn follow(case: Case, outcome: Outcome, fact: Size, path: [Size], edit seen: Set
     expect reason.truth == outcome.truth(fact)
     for subject in subjects(case, reason.condition) {
       match subject {
-        :question(_) => seen.add(subject)
+        :question(question) => {
+          expect outcome.answers[question] is not none
+          seen.add(subject)
+        }
+        // Ranges may settle a comparison while some of its answers are missing.
+        :comparison(test) => seen.extend(subjects_in(case, test))
         :fact(other) => follow(
           case,
           outcome,
@@ -87,8 +92,8 @@ test "a chain has no circular support, and its answers alone give the same decis
     if outcome.truth(fact) is :open { continue }
     var seen = Set<Subject>(), cited = copy outcome.answers
     follow(case, outcome, fact, [], edit seen)
-    for question, answer in outcome.answers {
-      if seen.has(:question(question)) { expect answer is not none } else { cited[question] = none }
+    for question in 0..cited.size {
+      if not seen.has(:question(question)) { cited[question] = none }
     }
 
     expect Outcome.new(case, cited).truth(fact) == outcome.truth(fact)

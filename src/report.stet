@@ -1,5 +1,5 @@
 // Writes explanations out in full, to be read without the program.
-import ./explain { Reason }
+import ./explain { Reason, Subject }
 import ./inquiry { Inquiry }
 
 // Explains each of these facts, and then all that they rest on. Each fact has one numbered step,
@@ -64,10 +64,12 @@ fn Report.write_reason(edit self, reason: Reason) {
   (case, outcome) = (@inquiry.case, @inquiry.outcome)
   var sources = List<Text>()
   if reason.is_circular { sources.push(explain.circle_note) }
-  for subject in explain.subjects(case, reason.condition) {
+  subjects = explain.subjects(case, reason.condition)
+  for subject in subjects {
     sources.push(match subject {
       :fact(fact) => "see [{@step_number(fact)}]"
       :question(question) => explain.answer_behind(case, outcome, reason, question)
+      :comparison(test) => explain.describe_sides(case, outcome, test)
     })
   }
 
@@ -78,4 +80,15 @@ fn Report.write_reason(edit self, reason: Reason) {
   }
 
   @line("      {status} {reason.text}: {sources.join(", ")}")
+  if subjects is [:comparison(test)] {
+    for subject in explain.subjects_in(case, test) { @line("            {@describe(subject)}") }
+  }
+}
+
+// A number that's added up, and where it comes from.
+fn Report.describe(self, subject: Subject) -> Text {
+  match subject {
+    :question(question) => explain.describe_answer(@inquiry.case, @inquiry.outcome, question)
+    :fact(_) | :comparison(_) => panic("only numbers are added up")
+  }
 }

@@ -115,6 +115,18 @@ test "a report lists every altered answer, every missing one and every rule" {
     """
 }
 
+test "a report gives both sides of a sum, and each answer in it once" {
+  inquiry = Inquiry.new(
+    case_of("ask m number ask n number decide a rule a unless m + n < 2 * m", "people p m = 4")
+  )
+  expect write(inquiry, inquiry.case.decisions).ends_with("""
+          open  not m + n < 2 * m: 4 or more against 8
+                m = 4 (household line 1)
+                n = unknown (not supplied)
+
+    """)
+}
+
 test "a report blames a circle only where nothing else failed" {
   inquiry = Inquiry.new(helpers.circle_case())
   lines = write(inquiry, inquiry.case.decisions).lines().map(line => copy line.trim())

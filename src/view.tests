@@ -131,6 +131,26 @@ test "either answer of a comparison can be altered from there" {
     .contains("Set n = unknown. 1 decision changed: a open.")
 }
 
+test "a sum shows its sides, and she can step into it to alter any answer there" {
+  case =
+    case_of("ask m number ask n number decide a rule a if m < 1 + 2 * n", "people p\nm = 1\nn = 2")
+  expect large_screen(case, "").contains("1 against 5")
+
+  inside = large_screen(case, "{right}{right}")
+  for phrase in [
+    "✓ left side < right side",
+    "Left side: 1",
+    "Right side: 5",
+    "n = 2 (household line 3)",
+  ] {
+    expect inside.contains(phrase)
+  }
+
+  altered = large_screen(case, "{right}{right}{down}{down}=0\r")
+  expect altered.contains("Set n = 0. 1 decision changed: a refused.")
+    and altered.contains("Right side: 1")
+}
+
 test "the screen shows the way that she came, and a question can be answered at its end" {
   case = case_of("ask x decide a decide b rule a if b rule b unless x", "people p")
   expect large_screen(case, "").contains("a if b")

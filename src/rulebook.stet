@@ -5,8 +5,10 @@ import ./stages { Dependency }
 import ./syntax { AnswerKind, Ask, Rule }
 import ./terms { Mistake, Term }
 
-// Something that rules conclude about `arity` people.
+// Something that rules conclude about `arity` people. It's yes or no, unless it's a figure.
 pub data Conclusion { arity: Size, rules: List<Rule>, stage: Size = 0 }
+
+pub fn Conclusion.is_figure(self) -> Bool { @rules is [definition] and definition.is_figure() }
 
 pub type Rulebook {
   pub readonly text: Text,
@@ -32,6 +34,7 @@ pub fn parse(text: Str) -> Rulebook {
   }
 
   for rule in statements.rules {
+    if rule.is_figure() { check_person_counted(rule) }
     book.check_terms(rule)
     check_variables(rule)
   }
@@ -96,19 +99,35 @@ fn Rulebook.add_rule(edit self, rule: Rule) {
   }
 
   name = rule.head.name
-  if @asks.has(name) {
+  if @asks.get(name) is some(ask) {
+    if rule.is_figure() { fail shared_name(name, ask.line, rule.line) }
     fail Mistake { line: rule.line, message: "`{name}` is asked, so a rule can't conclude it" }
   }
 
   edit conclusion =
     @conclusions.get_or_insert(name, Conclusion { arity: rule.head.arguments.size, rules: [] })
+  if conclusion.rules.first() is some(first) and (first.is_figure() or rule.is_figure()) {
+    fail shared_name(name, first.line, rule.line)
+  }
+
   check_arity(rule.head, conclusion.arity, rule.line)
   conclusion.rules.push(rule)
+}
+
+fn shared_name(name: Str, line: Int, other_line: Int) -> Mistake {
+  Mistake {
+    line: max(line, other_line),
+    message: "`{name}` is already used at line {min(line, other_line)}, and a figure has its own name and one definition",
+  }
 }
 
 fn Rulebook.add_decision(edit self, term: Term, line: Int) {
   conclusion = @conclusions.get(term.name)
     else fail Mistake { line, message: "no rule concludes `{term.name}`" }
+  if conclusion.is_figure() {
+    fail Mistake { line, message: "`{term.name}` is a figure, so it can't be decided" }
+  }
+
   check_arity(term, conclusion.arity, line)
   check_distinct(term, line)
   if @decisions.has(term.name) {
@@ -119,12 +138,8 @@ fn Rulebook.add_decision(edit self, term: Term, line: Int) {
 }
 
 fn Rulebook.check_terms(self, rule: Rule) {
-  for clause in rule.clauses {
-    wanted: AnswerKind = if clause.check is :fact(_) { :yes_or_no } else { :number }
-    for term in clause.check.terms() { @check_term(term, wanted, clause.line) }
-  }
-
-  if rule.clauses.all(clause => clause.check is :different(_, _)) {
+  for reference in rule.references() { @check_term(reference.term, reference.kind, reference.line) }
+  if not rule.is_figure() and rule.clauses.all(clause => clause.check is :different(_, _)) {
     fail Mistake { line: rule.line, message: "this rule doesn't rest on any answer or conclusion" }
   }
 }
@@ -133,7 +148,7 @@ fn Rulebook.check_term(self, term: Term, wanted: AnswerKind, line: Int) {
   (arity, kind) = if @asks.get(term.name) is some(ask) {
     (ask.term.arguments.size, ask.kind)
   } else if @conclusions.get(term.name) is some(conclusion) {
-    (conclusion.arity, AnswerKind.yes_or_no)
+    (conclusion.arity, if conclusion.is_figure() { AnswerKind.number } else { :yes_or_no })
   } else {
     fail Mistake { line, message: "`{term.name}` is neither asked nor concluded by a rule" }
   }
@@ -142,17 +157,27 @@ fn Rulebook.check_term(self, term: Term, wanted: AnswerKind, line: Int) {
   if kind != wanted {
     message: Text = match kind {
       :number => "`{term.name}` is a number, so compare it with something"
-      :yes_or_no => "`{term.name}` is yes or no, so it can't be compared"
+      :yes_or_no => "`{term.name}` is yes or no, so it can't be compared or added up"
     }
 
     fail Mistake { line, message }
   }
 }
 
+fn check_person_counted(figure: Rule) {
+  check_distinct(figure.head, figure.line)
+  if figure.fixed_variables().size != figure.head.arguments.size + 1 {
+    fail Mistake {
+      line: figure.line,
+      message: "after `of` there has to be exactly one variable that isn't in `{figure.head}`, for the person counted",
+    }
+  }
+}
+
 // `not lives_with(P, Q)` with no other Q could mean "with nobody" or "not with everybody", and a
 // wrong guess would decide someone's entitlement.
 fn check_variables(rule: Rule) {
-  var introduced = Set.of(rule.head.arguments)
+  var introduced = Set.of(rule.fixed_variables())
   for clause in rule.clauses {
     if clause.is_denied { continue }
     for term in clause.check.terms() { introduced.extend(term.arguments) }
@@ -258,5 +283,5 @@ fn rests_on(rule: Rule, names: Set<Text>) -> Bool {
     if result and mentions(rule, name) { names.has(name) }
   }
 
-  rule.clauses.all(clause => clause.check.terms().all(term => names.has(term.name)))
+  rule.references().all(reference => names.has(reference.term.name))
 }

@@ -2,13 +2,7 @@ import ./samples { Sample, SampleRule }
 
 // The rules begin at line 2.
 fn problem(rules: Str) -> Text {
-  _ = parse(
-    "ask age(P) number ask here(P) ask near(A, B) mutual ask open decide a\n{rules}"
-  ) catch e {
-    return "{e.line}: {e.message}"
-  }
-
-  "accepted"
+  problem_in("ask age(P) number ask here(P) ask near(A, B) mutual ask open decide a\n{rules}")
 }
 
 test "an exception is in an earlier stage than its rule" {
@@ -43,7 +37,8 @@ test "a variable can't first appear in an exception" {
 
 test "a name is used in one way throughout" {
   expect problem("rule a if age(P)") == "2: `age` is a number, so compare it with something"
-  expect problem("rule a if age(P) > here(P)") == "2: `here` is yes or no, so it can't be compared"
+  expect problem("rule a if age(P) > here(P)")
+    == "2: `here` is yes or no, so it can't be compared or added up"
   expect problem("rule a if near(P)") == "2: `near` is about 2 people, unlike `near(P)`"
   expect problem("rule a if open\nrule a(P) if open") == "3: `a` is about 0 people, unlike `a(P)`"
   expect problem("rule open if here(P)") == "2: `open` is asked, so a rule can't conclude it"
@@ -63,6 +58,46 @@ test "declarations are checked" {
   expect problem("rule a if open rule b(P, Q) if open decide b(P, P)")
     == "2: `b(P, P)` repeats a variable"
   expect parse("") fails Mistake { line: 1, .. }
+}
+
+const means_test = embed "../examples/means-test.rules"
+
+fn problem_in(text: Str) -> Text {
+  _ = parse(text) catch e { return "{e.line}: {e.message}" }
+  "accepted"
+}
+
+test "a mistake about a figure is reported at its line" {
+  (line, message) = each(
+    ("decide children(P)", "`children` is a figure, so it can't be decided"),
+    ("count children(P) of C", "`children` is already used at line 7"),
+    ("rule children(P) if student(P)", "`children` is already used at line 7"),
+    ("ask children(P) number", "`children` is already used at line 7"),
+    ("count support(P) of C", "`support` is already used at line 9"),
+    ("count age(P) of C", "`age` is already used at line 1"),
+    ("count c(P, P) of C", "`c(P, P)` repeats a variable"),
+    ("count c(P) of P", "after `of` there has to be exactly one variable"),
+    ("ask owes(A, B) number total t of owes(A, B)", "after `of` there has to be exactly one"),
+    ("total t of student(Q)", "`student` is yes or no"),
+    ("total t of support(Q)", "`support` is yes or no"),
+    ("total t of wage(Q)", "`wage` is neither asked nor concluded"),
+    ("total t(P) of children(P, Q)", "`children` is about 1 person"),
+    ("count c of Q unless parent_of(Q, C)", "nothing says who `C` is"),
+    ("rule g if children(P)", "`children` is a number, so compare it with something"),
+    ("rule g if 1 < 2", "this compares only constants"),
+  )
+  expect problem_in("{means_test.utf8_lossy()}{line}").starts_with("10: {message}")
+}
+
+test "a figure needs no condition, and its exceptions and `!=` may use the person counted" {
+  line = each(
+    "count size of Q",
+    "count others(P) of Q if P != Q",
+    "count workers of Q unless student(Q)",
+    "total all_children of children(Q)",
+    "ask owes(A, B) number total t of owes(Q, Q)",
+  )
+  expect problem_in("{means_test.utf8_lossy()}{line}") == "accepted"
 }
 
 // A condition of a sample's rule that's about a conclusion.

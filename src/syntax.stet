@@ -23,7 +23,11 @@ pub type Check =
 // A condition of a rule. One that follows `not` or `unless` is denied.
 pub data Clause { check: Check, is_denied: Bool, line: Int }
 
-pub data Rule { head: Term, clauses: List<Clause>, line: Int }
+// What a figure adds up, as it's written after `of`.
+pub type Tally = count(Text) | total(Term)
+
+// One that has a tally defines a figure, and its clauses say who's in.
+pub data Rule { head: Term, tally: Tally? = none, clauses: List<Clause>, line: Int }
 
 pub type AnswerKind = yes_or_no | number
 
@@ -63,9 +67,36 @@ pub fn Check.variables(self) -> List<Text> {
   @terms().flat_map(term => term.arguments)
 }
 
-// Each variable once, with the head's first.
+pub fn Rule.is_figure(self) -> Bool { @tally is not none }
+
+// The head's variables and then, in a figure, the person counted. Each is there once.
+pub fn Rule.fixed_variables(self) -> List<Text> {
+  tallied: List<Text> = match @tally {
+    none => []
+    some(:count(variable)) => [variable]
+    some(:total(amount)) => amount.arguments
+  }
+
+  Set.of(@head.arguments + tallied).keys()
+}
+
+// Each variable once, with the fixed ones first.
 pub fn Rule.variables(self) -> List<Text> {
-  Set.of(@head.arguments + @clauses.flat_map(clause => clause.check.variables())).keys()
+  Set.of(@fixed_variables() + @clauses.flat_map(clause => clause.check.variables())).keys()
+}
+
+// A term that a rule relies on, and the kind of value that it has to have there.
+pub data Reference { term: Term, kind: AnswerKind, is_denied: Bool, line: Int }
+
+fn Clause.references(self) -> List<Reference> {
+  kind: AnswerKind = if @check is :fact(_) { :yes_or_no } else { :number }
+  @check.terms().map(term => Reference { term, kind, is_denied: @is_denied, line: @line })
+}
+
+pub fn Rule.references(self) -> List<Reference> {
+  conditions = @clauses.flat_map(clause => clause.references())
+  some(:total(term)) = @tally else return conditions
+  [Reference { term, kind: :number, is_denied: false, line: @line }] + conditions
 }
 
 fn side_text(side: [Operand], replaced: fn(Term) -> Term) -> Text {
@@ -92,7 +123,14 @@ pub fn Clause.text_for(self, replaced: fn(Term) -> Term) -> Text {
 
 pub Rule is Shown {
   fn text(self) -> Text {
-    "{@head} if {@clauses.map(clause => clause.text_for(term => term)).join(" and ")}"
+    start: Text = match @tally {
+      none => "{@head}"
+      some(:count(variable)) => "count {@head} of {variable}"
+      some(:total(amount)) => "total {@head} of {amount}"
+    }
+
+    if @clauses.is_empty() { return start }
+    "{start} if {@clauses.map(clause => clause.text_for(term => term)).join(" and ")}"
   }
 }
 
@@ -153,8 +191,7 @@ fn read_clause(edit reader: Reader, is_denied: Bool) -> Clause {
   Clause { check: :fact(term), is_denied, line }
 }
 
-fn read_rule(edit reader: Reader, line: Int) -> Rule {
-  head = read_term(edit reader)
+fn read_clauses(edit reader: Reader) -> List<Clause> {
   var clauses = List<Clause>()
   if reader.eat_word("if") {
     loop {
@@ -174,8 +211,27 @@ fn read_rule(edit reader: Reader, line: Int) -> Rule {
     if reader.peek_word() == "and" { fail reader.expected("`or` between exceptions") }
   }
 
+  clauses
+}
+
+fn read_rule(edit reader: Reader, line: Int) -> Rule {
+  head = read_term(edit reader)
+  clauses = read_clauses(edit reader)
   if clauses.is_empty() { fail reader.expected("`if` or `unless`") }
   Rule { head, clauses, line }
+}
+
+fn read_figure(edit reader: Reader, line: Int, is_count: Bool) -> Rule {
+  head = read_term(edit reader)
+  if not reader.eat_word("of") { fail reader.expected("`of`") }
+  if is_count and not is_variable(reader.peek_word()) { fail reader.expected("a variable") }
+  tally: Tally = if is_count {
+    :count(reader.name("a variable"))
+  } else {
+    :total(read_term(edit reader))
+  }
+
+  Rule { head, tally, clauses: read_clauses(edit reader), line }
 }
 
 fn read_ask(edit reader: Reader, line: Int) -> Ask {
@@ -195,8 +251,12 @@ pub fn parse(text: Str) -> Statements {
       statements.decides.push(Decide { term: read_term(edit reader), line })
     } else if reader.eat_word("rule") {
       statements.rules.push(read_rule(edit reader, line))
+    } else if reader.eat_word("count") {
+      statements.rules.push(read_figure(edit reader, line, is_count: true))
+    } else if reader.eat_word("total") {
+      statements.rules.push(read_figure(edit reader, line, is_count: false))
     } else {
-      fail reader.expected("`ask`, `decide` or `rule`")
+      fail reader.expected("`ask`, `decide`, `rule`, `count` or `total`")
     }
   }
 

@@ -35,6 +35,25 @@ test "a sum has to be compared, and with more than constants" {
   expect problem("rule a if b + < 2") == "1: expected a name, but found `<`"
 }
 
+test "a figure reads back as it was written, even if it's named `count`, `total` or `of`" {
+  figure = each(
+    "count size of Q",
+    "count children(P) of C if parent_of(P, C) and age(C) < 16",
+    "total owed(P) of owes(Q, P) if P != Q and not away(Q)",
+    "count of of Q if count and total > of",
+    "total total of of(Q)",
+  )
+  expect parse("ask count rule a if total {figure} {figure}").rules[1..].map(rule => rule.text())
+    == [figure, figure]
+}
+
+test "a count is of a variable, and a total is of a term" {
+  expect problem("count n Q") == "1: expected `of`, but found `Q`"
+  expect problem("count n of age(Q)") == "1: expected a variable, but found `age`"
+  expect problem("total n of Q") == "1: expected a name in lower case, but found `Q`"
+  expect problem("total n of 2 * age(Q)") == "1: expected a name, but found `2`"
+}
+
 test "a question has a kind, and may have wording" {
   asks = parse("\u{feff}ask âge(P) number \"Age of #\{P}?\"\r\nask near(A, B) mutual\r\n").asks
   expect asks.map(ask => (ask.term.text(), ask.kind, ask.is_mutual, ask.wording, ask.line))
@@ -52,7 +71,8 @@ test "a name may begin with a keyword" {
 
 test "a mistake is reported at its line" {
   expect problem("\nrule a") == "2: expected `if` or `unless`, but found the end of the file"
-  expect problem("rule a if b\nc") == "2: expected `ask`, `decide` or `rule`, but found `c`"
+  expect problem("rule a if b\nc")
+    == "2: expected `ask`, `decide`, `rule`, `count` or `total`, but found `c`"
   expect problem("rule a if b and\nrule c if d") == "2: expected a name, but found `rule`"
   expect problem("rule a if b(P") == "1: expected `)`, but found the end of the file"
   expect problem("rule a if b or c").contains("a second rule")
@@ -65,5 +85,5 @@ test "a mistake is reported at its line" {
 }
 
 test "no text makes the reader panic" (text: Text) {
-  _ = problem(each("", "ask ", "rule a if ") + text)
+  _ = problem(each("", "ask ", "rule a if ", "count a of ", "total a of ") + text)
 }

@@ -5,7 +5,7 @@ import ./terms { Mistake }
 
 const limit = 2_000_000
 
-// An ask or a rule, for which `width` people have to be chosen in every way.
+// An ask, a rule or a figure, for which `width` people have to be chosen in every way.
 data Part { line: Int, width: Size, unit: Unit }
 type Unit = place | variable
 

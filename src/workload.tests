@@ -21,6 +21,15 @@ test "with ten people, a rule may have six variables but no more" {
     == "3: {count} variables and 10 people"
 }
 
+test "a figure counts as a rule does, including the person counted" {
+  lines: List<Text> = ["ask s(P)", "decide g", "rule g if n >= 3"]
+  six = "count n of A if s(B) and s(C) and s(D) and s(E) and s(F)"
+  expect refusal(lines + [six], 10) is none
+  expect refusal(lines + ["{six} and s(G)"], 10) == "4: 7 variables and 10 people"
+  expect refusal(lines + ["total t(P) of m(Q) ask m(P) number count n of A"], 1414)
+    == "4: 2 variables and 1,414 people"
+}
+
 test "the limit itself is allowed, and one more isn't" {
   lines: List<Text> = ["ask w(A, B, C, D, E, F)", "decide g(P)", "rule g(A) if w(A, B, C, D, E, F)"]
   expect refusal(lines, 10) is none

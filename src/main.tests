@@ -63,6 +63,16 @@ test "so are rules that only support each other" {
   ]
 }
 
+const means_rules = embed "../examples/means-test.rules"
+
+test "so is a figure that depends on itself" {
+  Fs.write_file("a.rules", means_rules.utf8_lossy().replace("< 16", "< 16 and support(C)"))
+  expect main() == 1 and Stdout.out.is_empty()
+  expect Log.lines == [
+    "eligibility: a.rules:7: `children` is a figure that depends on itself: `children` needs `support` (line 7), `support` needs `children` (line 9)",
+  ]
+}
+
 test "a mistake in the household names that file" {
   Fs.write_file("a.household", "people ada\nage(bo) = 3")
   expect main() == 1 and Log.lines == ["eligibility: a.household:2: `bo` isn't one of the people"]

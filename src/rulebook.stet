@@ -196,15 +196,33 @@ fn check_variables(rule: Rule) {
 fn dependencies_of(from: Size, rules: [Rule], numbers: Map<Text, Size>) -> List<Dependency> {
   claim covers(result, from, rules, numbers)
 
-  rules.flat_map(rule => rule.clauses).filter_map(clause => {
-    :fact(term) = clause.check else return none
-    Dependency {
-      from,
-      on: try numbers.get(term.name),
-      is_denial: clause.is_denied,
-      line: clause.line,
-    }
+  rules.flat_map(rule => rule.references().filter_map(reference => Dependency {
+    from,
+    on: try numbers.get(reference.term.name),
+    is_denial: reference.is_denied,
+    has_figure: rule.is_figure() or reference.kind is :number,
+    line: reference.line,
+  }))
+}
+
+fn Rulebook.circle_mistake(self, circle: [Dependency]) -> Mistake {
+  names = @conclusions.keys()
+  figure = circle.find_where(link => @conclusions[names[link.from]].is_figure())
+  start = figure else 0
+  links = (circle[start..] + circle[..start]).map(link => {
+    "`{names[link.from]}` needs `{if link.is_denial { "not " } else { "" }}{names[link.on]}` (line {link.line})"
   })
+
+  fault = if figure is none {
+    "depends on its own denial"
+  } else {
+    "is a figure that depends on itself"
+  }
+
+  Mistake {
+    line: circle[start].line,
+    message: "`{names[circle[start].from]}` {fault}: {links.join(", ")}",
+  }
 }
 
 fn Rulebook.assign_stages(edit self) {
@@ -228,16 +246,8 @@ fn Rulebook.assign_stages(edit self) {
     dependencies += dependencies_of(from, @conclusions[name].rules, numbers)
   }
 
-  assigned = stages.assign(names.size, dependencies) catch denial {
-    links = denial.circle.map(link => {
-      "`{names[link.from]}` needs `{if link.is_denial { "not " } else { "" }}{names[link.on]}` (line {link.line})"
-    })
-
-    first = denial.circle[0]
-    fail Mistake {
-      line: first.line,
-      message: "`{names[first.from]}` depends on its own denial: {links.join(", ")}",
-    }
+  assigned = stages.assign(names.size, dependencies) catch circle {
+    fail @circle_mistake(circle.links)
   }
 
   for number, name in names {

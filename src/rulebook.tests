@@ -100,6 +100,21 @@ test "a figure needs no condition, and its exceptions and `!=` may use the perso
   expect problem_in("{means_test.utf8_lossy()}{line}") == "accepted"
 }
 
+test "a figure is in a later stage than all that it relies on, and an earlier one than its users" {
+  book = parse("ask x decide a rule a if t > 0 total t of n(Q) count n(P) of Q if b rule b if x")
+  expect book.conclusions.map((name, conclusion) => (name, conclusion.stage))
+    == [("a", 3), ("t", 2), ("n", 1), ("b", 0)]
+}
+
+test "a figure may not depend on itself, by a condition, an exception or its amount" {
+  expect problem("total t(P) of t(Q)")
+    == "2: `t` is a figure that depends on itself: `t` needs `t` (line 2)"
+  expect problem("rule a unless n > 0\nrule b if a\ncount n of Q if b")
+    == "4: `n` is a figure that depends on itself: `n` needs `b` (line 4), `b` needs `a` (line 3), `a` needs `not n` (line 2)"
+  expect problem("count n of Q unless 0 * n > age(Q)").contains("depends on itself")
+  expect problem("rule a if open rule a if n > 0 count n of Q if a").contains("depends on itself")
+}
+
 // A condition of a sample's rule that's about a conclusion.
 data Link { from: Text, on: Text, is_denied: Bool, line: Int }
 

@@ -9,19 +9,26 @@ test "only a denial starts a new stage" {
 }
 
 test "a self-denial is reported with its whole circle" {
-  expect assign(1, [denies(0, 0)]) fails SelfDenial { circle: [Dependency { from: 0, on: 0, .. }] }
+  expect assign(1, [denies(0, 0)]) fails Circle { links: [Dependency { from: 0, on: 0, .. }] }
   _ = assign(4, [needs(0, 1), denies(3, 0), needs(2, 0), denies(1, 2)]) catch e {
-    expect e.circle == [denies(1, 2), needs(2, 0), needs(0, 1)]
+    expect e.links == [denies(1, 2), needs(2, 0), needs(0, 1)]
     return
   }
 
   panic("it was accepted")
 }
 
-test "rules are rejected exactly when a denial leads back to itself" (
-  links: List<(Node, Node, Bool)>,
+test "rules are rejected exactly when a denial or a figure leads back to itself" (
+  links: List<(Node, Node, Bool, Bool)>,
 ) {
-  dependencies = links.map(((from, on, is_denial)) => Dependency { from, on, is_denial, line: 1 })
+  dependencies = links.map(((from, on, is_denial, has_figure)) => Dependency {
+    from,
+    on,
+    is_denial,
+    has_figure,
+    line: 1,
+  })
+
   var reaches = List.filled_by(5, from => List.filled_by(5, to => from == to))
   for _ in 0..5 {
     for link in dependencies {
@@ -31,8 +38,8 @@ test "rules are rejected exactly when a denial leads back to itself" (
     }
   }
 
-  if dependencies.any(link => link.is_denial and reaches[link.on][link.from]) {
-    expect assign(5, dependencies) fails SelfDenial { .. }
+  if dependencies.any(link => (link.is_denial or link.has_figure) and reaches[link.on][link.from]) {
+    expect assign(5, dependencies) fails Circle { .. }
   } else {
     expect assign(5, dependencies).size == 5
   }

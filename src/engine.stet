@@ -26,12 +26,12 @@ pub data Way { conditions: List<Condition> }
 pub data Fact { stage: Size, ways: List<Way> }
 
 // Facts that can be run. One may rely on others of its own stage, but its exceptions all belong to
-// earlier stages.
-pub data Plan { facts: List<Fact>, given_count: Size, stage_count: Size }
+// earlier stages. Each given is known from the start of its stage in `given_stages`.
+pub data Plan { facts: List<Fact>, given_stages: List<Size>, stage_count: Size }
   where facts.all(
     fact => fact.stage < stage_count and fact.ways.all(way => {
       way.conditions.all(condition => match condition {
-        :given(test) => test < given_count
+        :given(test) => test < given_stages.size and given_stages[test] <= fact.stage
         :holds(other) => other < facts.size and facts[other].stage <= fact.stage
         :unless(other) => other < facts.size and facts[other].stage < fact.stage
       })
@@ -41,7 +41,7 @@ pub data Plan { facts: List<Fact>, given_count: Size, stage_count: Size }
 // What the run found about a fact. Rounds count from 1, and the answers belong to round 0.
 pub data Finding { truth: Truth, round: Size }
 
-const unsettled = Finding { truth: :no, round: 0 }
+pub const unsettled = Finding { truth: :no, round: 0 }
 
 // A stage goes through these in order, and repeats each until it settles nothing more.
 table Phase | truth: Truth {
@@ -92,7 +92,7 @@ fn run_round(
   phase: Phase,
   round: Size,
 ) -> List<Finding> {
-  proved require givens.size == plan.given_count
+  proved require givens.size == plan.given_stages.size
     and is_underway(plan, givens, findings, stage, round)
   claim is_underway(plan, givens, result, stage, round + 1)
   claim only_adds(plan, findings, result, stage, phase.truth)
@@ -118,7 +118,7 @@ fn run_phase(
   edit findings: List<Finding>,
   edit round: Size,
 ) {
-  proved require givens.size == plan.given_count
+  proved require givens.size == plan.given_stages.size
     and is_underway(plan, givens, findings, stage, round)
   claim is_underway(plan, givens, findings, stage, round)
   claim only_adds(plan, old findings, findings, stage, phase.truth)
@@ -134,37 +134,33 @@ fn run_phase(
   }
 }
 
-// Returns a finding for each fact.
-pub fn run(plan: Plan, givens: [Truth]) -> List<Finding> {
-  require givens.size == plan.given_count
-  claim is_justified(plan, givens, result)
+// Settles every fact of a stage, from this round on. The givens of later stages aren't read.
+pub fn run_stage(
+  plan: Plan,
+  givens: [Truth],
+  stage: Size,
+  edit findings: List<Finding>,
+  edit round: Size,
+) {
+  proved require has_reached(plan, givens, findings, stage, round)
+  claim has_reached(plan, givens, findings, stage + 1, round)
   claim terminates
 
-  var findings = List.filled(plan.facts.size, unsettled), round: Size = 1
-  for stage in 0..plan.stage_count {
-    // The earlier stages are settled, and each fact of theirs is as true as its best way.
-    invariant is_underway(plan, givens, findings, stage, round)
-      and misses_nothing(plan, givens, findings, stage, :yes)
-      and misses_nothing(plan, givens, findings, stage, :open)
+  spec start = findings
+  run_phase(plan, givens, stage, :proving, edit findings, edit round)
+  spec proved = findings
+  proof still_misses_nothing(plan, givens, start, proved, stage, :yes, stage, :yes)
+  proof still_misses_nothing(plan, givens, start, proved, stage, :yes, stage, :open)
+  prove misses_nothing(plan, givens, proved, stage + 1, :yes)
 
-    spec start = findings
-    run_phase(plan, givens, stage, :proving, edit findings, edit round)
-    spec proved = findings
-    proof still_misses_nothing(plan, givens, start, proved, stage, :yes, stage, :yes)
-    proof still_misses_nothing(plan, givens, start, proved, stage, :yes, stage, :open)
-    prove misses_nothing(plan, givens, proved, stage + 1, :yes)
+  run_phase(plan, givens, stage, :doubting, edit findings, edit round)
+  spec doubted = findings
 
-    run_phase(plan, givens, stage, :doubting, edit findings, edit round)
-    spec doubted = findings
+  // Whatever is still unsettled has no way that holds or may hold, so it's safe to make it no.
+  prove misses_nothing(plan, givens, doubted, stage + 1, :open)
 
-    // Whatever is still unsettled has no way that holds or may hold, so it's safe to make it no.
-    prove misses_nothing(plan, givens, doubted, stage + 1, :open)
-
-    run_phase(plan, givens, stage, :refuting, edit findings, edit round)
-    run_phase(plan, givens, stage, :closing, edit findings, edit round)
-    proof still_misses_nothing(plan, givens, doubted, findings, stage, :no, stage + 1, :yes)
-    proof still_misses_nothing(plan, givens, doubted, findings, stage, :no, stage + 1, :open)
-  }
-
-  findings
+  run_phase(plan, givens, stage, :refuting, edit findings, edit round)
+  run_phase(plan, givens, stage, :closing, edit findings, edit round)
+  proof still_misses_nothing(plan, givens, doubted, findings, stage, :no, stage + 1, :yes)
+  proof still_misses_nothing(plan, givens, doubted, findings, stage, :no, stage + 1, :open)
 }

@@ -3,8 +3,10 @@ fn fact(stage: Size, ways: [List<Condition>]) -> Fact {
 }
 
 fn run_facts(facts: [Fact], givens: [Truth]) -> List<(Truth, Int)> {
-  plan = Plan { facts: copy facts, given_count: givens.size, stage_count: 3 }
-  run(plan, givens).map(finding => (finding.truth, finding.round))
+  plan = Plan { facts: copy facts, given_stages: List.filled(givens.size, Size(0)), stage_count: 3 }
+  var findings = List.filled(facts.size, unsettled), round: Size = 1
+  for stage in 0..plan.stage_count { run_stage(plan, givens, stage, edit findings, edit round) }
+  findings.map(finding => (finding.truth, finding.round))
 }
 
 test "a chain takes a round for each link, whatever its order" {

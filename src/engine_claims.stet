@@ -85,6 +85,20 @@ spec fn is_underway(
   }
 }
 
+// The earlier stages are settled, and each fact of theirs is as true as its best way.
+pub spec fn has_reached(
+  plan: Plan,
+  givens: [Truth],
+  findings: [Finding],
+  stage: Int,
+  round: Int,
+) -> Bool {
+  givens.size == plan.given_stages.size
+    and is_underway(plan, givens, findings, stage, round)
+    and misses_nothing(plan, givens, findings, stage, :yes)
+    and misses_nothing(plan, givens, findings, stage, :open)
+}
+
 // The only changes are that unsettled facts of this stage have been given this truth.
 spec fn only_adds(
   plan: Plan,

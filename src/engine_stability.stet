@@ -6,17 +6,20 @@ pub spec fn fills_in(few: [Truth], many: [Truth]) -> Bool {
   few.size == many.size and every at, truth in few { truth is :open or many[at] == truth }
 }
 
-pub proof fn answers_never_overturn_a_finding(plan: Plan, few: [Truth], many: [Truth], at: Size) {
-  require few.size == plan.given_count and fills_in(few, many) and at < plan.facts.size
+pub proof fn answers_never_overturn_a_finding(
+  plan: Plan,
+  few: [Truth],
+  early: [Finding],
+  many: [Truth],
+  late: [Finding],
+  at: Int,
+) {
+  require few.size == plan.given_stages.size and 0 <= at < plan.facts.size and fills_in(few, many)
+  require is_justified(plan, few, early) and is_justified(plan, many, late)
+  claim early[at].truth is :open or late[at].truth == early[at].truth
 
-  claim if run(plan, few) returns early and run(plan, many) returns late {
-    early[at].truth is :open or late[at].truth == early[at].truth
-  }
-
-  if run(plan, few) returns early and run(plan, many) returns late {
-    carries_over(plan, few, early, many, late, at, :yes)
-    carries_over(plan, few, early, many, late, at, :open)
-  }
+  carries_over(plan, few, early, many, late, at, :yes)
+  carries_over(plan, few, early, many, late, at, :open)
 }
 
 // What's yes with few answers is yes with many, and what isn't no with many isn't no with few. The
@@ -31,7 +34,7 @@ proof fn carries_over(
   at: Int,
   level: Truth,
 ) {
-  require few.size == plan.given_count and fills_in(few, many) and 0 <= at < plan.facts.size
+  require few.size == plan.given_stages.size and fills_in(few, many) and 0 <= at < plan.facts.size
   require is_justified(plan, few, early) and is_justified(plan, many, late)
   decreases (plan.facts[at].stage, if level is :yes { early[at].round } else { late[at].round })
   claim if level is :yes and early[at].truth is :yes { late[at].truth is :yes }

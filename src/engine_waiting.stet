@@ -40,7 +40,7 @@ pub spec data Rerun {
 }
 
 pub spec fn Rerun.is_valid(self) -> Bool {
-  @few.size == @plan.given_count
+  @few.size == @plan.given_stages.size
     and fills_in(@few, @many)
     and is_justified(@plan, @few, @early)
     and is_justified(@plan, @many, @late)

@@ -170,7 +170,12 @@ pub fn Case.new(book: Rulebook, home: Household) -> Case {
   }
 
   last_stage = facts.map(fact => fact.stage).max() else panic("a rulebook decides something")
-  plan = Plan { facts, given_count: builder.tests.items.size, stage_count: last_stage + 1 }
+  plan = Plan {
+    facts,
+    given_stages: List.filled(builder.tests.items.size, Size(0)),
+    stage_count: last_stage + 1,
+  }
+
   Case {
     book,
     household: home,

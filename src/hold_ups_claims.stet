@@ -134,7 +134,7 @@ proof fn search_finds_all(
   tests: [Bool],
 ) {
   require waits.node_count == case.plan.facts.size + outcome.answers.size
-  require case.tests.size == case.plan.given_count and tests.size == case.tests.size
+  require case.tests.size == case.plan.given_stages.size and tests.size == case.tests.size
   require has_edges(waits, case, outcome)
     and is_closed(waits, marks)
     and names_marked(named, marks, case.plan.facts.size)

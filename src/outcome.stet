@@ -16,7 +16,14 @@ pub fn Outcome.new(case: Case, answers: [Answer?]) -> Outcome {
   claim engine.is_justified(case.plan, result.givens, result.findings)
 
   truths = givens.truths(case.tests, answers)
-  Outcome { answers: copy answers, findings: engine.run(case.plan, truths), givens: truths }
+  var findings = List.filled(case.plan.facts.size, engine.unsettled), round: Size = 1
+  for stage in 0..case.plan.stage_count {
+    invariant engine.has_reached(case.plan, truths, findings, stage, round)
+
+    engine.run_stage(case.plan, truths, stage, edit findings, edit round)
+  }
+
+  Outcome { answers: copy answers, findings, givens: truths }
 }
 
 pub fn Outcome.truth(self, fact: Size) -> Truth { @findings[fact].truth }
@@ -30,6 +37,8 @@ pub proof fn missing_answers_never_decide(case: Case, few: [Answer?], many: [Ans
   }
 
   if Outcome.new(case, few) returns early and Outcome.new(case, many) returns late {
-    engine.answers_never_overturn_a_finding(case.plan, early.givens, late.givens, fact)
+    engine.answers_never_overturn_a_finding(
+      case.plan, early.givens, early.findings, late.givens, late.findings, fact,
+    )
   }
 }

@@ -198,6 +198,7 @@ pub fn details(inquiry: Inquiry, subject: Subject) -> List<Entry> {
 fn part_entry(inquiry: Inquiry, part: Part) -> Entry {
   (subject, note) = match part.source {
     :constant(number) => return Entry { text: "{number}" }
+    :figure(figure) => return Entry { text: inquiry.case.figures.items[figure].text() }
     :answer(question) =>
       (Subject.question(question), explain.describe_answer(inquiry.case, inquiry.outcome, question))
   }

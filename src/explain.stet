@@ -48,7 +48,7 @@ pub fn when_settled(case: Case, outcome: Outcome, fact: Size) -> Text {
 
 pub fn subject_of(source: Source) -> Subject? {
   match source {
-    :constant(_) => none
+    :constant(_) | :figure(_) => none
     :answer(question) => :question(question)
   }
 }
@@ -70,7 +70,10 @@ pub data Side { parts: List<Part>, range: Range }
 
 pub fn sides(case: Case, outcome: Outcome, test: Size) -> List<Side> {
   :ranges(left, _, right) = case.tests[test].check else panic("the test compares ranges")
-  [left, right].map(parts => Side { parts, range: givens.sum(parts, outcome.answers) })
+  [left, right].map(parts => Side {
+    parts,
+    range: givens.sum(parts, outcome.answers, outcome.ranges),
+  })
 }
 
 pub fn describe_sides(case: Case, outcome: Outcome, test: Size) -> Text {

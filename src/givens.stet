@@ -1,4 +1,4 @@
-// Turns answers into the truths that a run starts from. Questions are numbered here.
+// Turns answers and figures into the truths that the engine is given. Both are numbered here.
 import ./engine { Truth }
 import ./household { Answer }
 import ./ranges { Range }
@@ -6,14 +6,14 @@ import ./syntax { Comparison }
 import ./terms { Whole }
 
 // Where a value comes from.
-pub type Source = constant(Whole) | answer(Size)
+pub type Source = constant(Whole) | answer(Size) | figure(Size)
 
 // A part of a sum.
 pub data Part { factor: Whole = 1, source: Source }
 
 pub type Check =
   | is_yes(Size)
-  // A comparison with no `+` or `*`, which is open while an answer in it is missing.
+  // A comparison with no figure, `+` or `*`, which is open while an answer in it is missing.
   | numbers(Source, Comparison, Source)
   | ranges(List<Part>, Comparison, List<Part>)
 
@@ -39,17 +39,19 @@ fn Source.number(self, answers: [Answer?]) -> Whole? {
       :number(number) = try answers[question] else panic("only numbers are compared")
       number
     }
+    :figure(_) => panic("a figure is only read as a range")
   }
 }
 
-fn Source.range(self, answers: [Answer?]) -> Range {
+pub fn Source.range(self, answers: [Answer?], figures: [Range]) -> Range {
+  if self is :figure(figure) { return figures[figure] }
   Range.exactly(@number(answers) else return Range.unknown())
 }
 
-pub fn sum(parts: [Part], answers: [Answer?]) -> Range {
+pub fn sum(parts: [Part], answers: [Answer?], figures: [Range]) -> Range {
   var total = Range.exactly(0)
   for part in parts {
-    total = total.plus(part.source.range(answers).times(part.factor))
+    total = total.plus(part.source.range(answers, figures).times(part.factor))
   }
 
   total
@@ -66,7 +68,7 @@ fn compare(left: Int, comparison: Comparison, right: Int) -> Bool {
   }
 }
 
-fn Check.truth(self, answers: [Answer?]) -> Truth {
+fn Check.truth(self, answers: [Answer?], figures: [Range]) -> Truth {
   passes = match self {
     :is_yes(question) => (answers[question] else return :open) is :yes
     :numbers(left, comparison, right) => compare(
@@ -75,25 +77,21 @@ fn Check.truth(self, answers: [Answer?]) -> Truth {
       right.number(answers) else return :open,
     )
     :ranges(left, comparison, right) =>
-      return ranges.compare(sum(left, answers), comparison, sum(right, answers))
+      return ranges.compare(sum(left, answers, figures), comparison, sum(right, answers, figures))
   }
 
   if passes { :yes } else { :no }
 }
 
-pub fn Test.truth(self, answers: [Answer?]) -> Truth {
+pub fn Test.truth(self, answers: [Answer?], figures: [Range]) -> Truth {
   // A missing answer is neither yes nor no, even in an exception.
   claim if @check is not :ranges(_, _, _) {
     (result is :open) == @parts()
       .any(part => part.source is :answer(question) and answers.get(question) is some(none))
   }
 
-  truth = @check.truth(answers)
+  truth = @check.truth(answers, figures)
   if @is_denied { truth.opposite() } else { truth }
-}
-
-pub fn truths(tests: [Test], answers: [Answer?]) -> List<Truth> {
-  tests.map(test => test.truth(answers))
 }
 
 // `many` has every answer that `few` has, and may fill in missing ones.

@@ -1,5 +1,5 @@
-// Applies the rules to a household's people. This numbers every question and every fact that could
-// be concluded. It doesn't look at the answers, so the numbers hold however those are altered.
+// Applies the rules to a household's people. This numbers every question, fact and figure. It
+// doesn't look at the answers, so the numbers hold however those are altered.
 import ./engine { Condition, Plan, Way }
 import ./givens { Part, Source, Test }
 import ./household { Answer, Household }
@@ -11,11 +11,21 @@ import ./workload
 // One of a conclusion's rules, with the `choice`th way of choosing people for its variables.
 pub data Application { rule: Size, choice: Size }
 
+// A person whom a figure may count. There's a way for each choice of the remaining variables, and
+// `applications` says where each comes from.
+pub data Member { amount: Source, ways: List<Way> = [], applications: List<Application> = [] }
+
+// It has a member for each person, in the household's order.
+pub data Figure { stage: Size, members: List<Member> }
+
 pub type Case {
   pub readonly book: Rulebook,
   pub readonly household: Household,
   pub readonly questions: Numbering<Term>,
   pub readonly facts: Numbering<Term>,
+  pub readonly figures: Numbering<Term>,
+  // How each of those figures is worked out.
+  pub readonly definitions: List<Figure>,
   pub readonly tests: List<Test>,
   pub readonly plan: Plan,
   // Where each way of each fact in the plan comes from.
@@ -72,6 +82,7 @@ type Builder {
   people: [Text],
   questions: Numbering<Term> = Numbering {},
   facts: Numbering<Term> = Numbering {},
+  figures: Numbering<Term> = Numbering {},
   tests: Numbering<Test> = Numbering {},
 }
 
@@ -84,8 +95,9 @@ fn Builder.number_terms(edit self) {
   }
 
   for name, conclusion in @book.conclusions {
+    edit terms = if conclusion.is_figure() { @figures } else { @facts }
     for choice in 0..@people.size.pow(conclusion.arity) {
-      _ = @facts.add(Term { name, arguments: choose(@people, conclusion.arity, choice) })
+      _ = terms.add(Term { name, arguments: choose(@people, conclusion.arity, choice) })
     }
   }
 }
@@ -97,7 +109,10 @@ fn Builder.question(self, term: Term) -> Size {
 
 fn Builder.fact(self, term: Term) -> Size { @facts.find(term) else panic("every fact is numbered") }
 
-fn Builder.source(self, term: Term) -> Source { :answer(@question(term)) }
+fn Builder.source(self, term: Term) -> Source {
+  if @book.asks.has(term.name) { return :answer(@question(term)) }
+  :figure(@figures.find(term) else panic("every figure is numbered"))
+}
 
 fn Builder.part(self, operand: Operand, casting: Casting) -> Part {
   match operand {
@@ -107,7 +122,13 @@ fn Builder.part(self, operand: Operand, casting: Casting) -> Part {
   }
 }
 
-fn is_plain(operand: Operand) -> Bool { operand is not :multiple(_, _) }
+fn Builder.is_plain(self, operand: Operand) -> Bool {
+  match operand {
+    :constant(_) => true
+    :named(term) => @book.asks.has(term.name)
+    :multiple(_, _) => false
+  }
+}
 
 // A clause such as `A != B` has no condition, since it only limits who a rule applies to.
 fn Builder.condition(edit self, clause: Clause, casting: Casting) -> Condition? {
@@ -119,7 +140,7 @@ fn Builder.condition(edit self, clause: Clause, casting: Casting) -> Condition? 
       return if is_denied { :unless(fact) } else { :holds(fact) }
     }
     :fact(term) => :is_yes(@question(casting.term(term)))
-    :compare([left], comparison, [right]) if is_plain(left) and is_plain(right) =>
+    :compare([left], comparison, [right]) if @is_plain(left) and @is_plain(right) =>
       :numbers(@part(left, casting).source, comparison, @part(right, casting).source)
     :compare(left, comparison, right) => :ranges(
       left.map(operand => @part(operand, casting)),
@@ -129,6 +150,56 @@ fn Builder.condition(edit self, clause: Clause, casting: Casting) -> Condition? 
   }
 
   :given(@tests.add(Test { check, is_denied }))
+}
+
+fn Builder.way(edit self, rule: Rule, casting: Casting) -> Way {
+  Way { conditions: rule.clauses.filter_map(clause => @condition(clause, casting)) }
+}
+
+// `fixed` is the choice of people for the figure's head and the person counted.
+fn Builder.member(edit self, rule: Rule, variables: [Text], fixed: Size) -> Member {
+  choices = @people.size.pow(variables.size - rule.head.arguments.size - 1)
+  first = fixed * choices
+  var member = Member {
+    amount: if rule.tally is some(:total(amount)) {
+      @source(Casting.new(variables, @people, first).term(amount))
+    } else {
+      :constant(1)
+    },
+  }
+
+  for choice in first..first + choices {
+    casting = Casting.new(variables, @people, choice)
+    if not casting.allows(rule) { continue }
+    member.ways.push(@way(rule, casting))
+    member.applications.push(Application { rule: 0, choice })
+  }
+
+  member
+}
+
+// These are in the order that `number_terms` gives the figures.
+fn Builder.definitions(edit self) -> List<Figure> {
+  var figures = List<Figure>()
+  people = @people.size
+  for _, conclusion in @book.conclusions {
+    if not conclusion.is_figure() { continue }
+    rule = conclusion.rules[0]
+    variables = rule.variables()
+    for head in 0..people.pow(conclusion.arity) {
+      members = List.filled_by(people, person => @member(rule, variables, head * people + person))
+      figures.push(Figure { stage: conclusion.stage, members })
+    }
+  }
+
+  figures
+}
+
+// A test has to wait for the figures in it.
+fn stage_of(test: Test, figures: [Figure]) -> Size {
+  stages = test.parts()
+    .filter_map(part => if part.source is :figure(at) { figures[at].stage + 1 } else { none })
+  stages.max() else 0
 }
 
 // A Mistake from here is in the rules.
@@ -147,16 +218,14 @@ pub fn Case.new(book: Rulebook, home: Household) -> Case {
 
   var applications = List.filled(facts.size, List<Application>())
   for _, conclusion in book.conclusions {
+    if conclusion.is_figure() { continue }
     for at, rule in conclusion.rules {
       variables = rule.variables()
       for choice in 0..home.people.size.pow(variables.size) {
         casting = Casting.new(variables, home.people, choice)
         if not casting.allows(rule) { continue }
         head = builder.fact(casting.term(rule.head))
-        facts[head].ways.push(Way {
-          conditions: rule.clauses.filter_map(clause => builder.condition(clause, casting)),
-        })
-
+        facts[head].ways.push(builder.way(rule, casting))
         applications[head].push(Application { rule: at, choice })
       }
     }
@@ -169,18 +238,18 @@ pub fn Case.new(book: Rulebook, home: Household) -> Case {
     }
   }
 
-  last_stage = facts.map(fact => fact.stage).max() else panic("a rulebook decides something")
-  plan = Plan {
-    facts,
-    given_stages: List.filled(builder.tests.items.size, Size(0)),
-    stage_count: last_stage + 1,
-  }
-
+  definitions = builder.definitions()
+  last_stage = book.conclusions.map((_, conclusion) => conclusion.stage).max()
+    else panic("a rulebook decides something")
+  given_stages = builder.tests.items.map(test => stage_of(test, definitions))
+  plan = Plan { facts, given_stages, stage_count: last_stage + 1 }
   Case {
     book,
     household: home,
     questions: builder.questions,
     facts: builder.facts,
+    figures: builder.figures,
+    definitions,
     tests: builder.tests.items,
     plan,
     applications,

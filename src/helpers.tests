@@ -11,6 +11,24 @@ pub fn case_of(rules: Str, people_and_answers: Str) -> Case {
   Case.new(book, household.parse(people_and_answers, book))
 }
 
+pub const means_rules = embed "../examples/means-test.rules"
+pub const means_household = embed "../examples/means-test.household"
+
+// The example of a means test, with more rules. Each of `answers` replaces any line for its
+// question.
+pub fn means_test(answers: Str, rules: Str = "") -> Case {
+  changes = answers.split_text("; ").list()
+  kept = means_household.utf8_lossy()
+    .lines()
+    .filter(line => changes.all(change => change.cut('=').0 != line.cut('=').0))
+    .join("\n")
+  case_of("{means_rules.utf8_lossy()}{rules}", "{kept}\n{changes.join("\n")}")
+}
+
+pub fn figure_named(case: Case, name: Str) -> Size {
+  case.figures.items.find_where(term => term.text() == name) else panic("there's no figure {name}")
+}
+
 pub fn case_from(sample: Sample) -> Case { case_of(sample.rules_text(), sample.household_text()) }
 
 pub fn outcome_of(case: Case) -> Outcome { Outcome.new(case, case.supplied_answers()) }

@@ -3,6 +3,7 @@ import sockets { FakeSignals }
 import system { FakeDisk, FakeEnv, FakeLog, FakeStdin, FakeStdout }
 import tasks
 import unix { FakeTerminal }
+import ./helpers { means_rules }
 
 fn disk_with_inputs() -> FakeDisk {
   var disk = FakeDisk.new()
@@ -62,8 +63,6 @@ test "so are rules that only support each other" {
     "eligibility: a.rules:2: every rule for `a` leads into a circle, so it can't rest on supplied facts",
   ]
 }
-
-const means_rules = embed "../examples/means-test.rules"
 
 test "so is a figure that depends on itself" {
   Fs.write_file("a.rules", means_rules.utf8_lossy().replace("< 16", "< 16 and support(C)"))

@@ -1,4 +1,4 @@
-import ./helpers { atom_of, case_from, case_of, outcome_of, truth_of }
+import ./helpers { atom_of, case_from, case_of, figure_named, means_test, outcome_of, truth_of }
 import ./model { Model }
 import ./rulebook
 import ./samples { Sample }
@@ -79,6 +79,60 @@ test "a count of choices that doesn't fit in a number is refused" {
     "decide a rule a if x ask x\nask wide({variables})",
     "people a, b",
   ) fails terms.Mistake { line: 2, .. }
+}
+
+fn ranges_of(case: Case, figures: [Str]) -> List<Text> {
+  outcome = outcome_of(case)
+  figures.map(name => outcome.ranges[figure_named(case, name)].text())
+}
+
+test "the means test is decided as soon as its ranges allow" {
+  most = Int.max_value()
+  (answers, children, income, verdict) = each(
+    ("", "1 to 2", "10000", "open"),
+    ("age(dev) = 15", "2", "10000", "yes"),
+    ("age(dev) = 16", "1", "10000", "no"),
+    ("income(ben) = 8999", "1 to 2", "8999", "yes"),
+    ("income(ben) = 9000", "1 to 2", "9000", "open"),
+    ("income(ben) = 12999", "1 to 2", "12999", "open"),
+    ("income(ben) = 13000", "1 to 2", "13000", "no"),
+    ("income(ben) = unknown", "1 to 2", "0 or more", "open"),
+    ("income(ben) = unknown; income(ada) = 28000", "1 to 2", "0 or more", "no"),
+    ("student(ben) = unknown", "1 to 2", "0 to 10000", "open"),
+    ("student(ben) = unknown; age(dev) = 15", "2", "0 to 10000", "yes"),
+    ("student(ben) = unknown; age(dev) = 15; income(ben) = unknown", "2", "0 or more", "open"),
+    ("student(ben) = yes; age(dev) = 15; income(ben) = unknown", "2", "0", "yes"),
+    ("student(cleo) = no; income(cleo) = 10000", "1 to 2", "20000", "no"),
+    (
+      "student(cleo) = no; income(cleo) = {most}; income(ben) = {most}",
+      "1 to 2",
+      "18446744073709551614",
+      "no",
+    ),
+  )
+  case = means_test(answers)
+  expect ranges_of(case, ["children(ada)", "others_income(ada)"]) == [children, income]
+  expect outcome_of(case).truth(case.decisions[0]).name == verdict
+}
+
+test "nobody counts twice, and a total may be of another figure" {
+  (number, verdict) = each((3, Truth.yes), (2, Truth.open))
+  case = means_test(
+    "",
+    """
+      count parents of Q if parent_of(Q, C)
+      count size of Q
+      total all_children of children(Q)
+      decide g
+      rule g if parents = 1 and size = 5 unless all_children = {number}
+      """,
+  )
+  expect ranges_of(case, ["parents", "size", "all_children"]) == ["1", "5", "1 to 2"]
+  expect outcome_of(case).truth(case.decisions[5]) == verdict
+}
+
+test "a figure can't be answered" {
+  expect means_test("children(ada) = 2") fails terms.Mistake { line: 15, .. }
 }
 
 fn expect_as_modeled(sample: Sample) {

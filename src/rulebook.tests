@@ -1,3 +1,4 @@
+import ./helpers { means_rules }
 import ./samples { Sample, SampleRule }
 
 // The rules begin at line 2.
@@ -60,8 +61,6 @@ test "declarations are checked" {
   expect parse("") fails Mistake { line: 1, .. }
 }
 
-const means_test = embed "../examples/means-test.rules"
-
 fn problem_in(text: Str) -> Text {
   _ = parse(text) catch e { return "{e.line}: {e.message}" }
   "accepted"
@@ -86,7 +85,7 @@ test "a mistake about a figure is reported at its line" {
     ("rule g if children(P)", "`children` is a number, so compare it with something"),
     ("rule g if 1 < 2", "this compares only constants"),
   )
-  expect problem_in("{means_test.utf8_lossy()}{line}").starts_with("10: {message}")
+  expect problem_in("{means_rules.utf8_lossy()}{line}").starts_with("10: {message}")
 }
 
 test "a figure needs no condition, and its exceptions and `!=` may use the person counted" {
@@ -97,7 +96,7 @@ test "a figure needs no condition, and its exceptions and `!=` may use the perso
     "total all_children of children(Q)",
     "ask owes(A, B) number total t of owes(Q, Q)",
   )
-  expect problem_in("{means_test.utf8_lossy()}{line}") == "accepted"
+  expect problem_in("{means_rules.utf8_lossy()}{line}") == "accepted"
 }
 
 test "a figure is in a later stage than all that it relies on, and an earlier one than its users" {

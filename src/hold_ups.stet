@@ -1,37 +1,50 @@
-// Which missing answers hold up which open facts.
+// Which missing answers hold up which open facts and inexact figures.
 part hold_ups_claims
 
 import graph { Graph }
 import ./engine { Condition, Truth, Way }
-import ./givens { Test }
-import ./grounding { Case }
+import ./givens { Source, Test }
+import ./grounding { Case, Member }
 import ./household { Answer }
 import ./outcome { Outcome }
 
-// The graph has a node for each fact and then one for each question. A fact leads to whatever it's
-// waiting for.
-pub type HoldUps { waits: Graph, fact_count: Size }
+// The graph has a node for each fact, then each figure and then each question. A fact or a figure
+// leads to whatever it's waiting for.
+pub type HoldUps { waits: Graph, first_figure: Size, first_question: Size }
 
 pub fn HoldUps.new(case: Case, outcome: Outcome) -> HoldUps {
-  claim result.fact_count == case.plan.facts.size and has_edges(result.waits, case, outcome)
-  claim result.waits.node_count == case.plan.facts.size + outcome.answers.size
+  claim result.first_figure == case.plan.facts.size and has_edges(result.waits, case, outcome)
+  claim result.first_question == result.first_figure + case.definitions.size
+  claim result.waits.node_count == result.first_question + outcome.answers.size
 
-  fact_count = case.plan.facts.size
+  first_figure = case.plan.facts.size
+  first_question = first_figure + case.definitions.size
   var waits = Graph.new()
-  for node in 0..fact_count + outcome.answers.size {
+  for node in 0..first_question + outcome.answers.size {
     invariant waits.node_count == node and has_edges(waits, case, outcome)
 
-    if node < fact_count and outcome.truth(node) is :open {
+    if node < first_figure and outcome.truth(node) is :open {
       add_waits(edit waits, case.plan.facts[node].ways, case, outcome)
+    } else if first_figure <= node < first_question {
+      add_figure_waits(edit waits, case.definitions[node - first_figure].members, case, outcome)
     }
 
     waits.end_node()
   }
 
-  HoldUps { waits, fact_count }
+  HoldUps { waits, first_figure, first_question }
 }
 
-// Adds the edges of an open fact that has these ways.
+fn add_figure_waits(edit waits: Graph, members: [Member], case: Case, outcome: Outcome) {
+  for member in members {
+    // Someone who's out, or whose amount is 0, is sure to add just 0.
+    if outcome.share(member).is_exact() { continue }
+    add_source_wait(edit waits, member.amount, case, outcome)
+    if outcome.standing(member) is :open { add_waits(edit waits, member.ways, case, outcome) }
+  }
+}
+
+// Adds the edges of an open fact or an undecided person that has these ways.
 fn add_waits(edit waits: Graph, ways: [Way], case: Case, outcome: Outcome) {
   claim has_waits(last_targets(waits), ways, case, outcome) and only_adds_edges(old waits, waits)
 
@@ -58,12 +71,18 @@ fn add_wait(edit waits: Graph, condition: Condition, case: Case, outcome: Outcom
     :holds(fact) | :unless(fact) => waits.add(fact)
     :given(test) => if outcome.givens[test] is :open {
       for part in case.tests[test].parts() {
-        if part.factor > 0
-            and part.source is :answer(question)
-            and outcome.answers[question] is none {
-          waits.add(case.plan.facts.size + question)
-        }
+        if part.factor > 0 { add_source_wait(edit waits, part.source, case, outcome) }
       }
+    }
+  }
+}
+
+fn add_source_wait(edit waits: Graph, source: Source, case: Case, outcome: Outcome) {
+  match source {
+    :constant(_) => {}
+    :figure(figure) => waits.add(case.plan.facts.size + figure)
+    :answer(question) => if outcome.answers[question] is none {
+      waits.add(case.plan.facts.size + case.definitions.size + question)
     }
   }
 }
@@ -78,19 +97,23 @@ fn HoldUps.reached(self, facts: [Int]) -> List<Bool> {
 
 // The questions that any of these facts is waiting for, in order.
 pub fn HoldUps.missing_for(self, facts: [Int]) -> List<Size> {
-  claim @reached(facts) returns _ and names_marked(result, @reached(facts), @fact_count)
+  claim @reached(facts) returns _ and names_marked(result, @reached(facts), @first_question)
 
   var questions = List<Size>()
-  for question, is_reached in @reached(facts)[@fact_count..] {
+  for question, is_reached in @reached(facts)[@first_question..] {
     if is_reached { questions.push(question) }
   }
 
   questions
 }
 
+pub fn HoldUps.missing_for_figure(self, figure: Size) -> List<Size> {
+  @missing_for([@first_figure + figure])
+}
+
 // Those of `facts` that are waiting for this question.
 pub fn HoldUps.held_by(self, question: Size, facts: [Size]) -> List<Size> {
   is_waiting =
-    @waits.ancestors(List.filled_by(@waits.node_count, node => node == @fact_count + question))
+    @waits.ancestors(List.filled_by(@waits.node_count, node => node == @first_question + question))
   facts.filter(fact => is_waiting[fact])
 }

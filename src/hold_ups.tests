@@ -1,11 +1,18 @@
 import random
-import ./helpers { case_from, case_of, every_fact, outcome_of }
+import ./helpers { case_from, case_of, every_fact, figure_named, means_test, outcome_of }
 import ./samples { Sample }
 
 fn missing(rules: Str, answers: Str) -> Text {
   case =
     case_of("ask x ask y ask z ask m number ask n number decide a {rules}", "people p {answers}")
-  questions = HoldUps.new(case, outcome_of(case)).missing_for([case.decisions[0]])
+  holding_up(case, 0)
+}
+
+fn holding_up(case: Case, decision: Size) -> Text {
+  listed(case, HoldUps.new(case, outcome_of(case)).missing_for([case.decisions[decision]]))
+}
+
+fn listed(case: Case, questions: [Size]) -> Text {
   questions.map(question => case.questions.items[question].text()).join(" ")
 }
 
@@ -28,6 +35,35 @@ test "nothing is asked for a part that's sure to be 0, or for a sum that's alrea
   expect missing("rule a if m + n < 5", "") == "m n"
   expect missing("rule a if 0 * m + n < 5", "") == "n"
   expect missing("rule a if m + n > 5 and x", "m = 6") == "x"
+}
+
+test "the means test waits for nobody who's sure to add 0" {
+  (answers, expected) = each(
+    ("", "age(dev)"),
+    ("income(ben) = 8999", ""),
+    ("income(ben) = unknown", "age(dev) income(ben)"),
+    ("income(ben) = unknown; income(ada) = 28000", ""),
+    ("student(ben) = unknown", "age(dev) student(ben)"),
+    ("student(ben) = unknown; age(dev) = 15; income(ben) = unknown", "income(ben) student(ben)"),
+  )
+  expect holding_up(means_test(answers), 0) == expected
+}
+
+test "a total waits for what the figures in it do" {
+  rules = """
+    count parents of Q if parent_of(Q, C) count size of Q total all_children of children(Q)
+    decide g rule g if parents = 1 and size = 5 unless all_children = 2
+    """
+  expect holding_up(means_test("", rules), 5) == "age(dev)"
+}
+
+test "a figure doesn't wait for another way to count someone who's already in" {
+  case = means_test(
+    "parent_of(ada, eve) = unknown; parent_of(ben, eve) = unknown",
+    "count parents of Q if parent_of(Q, C)",
+  )
+  questions = HoldUps.new(case, outcome_of(case)).missing_for_figure(figure_named(case, "parents"))
+  expect listed(case, questions) == "parent_of(ben, eve)"
 }
 
 test "the answers that are named settle a decision, and the others don't" (seed: u64) {

@@ -1,7 +1,7 @@
-// Takes one step back from a fact, to the conditions that it rests on.
-import ./engine { Condition, Truth }
+// Takes one step back from a fact or a figure, to the conditions that it rests on.
+import ./engine { Condition, Truth, Way }
 import ./givens { Part, Source }
-import ./grounding { Case, Casting }
+import ./grounding { Application, Case, Casting }
 import ./household
 import ./outcome { Outcome }
 import ./ranges { Range }
@@ -27,6 +27,21 @@ pub data Reason {
 // What one rule did for the fact.
 pub data Section { heading: Text, rule: Text, reasons: List<Reason> }
 
+// Why a person is in a figure, undecided or out. Its scope is a choice of the remaining variables
+// or all of them, and is empty if there are none.
+pub data Ground { scope: Text, reasons: List<Reason> }
+
+// What one person does for a figure.
+pub data Share {
+  heading: Text,
+  standing: Truth,
+  grounds: List<Ground>,
+  // The reason, if there are no grounds because the list of people alone decides.
+  remark: Text,
+  // The question or figure that's added up, unless they're out.
+  amount: Source?,
+}
+
 pub table decision_word(truth: Truth) -> Str {
   :yes  => "approved"
   :no   => "refused"
@@ -44,6 +59,10 @@ pub fn verdict(case: Case, fact: Size, truth: Truth) -> Str {
 
 pub fn when_settled(case: Case, outcome: Outcome, fact: Size) -> Text {
   "stage {case.plan.facts[fact].stage + 1}, round {outcome.findings[fact].round}"
+}
+
+pub fn figure_round(case: Case, outcome: Outcome, figure: Size) -> Size {
+  outcome.first_rounds[case.definitions[figure].stage]
 }
 
 pub fn subject_of(source: Source) -> Subject? {
@@ -116,58 +135,108 @@ pub fn step_back(case: Case, outcome: Outcome, fact: Size) -> List<Section> {
   step = Step {
     case,
     outcome,
-    fact,
     rules: case.book.conclusions[case.facts.items[fact].name].rules,
+    ways: case.plan.facts[fact].ways,
+    applications: case.applications[fact],
+    round: outcome.findings[fact].round,
   }
 
-  ways = case.plan.facts[fact].ways
   match outcome.truth(fact) {
     :yes => [step.whole_way(step.proving_way(), "holds")]
-    :open => {
-      var sections = List<Section>()
-      for at, way in ways {
-        if way.reaches(:open, outcome.givens, outcome.findings) {
-          sections.push(step.whole_way(at, "may hold"))
-        }
-      }
-
-      sections
-    }
-    :no => List.filled_by(step.rules.size, rule => step.failures(rule))
+    :open => step.open_ways().map(way => step.whole_way(way, "may hold"))
+    :no => List.filled_by(step.rules.size, rule => step.failed_rule(rule))
   }
 }
 
-type Step { case: read Case, outcome: read Outcome, fact: Size, rules: [Rule] }
+pub fn definition(case: Case, figure: Size) -> read Rule {
+  case.book.conclusions[case.figures.items[figure].name].rules[0]
+}
 
+// Those who are in, then the undecided, and then those who are out.
+pub fn shares(case: Case, outcome: Outcome, figure: Size) -> List<Share> {
+  List
+    .filled_by(case.household.people.size, person => share(case, outcome, figure, person))
+    .sorted_by(one => -one.standing.rank)
+}
+
+fn share(case: Case, outcome: Outcome, figure: Size, person: Size) -> Share {
+  member = case.definitions[figure].members[person]
+  step = Step {
+    case,
+    outcome,
+    rules: case.book.conclusions[case.figures.items[figure].name].rules,
+    ways: member.ways,
+    applications: member.applications,
+    round: figure_round(case, outcome, figure),
+  }
+
+  (name, standing) = (case.household.people[person], outcome.standing(member))
+  amount = member.amount.range(outcome.answers, outcome.ranges)
+  grounds = step.grounds(standing).filter(ground => not ground.reasons.is_empty())
+  Share {
+    heading: match standing {
+      :yes => "{name} is in, and adds {amount}"
+      :open => "{name} is undecided, and would add {amount}"
+      :no => "{name} is out"
+    },
+    standing,
+    remark: if grounds.is_empty() { step.remark() } else { "" },
+    grounds,
+    amount: if standing is :no or member.amount is :constant(_) { none } else { member.amount },
+  }
+}
+
+// The ways for a fact to hold or for a person to be in, and the round that settled them.
+type Step {
+  case: read Case,
+  outcome: read Outcome,
+  rules: [Rule],
+  ways: [Way],
+  applications: [Application],
+  round: Size,
+}
+
+// A comparison is as late as its latest figure.
 fn Step.finding(self, condition: Condition) -> engine.Finding {
-  condition.finding(@outcome.givens, @outcome.findings)
+  found = condition.finding(@outcome.givens, @outcome.findings)
+  :given(test) = condition else return found
+  stage = @case.plan.given_stages[test]
+  if stage == 0 {
+    found
+  } else {
+    engine.Finding { ..found, round: @outcome.first_rounds[stage - 1] }
+  }
 }
 
-fn Step.is_earlier(self, condition: Condition) -> Bool {
-  @finding(condition).round < @outcome.findings[@fact].round
-}
+fn Step.is_earlier(self, condition: Condition) -> Bool { @finding(condition).round < @round }
 
 // Other ways may hold by the end of the run, but some of those rest on the fact itself.
 fn Step.proving_way(self) -> Size {
-  way = @case.plan.facts[@fact].ways.find_where(way => {
+  way = @ways.find_where(way => {
     way.conditions.all(condition => @finding(condition).truth is :yes and @is_earlier(condition))
   })
 
   way else panic("a run supports every fact that holds")
 }
 
+fn Step.open_ways(self) -> List<Size> {
+  List
+    .filled_by(@ways.size, way => Size(way))
+    .filter(way => @ways[way].reaches(:open, @outcome.givens, @outcome.findings))
+}
+
+fn Step.rule(self, way: Size) -> read Rule { @rules[@applications[way].rule] }
+
 fn Step.casting(self, way: Size) -> Casting {
-  application = @case.applications[@fact][way]
-  Casting.new(@rules[application.rule].variables(), @case.household.people, application.choice)
+  Casting.new(@rule(way).variables(), @case.household.people, @applications[way].choice)
 }
 
 // One for each of the way's conditions.
 fn Step.reasons(self, way: Size) -> List<Reason> {
   casting = @casting(way)
-  rule = @rules[@case.applications[@fact][way].rule]
-  clauses = rule.clauses.filter(clause => clause.check is not :different(_, _))
+  clauses = @rule(way).clauses.filter(clause => clause.check is not :different(_, _))
   List.filled_by(clauses.size, at => {
-    condition = @case.plan.facts[@fact].ways[way].conditions[at]
+    condition = @ways[way].conditions[at]
     truth = @finding(condition).truth
     Reason {
       text: clauses[at].text_for(term => casting.term(term)),
@@ -178,18 +247,24 @@ fn Step.reasons(self, way: Size) -> List<Reason> {
   })
 }
 
-// The variables that the head doesn't fix.
-fn free_variables(rule: Rule) -> List<Text> {
-  rule.variables().filter(name => not rule.head.arguments.has(name))
+fn free_variables(rule: Rule) -> List<Text> { copy rule.variables()[rule.fixed_variables().size..] }
+
+// Such as " with Q = ada", or empty if the rule has no free variables.
+fn Step.with_choice(self, way: Size) -> Text {
+  casting = @casting(way)
+  chosen = free_variables(@rule(way)).map(name => "{name} = {casting.people[name]}")
+  if chosen.is_empty() { "" } else { " with {chosen.join(", ")}" }
+}
+
+fn for_every_choice(rule: Rule) -> Text {
+  free = free_variables(rule)
+  if free.is_empty() { "" } else { " for every {free.join(" and ")} in the household" }
 }
 
 fn Step.whole_way(self, way: Size, verb: Str) -> Section {
-  rule = @rules[@case.applications[@fact][way].rule]
-  casting = @casting(way)
-  chosen = free_variables(rule).map(name => "{name} = {casting.people[name]}")
-  suffix: Text = if chosen.is_empty() { "" } else { " with {chosen.join(", ")}" }
+  rule = @rule(way)
   Section {
-    heading: "Rule at line {rule.line} {verb}{suffix}",
+    heading: "Rule at line {rule.line} {verb}{@with_choice(way)}",
     rule: rule.text(),
     reasons: @reasons(way),
   }
@@ -197,10 +272,10 @@ fn Step.whole_way(self, way: Size, verb: Str) -> Section {
 
 // Lists enough failed conditions to rule out every choice of people. It takes each way's earliest,
 // so that it only points into a circle when nothing else failed first.
-fn Step.failures(self, rule_number: Size) -> Section {
+fn Step.failures(self, rule_number: Size) -> List<Reason> {
   var reasons = List<Reason>(), listed = Set<Condition>()
-  for at, way in @case.plan.facts[@fact].ways {
-    if @case.applications[@fact][at].rule != rule_number { continue }
+  for at, way in @ways {
+    if @applications[at].rule != rule_number { continue }
     if way.conditions.any(condition => listed.has(condition) and @is_earlier(condition)) {
       continue
     }
@@ -212,15 +287,35 @@ fn Step.failures(self, rule_number: Size) -> Section {
     listed.add(earliest.condition)
   }
 
-  rule = @rules[rule_number]
-  free = free_variables(rule)
+  reasons
+}
+
+fn Step.failed_rule(self, rule_number: Size) -> Section {
+  (rule, reasons) = (@rules[rule_number], @failures(rule_number))
   ending: Text = if reasons.is_empty() {
     "has nobody here to apply to"
-  } else if free.is_empty() {
-    "fails"
   } else {
-    "fails for every {free.join(" and ")} in the household"
+    "fails{for_every_choice(rule)}"
   }
 
   Section { heading: "Rule at line {rule.line} {ending}", rule: rule.text(), reasons }
+}
+
+fn Step.grounds(self, standing: Truth) -> List<Ground> {
+  ways: List<Size> = match standing {
+    :yes => [@proving_way()]
+    :open => @open_ways()
+    :no => return [Ground { scope: for_every_choice(@rules[0]).trim(), reasons: @failures(0) }]
+  }
+
+  ways.map(way => Ground { scope: @with_choice(way).trim(), reasons: @reasons(way) })
+}
+
+fn Step.remark(self) -> Text {
+  if not @ways.is_empty() {
+    return "one of the people (household line {@case.household.people_line})"
+  }
+
+  limits = @rules[0].clauses.filter(clause => clause.check is :different(_, _))
+  "ruled out by {limits.map(clause => clause.text_for(term => term)).join(" and ")}"
 }

@@ -1,4 +1,4 @@
-import ./helpers { case_from, case_of, outcome_of }
+import ./helpers { case_from, case_of, figure_named, means_test, outcome_of }
 import ./samples { Sample }
 
 const rules = """
@@ -53,6 +53,46 @@ test "an answer says where it came from" {
     "citizen(b) = unknown (not supplied)",
     "partners(a, b) = no (household line 3, for every other)",
     "partners(b, b) = unknown (altered from no)",
+  ]
+}
+
+fn who(case: Case, figure: Str) -> List<Text> {
+  shares(case, outcome_of(case), figure_named(case, figure)).map(one => {
+    grounds = one.grounds.map(ground => {
+      "{ground.scope}{ground.reasons.map(reason => " {reason.text}={reason.truth}").join("")}"
+    })
+
+    "{one.heading}: {one.remark}{grounds.join("; ").trim()}"
+  })
+}
+
+test "a count says who's in, undecided or out, and why" {
+  expect who(means_test(""), "children(ada)") == [
+    "cleo is in, and adds 1: parent_of(ada, cleo)=yes age(cleo) < 16=yes",
+    "dev is undecided, and would add 1: parent_of(ada, dev)=yes age(dev) < 16=open",
+    "ada is out: parent_of(ada, ada)=no",
+    "ben is out: parent_of(ada, ben)=no",
+    "eve is out: parent_of(ada, eve)=no",
+  ]
+}
+
+test "a person's reasons account for the remaining variables" {
+  case = case_of(
+    "{rules} count n of P if partners(P, Q) and P != Q",
+    "people a, b, c partners(a, b) = yes",
+  )
+  expect who(case, "n")[1..] == [
+    "b is in, and adds 1: with Q = a partners(b, a)=yes",
+    "c is undecided, and would add 1: with Q = a partners(c, a)=open; with Q = b partners(c, b)=open",
+  ]
+  expect who(case_of("{rules} count n of P if citizen(Q)", "people a citizen(a) = no"), "n")
+    == ["a is out: for every Q in the household citizen(a)=no"]
+}
+
+test "a person has a reason though no answer bears on them" {
+  expect who(case_of("{rules} count others(P) of Q if P != Q", "\npeople a, b"), "others(a)") == [
+    "b is in, and adds 1: one of the people (household line 2)",
+    "a is out: ruled out by P != Q",
   ]
 }
 

@@ -231,6 +231,8 @@ pub fn App.reload(edit self, take case: Case) {
       fresh.case.facts.find(@inquiry.case.facts.items[fact]).map(found => Subject.fact(found))
     some(:question(question)) => fresh.case.find_question(@inquiry.case.questions.items[question])
       .map(found => Subject.question(found))
+    some(:figure(figure)) => fresh.case.figures.find(@inquiry.case.figures.items[figure])
+      .map(found => Subject.figure(found))
     some(:comparison(_)) => panic("no page lists comparisons")
     none => none
   }

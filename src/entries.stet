@@ -1,6 +1,6 @@
 // What the screen's lists say. How they look is for view.stet.
 import ./engine { Truth }
-import ./explain { Reason, Subject }
+import ./explain { Reason, Share, Subject }
 import ./givens { Part }
 import ./household
 import ./inquiry { Inquiry }
@@ -32,6 +32,7 @@ pub fn name(inquiry: Inquiry, subject: Subject) -> Text {
   match subject {
     :fact(fact) => inquiry.case.facts.items[fact].text()
     :question(question) => inquiry.case.questions.items[question].text()
+    :figure(figure) => inquiry.case.figures.items[figure].text()
     :comparison(_) => "comparison"
   }
 }
@@ -90,21 +91,30 @@ pub fn answers(inquiry: Inquiry) -> List<Entry> {
   entries
 }
 
-// Every fact, in the order that the run settled them.
+// Every fact and figure, in the order that the run settled them.
 pub fn rounds(inquiry: Inquiry) -> List<Entry> {
-  findings = inquiry.outcome.findings
+  (case, outcome) = (inquiry.case, inquiry.outcome)
+  facts = List.filled_by(
+    outcome.findings.size,
+    fact => (outcome.findings[fact].round, Subject.fact(fact)),
+  )
+  figures = List.filled_by(outcome.ranges.size, figure => {
+    (explain.figure_round(case, outcome, figure), Subject.figure(figure))
+  })
+
   var entries = List<Entry>()
-  in_order =
-    List.filled_by(findings.size, fact => Size(fact)).sorted_by(fact => findings[fact].round)
-  for group in in_order.chunks_by(fact => findings[fact].round) {
+  in_order = (facts + figures).sorted_by(((round, _)) => round)
+  for group in in_order.chunks_by(((round, _)) => round) {
     add_group(
       edit entries,
-      explain.when_settled(inquiry.case, inquiry.outcome, group[0]),
+      summary(inquiry, group[0].1).note,
       "",
-      group.map(fact => Entry {
-        truth: findings[fact].truth,
-        text: name(inquiry, :fact(fact)),
-        subject: :fact(fact),
+      group.map(((_, subject)) => Entry {
+        truth: if subject is :fact(fact) { outcome.truth(fact) } else { none },
+        text: name(inquiry, subject),
+        // Beside its name, a range would leave too little room to say whose it is.
+        note: if subject is :figure(figure) { outcome.ranges[figure].text() } else { "" },
+        subject,
       }),
     )
   }
@@ -136,6 +146,10 @@ pub fn summary(inquiry: Inquiry, subject: Subject) -> Entry {
       text: "{name(inquiry, subject)}: {explain.verdict(case, fact, outcome.truth(fact))}",
       note: explain.when_settled(case, outcome, fact),
     }
+    :figure(figure) => Entry {
+      text: "{name(inquiry, subject)}: {outcome.ranges[figure]}",
+      note: explain.when_worked_out(case, outcome, figure),
+    }
     :question(question) => Entry {
       text: explain.wording(case, question),
       note: explain.describe_answer(case, outcome, question),
@@ -156,25 +170,19 @@ pub fn details(inquiry: Inquiry, subject: Subject) -> List<Entry> {
   var entries = List<Entry>()
   match subject {
     :fact(fact) => {
-      missing = inquiry.hold_ups.missing_for([fact]).map(question => Entry {
-        truth: :open,
-        text: explain.wording(inquiry.case, question),
-        subject: :question(question),
-      })
-
-      if not missing.is_empty() {
-        add_group(
-          edit entries,
-          "Held up by {missing.size.with_noun("missing answer", "missing answers")}",
-          "",
-          missing,
-        )
-      }
-
+      add_hold_ups(edit entries, inquiry, inquiry.hold_ups.missing_for([fact]))
       for section in explain.step_back(inquiry.case, inquiry.outcome, fact) {
         group = section.reasons.flat_map(reason => reason_entries(inquiry, reason))
         add_group(edit entries, section.heading, section.rule, group)
       }
+    }
+    :figure(figure) => {
+      add_hold_ups(edit entries, inquiry, inquiry.hold_ups.missing_for_figure(figure))
+      rule = explain.definition(inquiry.case, figure)
+      shares = explain.shares(inquiry.case, inquiry.outcome, figure)
+      headcount = Entry { text: explain.headcount(shares) }
+      add_group(edit entries, "Figure at line {rule.line}", rule.text(), [headcount])
+      for share in shares { add_share(edit entries, inquiry, share) }
     }
     :question(question) => {
       held = inquiry.hold_ups.held_by(question, inquiry.case.decisions)
@@ -195,10 +203,36 @@ pub fn details(inquiry: Inquiry, subject: Subject) -> List<Entry> {
   entries
 }
 
+fn add_hold_ups(edit entries: List<Entry>, inquiry: Inquiry, questions: [Size]) {
+  if questions.is_empty() { return }
+  heading = "Held up by {questions.size.with_noun("missing answer", "missing answers")}"
+  add_group(edit entries, heading, "", questions.map(question => Entry {
+    truth: :open,
+    text: explain.wording(inquiry.case, question),
+    subject: :question(question),
+  }))
+}
+
+fn add_share(edit entries: List<Entry>, inquiry: Inquiry, share: Share) {
+  first = entries.size
+  if share.grounds.is_empty() {
+    entries.push(Entry { truth: share.standing, text: share.remark })
+  }
+
+  for ground in share.grounds {
+    group = ground.reasons.flat_map(reason => reason_entries(inquiry, reason))
+    add_group(edit entries, "", ground.scope, group)
+  }
+
+  if share.amount is some(source) { entries.push(part_entry(inquiry, Part { source })) }
+  entries[first].heading = share.heading
+}
+
 fn part_entry(inquiry: Inquiry, part: Part) -> Entry {
   (subject, note) = match part.source {
     :constant(number) => return Entry { text: "{number}" }
-    :figure(figure) => return Entry { text: inquiry.case.figures.items[figure].text() }
+    :figure(figure) =>
+      (Subject.figure(figure), explain.describe_figure(inquiry.case, inquiry.outcome, figure))
     :answer(question) =>
       (Subject.question(question), explain.describe_answer(inquiry.case, inquiry.outcome, question))
   }
@@ -220,6 +254,7 @@ fn reason_entries(inquiry: Inquiry, reason: Reason) -> List<Entry> {
       :question(question) => explain.answer_behind(inquiry.case, inquiry.outcome, reason, question)
       :fact(_) => if reason.is_circular { explain.circle_note } else { "" }
       :comparison(test) => explain.describe_sides(inquiry.case, inquiry.outcome, test)
+      :figure(_) => panic("a condition only has a figure inside a comparison")
     },
     subject,
   })

@@ -50,6 +50,35 @@ test "each page says what an altered answer has changed" {
   expect outline(inquiry, summary(inquiry, :question(0))) == "age(b)? | age(b) = 0 (altered from 2)"
 }
 
+test "a figure has a round between what it relies on and what relies on it, and explains each share" {
+  rules = """
+    ask pay(P) number ask away(P) decide a
+    rule a if t > 9
+    rule gone(P) if away(P)
+    total t of pay(P) unless gone(P)
+    """
+  inquiry =
+    Inquiry.new(case_of(rules, "people p, q, r away(p) = yes away(r) = no every other pay = 5"))
+  expect rounds(inquiry)[3..].map(entry => outline(inquiry, entry))
+    == ["stage 2, round 4 | t | 5 to 10 | t", "stage 3, round 5 | open | a | a"]
+  expect details(inquiry, :figure(0)).map(entry => outline(inquiry, entry)) == [
+    "Held up by 1 missing answer | open | away(q)? | away(q)",
+    "Figure at line 4 | total t of pay(P) if not gone(P) | 1 in, 1 undecided, 1 out",
+    "r is in, and adds 5 | yes | not gone(r) | gone(r)",
+    "pay(r) | 5 (household line 1, for every other) | pay(r)",
+    "q is undecided, and would add 5 | open | not gone(q) | gone(q)",
+    "pay(q) | 5 (household line 1, for every other) | pay(q)",
+    "p is out | no | not gone(p) | gone(p)",
+  ]
+}
+
+test "the answers page has the amounts of a total, though they hold nothing up" {
+  inquiry = Inquiry.new(
+    case_of("ask pay(P) number decide a rule a if t >= 0 total t of pay(P)", "people p")
+  )
+  expect answers(inquiry).map(entry => outline(inquiry, entry)) == ["pay | p | unknown | pay(p)"]
+}
+
 // The entries that say what a line of a saved explanation does: one for each of its sources.
 fn entries_for(citation: Citation, case: grounding.Case) -> List<Entry> {
   truth: Truth = match citation.status {

@@ -12,6 +12,7 @@ pub const circle_note = "only a circle could support it"
 // Something that the analyst can look into.
 pub type Subject =
   | fact(Size)
+  | figure(Size)
   | question(Size)
   | comparison(Size)  // a test that compares ranges
 
@@ -65,9 +66,14 @@ pub fn figure_round(case: Case, outcome: Outcome, figure: Size) -> Size {
   outcome.first_rounds[case.definitions[figure].stage]
 }
 
-pub fn subject_of(source: Source) -> Subject? {
+pub fn when_worked_out(case: Case, outcome: Outcome, figure: Size) -> Text {
+  "stage {case.definitions[figure].stage + 1}, round {figure_round(case, outcome, figure)}"
+}
+
+fn subject_of(source: Source) -> Subject? {
   match source {
-    :constant(_) | :figure(_) => none
+    :constant(_) => none
+    :figure(figure) => :figure(figure)
     :answer(question) => :question(question)
   }
 }
@@ -120,6 +126,10 @@ pub fn describe_answer(case: Case, outcome: Outcome, question: Size) -> Text {
   "{case.questions.items[question]} = {answer} ({origin(case, outcome, question)})"
 }
 
+pub fn describe_figure(case: Case, outcome: Outcome, figure: Size) -> Text {
+  "{case.figures.items[figure]} = {outcome.ranges[figure]}"
+}
+
 // The answer behind a reason. It doesn't repeat the question if that's all the reason says.
 pub fn answer_behind(case: Case, outcome: Outcome, reason: Reason, question: Size) -> Text {
   describe_answer(case, outcome, question).trim_prefix("{reason.text} = ")
@@ -157,6 +167,13 @@ pub fn shares(case: Case, outcome: Outcome, figure: Size) -> List<Share> {
   List
     .filled_by(case.household.people.size, person => share(case, outcome, figure, person))
     .sorted_by(one => -one.standing.rank)
+}
+
+pub fn headcount(people: [Share]) -> Text {
+  counts = [(Truth.yes, "in"), (Truth.open, "undecided"), (Truth.no, "out")].map(
+    ((standing, word)) => "{people.count(one => one.standing == standing)} {word}"
+  )
+  counts.join(", ")
 }
 
 fn share(case: Case, outcome: Outcome, figure: Size, person: Size) -> Share {

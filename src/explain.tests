@@ -96,30 +96,41 @@ test "a person has a reason though no answer bears on them" {
   ]
 }
 
-// Adds all that the chain passes through to `seen`. It fails at a fact that is on its own path,
-// unless the explanation has said that a circle is why the fact fails.
-fn follow(case: Case, outcome: Outcome, fact: Size, path: [Size], edit seen: Set<Subject>) {
-  expect not path.has(fact)
-  if seen.has(:fact(fact)) { return }
-  seen.add(:fact(fact))
-  for reason in step_back(case, outcome, fact).flat_map(section => section.reasons) {
-    expect reason.truth == outcome.truth(fact)
-    for subject in subjects(case, reason.condition) {
-      match subject {
-        :question(question) => {
-          expect outcome.answers[question] is not none
-          seen.add(subject)
-        }
-        // Ranges may settle a comparison while some of its answers are missing.
-        :comparison(test) => seen.extend(subjects_in(case, test))
-        :fact(other) => follow(
-          case,
-          outcome,
-          other,
-          if reason.is_circular { [] } else { path + [fact] },
-          edit seen,
-        )
-      }
+// Adds all that the chain passes through to `seen`. It fails at a subject that is on its own path,
+// unless the explanation has said that a circle is why a fact fails.
+fn follow(
+  case: Case,
+  outcome: Outcome,
+  subject: Subject,
+  path: [Subject],
+  edit seen: Set<Subject>,
+) {
+  expect not path.has(subject)
+  if seen.has(subject) { return }
+  seen.add(subject)
+  var reasons = List<Reason>(), numbers = List<Subject>()
+  match subject {
+    :question(_) => {}
+    :comparison(test) => numbers = subjects_in(case, test)
+    :fact(fact) => {
+      reasons = step_back(case, outcome, fact).flat_map(section => section.reasons)
+      expect reasons.all(reason => reason.truth == outcome.truth(fact))
+    }
+    :figure(figure) => for one in shares(case, outcome, figure) {
+      if one.amount is some(source) and subject_of(source) is some(amount) { numbers.push(amount) }
+      if one.standing is :open { continue }
+      given = one.grounds.flat_map(ground => ground.reasons)
+      expect given.all(reason => reason.truth == one.standing and not reason.is_circular)
+      reasons += given
+    }
+  }
+
+  // A range may rest on a missing answer, but a condition that's settled may not.
+  for number in numbers { follow(case, outcome, number, path + [subject], edit seen) }
+  for reason in reasons {
+    for next in subjects(case, reason.condition) {
+      if next is :question(question) { expect outcome.answers[question] is not none }
+      follow(case, outcome, next, if reason.is_circular { [] } else { path + [subject] }, edit seen)
     }
   }
 }
@@ -131,7 +142,7 @@ test "a chain has no circular support, and its answers alone give the same decis
   for fact in 0..case.facts.items.size {
     if outcome.truth(fact) is :open { continue }
     var seen = Set<Subject>(), cited = copy outcome.answers
-    follow(case, outcome, fact, [], edit seen)
+    follow(case, outcome, :fact(fact), [], edit seen)
     for question in 0..cited.size {
       if not seen.has(:question(question)) { cited[question] = none }
     }

@@ -28,10 +28,6 @@ pub fn Test.parts(self) -> List<Part> {
   }
 }
 
-pub fn Source.question(self) -> Size? {
-  if self is :answer(question) { question } else { none }
-}
-
 fn Source.number(self, answers: [Answer?]) -> Whole? {
   match self {
     :constant(number) => number

@@ -263,7 +263,22 @@ pub fn Case.supplied_answers(self) -> List<Answer?> {
 }
 
 pub fn Case.questions_read(self) -> Set<Size> {
-  Set.of(@tests.flat_map(test => test.parts()).filter_map(part => part.source.question()))
+  var questions = Set<Size>()
+  for test in @tests {
+    for part in test.parts() {
+      if part.source is :answer(question) { questions.add(question) }
+    }
+  }
+
+  for figure in @definitions {
+    for member in figure.members {
+      if member.amount is :answer(question) and not member.ways.is_empty() {
+        questions.add(question)
+      }
+    }
+  }
+
+  questions
 }
 
 pub fn Case.is_number(self, question: Size) -> Bool {

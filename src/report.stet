@@ -70,6 +70,7 @@ fn Report.write_reason(edit self, reason: Reason) {
       :fact(fact) => "see [{@step_number(fact)}]"
       :question(question) => explain.answer_behind(case, outcome, reason, question)
       :comparison(test) => explain.describe_sides(case, outcome, test)
+      :figure(_) => panic("a condition only has a figure inside a comparison")
     })
   }
 
@@ -89,6 +90,7 @@ fn Report.write_reason(edit self, reason: Reason) {
 fn Report.describe(self, subject: Subject) -> Text {
   match subject {
     :question(question) => explain.describe_answer(@inquiry.case, @inquiry.outcome, question)
+    :figure(figure) => explain.describe_figure(@inquiry.case, @inquiry.outcome, figure)
     :fact(_) | :comparison(_) => panic("only numbers are added up")
   }
 }

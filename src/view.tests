@@ -1,7 +1,7 @@
 // A Session runs the view with no terminal.
 import random
 import ./grounding { Case }
-import ./helpers { case_from, case_of }
+import ./helpers { case_from, case_of, means_test }
 import ./samples { Sample }
 
 const rules = embed "../examples/portal.rules"
@@ -408,4 +408,60 @@ test "a highlighted question stays highlighted and in view, whatever she alters 
       }
     }
   }
+}
+
+// The screen and its highlight, at 80 columns by 24 rows.
+fn small_screen(case: Case, keys: Str) -> (Text, Text) {
+  var app = App.new(case), session = ui.Session.new((80, 24), theme)
+  session.send_keys(keys, uses_alt: false)
+  frame = render(edit session, edit app)
+  (frame.text(), ui.highlighted_text(frame).words().list().join(" "))
+}
+
+fn expect_in_means_test(keys: Str, phrases: [Str]) {
+  (screen, _) = small_screen(means_test(""), keys)
+  for phrase in phrases { expect screen.contains(phrase) }
+}
+
+const into_comparison = "{right}{down}{right}"
+const into_children = "{into_comparison}{down.repeat(3)}{right}"
+
+test "she steps from a decision through a comparison and a count to an age, and tries two" {
+  expect_in_means_test("", [
+    "support(ada): open",
+    "Held up by 1 missing",
+    "25000 against 24000 to 28000",
+  ])
+  expect_in_means_test(into_comparison, ["Right side: 24000 to 28000", "children(ada) = 1 to 2"])
+  expect_in_means_test(into_children, [
+    "children(ada): 1 to 2",
+    "? age(dev)?",
+    "1 in, 1 undecided, 3 out",
+  ])
+  expect_in_means_test("{into_children}=15\r", ["children(ada): 2", "support(ada) approved."])
+  expect_in_means_test("{into_children}=15\r=16\r", [
+    "Set age(dev) = 16.",
+    "children(ada): 1 ",
+    "support(ada) refused.",
+  ])
+  expect_in_means_test("{into_children}=16\r{left}{left}", [
+    "support(ada): refused",
+    "25000 against 24000 ",
+  ])
+}
+
+test "she can alter an amount from its total, and stays on it" {
+  to_amount = "{into_comparison}{down}{right}{down.repeat(3)}"
+  expect_in_means_test(to_amount, ["ben is in, and adds 10000", "10000 (household line 4)"])
+  expect_in_means_test("{to_amount}=8999\r", ["others_income(ada): 8999", "support(ada) approved"])
+  expect_in_means_test("{to_amount}?", ["others_income(ada): 0 or more", "? income(ben)?"])
+  expect_in_means_test("{to_amount}?=13000\r", ["Set income(ben) = 13000.", "support(ada) refused"])
+}
+
+test "a reload keeps her at a figure on the page of rounds" {
+  var app = App.new(means_test("")), session = ui.Session.new((80, 24), theme)
+  session.send_keys("3{down}")
+  _ = render(edit session, edit app)
+  app.reload(case_of(helpers.means_rules.utf8_lossy(), "people x, y, ben"))
+  expect render(edit session, edit app).text().contains("children(ben): 0 to 3")
 }

@@ -61,8 +61,8 @@ None.
   figure, I step out of the figure first, or press `S`.
 - A failed condition is marked "only a circle could support it" just when it was settled in the same
   round as the fact that needs it.
-- A rule that would crowd out its conditions is cut short on the screen. The page of rules and a
-  saved explanation have all of it.
+- A rule that would crowd out its conditions is cut short on the screen, and so is a sum that would
+  crowd out its ranges. The page of rules and a saved explanation have all of it.
 - A list has at most one "Just answered" entry, at its top, with no mark or color. It goes when the
   list has the question again, or the highlight moves to another entry.
 - The answers page keeps that entry over a reload or a visit to another page. If it's a reload that

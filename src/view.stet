@@ -216,13 +216,27 @@ fn entry(item: Entry, style: Style, is_first: Bool, wraps: Bool, subheading_rows
     ui.text(item.heading, style: bold)
   }
 
+  // A long sum is cut short too. It shares the rule's rows, so that its sides stay in view.
+  is_sum = item.subject is some(:comparison(_))
+  var spare_rows = subheading_rows
   if not item.subheading.is_empty() {
-    ui.column(height: :at_most(subheading_rows), () => ui.text(item.subheading, style: muted))
+    spare_rows = if is_sum { subheading_rows / 2 } else { 0 }
+    ui.column(
+      height: :at_most(subheading_rows - spare_rows),
+      () => ui.text(item.subheading, style: muted),
+    )
   }
 
   ui.row(style: Style { ..style, color: color(item.truth) }, () => {
     ui.label(if item.truth is some(truth) { mark(truth) } else { "" }, width: :fixed(2))
-    if wraps { ui.text(item.text, width: :fill) } else { ui.label(item.text, width: :fill) }
+    if is_sum {
+      ui.column(width: :fill, height: :at_most(spare_rows + 2), () => ui.text(item.text))
+    } else if wraps {
+      ui.text(item.text, width: :fill)
+    } else {
+      ui.label(item.text, width: :fill)
+    }
+
     if not item.value.is_empty() { ui.label(" {item.value}") }
   })
 

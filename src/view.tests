@@ -465,3 +465,21 @@ test "a reload keeps her at a figure on the page of rounds" {
   app.reload(case_of(helpers.means_rules.utf8_lossy(), "people x, y, ben"))
   expect render(edit session, edit app).text().contains("children(ben): 0 to 3")
 }
+
+test "a sum's sides are on the screen, however long it is" (seed: u64) {
+  var rng = random.new(seed)
+  terms = List.filled_by(2 + rng.below(40), at => "income_from_source_{at}(P)")
+  (asks, sum) = (terms.map(term => "ask {term} number").join(" "), terms.join(" + "))
+  case = case_of(
+    "{asks} decide a(P) rule a(P) if {sum} > 5 and {sum} > 6",
+    "people p income_from_source_1(p) = 9",
+  )
+  var app = App.new(case)
+  var session = ui.Session.new((60 + rng.below(100), 16 + rng.below(30)), theme)
+  for (key, limit) in [(right, 5), (down, 6)] {
+    session.send_keys(key)
+    frame = render(edit session, edit app)
+    expect ui.highlighted_text(frame).contains("income_from_source_0(p)")
+    expect frame.text().contains("9 or more against {limit}")
+  }
+}

@@ -1,6 +1,6 @@
 // Where the analyst is looking, and what she can do from there. This knows nothing of keys.
 import ./entries { Entry }
-import ./explain { Subject }
+import ./explain { Subject, Topic }
 import ./grounding { Case }
 import ./household { Answer }
 import ./inquiry { Inquiry }
@@ -174,18 +174,20 @@ pub fn App.step_out(edit self) {
   @details = details_on(@inquiry, @rows, @trail, left)
 }
 
-// The conclusion that's being explained, or the one from which she stepped to a question or a
-// comparison.
-pub fn App.conclusion(self) -> Size? {
+// The fact or figure that's being explained, or else the last that she stepped through.
+pub fn App.conclusion(self) -> Topic? {
   claim every at, step in @trail {
-    if step is :fact(fact)
-        and every later in at + 1..@trail.size { @trail[later] is :question(_) | :comparison(_) } {
-      result == fact
+    if every later in at + 1..@trail.size { @trail[later] is :question(_) | :comparison(_) } {
+      (if step is :fact(fact) { result == Topic.fact(fact) })
+        and if step is :figure(figure) { result == Topic.figure(figure) }
     }
   }
 
-  if @subject() is some(:fact(fact)) { return fact }
-  if @trail.last_where(step => step is :fact(_)) is some(:fact(fact)) { fact } else { none }
+  match @trail.last_where(step => step is :fact(_) | :figure(_)) else @subject() {
+    some(:fact(fact)) => :fact(fact)
+    some(:figure(figure)) => :figure(figure)
+    some(:question(_) | :comparison(_)) | none => none
+  }
 }
 
 // The question that she can alter: the one that's highlighted, or else the one being explained.

@@ -111,7 +111,7 @@ test "the details of a fact say all that its saved explanation does" (seed: u64)
   sample = Sample.new(seed)
   (inquiry, model) = (Inquiry.new(case_from(sample)), Model.new(sample))
   case = inquiry.case
-  for fact, step in audit.read_steps(report.write(inquiry, every_fact(case))) {
+  for fact, step in audit.read_steps(report.write_facts(inquiry, every_fact(case))) {
     var expected = model.missing_for(step.fact).map(question => Entry {
       truth: :open,
       text: "{question}?",

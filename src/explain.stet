@@ -16,6 +16,9 @@ pub type Subject =
   | question(Size)
   | comparison(Size)  // a test that compares ranges
 
+// A subject that has an explanation of its own, which can be saved.
+pub type Topic = fact(Size) | figure(Size)
+
 // A condition of a rule, with people in place of its variables.
 pub data Reason {
   text: Text,
@@ -82,13 +85,8 @@ pub fn subjects(case: Case, condition: Condition) -> List<Subject> {
   match condition {
     :holds(fact) | :unless(fact) => [:fact(fact)]
     :given(test) if case.tests[test].check is :ranges(_, _, _) => [:comparison(test)]
-    :given(test) => subjects_in(case, test)
+    :given(test) => case.tests[test].sources().filter_map(subject_of)
   }
-}
-
-// All that a test reads, once each.
-pub fn subjects_in(case: Case, test: Size) -> List<Subject> {
-  Set.of(case.tests[test].parts().filter_map(part => subject_of(part.source))).keys()
 }
 
 pub data Side { parts: List<Part>, range: Range }

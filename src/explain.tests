@@ -111,7 +111,7 @@ fn follow(
   var reasons = List<Reason>(), numbers = List<Subject>()
   match subject {
     :question(_) => {}
-    :comparison(test) => numbers = subjects_in(case, test)
+    :comparison(test) => numbers = case.tests[test].sources().filter_map(subject_of)
     :fact(fact) => {
       reasons = step_back(case, outcome, fact).flat_map(section => section.reasons)
       expect reasons.all(reason => reason.truth == outcome.truth(fact))

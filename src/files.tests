@@ -13,7 +13,7 @@ fn loaded(rules: Str, home: Str) -> Case {
   Files { rules: "a.rules", household: "a.household", explanations: "out" }.load()
 }
 
-fn explained(case: Case) -> Text { report.write(Inquiry.new(case), every_fact(case)) }
+fn explained(case: Case) -> Text { report.write_facts(Inquiry.new(case), every_fact(case)) }
 
 // Ends each line in any way that an editor might, and often with a comment.
 fn with_drawn_line_ends(edit rng: random.Rng, text: Str) -> Text {

@@ -28,6 +28,11 @@ pub fn Test.parts(self) -> List<Part> {
   }
 }
 
+// Its questions and figures, once each.
+pub fn Test.sources(self) -> List<Source> {
+  Set.of(@parts().map(part => part.source)).keys().filter(source => source is not :constant(_))
+}
+
 fn Source.number(self, answers: [Answer?]) -> Whole? {
   match self {
     :constant(number) => number

@@ -36,12 +36,17 @@ const screen_options = ui.Options { theme: view.theme, uses_mouse: false, uses_a
 fn carry_out(request: Request, places: Files, edit app: App) -> Text {
   case = app.inquiry.case
   match request {
-    :save(fact) => {
-      term = case.facts.items[fact]
+    :save(topic) => {
+      term = match topic {
+        :fact(fact) => case.facts.items[fact]
+        :figure(figure) => case.figures.items[figure]
+      }
+
       name = ([term.name] + term.arguments).join("-")
-      "Saved {places.save(name, report.write(app.inquiry, [fact]))}"
+      "Saved {places.save(name, report.write(app.inquiry, [topic]))}"
     }
-    :save_all => "Saved {places.save("all-decisions", report.write(app.inquiry, case.decisions))}"
+    :save_all =>
+      "Saved {places.save("all-decisions", report.write_facts(app.inquiry, case.decisions))}"
     :reload => {
       before = app.inquiry
       app.reload(places.load())

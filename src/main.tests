@@ -3,7 +3,7 @@ import sockets { FakeSignals }
 import system { FakeDisk, FakeEnv, FakeLog, FakeStdin, FakeStdout }
 import tasks
 import unix { FakeTerminal }
-import ./helpers { means_rules }
+import ./helpers { means_household, means_rules }
 
 fn disk_with_inputs() -> FakeDisk {
   var disk = FakeDisk.new()
@@ -146,6 +146,24 @@ test "after no and then yes, she saves an approval with that one answer altered"
   expect text.lines().filter(line => line.starts_with("What if"))
     == ["What if: student(cleo) = yes (altered from unknown)"]
   expect text.contains("child_allowance(ada): approved") and not text.contains("Just answered")
+}
+
+test "s saves the figure that she's in, and the decision once she has stepped out of it" {
+  run_as_written()
+  Fs.write_file("a.rules", means_rules)
+  Fs.write_file("a.household", means_household)
+  down = "\x1b[B"
+  to_age = "\r{down}\r{down.repeat(3)}\r"
+  waiting = "children(ada): 1 to 2, see [1]\n    held up by age(dev): age(dev)?"
+  (keys, name, conclusion) = each(
+    (to_age, "children-ada", waiting),
+    ("3", "children-ada", waiting),
+    ("{to_age}\r=15\r", "children-ada", "children(ada): 2, see [1]"),
+    ("{to_age}=15\r=16\r\x7f", "support-ada", "support(ada): refused, see [1]"),
+  )
+  Stdin.after(1s, "{keys}sq")
+  expect main() == 0 and Fs.files.size == 3
+  expect saved("explanations/{name}.txt").contains("CONCLUSIONS\n\n{conclusion}\n\nREASONS")
 }
 
 test "s saves nothing at a question that she didn't reach from a conclusion" {

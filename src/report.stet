@@ -1,10 +1,11 @@
 // Writes explanations out in full, to be read without the program.
-import ./explain { Reason, Subject }
+import ./explain { Reason, Share, Topic }
+import ./givens { Source }
 import ./inquiry { Inquiry }
 
-// Explains each of these facts, and then all that they rest on. Each fact has one numbered step,
-// however many others refer to it.
-pub fn write(inquiry: Inquiry, facts: [Size]) -> Text {
+// Explains each of these facts or figures, and then all that they rest on. Each has one numbered
+// step, however many others refer to it.
+pub fn write(inquiry: Inquiry, topics: [Topic]) -> Text {
   (case, outcome) = (inquiry.case, inquiry.outcome)
   var report = Report { inquiry }
   report.line(
@@ -15,49 +16,95 @@ pub fn write(inquiry: Inquiry, facts: [Size]) -> Text {
   }
 
   report.line("\nCONCLUSIONS\n")
-  for fact in facts {
-    report.line("{report.headline(fact)}, see [{report.step_number(fact)}]")
-    for question in inquiry.hold_ups.missing_for([fact]) {
-      report.line(
-        "    held up by {case.questions.items[question]}: {explain.wording(case, question)}"
-      )
-    }
+  for topic in topics {
+    report.line("{report.headline(topic)}, see [{report.step_number(topic)}]")
+    report.write_hold_ups(topic)
   }
 
   report.line("\nREASONS")
-  while report.waiting.pop_front() is some(fact) { report.write_step(fact) }
+  while report.waiting.pop_front() is some(topic) {
+    match topic {
+      :fact(fact) => report.write_fact(fact)
+      :figure(figure) => report.write_figure(figure)
+    }
+  }
+
   report.text
+}
+
+pub fn write_facts(inquiry: Inquiry, facts: [Size]) -> Text {
+  write(inquiry, facts.map(fact => Topic.fact(fact)))
 }
 
 type Report {
   inquiry: read Inquiry,
   text: Text = "",
-  step_numbers: Map<Size, Int> = Map(),
-  // The facts that have been referred to, but not explained yet.
-  waiting: Deque<Size> = Deque(),
+  step_numbers: Map<Topic, Int> = Map(),
+  // Those that have been referred to, but not explained yet.
+  waiting: Deque<Topic> = Deque(),
 }
 
 fn Report.line(edit self, line: Str) { @text += "{line}\n" }
 
-fn Report.headline(self, fact: Size) -> Text {
-  case = @inquiry.case
-  "{case.facts.items[fact]}: {explain.verdict(case, fact, @inquiry.outcome.truth(fact))}"
+fn Report.headline(self, topic: Topic) -> Text {
+  (case, outcome) = (@inquiry.case, @inquiry.outcome)
+  match topic {
+    :fact(fact) => "{case.facts.items[fact]}: {explain.verdict(case, fact, outcome.truth(fact))}"
+    :figure(figure) => "{case.figures.items[figure]}: {outcome.ranges[figure]}"
+  }
 }
 
-fn Report.step_number(edit self, fact: Size) -> Int {
-  if @step_numbers.get(fact) is some(number) { return number }
-  @step_numbers[fact] = @step_numbers.size + 1
-  @waiting.push_back(fact)
+fn Report.step_number(edit self, topic: Topic) -> Int {
+  if @step_numbers.get(topic) is some(number) { return number }
+  @step_numbers[topic] = @step_numbers.size + 1
+  @waiting.push_back(topic)
   @step_numbers.size
 }
 
-fn Report.write_step(edit self, fact: Size) {
+fn Report.write_hold_ups(edit self, topic: Topic) {
+  case = @inquiry.case
+  questions = match topic {
+    :fact(fact) => @inquiry.hold_ups.missing_for([fact])
+    :figure(figure) => @inquiry.hold_ups.missing_for_figure(figure)
+  }
+
+  for question in questions {
+    @line("    held up by {case.questions.items[question]}: {explain.wording(case, question)}")
+  }
+}
+
+fn Report.begin_step(edit self, topic: Topic, when: Str) {
+  @line("\n[{@step_numbers[topic]}] {@headline(topic)} ({when})")
+}
+
+fn Report.write_fact(edit self, fact: Size) {
   (case, outcome) = (@inquiry.case, @inquiry.outcome)
-  @line("\n[{@step_numbers[fact]}] {@headline(fact)} ({explain.when_settled(case, outcome, fact)})")
+  @begin_step(:fact(fact), explain.when_settled(case, outcome, fact))
   for section in explain.step_back(case, outcome, fact) {
     @line("    {section.heading}:\n      {section.rule}")
     for reason in section.reasons { @write_reason(reason) }
   }
+}
+
+fn Report.write_figure(edit self, figure: Size) {
+  (case, outcome) = (@inquiry.case, @inquiry.outcome)
+  @begin_step(:figure(figure), explain.when_worked_out(case, outcome, figure))
+  if not outcome.ranges[figure].is_exact() { @write_hold_ups(:figure(figure)) }
+  rule = explain.definition(case, figure)
+  shares = explain.shares(case, outcome, figure)
+  @line("    Figure at line {rule.line} has {explain.headcount(shares)}:\n      {rule}")
+  for share in shares { @write_share(share) }
+}
+
+fn Report.write_share(edit self, share: Share) {
+  @line("    {share.heading}:")
+  if share.grounds.is_empty() { @line("      {share.remark}") }
+  for ground in share.grounds {
+    if not ground.scope.is_empty() { @line("      {ground.scope}") }
+    for reason in ground.reasons { @write_reason(reason) }
+  }
+
+  if share.amount is some(source) { @line("      {@describe(source)}") }
 }
 
 fn Report.write_reason(edit self, reason: Reason) {
@@ -67,7 +114,7 @@ fn Report.write_reason(edit self, reason: Reason) {
   subjects = explain.subjects(case, reason.condition)
   for subject in subjects {
     sources.push(match subject {
-      :fact(fact) => "see [{@step_number(fact)}]"
+      :fact(fact) => "see [{@step_number(:fact(fact))}]"
       :question(question) => explain.answer_behind(case, outcome, reason, question)
       :comparison(test) => explain.describe_sides(case, outcome, test)
       :figure(_) => panic("a condition only has a figure inside a comparison")
@@ -82,15 +129,17 @@ fn Report.write_reason(edit self, reason: Reason) {
 
   @line("      {status} {reason.text}: {sources.join(", ")}")
   if subjects is [:comparison(test)] {
-    for subject in explain.subjects_in(case, test) { @line("            {@describe(subject)}") }
+    for source in case.tests[test].sources() { @line("            {@describe(source)}") }
   }
 }
 
 // A number that's added up, and where it comes from.
-fn Report.describe(self, subject: Subject) -> Text {
-  match subject {
-    :question(question) => explain.describe_answer(@inquiry.case, @inquiry.outcome, question)
-    :figure(figure) => explain.describe_figure(@inquiry.case, @inquiry.outcome, figure)
-    :fact(_) | :comparison(_) => panic("only numbers are added up")
+fn Report.describe(edit self, source: Source) -> Text {
+  (case, outcome) = (@inquiry.case, @inquiry.outcome)
+  match source {
+    :constant(number) => "{number}"
+    :answer(question) => explain.describe_answer(case, outcome, question)
+    :figure(figure) =>
+      "{explain.describe_figure(case, outcome, figure)}, see [{@step_number(:figure(figure))}]"
   }
 }

@@ -15,7 +15,7 @@ const rules = """
 test "a report explains an approval, a refusal and an open question" {
   var inquiry = Inquiry.new(case_of(rules, "people a, b, c\nevery other age = 70\naway(a) = no"))
   inquiry.alter(1, :number(65))
-  expect write(inquiry, inquiry.case.decisions) == """
+  expect write_facts(inquiry, inquiry.case.decisions) == """
     People (household line 1): a, b, c
     What if: age(b) = 65 (altered from 70)
 
@@ -61,7 +61,7 @@ test "a report explains an approval, a refusal and an open question" {
 test "every step that a report refers to is in it, once" (seed: u64, choice: u8) {
   sample = Sample.new(seed)
   inquiry = Inquiry.new(case_from(sample))
-  text = write(inquiry, [inquiry.case.decisions[choice % inquiry.case.decisions.size]])
+  text = write_facts(inquiry, [inquiry.case.decisions[choice % inquiry.case.decisions.size]])
   for line in text.lines() {
     if line.cut_text("see ") is (_, some(step)) { expect text.count("\n{step} ") == 1 }
   }
@@ -80,7 +80,7 @@ test "a report lists every altered answer, every missing one and every rule" {
     inquiry.alter(question, answer)
   }
 
-  expect write(inquiry, inquiry.case.decisions) == """
+  expect write_facts(inquiry, inquiry.case.decisions) == """
     People (household line 1): p
     What if: y = no (altered from unknown)
     What if: x = no (altered from yes)
@@ -119,7 +119,7 @@ test "a report gives both sides of a sum, and each answer in it once" {
   inquiry = Inquiry.new(
     case_of("ask m number ask n number decide a rule a unless m + n < 2 * m", "people p m = 4")
   )
-  expect write(inquiry, inquiry.case.decisions).ends_with("""
+  expect write_facts(inquiry, inquiry.case.decisions).ends_with("""
           open  not m + n < 2 * m: 4 or more against 8
                 m = 4 (household line 1)
                 n = unknown (not supplied)
@@ -127,9 +127,68 @@ test "a report gives both sides of a sum, and each answer in it once" {
     """)
 }
 
+test "a report of the means test has its sides, its amounts and who's in or out" {
+  var inquiry = Inquiry.new(helpers.means_test(""))
+  inquiry.alter(3, :number(16))
+  expect write_facts(inquiry, [0]) == """
+    People (household line 1): ada, ben, cleo, dev, eve
+    What if: age(dev) = 16 (altered from unknown)
+
+    CONCLUSIONS
+
+    support(ada): refused, see [1]
+
+    REASONS
+
+    [1] support(ada): refused (stage 2, round 4)
+        Rule at line 9 fails:
+          support(P) if income(P) + others_income(P) < 20000 + 4000 * children(P)
+          fails income(ada) + others_income(ada) < 20000 + 4000 * children(ada): 25000 against 24000
+                income(ada) = 15000 (household line 3)
+                others_income(ada) = 10000, see [2]
+                children(ada) = 1, see [3]
+
+    [2] others_income(ada): 10000 (stage 1, round 1)
+        Figure at line 8 has 1 in, 2 undecided, 2 out:
+          total others_income(P) of income(Q) if lives_with(P, Q) and P != Q and not student(Q)
+        ben is in, and adds 10000:
+          met   lives_with(ada, ben): yes (household line 11)
+          met   not student(ben): student(ben) = no (household line 7)
+          income(ben) = 10000 (household line 4)
+        cleo is undecided, and would add 0:
+          met   lives_with(ada, cleo): yes (household line 12)
+          open  not student(cleo): student(cleo) = unknown (not supplied)
+          income(cleo) = 0 (household line 5)
+        dev is undecided, and would add 0:
+          met   lives_with(ada, dev): yes (household line 13)
+          open  not student(dev): student(dev) = unknown (not supplied)
+          income(dev) = 0 (household line 6)
+        ada is out:
+          ruled out by P != Q
+        eve is out:
+          fails lives_with(ada, eve): no (household line 14, for every other)
+
+    [3] children(ada): 1 (stage 1, round 1)
+        Figure at line 7 has 1 in, 0 undecided, 4 out:
+          count children(P) of C if parent_of(P, C) and age(C) < 16
+        cleo is in, and adds 1:
+          met   parent_of(ada, cleo): yes (household line 8)
+          met   age(cleo) < 16: age(cleo) = 9 (household line 2)
+        ada is out:
+          fails parent_of(ada, ada): no (household line 10, for every other)
+        ben is out:
+          fails parent_of(ada, ben): no (household line 10, for every other)
+        dev is out:
+          fails age(dev) < 16: age(dev) = 16 (altered from unknown)
+        eve is out:
+          fails parent_of(ada, eve): no (household line 10, for every other)
+
+    """
+}
+
 test "a report blames a circle only where nothing else failed" {
   inquiry = Inquiry.new(helpers.circle_case())
-  lines = write(inquiry, inquiry.case.decisions).lines().map(line => copy line.trim())
+  lines = write_facts(inquiry, inquiry.case.decisions).lines().map(line => copy line.trim())
   expect lines.filter(line => line.starts_with("[") or line.starts_with("fails")) == [
     "[1] a: refused (stage 1, round 2)",
     "fails b: only a circle could support it, see [2]",
@@ -145,8 +204,8 @@ test "a report blames a circle only where nothing else failed" {
 // Returns the report of every fact.
 fn audited_report(sample: Sample) -> Text {
   (inquiry, model) = (Inquiry.new(case_from(sample)), Model.new(sample))
-  audit.check(write(inquiry, inquiry.case.decisions), model.facts_of(sample.decisions), model)
-  text = write(inquiry, every_fact(inquiry.case))
+  audit.check(write_facts(inquiry, inquiry.case.decisions), model.facts_of(sample.decisions), model)
+  text = write_facts(inquiry, every_fact(inquiry.case))
   audit.check(text, inquiry.case.facts.items.map(atom_of), model)
   text
 }

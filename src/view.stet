@@ -4,7 +4,7 @@ import extra/tui { Style }
 import ./app { App, Listing, Page }
 import ./engine { Truth }
 import ./entries { Entry }
-import ./explain
+import ./explain { Topic }
 
 // An entry highlights its own line, and not the heading above it.
 pub const theme = ui.Theme { selection: Style {}, inactive_selection: Style {} }
@@ -30,7 +30,7 @@ table color(truth: Truth?) -> tui.Color {
 }
 
 // What a key has asked for that needs files, which the view doesn't use.
-pub type Request = save(Size) | save_all | reload
+pub type Request = save(Topic) | save_all | reload
 
 pub fn show(edit app: App) -> Request? {
   top_line(edit app)
@@ -119,8 +119,8 @@ fn altering_keys(edit app: App) {
 
 fn file_keys(app: App) -> Request? {
   var request: Request? = none
-  if app.conclusion() is some(fact) and ui.is_pressed(:char('s'), help: "save") {
-    request = :save(fact)
+  if app.conclusion() is some(topic) and ui.is_pressed(:char('s'), help: "save") {
+    request = :save(topic)
   }
 
   if ui.is_pressed(:char('S'), help: "save all") { request = :save_all }

@@ -1,5 +1,7 @@
 import random
-import ./helpers { case_from, case_of, every_fact, figure_named, means_test, outcome_of }
+import ./helpers { atom_of, case_from, case_of, every_fact, figure_named, means_test, outcome_of }
+import ./model { Model }
+import ./ranges
 import ./samples { Sample }
 
 fn missing(rules: Str, answers: Str) -> Text {
@@ -94,5 +96,32 @@ test "the answers that are named settle a decision, and the others don't" (seed:
 
     expect Outcome.new(case, with_named).truth(fact) is not :open
     expect Outcome.new(case, with_others).truth(fact) == outcome.truth(fact)
+  }
+}
+
+test "a figure ends within its range, and just the answers that are named make it one number" (
+  seed: u64,
+) {
+  sample = Sample.with_figures(seed)
+  (case, model) = (case_from(sample), Model.new(sample))
+  outcome = outcome_of(case)
+  hold_ups = HoldUps.new(case, outcome)
+  var rng = random.new(seed)
+  for figure, term in case.figures.items {
+    (shown, named) = (outcome.ranges[figure], hold_ups.missing_for_figure(figure))
+    expect named.map(question => atom_of(case.questions.items[question]))
+      == model.missing_for(atom_of(term))
+    expect named.is_empty() == shown.is_exact()
+
+    var with_named = copy outcome.answers, with_others = copy outcome.answers
+    for question, asked in case.questions.items {
+      if outcome.answers[question] is not none { continue }
+      edit answers = if named.has(question) { with_named } else { with_others }
+      answers[question] = samples.draw_answer(edit rng, asked.name)
+    }
+
+    value = Outcome.new(case, with_named).ranges[figure]
+    expect value.is_exact() and ranges.compare(value, :equal, shown) is not :no
+    expect Outcome.new(case, with_others).ranges[figure] == shown
   }
 }

@@ -1,9 +1,21 @@
 // A slow model of what a sample should decide. It calls none of the program's code.
 import ./household { Answer }
-import ./samples { Atom, Check, Heading, Line, Literal, Sample }
+import ./samples { Addend, Atom, Check, Heading, Line, Literal, Sample, SampleRule, is_figure }
 
 // A rule with a person for each variable. Its `!=` conditions were met, and are left out.
 pub data Instance { line: Int, cast: Map<Text, Text>, literals: List<Literal> }
+
+pub data Span { low: Int, high: Int? }
+
+pub Span is Shown {
+  fn text(self) -> Text {
+    match @high {
+      none => "{@low} or more"
+      some(high) if high > @low => "{@low} to {high}"
+      some(_) => "{@low}"
+    }
+  }
+}
 
 pub type Model {
   pub readonly sample: Sample,
@@ -13,22 +25,33 @@ pub type Model {
   possible: Set<Atom> = Set(),
   // The facts whose failure can be traced back to answers, without going round a circle.
   refuted: Set<Atom> = Set(),
+  figures: Map<Atom, Span> = Map(),
 }
 
-// This has no stages. It starts with nothing certain, and works out what's possible and what's
-// certain from each other, until they stop changing.
+// This has no stages. Every figure starts as 0 or more, and the facts and the figures are worked
+// out from each other until they stop changing.
 pub fn Model.new(take sample: Sample) -> Model {
   var model = Model { sample }
   model.apply_rules()
   loop {
-    model.possible = model.derive(missing_is_met: true, exceptions: model.certain)
-    certain = model.derive(missing_is_met: false, exceptions: model.possible)
-    if certain == model.certain { break }
-    model.certain = certain
+    model.settle_facts()
+    figures = Map.of(model.figures.keys(), figure => (figure, model.add_up(figure)))
+    if figures == model.figures { break }
+    model.figures = figures
   }
 
   model.refute()
   model
+}
+
+// Works out what's possible and what's certain from each other, until they stop changing.
+fn Model.settle_facts(edit self) {
+  loop {
+    @possible = @derive(missing_is_met: true, exceptions: @certain)
+    certain = @derive(missing_is_met: false, exceptions: @possible)
+    if certain == @certain { return }
+    @certain = certain
+  }
 }
 
 fn cast_atom(atom: Atom, cast: Map<Text, Text>) -> Atom {
@@ -37,6 +60,11 @@ fn cast_atom(atom: Atom, cast: Map<Text, Text>) -> Atom {
 
 fn Model.apply_rules(edit self) {
   for fact in @facts_of(@sample.conclusions) { @instances[fact] = [] }
+  for figure in @facts_of(@sample.figures) {
+    @figures[figure] = Span { low: 0, high: none }
+    for person in @sample.people { @instances[figure.and_person(person)] = [] }
+  }
+
   for at, rule in @sample.rules {
     (variables, literals) = (rule.variables(), rule.literals())
     conditions = literals.filter(literal => literal.check is not :different(_, _))
@@ -46,7 +74,7 @@ fn Model.apply_rules(edit self) {
         continue
       }
 
-      @instances[cast_atom(rule.head, cast)].push(Instance {
+      @instances[cast_atom(rule.goal(), cast)].push(Instance {
         line: at + 2,
         literals: conditions.map(literal => literal.with_atoms(atom => cast_atom(atom, cast))),
         cast,
@@ -102,10 +130,15 @@ pub fn Model.has_failed(self, instance: Instance) -> Bool {
   instance.literals.any(literal => @is_met(literal) == false)
 }
 
-// The unanswered questions that a fact is waiting for, in the order that they're asked.
+// The unanswered questions that a fact or figure is waiting for, in the order that they're asked.
 pub fn Model.missing_for(self, fact: Atom) -> List<Atom> {
   var reached = Set<Atom>()
-  @follow_open_rules(fact, edit reached)
+  if is_figure(fact.name) {
+    @follow_value(fact, edit reached)
+  } else {
+    @follow_open_rules(fact, edit reached)
+  }
+
   headings =
     samples.Question.all.map(question => Heading { name: question.name, arity: question.arity })
   questions = Set.of(@facts_of(headings).map(as_asked)).keys()
@@ -120,6 +153,11 @@ fn Model.follow_open_rules(self, fact: Atom, edit reached: Set<Atom>) {
     for literal in instance.literals {
       if literal.check is :concluded(other) {
         @follow_open_rules(other, edit reached)
+      } else if literal.check is :sums(left, _, right) {
+        if @is_met(literal) is not none { continue }
+        for addend in left + right {
+          if addend.number != 0 and addend.atom is some(atom) { @follow_value(atom, edit reached) }
+        }
       } else {
         reached.extend(literal.check.atoms().map(as_asked))
       }
@@ -127,9 +165,83 @@ fn Model.follow_open_rules(self, fact: Atom, edit reached: Set<Atom>) {
   }
 }
 
+fn Model.follow_value(self, atom: Atom, edit reached: Set<Atom>) {
+  if reached.has(atom) { return }
+  reached.add(as_asked(atom))
+  if not is_figure(atom.name) { return }
+  for person in @sample.people {
+    member = atom.and_person(person)
+    if @holds(member) == false or @amount(member).high == 0 { continue }
+    @follow_open_rules(member, edit reached)
+    if @amount_atom(member) is some(amount) { @follow_value(amount, edit reached) }
+  }
+}
+
+// The index of the rule that defines a figure.
+pub fn Model.definition(self, name: Str) -> Size {
+  @sample.rules.find_where(rule => rule.head.name == name) else panic("{name} isn't defined")
+}
+
+// A member is a figure with one more person, who may be counted in it.
+pub fn Model.amount_atom(self, member: Atom) -> Atom? {
+  rule = @sample.rules[@definition(member.name)]
+  variables = rule.goal().about
+  cast_atom(
+    try rule.amount,
+    Map.of_pairs(List.filled_by(variables.size, at => (variables[at], member.about[at]))),
+  )
+}
+
+pub fn Model.amount(self, member: Atom) -> Span {
+  @sum([Addend { number: 1, atom: @amount_atom(member) }])
+}
+
+fn Model.add_up(self, figure: Atom) -> Span {
+  members = @sample.people.map(person => figure.and_person(person))
+  highs = members.filter(member => @holds(member) != false).map(member => @amount(member).high)
+  Span {
+    low: members.filter(member => @holds(member) == true).sum(member => @amount(member).low),
+    high: if highs.has(none) { none } else { highs.filter_map(high => high).sum() },
+  }
+}
+
+// The range of a number question or a figure.
+pub fn Model.span(self, atom: Atom) -> Span {
+  if is_figure(atom.name) { return @figures[atom] }
+  number = @number(atom)
+  Span { low: number else 0, high: number }
+}
+
+pub fn Model.sum(self, addends: [Addend]) -> Span {
+  var low = 0, high = 0, is_bounded = true
+  for addend in addends {
+    times = addend.number else 1
+    span = if addend.atom is some(atom) { @span(atom) } else { Span { low: 1, high: 1 } }
+    low += times * span.low
+    if span.high is some(most) { high += times * most } else if times > 0 { is_bounded = false }
+  }
+
+  Span { low, high: if is_bounded { high } else { none } }
+}
+
+// Tries each value at or just above an end of either range, which is enough to find every way that
+// the two can be ordered. Returns none unless all pairs agree.
+fn compares_spans(left: Span, symbol: Str, right: Span) -> Bool? {
+  values = [some(left.low), left.high, some(right.low), right.high]
+    .filter_map(end => end)
+    .flat_map(end => [end, end + 1])
+  [xs, ys] = [left, right].map(span => values.filter(x => span.low <= x <= (span.high else x)))
+    else panic("there are two sides")
+  results = xs.flat_map(x => ys.map(y => compares(x, symbol, y)))
+  if results.has(true) and results.has(false) { none } else { results[0] }
+}
+
 // A mutual question is shown with its people sorted.
 pub fn as_asked(question: Atom) -> Atom {
-  if not samples.question_named(question.name).is_mutual { return question }
+  if is_figure(question.name) or not samples.question_named(question.name).is_mutual {
+    return question
+  }
+
   Atom { name: question.name, about: question.about.sorted() }
 }
 
@@ -151,6 +263,14 @@ pub fn Model.is_met(self, literal: Literal) -> Bool? {
     :concluded(fact) => try @holds(fact)
     :against_number(left, symbol, right) => compares(try @number(left), symbol, right)
     :against_answer(left, symbol, right) => compares(try @number(left), symbol, try @number(right))
+    :sums(left, symbol, right) => {
+      if not literal.check.has_ranges()
+          and literal.check.atoms().any(atom => @answer(atom) is none) {
+        return none
+      }
+
+      try compares_spans(@sum(left), symbol, @sum(right))
+    }
     :different(_, _) => panic("an instance has no `!=`")
   }
 

@@ -146,11 +146,19 @@ fn expect_as_modeled(sample: Sample) {
   expect Set.of(facts) == Set.of(model.facts_of(sample.conclusions))
   expect case.decisions.map(fact => facts[fact]) == model.facts_of(sample.decisions)
   for fact, atom in facts { expect outcome.truth(fact) == truth_of(model.holds(atom)) }
+
+  figures = case.figures.items.map(atom_of)
+  expect figures == model.facts_of(sample.figures)
+  for at, figure in figures {
+    expect outcome.ranges[at].text() == model.span(figure).text()
+  }
 }
 
 test "random rules decide as the slow model does" (seed: u64) {
   expect_as_modeled(Sample.new(seed))
 }
+
+test "so do random figures and sums" (seed: u64) { expect_as_modeled(Sample.with_figures(seed)) }
 
 test "tangled rules that are accepted decide as the slow model does" (seed: u64) {
   sample = Sample.tangled(seed)

@@ -23,20 +23,33 @@ pub fn question_named(name: Str) -> Question {
   Question.from_name(name) else panic("samples don't ask {name}")
 }
 
-// A question or a conclusion, about some variables or people.
+// A question, a conclusion or a figure, about some variables or people.
 pub data Atom { name: Text, about: List<Text> }
+
+pub fn is_figure(name: Str) -> Bool { name.starts_with("fig") }
+
+// With no atom it's a constant, and with no number it's written without `*`.
+pub data Addend { number: Int?, atom: Atom? }
 
 pub type Check =
   | answered(Atom)
   | concluded(Atom)
   | against_number(Atom, Text, Int)
   | against_answer(Atom, Text, Atom)
+  | sums(List<Addend>, Text, List<Addend>)
   | different(Text, Text)
 
 pub data Literal { check: Check, is_denied: Bool }
 
-// The conditions follow `if`, and the exceptions follow `unless`.
-pub data SampleRule { head: Atom, conditions: List<Literal>, exceptions: List<Check> }
+// The conditions follow `if`, and the exceptions follow `unless`. A figure has a variable that's
+// counted, and a total has an amount too.
+pub data SampleRule {
+  head: Atom,
+  counted: Text? = none,
+  amount: Atom? = none,
+  conditions: List<Literal> = [],
+  exceptions: List<Check> = [],
+}
 
 // A line of the household. One that's about nobody in particular is for `every other`.
 pub data Line { name: Text, about: List<Text>?, answer: Answer? }
@@ -46,6 +59,7 @@ pub data Heading { name: Text, arity: Size }
 // In both files, the item at index n of `rules` or `lines` is on line n + 2.
 pub data Sample {
   conclusions: List<Heading>,
+  figures: List<Heading>,
   decisions: List<Heading>,
   rules: List<SampleRule>,
   people: List<Text>,
@@ -54,17 +68,30 @@ pub data Sample {
 
 // Rules that are always accepted. The conclusions come in pairs, which may rely on each other and
 // deny only earlier pairs, and each has one rule that relies on earlier pairs alone.
-pub fn Sample.new(seed: u64) -> Sample {
-  var rng = random.new(seed), rules = List<SampleRule>()
+pub fn Sample.new(seed: u64) -> Sample { draw_layers(seed, has_figures: false) }
+
+// The same, with sums too, and with a figure before each pair that may rely on all that's earlier.
+pub fn Sample.with_figures(seed: u64) -> Sample { draw_layers(seed, has_figures: true) }
+
+fn draw_layers(seed: u64, has_figures: Bool) -> Sample {
+  var rng = random.new(seed), rules = List<SampleRule>(), earlier = List<Heading>()
   conclusions = draw_conclusions(edit rng, 6)
-  for at, head in conclusions {
-    pair_start = at / 2 * 2
-    (earlier, pair) = (conclusions[..pair_start], conclusions[pair_start..pair_start + 2])
-    rules.push(draw_rule(edit rng, head, earlier, earlier))
-    for _ in 0..rng.below(3) {
-      usable = if rng.below(3) == 0 { conclusions[..pair_start + 2] } else { pair }
-      rules.push(draw_rule(edit rng, head, usable, earlier))
+  for pair in conclusions.chunks(2) {
+    if has_figures {
+      figure = Heading { name: "fig{earlier.size}", arity: rng.below(3) }
+      rules.push(draw_figure(edit rng, figure, earlier))
+      earlier.push(figure)
     }
+
+    for head in pair {
+      rules.push(draw_rule(edit rng, head, earlier, earlier))
+      for _ in 0..rng.below(3) {
+        usable: List<Heading> = if rng.below(3) == 0 { earlier + pair } else { pair }
+        rules.push(draw_rule(edit rng, head, usable, earlier))
+      }
+    }
+
+    earlier.extend(pair)
   }
 
   draw_sample(edit rng, conclusions, rules)
@@ -98,7 +125,8 @@ fn draw_sample(
   rng.shuffle(edit conclusions)
   rng.shuffle(edit rules)
   decisions = copy conclusions[rng.below(conclusions.size)..]
-  Sample { conclusions, decisions, rules, lines: draw_lines(edit rng, people), people }
+  figures = rules.filter(rule => rule.counted is not none).map(rule => rule.heading())
+  Sample { conclusions, figures, decisions, rules, lines: draw_lines(edit rng, people), people }
 }
 
 fn one_of<T: Copy + Owned>(edit rng: Rng, choices: [T]) -> T { choices[rng.below(choices.size)] }
@@ -121,7 +149,28 @@ fn draw_question(edit rng: Rng, scope: [Text], is_number: Bool) -> Atom {
   draw_atom(edit rng, headings, scope) else panic("each kind has a question about nobody")
 }
 
-fn draw_check(edit rng: Rng, conclusions: [Heading], scope: [Text]) -> Check {
+fn draw_number(edit rng: Rng, figures: [Heading], scope: [Text]) -> Atom {
+  if rng.below(3) > 0 and draw_atom(edit rng, figures, scope) is some(atom) { return atom }
+  draw_question(edit rng, scope, is_number: true)
+}
+
+fn draw_sums(edit rng: Rng, figures: [Heading], scope: [Text]) -> Check {
+  var addends = List.filled_by(2 + rng.below(3), at => {
+    if at > 0 and rng.below(2) == 0 { return Addend { number: rng.below(4), atom: none } }
+    number: Int? = if rng.below(3) == 0 { rng.below(3) } else { none }
+    Addend { number, atom: draw_number(edit rng, figures, scope) }
+  })
+
+  rng.shuffle(edit addends)
+  middle = 1 + rng.below(addends.size - 1)
+  :sums(addends[..middle], one_of(edit rng, symbols), addends[middle..])
+}
+
+fn draw_check(edit rng: Rng, headings: [Heading], scope: [Text]) -> Check {
+  figures = headings.filter(heading => is_figure(heading.name))
+  if not figures.is_empty() and rng.below(3) == 0 { return draw_sums(edit rng, figures, scope) }
+
+  conclusions = headings.filter(heading => not is_figure(heading.name))
   if rng.below(5) < 3 and draw_atom(edit rng, conclusions, scope) is some(atom) {
     return :concluded(atom)
   }
@@ -142,7 +191,30 @@ fn draw_rule(
   deniable: [Heading],
 ) -> SampleRule {
   head = draw_atom(edit rng, [heading], variables) else panic("there are variables")
-  var rule = SampleRule { head, conditions: [], exceptions: [] }
+  with_conditions(edit rng, SampleRule { head }, usable, deniable)
+}
+
+fn draw_figure(edit rng: Rng, heading: Heading, usable: [Heading]) -> SampleRule {
+  var order = copy variables
+  rng.shuffle(edit order)
+  counted = order[heading.arity]
+  var figure = SampleRule {
+    head: Atom { name: heading.name, about: order[..heading.arity] },
+    counted,
+  }
+
+  figures = usable.filter(other => is_figure(other.name))
+  amount = draw_number(edit rng, figures, order[..heading.arity + 1])
+  if amount.about.has(counted) { figure.amount = amount }
+  with_conditions(edit rng, figure, usable, usable)
+}
+
+fn with_conditions(
+  edit rng: Rng,
+  take rule: SampleRule,
+  usable: [Heading],
+  deniable: [Heading],
+) -> SampleRule {
   for _ in 0..one_of(edit rng, [0, 1, 1, 1, 2, 2, 3]) {
     rule.conditions.push(Literal {
       check: draw_check(edit rng, usable, variables),
@@ -156,7 +228,7 @@ fn draw_rule(
     rule.conditions.push(Literal { check: draw_check(edit rng, deniable, scope), is_denied: true })
   }
 
-  if rule.conditions.is_empty() or rng.below(4) == 0 {
+  if (rule.conditions.is_empty() and rule.counted is none) or rng.below(4) == 0 {
     rule.exceptions = List.filled_by(1 + rng.below(3), _ => draw_check(edit rng, deniable, scope))
   }
 
@@ -215,8 +287,20 @@ pub fn Check.atoms(self) -> List<Atom> {
   match self {
     :answered(atom) | :concluded(atom) | :against_number(atom, _, _) => [atom]
     :against_answer(left, _, right) => [left, right]
+    :sums(left, _, right) => (left + right).filter_map(addend => addend.atom)
     :different(_, _) => []
   }
+}
+
+// Whether it has a figure, `+` or `*`.
+pub fn Check.has_ranges(self) -> Bool {
+  text = @text()
+  text.contains("+") or text.contains("*") or @atoms().any(atom => is_figure(atom.name))
+}
+
+pub fn Literal.with_addends(self, replaced: fn(Addend) -> Addend) -> Literal {
+  :sums(left, symbol, right) = @check else return self
+  Literal { ..self, check: :sums(left.map(replaced), symbol, right.map(replaced)) }
 }
 
 pub fn Literal.with_atoms(self, replaced: fn(Atom) -> Atom) -> Literal {
@@ -225,6 +309,8 @@ pub fn Literal.with_atoms(self, replaced: fn(Atom) -> Atom) -> Literal {
     :concluded(atom) => :concluded(replaced(atom))
     :against_number(left, symbol, right) => :against_number(replaced(left), symbol, right)
     :against_answer(left, symbol, right) => :against_answer(replaced(left), symbol, replaced(right))
+    :sums(_, _, _) =>
+      return @with_addends(addend => Addend { ..addend, atom: addend.atom.map(replaced) })
     :different(one, other) => :different(one, other)
   }
 
@@ -235,9 +321,20 @@ pub fn SampleRule.literals(self) -> List<Literal> {
   @conditions + @exceptions.map(check => Literal { check, is_denied: true })
 }
 
+fn SampleRule.heading(self) -> Heading { Heading { name: @head.name, arity: @head.about.size } }
+
+// What the conditions decide. For a figure, that's whether one more person is in it.
+pub fn SampleRule.goal(self) -> Atom {
+  if @counted is some(variable) { @head.and_person(variable) } else { @head }
+}
+
+pub fn Atom.and_person(self, person: Text) -> Atom {
+  Atom { name: @name, about: @about + [person] }
+}
+
 // In the order that they're first written.
 pub fn SampleRule.variables(self) -> List<Text> {
-  var found = Set.of(@head.about)
+  var found = Set.of(@goal().about)
   for literal in @literals() {
     if literal.check is :different(one, other) { found.extend([one, other]) }
     for atom in literal.check.atoms() { found.extend(atom.about) }
@@ -252,11 +349,21 @@ pub Atom is Shown {
   }
 }
 
+fn sum_text(addends: [Addend]) -> Text {
+  texts = addends.map(addend => {
+    factors = [addend.number.map(number => "{number}"), addend.atom.map(atom => atom.text())]
+    factors.filter_map(factor => factor).join(" * ")
+  })
+
+  texts.join(" + ")
+}
+
 fn Check.text(self) -> Text {
   match self {
     :answered(atom) | :concluded(atom) => "{atom}"
     :against_number(left, symbol, right) => "{left} {symbol} {right}"
     :against_answer(left, symbol, right) => "{left} {symbol} {right}"
+    :sums(left, symbol, right) => "{sum_text(left)} {symbol} {sum_text(right)}"
     :different(one, other) => "{one} != {other}"
   }
 }
@@ -266,7 +373,12 @@ pub fn Literal.text(self) -> Text {
 }
 
 fn SampleRule.text(self) -> Text {
-  var text = "rule {@head}"
+  var text: Text = match (@counted, @amount) {
+    (none, _) => "rule {@head}"
+    (some(variable), none) => "count {@head} of {variable}"
+    (some(_), some(amount)) => "total {@head} of {amount}"
+  }
+
   for at, literal in @conditions {
     text += " {if at == 0 { "if" } else { "and" }} {literal.text()}"
   }

@@ -1,6 +1,6 @@
 import ./audit { Citation }
 import ./grounding
-import ./helpers { atom_of, case_from, case_of, every_fact, truth_of }
+import ./helpers { atom_of, case_from, case_of, every_topic, truth_of }
 import ./model { Model }
 import ./report
 import ./samples { Sample }
@@ -88,6 +88,7 @@ fn entries_for(citation: Citation, case: grounding.Case) -> List<Entry> {
   }
 
   entry = Entry { truth, text: citation.condition }
+  if not citation.numbers.is_empty() { return [Entry { ..entry, note: citation.sources }] }
   if citation.sources.cut_text("see [") is (note, some(step)) {
     number = step.trim_suffix("]").to_int() else panic("a step has a number")
     return [Entry { ..entry, note: note.trim_suffix(", "), subject: :fact(number - 1) }]
@@ -106,12 +107,73 @@ fn entries_for(citation: Citation, case: grounding.Case) -> List<Entry> {
   })
 }
 
+// Checks that each comparison of ranges among the details leads to the numbers that were saved with
+// it. Returns the details, without the subjects of those comparisons.
+fn checked_comparisons(inquiry: Inquiry, subject: Subject, step: audit.Step) -> List<Entry> {
+  var shown = details(inquiry, subject), found = List<List<Text>>()
+  for edit entry in shown {
+    some(:comparison(test)) = entry.subject else continue
+    numbers = details(inquiry, :comparison(test)).filter_map(part => {
+      term = name(inquiry, try part.subject)
+      "{term} = {part.note.trim_prefix("{term} = ")}"
+    })
+
+    found.push(Set.of(numbers).keys())
+    entry.subject = none
+  }
+
+  saved =
+    step.sections.flat_map(section => section.citations).filter(one => not one.numbers.is_empty())
+  expect found == saved.map(one => one.numbers.map(number => copy number.cut_text(", see [").0))
+  shown
+}
+
+test "the details of a figure say all that its saved explanation does" (seed: u64) {
+  inquiry = Inquiry.new(case_from(Sample.with_figures(seed)))
+  case = inquiry.case
+  steps = audit.read_steps(report.write(inquiry, every_topic(case)))
+  for figure, step in steps[case.facts.items.size..] {
+    expect summary(inquiry, :figure(figure)).text == "{step.fact}: {step.verdict}"
+
+    shown = checked_comparisons(inquiry, :figure(figure), step)
+    missing = step.sections.count(section => section.heading.starts_with("held up by"))
+    for at, entry in shown[..missing] { expect step.sections[at].heading.ends_with(entry.text) }
+    expect step.sections[missing] == audit.Section {
+      heading: "{shown[missing].heading} has {shown[missing].text}",
+      rule: shown[missing].subheading,
+    }
+
+    expect shown[missing + 1..].map(entry => outline(inquiry, entry)).join(" | ")
+      == step.sections[missing + 1..].map(section => share_outline(inquiry, section)).join(" | ")
+  }
+}
+
+fn share_outline(inquiry: Inquiry, section: audit.Section) -> Text {
+  var parts: List<Text> = [section.heading]
+  for citation in section.citations {
+    line = citation.sources
+    if not citation.status.is_empty() {
+      parts += entries_for(citation, inquiry.case).map(entry => outline(inquiry, entry))
+    } else if line.starts_with("with ") or line.starts_with("for every ") {
+      parts.push(line)
+    } else if line.cut_text(" = ") is (amount, some(value)) {
+      parts.push("{amount} | {value.cut_text(", see [").0} | {amount}")
+    } else {
+      parts.push("{if section.heading.ends_with("is out") { "no" } else { "yes" }} | {line}")
+    }
+  }
+
+  parts.join(" | ")
+}
+
 // report.tests checks the saved explanation against the model.
 test "the details of a fact say all that its saved explanation does" (seed: u64) {
-  sample = Sample.new(seed)
+  sample = Sample.of_each_kind(seed)
   (inquiry, model) = (Inquiry.new(case_from(sample)), Model.new(sample))
   case = inquiry.case
-  for fact, step in audit.read_steps(report.write_facts(inquiry, every_fact(case))) {
+  for fact, step in audit.read_steps(
+    report.write(inquiry, every_topic(case))
+  )[..case.facts.items.size] {
     var expected = model.missing_for(step.fact).map(question => Entry {
       truth: :open,
       text: "{question}?",
@@ -130,7 +192,7 @@ test "the details of a fact say all that its saved explanation does" (seed: u64)
       expected.append(group)
     }
 
-    expect details(inquiry, :fact(fact)) == expected
+    expect checked_comparisons(inquiry, :fact(fact), step) == expected
     title = summary(inquiry, :fact(fact))
     expect title.text == "{step.fact}: {step.verdict}"
       and title.note.ends_with("round {step.round}")
@@ -141,7 +203,7 @@ test "the details of a fact say all that its saved explanation does" (seed: u64)
 test "the answers page has every question that holds up a decision, and all that it holds up" (
   seed: u64,
 ) {
-  sample = Sample.new(seed)
+  sample = Sample.of_each_kind(seed)
   (inquiry, model) = (Inquiry.new(case_from(sample)), Model.new(sample))
   var expected = Map<Text, List<Text>>()
   for fact in model.facts_of(sample.decisions) {

@@ -136,7 +136,7 @@ fn follow(
 }
 
 test "a chain has no circular support, and its answers alone give the same decision" (seed: u64) {
-  sample = Sample.new(seed)
+  sample = Sample.of_each_kind(seed)
   case = case_from(sample)
   outcome = outcome_of(case)
   for fact in 0..case.facts.items.size {

@@ -29,7 +29,7 @@ fn with_drawn_line_ends(edit rng: random.Rng, text: Str) -> Text {
 
 test "comments and the way that lines end change no decision, and no line number" (seed: u64) {
   run_as_written()
-  sample = Sample.new(seed)
+  sample = Sample.of_each_kind(seed)
   var rng = random.new(seed)
   rules = with_drawn_line_ends(edit rng, sample.rules_text())
   home = with_drawn_line_ends(edit rng, sample.household_text())

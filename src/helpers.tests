@@ -1,4 +1,5 @@
 import ./engine { Truth }
+import ./explain { Topic }
 import ./grounding { Case }
 import ./household
 import ./outcome { Outcome }
@@ -35,6 +36,11 @@ pub fn outcome_of(case: Case) -> Outcome { Outcome.new(case, case.supplied_answe
 
 pub fn every_fact(case: Case) -> List<Size> {
   List.filled_by(case.facts.items.size, fact => Size(fact))
+}
+
+pub fn every_topic(case: Case) -> List<Topic> {
+  every_fact(case).map(fact => Topic.fact(fact))
+    + List.filled_by(case.definitions.size, figure => Topic.figure(figure))
 }
 
 pub fn atom_of(term: Term) -> Atom { Atom { name: term.name, about: term.arguments } }

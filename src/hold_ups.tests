@@ -69,7 +69,7 @@ test "a figure doesn't wait for another way to count someone who's already in" {
 }
 
 test "the answers that are named settle a decision, and the others don't" (seed: u64) {
-  sample = Sample.new(seed)
+  sample = Sample.of_each_kind(seed)
   case = case_from(sample)
   outcome = outcome_of(case)
   hold_ups = HoldUps.new(case, outcome)

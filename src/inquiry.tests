@@ -8,7 +8,7 @@ import ./terms { Term }
 test "an altered answer gives what a household with that answer would, until it's undone" (
   seed: u64,
 ) {
-  var sample = Sample.new(seed), rng = random.new(seed)
+  var sample = Sample.of_each_kind(seed), rng = random.new(seed)
   var inquiry = Inquiry.new(case_from(sample))
   for _ in 0..4 {
     question = rng.below(inquiry.outcome.answers.size)
@@ -20,6 +20,7 @@ test "an altered answer gives what a household with that answer would, until it'
 
     loaded = Inquiry.new(case_from(sample))
     expect inquiry.outcome.findings == loaded.outcome.findings
+    expect inquiry.outcome.ranges == loaded.outcome.ranges
     for fact in 0..loaded.case.facts.items.size {
       expect inquiry.hold_ups.missing_for([fact]) == loaded.hold_ups.missing_for([fact])
     }

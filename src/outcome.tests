@@ -155,10 +155,8 @@ fn expect_as_modeled(sample: Sample) {
 }
 
 test "random rules decide as the slow model does" (seed: u64) {
-  expect_as_modeled(Sample.new(seed))
+  expect_as_modeled(Sample.of_each_kind(seed))
 }
-
-test "so do random figures and sums" (seed: u64) { expect_as_modeled(Sample.with_figures(seed)) }
 
 test "tangled rules that are accepted decide as the slow model does" (seed: u64) {
   sample = Sample.tangled(seed)

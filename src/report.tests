@@ -1,5 +1,5 @@
 import ./audit
-import ./helpers { atom_of, case_from, case_of, every_fact }
+import ./helpers { atom_of, case_from, case_of, every_topic }
 import ./household { Answer }
 import ./model { Model }
 import ./samples { Sample }
@@ -59,7 +59,7 @@ test "a report explains an approval, a refusal and an open question" {
 }
 
 test "every step that a report refers to is in it, once" (seed: u64, choice: u8) {
-  sample = Sample.new(seed)
+  sample = Sample.of_each_kind(seed)
   inquiry = Inquiry.new(case_from(sample))
   text = write_facts(inquiry, [inquiry.case.decisions[choice % inquiry.case.decisions.size]])
   for line in text.lines() {
@@ -201,22 +201,32 @@ test "a report blames a circle only where nothing else failed" {
   ]
 }
 
-// Returns the report of every fact.
+// Returns the report of every fact and figure.
 fn audited_report(sample: Sample) -> Text {
   (inquiry, model) = (Inquiry.new(case_from(sample)), Model.new(sample))
   audit.check(write_facts(inquiry, inquiry.case.decisions), model.facts_of(sample.decisions), model)
-  text = write_facts(inquiry, every_fact(inquiry.case))
-  audit.check(text, inquiry.case.facts.items.map(atom_of), model)
+  text = write(inquiry, every_topic(inquiry.case))
+  audit.check(text, (inquiry.case.facts.items + inquiry.case.figures.items).map(atom_of), model)
   text
 }
 
 test "all that a report says is true, and it leaves nothing out" (seed: u64) {
-  _ = audited_report(Sample.new(seed))
+  _ = audited_report(Sample.of_each_kind(seed))
 }
 
 test "drawn reports often have each of the rarer kinds of line" {
   reports = List.filled_by(100, seed => audited_report(Sample.new(u64(seed))))
   for phrase in ["a circle", "nobody here", "fails for every", "holds with", "every other"] {
     expect reports.count(text => text.contains(phrase)) >= 10
+  }
+}
+
+test "drawn reports with figures often have each kind of line about them" {
+  reports = List.filled_by(60, seed => audited_report(Sample.with_figures(u64(seed))))
+  for phrase in [
+    "is undecided", "ruled out", "one of the people", "  with ", "  for every", " of fig",
+    "or more against", "0 * ",
+  ] {
+    expect reports.count(text => text.contains(phrase)) >= 6
   }
 }

@@ -73,6 +73,11 @@ pub fn Sample.new(seed: u64) -> Sample { draw_layers(seed, has_figures: false) }
 // The same, with sums too, and with a figure before each pair that may rely on all that's earlier.
 pub fn Sample.with_figures(seed: u64) -> Sample { draw_layers(seed, has_figures: true) }
 
+// A test that calls this runs once without figures, and once with them.
+pub fn Sample.of_each_kind(seed: u64) -> Sample {
+  draw_layers(seed, has_figures: each(false, true))
+}
+
 fn draw_layers(seed: u64, has_figures: Bool) -> Sample {
   var rng = random.new(seed), rules = List<SampleRule>(), earlier = List<Heading>()
   conclusions = draw_conclusions(edit rng, 6)
@@ -372,7 +377,7 @@ pub fn Literal.text(self) -> Text {
   if @is_denied { "not {@check.text()}" } else { @check.text() }
 }
 
-fn SampleRule.text(self) -> Text {
+pub fn SampleRule.text(self) -> Text {
   var text: Text = match (@counted, @amount) {
     (none, _) => "rule {@head}"
     (some(variable), none) => "count {@head} of {variable}"

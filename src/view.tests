@@ -218,7 +218,7 @@ test "whatever she presses, on any screen, she sees what follows from the answer
     right,
     left,
   ]
-  sample = Sample.new(seed)
+  sample = Sample.of_each_kind(seed)
   var app = App.new(case_from(sample))
   var session = ui.Session.new((1 + columns % 120, 1 + lines % 40), theme)
   for choice in choices.first_items(40) {
@@ -377,7 +377,7 @@ test "a highlighted question stays highlighted and in view, whatever she alters 
 ) {
   moves = ["1", "2", "3", "]", "\x1b[F", down, down, right, right, left]
   changes = ["y", "n", "?", "=0\r", "=2\r", "u"]
-  sample = Sample.new(seed)
+  sample = Sample.of_each_kind(seed)
   var rng = random.new(seed), app = App.new(case_from(sample))
   var session = ui.Session.new((80 + rng.below(20), 20 + rng.below(10)), theme)
   for _ in 0..40 {

@@ -72,7 +72,7 @@ test "with one person every line counts as 1, however wide it is" {
 test "drawn rules are refused from the first number of people that takes them over the limit" (
   seed: u64,
 ) {
-  sample = Sample.new(seed)
+  sample = Sample.of_each_kind(seed)
   var widths = Question.all.map(question => (1, Int(question.arity)))
   for at, rule in sample.rules {
     widths.push((at + 2, max(rule.variables().size, rule.head.about.size)))

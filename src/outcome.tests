@@ -159,7 +159,7 @@ test "random rules decide as the slow model does" (seed: u64) {
 }
 
 test "tangled rules that are accepted decide as the slow model does" (seed: u64) {
-  sample = Sample.tangled(seed)
+  sample = each(Sample.tangled(seed), Sample.with_tangled_figure(seed))
 
   // rulebook.tests checks that just the right ones are rejected.
   _ = rulebook.parse(sample.rules_text()) catch _ { return }

@@ -114,20 +114,21 @@ test "a figure may not depend on itself, by a condition, an exception or its amo
   expect problem("rule a if open rule a if n > 0 count n of Q if a").contains("depends on itself")
 }
 
-// A condition of a sample's rule that's about a conclusion.
+// A name that one of a sample's rules relies on.
 data Link { from: Text, on: Text, is_denied: Bool, line: Int }
 
 fn links_in(sample: Sample) -> List<Link> {
   var links = List<Link>()
   for at, rule in sample.rules {
+    (from, line) = (rule.head.name, at + 2)
+    if rule.amount is some(atom) {
+      links.push(Link { from, on: atom.name, is_denied: false, line })
+    }
+
     for literal in rule.literals() {
-      :concluded(atom) = literal.check else continue
-      links.push(Link {
-        from: rule.head.name,
-        on: atom.name,
-        is_denied: literal.is_denied,
-        line: at + 2,
-      })
+      for atom in literal.check.atoms() {
+        links.push(Link { from, on: atom.name, is_denied: literal.is_denied, line })
+      }
     }
   }
 
@@ -151,10 +152,10 @@ fn ends_in_answers(sample: Sample, name: Text, path: [Text]) -> Bool {
   )
 }
 
-// The message has to give links that the rules really have, from a denial back to its conclusion.
-fn expect_circle(mistake: Mistake, links: [Link]) {
-  (start, some(rest)) = mistake.message.cut_text(" depends on its own denial: ")
-    else panic("a self-denial was reported as: {mistake.message}")
+// The message has to give links that the rules really have, from the name at fault back to it.
+fn circle_in(mistake: Mistake, fault: Str, links: [Link]) -> List<Link> {
+  (start, some(rest)) =
+    mistake.message.cut_text(fault) else panic("a circle was reported as: {mistake.message}")
   circle = rest.split_text(", ").map(text => {
     named = links.first_where(link => {
       text
@@ -164,8 +165,9 @@ fn expect_circle(mistake: Mistake, links: [Link]) {
     copy named else panic("the rules have no such link: {text}")
   })
 
-  expect circle[0].is_denied and circle[0].line == mistake.line and start == "`{circle[0].from}`"
+  expect circle[0].line == mistake.line and start == "`{circle[0].from}`"
   for at, link in circle { expect link.on == circle[(at + 1) % circle.size].from }
+  circle
 }
 
 type Fate = accepted | denies_itself | unfounded
@@ -178,7 +180,7 @@ fn checked_fate(sample: Sample) -> Fate {
 
   _ = parse(sample.rules_text()) catch mistake {
     if denies_itself {
-      expect_circle(mistake, links)
+      expect circle_in(mistake, " depends on its own denial: ", links)[0].is_denied
       return :denies_itself
     }
 
@@ -201,4 +203,31 @@ test "a text is rejected exactly when a conclusion denies itself or has no found
 test "drawn rules often meet each fate" {
   fates = List.filled_by(300, seed => checked_fate(Sample.tangled(u64(seed))))
   for fate in Fate.all { expect fates.count(met => met == fate) >= 30 }
+}
+
+// Checks that the text is rejected just if a figure leads back to itself, and returns whether it
+// is.
+fn has_circular_figure(sample: Sample) -> Bool {
+  links = links_in(sample)
+  is_circular =
+    links.any(link => samples.is_figure(link.from) and leads_to(links, link.on, link.from, []))
+  _ = parse(sample.rules_text()) catch mistake {
+    expect is_circular
+    expect samples.is_figure(
+      circle_in(mistake, " is a figure that depends on itself: ", links)[0].from
+    )
+    return true
+  }
+
+  expect not is_circular
+  false
+}
+
+test "a drawn figure is rejected exactly when it depends on itself" (seed: u64) {
+  _ = has_circular_figure(Sample.with_tangled_figure(seed))
+}
+
+test "drawn figures often do, and often don't" {
+  fates = List.filled_by(100, seed => has_circular_figure(Sample.with_tangled_figure(u64(seed))))
+  expect 20 <= fates.count(is_circular => is_circular) <= 80
 }

@@ -119,6 +119,19 @@ pub fn Sample.tangled(seed: u64) -> Sample {
   draw_sample(edit rng, conclusions, rules)
 }
 
+// Sound rules, but for one figure that's drawn again and may rely on anything.
+pub fn Sample.with_tangled_figure(seed: u64) -> Sample {
+  var sample = Sample.with_figures(seed), rng = random.new(seed)
+  figure = one_of(edit rng, sample.figures)
+  for edit rule in sample.rules {
+    if rule.head.name == figure.name {
+      rule = draw_figure(edit rng, figure, sample.conclusions + sample.figures)
+    }
+  }
+
+  sample
+}
+
 fn draw_sample(
   edit rng: Rng,
   take conclusions: List<Heading>,

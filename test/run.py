@@ -7,6 +7,7 @@ import string
 import struct
 import subprocess
 import termios
+import time
 from pathlib import Path
 
 EXAMPLES = Path(__file__).resolve().parent.parent / "examples"
@@ -40,6 +41,14 @@ def test_example():
     assert "What if: student(cleo) = yes (altered from unknown)" in saved
     assert "child_allowance(ada): approved" in saved
     assert "held up by years_here(ida)" in saved
+
+
+def test_means_test():
+    down = b"\x1b[B"
+    keys = b"\r" + down + b"\r" + down * 3 + b"\r=15\r=16\r"
+    saved = run(EXAMPLES / "means-test.rules", EXAMPLES / "means-test.household", keys, "means")
+    assert "support(ada): refused" in saved and "25000 against 24000\n" in saved
+    assert "fails age(dev) < 16: age(dev) = 16 (altered from unknown)" in saved
 
 
 def test_self_denial():
@@ -79,6 +88,29 @@ def test_at_the_limit():
     assert "g(p0): approved" in run("limit.rules", "wide.household", b"\rn", "limit")
 
 
+def test_count_of_a_thousand():
+    write_household(1000)
+    Path("count.rules").write_text("ask s(P)\ndecide g\nrule g if n >= 3\ncount n of A if s(A)")
+    start = time.monotonic()
+    saved = run("count.rules", "wide.household", b"", "unanswered")
+    assert time.monotonic() - start < 2
+    assert "n: 0 to 1000" in saved and saved.split("REASONS")[0].count("held up by") == 1000
+
+    another_yes = b"\x1b[B" * 7 + b"y"
+    assert "g: open" in run("count.rules", "wide.household", b"\r" + another_yes * 2, "two")
+    assert "g: approved" in run("count.rules", "wide.household", b"\r" + another_yes * 3, "three")
+
+
+def test_totals_of_totals(people=10, links=300):
+    """A long chain of figures, whose numbers grow to hundreds of digits."""
+    write_household(people, "every other t0 = 7")
+    rules = [f"ask t0(P) number decide g rule g if t{links}(P) > 1"]
+    rules += [f"total t{n + 1}(P) of t{n}(Q)" for n in range(links)]
+    Path("totals.rules").write_text("\n".join(rules))
+    saved = run("totals.rules", "wide.household", b"", "totals")
+    assert f": {7 * people**links} against 1\n" in saved
+
+
 def test_large(people=40, links=2000):
     """A line of descent through everybody, and then a long chain of exceptions."""
     rules = [
@@ -104,9 +136,12 @@ def test_large(people=40, links=2000):
 
 
 test_example()
+test_means_test()
 test_self_denial()
 test_too_wide(people=10, variables=7)
 test_too_wide(people=10, variables=25)
 test_too_wide(people=50_000, variables=2)
 test_at_the_limit()
+test_count_of_a_thousand()
+test_totals_of_totals()
 test_large()

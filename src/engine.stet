@@ -144,6 +144,7 @@ pub fn run_stage(
 ) {
   proved require has_reached(plan, givens, findings, stage, round)
   claim has_reached(plan, givens, findings, stage + 1, round)
+  claim every at, fact in plan.facts { fact.stage == stage or findings[at] == (old findings)[at] }
   claim terminates
 
   spec start = findings

@@ -97,6 +97,21 @@ pub spec fn has_reached(
     and is_underway(plan, givens, findings, stage, round)
     and misses_nothing(plan, givens, findings, stage, :yes)
     and misses_nothing(plan, givens, findings, stage, :open)
+    and every at, fact in plan.facts { fact.stage < stage or findings[at].round == 0 }
+}
+
+// What's been settled doesn't depend on the givens of the stages that are still to come.
+pub proof fn later_givens_are_free(
+  plan: Plan,
+  before: [Truth],
+  after: [Truth],
+  findings: [Finding],
+  stage: Int,
+  round: Int,
+) {
+  require has_reached(plan, before, findings, stage, round) and after.size == before.size
+  require every test, from in plan.given_stages { from >= stage or after[test] == before[test] }
+  claim has_reached(plan, after, findings, stage, round)
 }
 
 // The only changes are that unsettled facts of this stage have been given this truth.

@@ -6,6 +6,13 @@ pub spec fn fills_in(few: [Truth], many: [Truth]) -> Bool {
   few.size == many.size and every at, truth in few { truth is :open or many[at] == truth }
 }
 
+// The same, for just the tests that are known by this stage.
+pub spec fn fills_in_up_to(plan: Plan, few: [Truth], many: [Truth], stage: Int) -> Bool {
+  few.size == plan.given_stages.size and many.size == few.size and every at, truth in few {
+    plan.given_stages[at] > stage or truth is :open or many[at] == truth
+  }
+}
+
 pub proof fn answers_never_overturn_a_finding(
   plan: Plan,
   few: [Truth],
@@ -14,7 +21,7 @@ pub proof fn answers_never_overturn_a_finding(
   late: [Finding],
   at: Int,
 ) {
-  require few.size == plan.given_stages.size and 0 <= at < plan.facts.size and fills_in(few, many)
+  require 0 <= at < plan.facts.size and fills_in_up_to(plan, few, many, plan.facts[at].stage)
   require is_justified(plan, few, early) and is_justified(plan, many, late)
   claim early[at].truth is :open or late[at].truth == early[at].truth
 
@@ -34,7 +41,7 @@ proof fn carries_over(
   at: Int,
   level: Truth,
 ) {
-  require few.size == plan.given_stages.size and fills_in(few, many) and 0 <= at < plan.facts.size
+  require 0 <= at < plan.facts.size and fills_in_up_to(plan, few, many, plan.facts[at].stage)
   require is_justified(plan, few, early) and is_justified(plan, many, late)
   decreases (plan.facts[at].stage, if level is :yes { early[at].round } else { late[at].round })
   claim if level is :yes and early[at].truth is :yes { late[at].truth is :yes }

@@ -3,7 +3,7 @@ part of engine
 
 pub spec fn is_marked(marks: [Bool], at: Int) -> Bool { 0 <= at < marks.size and marks[at] }
 
-spec fn is_within(way: Way, facts: [Bool], tests: [Bool]) -> Bool {
+pub spec fn is_within(way: Way, facts: [Bool], tests: [Bool]) -> Bool {
   every condition in way.conditions {
     match condition {
       :given(test) => is_marked(tests, test)
@@ -63,11 +63,13 @@ pub proof fn keeps_what_is_settled(runs: Rerun) {
 // the stages and then the rounds, it has none.
 pub proof fn awaited_tests_settle(runs: Rerun, facts: [Bool], tests: [Bool], at: Int) {
   require runs.is_valid() and waits_within(runs.plan, runs.few, runs.early, facts, tests)
+  require 0 <= at < runs.plan.facts.size and is_marked(facts, at)
   require every test, truth in runs.many {
-    if is_marked(tests, test) { truth is not :open }
+    if is_marked(tests, test) and runs.plan.given_stages[test] <= runs.plan.facts[at].stage {
+      truth is not :open
+    }
   }
 
-  require 0 <= at < runs.plan.facts.size and is_marked(facts, at)
   decreases (runs.plan.facts[at].stage, runs.late[at].round)
   claim runs.late[at].truth is not :open
 
@@ -102,11 +104,13 @@ pub proof fn other_tests_leave_open(
   truth: Truth,
 ) {
   require runs.is_valid() and waits_within(runs.plan, runs.few, runs.early, facts, tests)
+  require 0 <= at < runs.plan.facts.size and is_marked(facts, at) and truth is not :open
   require every test, now in runs.many {
-    if is_marked(tests, test) { now == runs.few[test] }
+    if is_marked(tests, test) and runs.plan.given_stages[test] <= runs.plan.facts[at].stage {
+      now == runs.few[test]
+    }
   }
 
-  require 0 <= at < runs.plan.facts.size and is_marked(facts, at) and truth is not :open
   decreases (
     runs.plan.facts[at].stage,
     if truth is :no { runs.early[at].round } else { runs.late[at].round },

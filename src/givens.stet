@@ -1,7 +1,9 @@
 // Turns answers and figures into the truths that the engine is given. Both are numbered here.
+part givens_claims
+
 import ./engine { Truth }
 import ./household { Answer }
-import ./ranges { Range }
+import ./ranges { Bounds, Range }
 import ./syntax { Comparison }
 import ./terms { Whole }
 
@@ -21,6 +23,8 @@ pub data Test { check: Check, is_denied: Bool }
 
 // All that the test reads.
 pub fn Test.parts(self) -> List<Part> {
+  claim result == parts_of(self)
+
   match @check {
     :is_yes(question) => [Part { source: :answer(question) }]
     :numbers(left, _, right) => [Part { source: left }, Part { source: right }]
@@ -45,13 +49,19 @@ fn Source.number(self, answers: [Answer?]) -> Whole? {
 }
 
 pub fn Source.range(self, answers: [Answer?], figures: [Range]) -> Range {
+  claim result.bounds() == Values { answers, figures }.bounds(self)
+
   if self is :figure(figure) { return figures[figure] }
   Range.exactly(@number(answers) else return Range.unknown())
 }
 
 pub fn sum(parts: [Part], answers: [Answer?], figures: [Range]) -> Range {
+  claim result.bounds() == ranges.total(Values { answers, figures }.parts(parts))
+
   var total = Range.exactly(0)
-  for part in parts {
+  for at, part in parts {
+    invariant total.bounds() == ranges.total(Values { answers, figures }.parts(parts)[..at])
+
     total = total.plus(part.source.range(answers, figures).times(part.factor))
   }
 
@@ -70,6 +80,8 @@ fn compare(left: Int, comparison: Comparison, right: Int) -> Bool {
 }
 
 fn Check.truth(self, answers: [Answer?], figures: [Range]) -> Truth {
+  claim result == Values { answers, figures }.passes(self)
+
   passes = match self {
     :is_yes(question) => (answers[question] else return :open) is :yes
     :numbers(left, comparison, right) => compare(
@@ -85,6 +97,8 @@ fn Check.truth(self, answers: [Answer?], figures: [Range]) -> Truth {
 }
 
 pub fn Test.truth(self, answers: [Answer?], figures: [Range]) -> Truth {
+  claim result == Values { answers, figures }.truth(self)
+
   // A missing answer is neither yes nor no, even in an exception.
   claim if @check is not :ranges(_, _, _) {
     (result is :open) == @parts()
@@ -93,9 +107,4 @@ pub fn Test.truth(self, answers: [Answer?], figures: [Range]) -> Truth {
 
   truth = @check.truth(answers, figures)
   if @is_denied { truth.opposite() } else { truth }
-}
-
-// `many` has every answer that `few` has, and may fill in missing ones.
-pub spec fn adds_answers(few: [Answer?], many: [Answer?]) -> Bool {
-  few.size == many.size and every at, answer in few { answer is none or many[at] == answer }
 }

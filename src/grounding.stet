@@ -1,5 +1,7 @@
 // Applies the rules to a household's people. This numbers every question, fact and figure. It
 // doesn't look at the answers, so the numbers hold however those are altered.
+part grounding_order
+
 import ./engine { Condition, Plan, Way }
 import ./givens { Part, Source, Test }
 import ./household { Answer, Household }
@@ -33,6 +35,7 @@ pub type Case {
   // The facts that are entitlements.
   pub readonly decisions: List<Size>,
 }
+  claim is_in_order(@plan, @tests, @definitions)
 
 // Distinct items, numbered from 0 in the order that they were added.
 pub type Numbering<T: Key + Copy + Owned> {
@@ -195,13 +198,6 @@ fn Builder.definitions(edit self) -> List<Figure> {
   figures
 }
 
-// A test has to wait for the figures in it.
-fn stage_of(test: Test, figures: [Figure]) -> Size {
-  stages = test.parts()
-    .filter_map(part => if part.source is :figure(at) { figures[at].stage + 1 } else { none })
-  stages.max() else 0
-}
-
 // A Mistake from here is in the rules.
 pub fn Case.new(book: Rulebook, home: Household) -> Case {
   // Just the files that are over the limit are refused, and before anyone is chosen for anything.
@@ -243,6 +239,7 @@ pub fn Case.new(book: Rulebook, home: Household) -> Case {
     else panic("a rulebook decides something")
   given_stages = builder.tests.items.map(test => stage_of(test, definitions))
   plan = Plan { facts, given_stages, stage_count: last_stage + 1 }
+  check_order(plan, definitions)
   Case {
     book,
     household: home,

@@ -1,9 +1,11 @@
 // What follows from one set of answers.
+part outcome_claims
+
 import ./engine { Finding, Truth }
-import ./givens
+import ./givens { Values }
 import ./grounding { Case, Figure, Member }
 import ./household { Answer }
-import ./ranges { Range }
+import ./ranges { Bounds, Range }
 
 pub type Outcome {
   pub readonly answers: List<Answer?>,
@@ -16,9 +18,7 @@ pub type Outcome {
 }
 
 pub fn Outcome.new(case: Case, answers: [Answer?]) -> Outcome {
-  claim result.answers == answers and result.givens.size == case.tests.size
-  claim every at, test in case.tests { result.givens[at] == test.truth(answers, result.ranges) }
-  claim engine.is_justified(case.plan, result.givens, result.findings)
+  claim result.answers == answers and result.is_complete(case)
 
   var outcome = Outcome {
     answers: copy answers,
@@ -30,45 +30,105 @@ pub fn Outcome.new(case: Case, answers: [Answer?]) -> Outcome {
   var round: Size = 1
   last_tested_stage = case.plan.given_stages.max() else 0
   for stage in 0..case.plan.stage_count {
-    outcome.first_rounds.push(round)
-    if stage <= last_tested_stage { outcome.apply_tests(case, stage) }
-    if case.definitions.any(figure => figure.stage == stage) {
-      outcome.work_out_figures(case, stage)
-      round += 1
-    }
+    invariant outcome.answers == answers and outcome.has_reached(case, stage, round)
 
-    engine.run_stage(case.plan, outcome.givens, stage, edit outcome.findings, edit round)
+    outcome.first_rounds.push(round)
+    spec start = outcome
+    if stage <= last_tested_stage { outcome.apply_tests(case, stage) }
+    proof later_work_changes_nothing(case, start, outcome, stage - 1)
+    proof engine.later_givens_are_free(
+      case.plan, start.givens, outcome.givens, outcome.findings, stage, round,
+    )
+    outcome.run_stage(case, stage, edit round)
   }
 
   outcome
 }
 
 fn Outcome.apply_tests(edit self, case: Case, stage: Size) {
-  for at, test in case.tests {
-    if case.plan.given_stages[at] == stage { @givens[at] = test.truth(@answers, @ranges) }
+  proved require @fits(case)
+  claim @fits(case) and identical(self, Outcome { ..old self, givens: @givens })
+  claim every at, test in case.tests {
+    @givens[at]
+      == if case.plan.given_stages[at] == stage { @values().truth(test) } else { (old @givens)[at] }
   }
+
+  @givens = List.filled_by(case.tests.size, at => {
+    if case.plan.given_stages[at] == stage {
+      case.tests[at].truth(@answers, @ranges)
+    } else {
+      @givens[at]
+    }
+  })
+}
+
+// Works out the stage's figures in a round of their own, and then its facts.
+fn Outcome.run_stage(edit self, case: Case, stage: Size, edit round: Size) {
+  proved require @has_reached(case, stage, round) and @has_true_tests(case, stage + 1)
+  claim @answers == old @answers and @has_reached(case, stage + 1, round)
+
+  if case.definitions.any(figure => figure.stage == stage) {
+    @work_out_figures(case, stage)
+    round += 1
+  }
+
+  engine.run_stage(case.plan, @givens, stage, edit @findings, edit round)
+  proof later_work_changes_nothing(case, old self, self, stage)
 }
 
 fn Outcome.work_out_figures(edit self, case: Case, stage: Size) {
+  proved require @fits(case)
+  claim @fits(case) and identical(self, Outcome { ..old self, ranges: @ranges })
+  claim every at, figure in case.definitions {
+    @ranges[at].bounds()
+      == if figure.stage == stage {
+        ranges.total((old self).shares(figure))
+      } else {
+        (old @ranges)[at].bounds()
+      }
+  }
+
   for at, figure in case.definitions {
+    invariant @fits(case) and every other, done in case.definitions {
+      @ranges[other].bounds()
+        == if other < at and done.stage == stage {
+          ranges.total((old self).shares(done))
+        } else {
+          (old @ranges)[other].bounds()
+        }
+    }
+
+    proof later_work_changes_nothing(case, old self, self, stage)
     if figure.stage == stage { @ranges[at] = @add_up(figure) }
   }
 }
 
 fn Outcome.add_up(self, figure: Figure) -> Range {
+  claim result.bounds() == ranges.total(@shares(figure))
+
   var total = Range.exactly(0)
-  for member in figure.members { total = total.plus(@share(member)) }
+  for at, member in figure.members {
+    invariant total.bounds() == ranges.total(@shares(figure)[..at])
+
+    total = total.plus(@share(member))
+  }
+
   total
 }
 
 // It's yes if the person is in, no if they're out, and open if they're undecided.
 pub fn Outcome.standing(self, member: Member) -> Truth {
+  claim (result is :yes) == @has_way(member, :yes)
+    and (result is not :no) == @has_way(member, :open)
+
   if member.ways.any(way => way.reaches(:yes, @givens, @findings)) { return :yes }
   if member.ways.any(way => way.reaches(:open, @givens, @findings)) { :open } else { :no }
 }
 
 // What the person adds to their figure.
 pub fn Outcome.share(self, member: Member) -> Range {
+  claim result.bounds() == @added_by(member)
+
   match @standing(member) {
     :yes => member.amount.range(@answers, @ranges)
     :open => member.amount.range(@answers, @ranges).or_zero()
@@ -77,18 +137,3 @@ pub fn Outcome.share(self, member: Member) -> Range {
 }
 
 pub fn Outcome.truth(self, fact: Size) -> Truth { @findings[fact].truth }
-
-// An approval or a refusal stays the same however the missing answers turn out.
-pub proof fn missing_answers_never_decide(case: Case, few: [Answer?], many: [Answer?], fact: Size) {
-  require givens.adds_answers(few, many) and fact < case.plan.facts.size
-
-  claim if Outcome.new(case, few) returns early and Outcome.new(case, many) returns late {
-    early.truth(fact) is :open or late.truth(fact) == early.truth(fact)
-  }
-
-  if Outcome.new(case, few) returns early and Outcome.new(case, many) returns late {
-    engine.answers_never_overturn_a_finding(
-      case.plan, early.givens, early.findings, late.givens, late.findings, fact,
-    )
-  }
-}

@@ -1,4 +1,6 @@
 // The values that a number may turn out to have, and exact arithmetic on them.
+part ranges_claims
+
 import big { Nat }
 import ./engine { Truth }
 import ./syntax { Comparison }
@@ -6,15 +8,22 @@ import ./terms { Whole }
 
 // Both ends are included. With no high end, it's `low` or more.
 pub type Range { low: Nat, high: Nat? }
+  claim if @high is some(high) { @low.value() <= high.value() }
 
 pub fn Range.exactly(number: Whole) -> Range {
+  claim result.bounds() == only(number)
+
   end = Nat.from_u64(u64(number))
   Range { low: end, high: end }
 }
 
 pub fn Range.unknown() -> Range { Range { low: Nat.zero(), high: none } }
 
-pub fn Range.is_exact(self) -> Bool { @is_at_most(self) }
+pub fn Range.is_exact(self) -> Bool {
+  claim result == @bounds().is_one_number()
+
+  @is_at_most(self)
+}
 
 pub Range is Shown {
   fn text(self) -> Text {
@@ -27,12 +36,16 @@ pub Range is Shown {
 pub fn Range.or_zero(self) -> Range { Range { low: Nat.zero(), high: @high } }
 
 pub fn Range.times(self, factor: Whole) -> Range {
+  claim result.bounds() == @bounds().times(factor)
+
   if factor == 0 { return Range.exactly(0) }
   multiplier = Nat.from_u64(u64(factor))
   Range { low: @low.mul(multiplier), high: @high.map(high => high.mul(multiplier)) }
 }
 
 pub fn Range.plus(self, other: Range) -> Range {
+  claim result.bounds() == @bounds().plus(other.bounds())
+
   low = @low.add(other.low)
   if @high is some(one) and other.high is some(another) {
     Range { low, high: one.add(another) }
@@ -52,6 +65,8 @@ fn Range.is_at_most(self, other: Range) -> Bool {
 
 // It's yes if the comparison holds for every pair of values, and no if it holds for none.
 pub fn compare(left: Range, comparison: Comparison, right: Range) -> Truth {
+  claim result == compared(left.bounds(), comparison, right.bounds())
+
   match comparison {
     :below => below(left, right)
     :above => below(right, left)

@@ -3,7 +3,7 @@
 part of rulebook
 
 spec fn mentions(rule: Rule, name: Text) -> Bool {
-  any clause in rule.clauses { clause.check is :fact(term) and term.name == name }
+  rule.totals(name) or any clause in rule.clauses { clause.is_about(name) }
 }
 
 spec fn denies(rule: Rule, name: Text) -> Bool {
@@ -26,34 +26,38 @@ spec fn same_rules(before: Map<Text, Conclusion>, after: Map<Text, Conclusion>) 
   every name: Text { after.get(name)?.rules == before.get(name)?.rules }
 }
 
-// There's a dependency for each condition of these rules that's about a conclusion.
+// There's a dependency for each conclusion that these rules mention.
 spec fn covers(links: [Dependency], from: Int, rules: [Rule], numbers: Map<Text, Size>) -> Bool {
   every rule in rules {
-    every clause in rule.clauses {
-      if clause.check is :fact(term) and numbers.get(term.name) is some(on) {
+    every name, on in numbers {
+      (if mentions(rule, name) {
         any link in links {
-          link.from == from and link.on == on and link.is_denial == clause.is_denied
+          link.from == from and link.on == on and (link.has_figure or not rule.is_figure())
         }
-      }
+      })
+        and if denies(rule, name) {
+          any link in links { link.from == from and link.on == on and link.is_denial }
+        }
     }
   }
 }
 
-// No rule relies on a conclusion of a later stage, or denies one of its own.
+// No rule relies on a conclusion of a later stage, or denies one of its own. A figure relies only
+// on earlier stages.
 spec fn is_staged(conclusions: Map<Text, Conclusion>) -> Bool {
   every _, conclusion in conclusions {
     every rule in conclusion.rules {
-      every clause in rule.clauses {
-        if clause.check is :fact(term) and conclusions.get(term.name) is some(other) {
+      every name, other in conclusions {
+        if mentions(rule, name) {
           other.stage <= conclusion.stage
-            and (not clause.is_denied or other.stage < conclusion.stage)
+            and (not (denies(rule, name) or rule.is_figure()) or other.stage < conclusion.stage)
         }
       }
     }
   }
 }
 
-// Each rule has a condition about the next one's conclusion.
+// Each rule mentions the next one's conclusion.
 spec fn is_chain(chain: [Rule]) -> Bool {
   chain.size > 0 and every at in 1..chain.size { mentions(chain[at - 1], chain[at].head.name) }
 }
@@ -61,6 +65,22 @@ spec fn is_chain(chain: [Rule]) -> Bool {
 // A text is never accepted if a chain of its rules, of any length, ends by denying its start.
 pub proof fn self_denial_is_rejected(text: Str, chain: [Rule]) {
   require is_chain(chain) and denies(chain[chain.size - 1], chain[0].head.name)
+
+  claim if syntax.parse(text) returns statements and parse(text) returns _ {
+    not every rule in chain { statements.rules.has(rule) }
+  }
+
+  if syntax.parse(text) returns statements
+      and parse(text) returns book
+      and every rule in chain { statements.rules.has(rule) } {
+    stages_never_rise(book.conclusions, statements.rules, chain, chain.size - 1)
+  }
+}
+
+// Nor is it if a chain of its rules, of any length, leads back to a figure.
+pub proof fn circular_figure_is_rejected(text: Str, chain: [Rule]) {
+  require is_chain(chain) and chain[chain.size - 1].is_figure()
+  require mentions(chain[chain.size - 1], chain[0].head.name)
 
   claim if syntax.parse(text) returns statements and parse(text) returns _ {
     not every rule in chain { statements.rules.has(rule) }
@@ -92,7 +112,7 @@ spec fn leads_into(rule: Rule, circle: [Text]) -> Bool {
   any name in circle { mentions(rule, name) }
 }
 
-// Each of these is a conclusion, and every rule for it has a condition about one of them.
+// Each of these is a conclusion, and every rule for it mentions one of them.
 spec fn is_closed(conclusions: Map<Text, Conclusion>, circle: [Text]) -> Bool {
   every name in circle {
     conclusions.get(name) is some(conclusion)

@@ -88,12 +88,52 @@ pub fn Rule.variables(self) -> List<Text> {
 // A term that a rule relies on, and the kind of value that it has to have there.
 pub data Reference { term: Term, kind: AnswerKind, is_denied: Bool, line: Int }
 
+spec fn adds_up(side: [Operand], name: Text) -> Bool {
+  any operand in side {
+    operand is :named(term) | :multiple(_, term) and term.name == name
+  }
+}
+
+pub spec fn Clause.is_about(self, name: Text) -> Bool {
+  match @check {
+    :fact(term) => term.name == name
+    :compare(left, _, right) => adds_up(left, name) or adds_up(right, name)
+    :different(_, _) => false
+  }
+}
+
+pub spec fn Rule.totals(self, name: Text) -> Bool {
+  @tally is some(:total(term)) and term.name == name
+}
+
 fn Clause.references(self) -> List<Reference> {
+  claim every name: Text {
+    if @is_about(name) {
+      any found in result { found.term.name == name and found.is_denied == @is_denied }
+    }
+  }
+
   kind: AnswerKind = if @check is :fact(_) { :yes_or_no } else { :number }
   @check.terms().map(term => Reference { term, kind, is_denied: @is_denied, line: @line })
 }
 
 pub fn Rule.references(self) -> List<Reference> {
+  claim every name: Text {
+    if @totals(name) {
+      any found in result { found.term.name == name }
+    }
+  }
+
+  claim every name: Text {
+    every clause in @clauses {
+      if clause.is_about(name) {
+        any found in result {
+          found.term.name == name and found.is_denied == clause.is_denied
+        }
+      }
+    }
+  }
+
   conditions = @clauses.flat_map(clause => clause.references())
   some(:total(term)) = @tally else return conditions
   [Reference { term, kind: :number, is_denied: false, line: @line }] + conditions

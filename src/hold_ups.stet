@@ -1,12 +1,13 @@
 // Which missing answers hold up which open facts and inexact figures.
-part hold_ups_claims
+part hold_ups_claims, hold_ups_settling
 
 import graph { Graph }
 import ./engine { Condition, Truth, Way }
-import ./givens { Source, Test }
+import ./givens { Source, is_missing }
 import ./grounding { Case, Member }
 import ./household { Answer }
-import ./outcome { Outcome }
+import ./outcome { Outcome, answers_only_narrow, is_rerun, share_narrows }
+import ./ranges { Bounds }
 
 // The graph has a node for each fact, then each figure and then each question. A fact or a figure
 // leads to whatever it's waiting for.
@@ -36,7 +37,12 @@ pub fn HoldUps.new(case: Case, outcome: Outcome) -> HoldUps {
 }
 
 fn add_figure_waits(edit waits: Graph, members: [Member], case: Case, outcome: Outcome) {
-  for member in members {
+  claim has_figure_waits(last_targets(waits), members, case, outcome)
+  claim only_adds_edges(old waits, waits)
+
+  for at, member in members {
+    invariant has_figure_waits(last_targets(waits), members[..at], case, outcome)
+
     // Someone who's out, or whose amount is 0, is sure to add just 0.
     if outcome.share(member).is_exact() { continue }
     add_source_wait(edit waits, member.amount, case, outcome)
@@ -78,6 +84,9 @@ fn add_wait(edit waits: Graph, condition: Condition, case: Case, outcome: Outcom
 }
 
 fn add_source_wait(edit waits: Graph, source: Source, case: Case, outcome: Outcome) {
+  claim has_node_for(last_targets(waits), source, case, outcome)
+  claim only_adds_edges(old waits, waits)
+
   match source {
     :constant(_) => {}
     :figure(figure) => waits.add(case.plan.facts.size + figure)

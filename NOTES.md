@@ -47,6 +47,8 @@ None.
 - If a figure shares its name with an ask, a rule or another figure, the later line is the mistake.
 - A figure's circle goes by names too, even through `0 *`. It's reported at a figure that's on it.
 - A constant, like an answer, is at most 9223372036854775807. Only what's worked out can be larger.
+- Ranges may settle a comparison with none of its answers given, as in `income + 1 > 0`. Its chain then
+  ends at the rule's constants, and says that the answers are unknown.
 - A range stands for every whole number between its ends, even one that no answers could give.
 - A household may repeat an answer, but not contradict it. Numbers are whole, and not negative.
 - `every other` also covers people who are added to the file later.

@@ -15,11 +15,11 @@ rejected, use examples/self-denial.rules.
 |-|-|
 | `1` `2` `3` `4` | Shows the decisions, the answers, the rounds or the rules |
 | Up, Down, `[`, `]` | Moves by a row, or by a group such as a round |
-| Right or Enter | Steps back from the highlighted conclusion to what it rests on |
+| Right or Enter | Steps back from the highlighted conclusion, comparison or figure to what it rests on |
 | Left, Esc or Backspace | Returns the way you came |
 | `y` `n` `=` `?` | Alters the highlighted answer to yes, no, a number or unknown |
 | `u` | Undoes the last alteration |
-| `s` `S` | Saves the explanation of this conclusion, or of every decision |
+| `s` `S` | Saves the explanation of this conclusion or figure, or of every decision |
 | `r` | Reloads both files, after you've edited them |
 | `q` | Quits |
 
@@ -40,7 +40,8 @@ list no longer has it, it's shown under "Just answered". That only marks your pl
 - A conclusion holds if any of its rules does, for any choice of people. Variables begin with a
   capital, and two of them may be the same person unless the rule says `P != Q`.
 - `not x` in a condition means the same as `unless x`.
-- A number is compared with a constant or another answer, by `<`, `<=`, `>`, `>=`, `=` or `!=`.
+- Numbers are compared by `<`, `<=`, `>`, `>=`, `=` or `!=`. Either side may be a constant, an answer,
+  a figure or a sum, but not every part may be a constant.
 
 ## A household
 
@@ -55,11 +56,46 @@ An answer that isn't there is unknown, so Ida's grant is held up by Tom's age. `
 an answer to all the rest of one question, and a line such as `lives_with(tom, sam) = unknown` makes
 an exception to it.
 
+## Figures and sums
+
+    count children(P) of C if parent_of(P, C) and age(C) < 16
+    total others_income(P) of income(Q) if lives_with(P, Q) and P != Q unless student(Q)
+    rule support(P) if income(P) + others_income(P) < 20000 + 4000 * children(P)
+
+- A *figure* is a number with its own name and one definition. It can't be decided or answered, and
+  it can't depend on itself. Its head has different variables, or none.
+- A `count` is of a variable, and a `total` is of a number question or another figure. Exactly one
+  variable there isn't in the head: the person counted.
+- Conditions are optional, and as in a rule. Exceptions and `!=` may use the person counted.
+- `+` joins constants, number questions and figures. The last two may follow a constant and `*`.
+
+A person is **in** if the conditions hold for some choice of the remaining variables, **out** if they
+fail for every choice, and otherwise **undecided**. Nobody counts twice. So a number has a range, such
+as `2`, `1 to 3` or `18000 or more`, and a missing answer's is `0 or more`.
+
+- A figure's low end adds the lowest amounts of those in. Its high end adds the highest amounts of
+  those in or undecided. In a count, each amount is 1.
+- Sums and multiples go end by end, and are exact however large. `0 *` anything is 0.
+- A comparison is met if it holds for every pair of values from its sides' ranges, fails if it holds
+  for none, and is otherwise open. Two parts that share an answer don't narrow a range.
+- One with no figure, `+` or `*` stays open while an answer in it is missing.
+- Nothing is asked for a person or a part that's sure to add 0.
+
+To try it:
+
+    tmp/main examples/means-test.rules examples/means-test.household
+
+Ada's support is open, at `25000 against 24000 to 28000`. Press Right, Down and Right to step into the
+comparison. Go down to `4000 * children(ada)` and press Right to see who's in, undecided or out, and
+why. Then `=` 15 Enter gives Dev's age and approves it. There `s` saves the figure's explanation, and
+after Left it saves the decision's. Every figure is on the page of rounds too, with its range.
+
 ## The limit
 Each `ask` counts as the number of people to the power of its places. Each rule counts as the number
 of people to the power of its different variables, or of its head's places if there are more of those.
-`mutual` and `!=` take nothing off. If these add up to more than **2,000,000**, that's a mistake in the
-rules file, and the message names the line that counts most.
+A figure counts as a rule does, including the person counted. `mutual` and `!=` take nothing off. If
+these add up to more than **2,000,000**, that's a mistake in the rules file, and the message names the
+line that counts most.
 
 So with ten people a rule may have six variables, and a wider one has to be split in two. Files near
 the limit can still take several seconds and a gigabyte or two, or more if their rules are long.
@@ -68,37 +104,46 @@ the limit can still take several seconds and a gigabyte or two, or more if their
 **Rejecting rules.** These start from the rules as they've been read from the text.
 - Rules are never accepted if a conclusion leads back to its own denial, by a chain of any length.
 - Nor are they if every rule for some group of conclusions leads back into that group.
+- Nor are they if a figure leads back to itself, by a chain of any length.
 
 Reading the text, the messages, and accepting rules that have no such circle are only tested.
 
 **The limit.** Once both files have been read without a mistake, they're refused if they count for
-more than 2,000,000, and only then. That happens before any people are chosen for an ask or a rule.
+more than 2,000,000, and only then. That happens before any people are chosen for an ask, a rule
+or a figure.
 
 Finding a rule's variables, the message and its line, and what a refused reload keeps are only tested.
 
 **Deciding.** These start from the rules once they've been applied to the people.
-- A condition on a missing answer is open. However the missing answers are filled in, no approval or
-  refusal changes.
+- A condition on a missing answer is open, unless it has a figure, `+` or `*`. However the missing
+  answers are filled in, no approval or refusal changes, and each figure stays within its range.
+- Sums, multiples and figures have the ranges that "Figures and sums" gives, with no overflow. A
+  comparison of ranges is met just if it holds for every pair of values, and fails just if for none.
 - A fact that holds has a rule whose conditions were all met by answers or in earlier rounds, so
   nothing supports itself. A fact is no only if each of its rules has a failed condition, for every
   choice of people. It's open only if no rule holds and one still may.
 - A fact is settled in a later round than each of its exceptions. That exceptions belong to earlier
   stages, which this relies on, is checked at every load.
-- The rounds come to an end.
+- Each figure and comparison follows from the facts and figures as they finally stand. That they rely
+  only on earlier stages is checked at every load.
+- Each stage's rounds of facts come to an end.
 - Giving all the answers that are found to hold up a decision settles it, whatever they are. Giving
-  only others leaves it open.
+  only others leaves it open. In the same way, they make a figure one number, and others leave its
+  range as it was.
 
-Reading the household, applying the rules to its people, what a condition gives once it's answered,
-and which questions are said to hold up a decision are only tested. Those are the unanswered ones in
-rules that haven't failed, so one of them may make no difference (see NOTES.md).
+Reading the household, applying the rules to its people, the number of a figure's round, writing a
+range as text, and which questions are said to hold something up are only tested. Those are the ones
+that open conditions wait for in rules that haven't failed, so one may make no difference (see
+NOTES.md). That nothing is asked for what's sure to add 0 is only tested too.
 
 **Altering and saving.**
 - Altering an answer changes only that answer, and an undo straight afterward puts it back.
-- The findings, the answers that hold them up and the screen's two lists, apart from "Just answered",
-  are always what would be worked out afresh from the current answers.
+- The findings and ranges, the answers that hold them up and the screen's two lists, apart from "Just
+  answered", are always what would be worked out afresh from the current answers.
 - Altering an answer or undoing leaves a selected question selected, and returning from a question
   selects it. A list never has a question both as "Just answered" and among its other entries.
-- Once you've stepped into conclusions, the one that's picked for saving is the last on your way.
+- Once you've stepped into conclusions or figures, the one that's picked for saving is the last on
+  your way.
 - The program's only ways to write are making a folder and saving under a name that's free.
 
 What the lists and the explanations say, drawing the screen, the keys and reloading are only tested.
@@ -106,9 +151,9 @@ So is the fact that the selected question is highlighted and in view, that loadi
 nothing crashes.
 
 ## How the rest is tested
-Besides examples, the tests draw rulebooks, and households of one to four people
-(src/samples.tests). A slow model that shares no code with the program says what they should decide
-(src/model.tests). Their saved explanations are read back and checked against it line by line
+Besides examples, the tests draw rulebooks, with and without figures, and households of one to four
+people (src/samples.tests). A slow model that shares no code with the program says what they should
+decide (src/model.tests). Their saved explanations are read back and checked against it line by line
 (src/audit.tests), and the screen's details have to say the same. Rules that are drawn with circles
 go from their text to their rejection (src/rulebook.tests). Altered answers are carried between drawn
 versions of the files, and then undone (src/inquiry.tests). Drawn keys have to leave a highlighted

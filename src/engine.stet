@@ -150,6 +150,8 @@ pub fn run_stage(
   spec start = findings
   run_phase(plan, givens, stage, :proving, edit findings, edit round)
   spec proved = findings
+
+  // Proving leaves the earlier stages as they were, and misses nothing that holds in this one.
   proof still_misses_nothing(plan, givens, start, proved, stage, :yes, stage, :yes)
   proof still_misses_nothing(plan, givens, start, proved, stage, :yes, stage, :open)
   prove misses_nothing(plan, givens, proved, stage + 1, :yes)

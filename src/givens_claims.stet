@@ -80,8 +80,6 @@ proof fn sum_narrows(parts: [Part], early: Values, late: Values) {
 
   claim ranges.total(late.parts(parts)).is_within(ranges.total(early.parts(parts)))
 
-  prove every part in parts { late.part(part).is_within(early.part(part)) }
-
   ranges.total_narrows(late.parts(parts), early.parts(parts))
 }
 
@@ -92,6 +90,7 @@ pub proof fn exact_parts_settle(test: Test, values: Values) {
 
   claim values.truth(test) is not :open
 
+  // Both sides are then one number, so there's only one pair to compare.
   if test.check is :ranges(left, _, right) {
     ranges.total_is_one_number(values.parts(left))
     ranges.total_is_one_number(values.parts(right))
@@ -106,8 +105,8 @@ pub proof fn same_parts_keep_a_truth(test: Test, early: Values, late: Values) {
 
   claim late.truth(test) == early.truth(test)
 
+  // A part that's multiplied by 0 may have changed, but what it adds to its side hasn't.
   if test.check is :ranges(left, _, right) {
-    prove late.parts(left) == early.parts(left)
-    prove late.parts(right) == early.parts(right)
+    prove late.parts(left) == early.parts(left) and late.parts(right) == early.parts(right)
   }
 }

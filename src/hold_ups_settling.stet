@@ -168,11 +168,7 @@ proof fn figure_follows(search: Search, at: Int) {
     share_follows(search, member, figure.stage)
   }
 
-  if search.has_all {
-    ranges.total_is_one_number(late.shares(figure))
-  } else {
-    prove late.shares(figure) == early.shares(figure)
-  }
+  if search.has_all { ranges.total_is_one_number(late.shares(figure)) }
 }
 
 proof fn share_follows(search: Search, member: Member, stage: Size) {

@@ -89,15 +89,6 @@ fn Outcome.work_out_figures(edit self, case: Case, stage: Size) {
   }
 
   for at, figure in case.definitions {
-    invariant @fits(case) and every other, done in case.definitions {
-      @ranges[other].bounds()
-        == if other < at and done.stage == stage {
-          ranges.total((old self).shares(done))
-        } else {
-          (old @ranges)[other].bounds()
-        }
-    }
-
     proof later_work_changes_nothing(case, old self, self, stage)
     if figure.stage == stage { @ranges[at] = @add_up(figure) }
   }
@@ -107,11 +98,7 @@ fn Outcome.add_up(self, figure: Figure) -> Range {
   claim result.bounds() == ranges.total(@shares(figure))
 
   var total = Range.exactly(0)
-  for at, member in figure.members {
-    invariant total.bounds() == ranges.total(@shares(figure)[..at])
-
-    total = total.plus(@share(member))
-  }
+  for member in figure.members { total = total.plus(@share(member)) }
 
   total
 }

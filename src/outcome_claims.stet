@@ -156,6 +156,7 @@ proof fn figure_narrows(case: Case, early: Outcome, late: Outcome, at: Int) {
   require engine.fills_in_up_to(case.plan, early.givens, late.givens, case.definitions[at].stage)
   claim late.ranges[at].bounds().is_within(early.ranges[at].bounds())
 
+  // Each person's share narrows, and so their total does.
   figure = case.definitions[at]
   prove every member in figure.members {
     late.added_by(member).is_within(early.added_by(member))

@@ -28,6 +28,7 @@ pub fn check(book: Rulebook, people: Size) {
 
   rules = book.conclusions.values().flat_map(conclusion => conclusion.rules)
   parts = book.asks.values().map(ask_part) + rules.map(rule_part)
+  prove parts.sum(part => people.power(part.width)) == total(book, people)
   if is_over_limit(parts, people) { fail too_large(parts, people) }
 }
 

@@ -126,7 +126,7 @@ Finding a rule's variables, the message and its line, and what a refused reload 
   stages, which this relies on, is checked at every load.
 - Each figure and comparison follows from the facts and figures as they finally stand. That they rely
   only on earlier stages is checked at every load.
-- Each stage's rounds of facts come to an end.
+- The rounds come to an end.
 - Giving all the answers that are found to hold up a decision settles it, whatever they are. Giving
   only others leaves it open. In the same way, they make a figure one number, and others leave its
   range as it was.

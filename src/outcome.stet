@@ -19,6 +19,7 @@ pub type Outcome {
 
 pub fn Outcome.new(case: Case, answers: [Answer?]) -> Outcome {
   claim result.answers == answers and result.is_complete(case)
+  claim terminates
 
   var outcome = Outcome {
     answers: copy answers,

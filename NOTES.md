@@ -21,6 +21,7 @@ None.
     Giving all that hold it up makes it one number.
 11. A figure is worked out only after everything that it relies on is settled. One that depends on
     itself is rejected before the run starts.
+12. A deduction never takes an amount below 0, and never comes off a part that's written after it.
 
 ## Other rules
 - The household's list of people is complete. "Nobody lives with Ada" means nobody on that list.
@@ -50,6 +51,11 @@ None.
 - Ranges may settle a comparison with none of its answers given, as in `income + 1 > 0`. Its chain then
   ends at the rule's constants, and says that the answers are unknown.
 - A range stands for every whole number between its ends, even one that no answers could give.
+- A deduction's highest value comes off the low end of what's there, and its lowest off the high end,
+  as rule 1 needs. So 13000 less a missing answer is `0 to 13000`.
+- Nothing is asked for a deduction if what's there before it is sure to be 0, since it's a part that's
+  sure to add 0. An added part is still asked for, even if a later deduction is sure to take it all.
+- A misplaced `-` is reported at the line that the `-` is on, even if its rule spans several.
 - A household may repeat an answer, but not contradict it. Numbers are whole, and not negative.
 - `every other` also covers people who are added to the file later.
 - A fact that only a circle could support is no, once every way into the circle has failed. While

@@ -54,6 +54,17 @@ pub fn Range.plus(self, other: Range) -> Range {
   }
 }
 
+// The least is left when the most is taken off, so each end goes with the deduction's other end.
+pub fn Range.minus(self, deduction: Range) -> Range {
+  Range {
+    low: if deduction.high is some(most) { take_off(@low, most) } else { Nat.zero() },
+    high: @high.map(high => take_off(high, deduction.low)),
+  }
+}
+
+// A deduction takes off at most what's there, and the rest of it is lost.
+fn take_off(amount: Nat, deduction: Nat) -> Nat { amount.checked_sub(deduction) else Nat.zero() }
+
 // These two ask about every pair of values.
 fn Range.is_below(self, other: Range) -> Bool {
   @high is some(high) and high.compare(other.low) < 0

@@ -11,11 +11,11 @@ import ./terms { Whole }
 pub type Source = constant(Whole) | answer(Size) | figure(Size)
 
 // A part of a sum.
-pub data Part { factor: Whole = 1, source: Source }
+pub data Part { factor: Whole = 1, source: Source, is_deducted: Bool = false }
 
 pub type Check =
   | is_yes(Size)
-  // A comparison with no figure, `+` or `*`, which is open while an answer in it is missing.
+  // A comparison with no figure, `+`, `-` or `*`, which is open while an answer in it is missing.
   | numbers(Source, Comparison, Source)
   | ranges(List<Part>, Comparison, List<Part>)
 
@@ -55,6 +55,7 @@ pub fn Source.range(self, answers: [Answer?], figures: [Range]) -> Range {
   Range.exactly(@number(answers) else return Range.unknown())
 }
 
+// It goes from left to right, so a deduction only comes off what's before it.
 pub fn sum(parts: [Part], answers: [Answer?], figures: [Range]) -> Range {
   claim result.bounds() == ranges.total(Values { answers, figures }.parts(parts))
 
@@ -62,7 +63,8 @@ pub fn sum(parts: [Part], answers: [Answer?], figures: [Range]) -> Range {
   for at, part in parts {
     invariant total.bounds() == ranges.total(Values { answers, figures }.parts(parts)[..at])
 
-    total = total.plus(part.source.range(answers, figures).times(part.factor))
+    amount = part.source.range(answers, figures).times(part.factor)
+    total = if part.is_deducted { total.minus(amount) } else { total.plus(amount) }
   }
 
   total

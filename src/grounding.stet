@@ -118,15 +118,16 @@ fn Builder.source(self, term: Term) -> Source {
 }
 
 fn Builder.part(self, operand: Operand, casting: Casting) -> Part {
-  match operand {
-    :constant(number) => Part { source: :constant(number) }
-    :named(term) => Part { source: @source(casting.term(term)) }
-    :multiple(factor, term) => Part { factor, source: @source(casting.term(term)) }
+  is_deducted = operand.is_deducted
+  match operand.amount {
+    :constant(number) => Part { source: :constant(number), is_deducted }
+    :named(term) => Part { source: @source(casting.term(term)), is_deducted }
+    :multiple(factor, term) => Part { factor, source: @source(casting.term(term)), is_deducted }
   }
 }
 
 fn Builder.is_plain(self, operand: Operand) -> Bool {
-  match operand {
+  match operand.amount {
     :constant(_) => true
     :named(term) => @book.asks.has(term.name)
     :multiple(_, _) => false

@@ -14,16 +14,30 @@ pub fn case_of(rules: Str, people_and_answers: Str) -> Case {
 
 pub const means_rules = embed "../examples/means-test.rules"
 pub const means_household = embed "../examples/means-test.household"
+const relief_rules = embed "../examples/relief.rules"
+const relief_household = embed "../examples/relief.household"
 
-// The example of a means test, with more rules. Each of `answers` replaces any line for its
-// question.
-pub fn means_test(answers: Str, rules: Str = "") -> Case {
+// Each of `answers` replaces any line for its question.
+fn with_answers(home: [u8], answers: Str) -> Text {
   changes = answers.split_text("; ").list()
-  kept = means_household.utf8_lossy()
+  kept = home.utf8_lossy()
     .lines()
     .filter(line => changes.all(change => change.cut('=').0 != line.cut('=').0))
     .join("\n")
-  case_of("{means_rules.utf8_lossy()}{rules}", "{kept}\n{changes.join("\n")}")
+  "{kept}\n{changes.join("\n")}"
+}
+
+// The example of a means test, with other answers and more rules.
+pub fn means_test(answers: Str, rules: Str = "") -> Case {
+  case_of("{means_rules.utf8_lossy()}{rules}", with_answers(means_household, answers))
+}
+
+const relief_condition = "earnings(P) - 2000 - childcare(P) + pension(P) < 12000"
+
+// The example of deductions, with other answers or another condition.
+pub fn relief(answers: Str, condition: Str = relief_condition) -> Case {
+  rules = relief_rules.utf8_lossy().replace(relief_condition, condition)
+  case_of(rules, with_answers(relief_household, answers))
 }
 
 pub fn figure_named(case: Case, name: Str) -> Size {

@@ -1,5 +1,6 @@
 import ./audit
-import ./helpers { atom_of, case_from, case_of, every_topic }
+import ./grounding { Case }
+import ./helpers { atom_of, case_from, case_of, every_topic, means_household, means_rules, relief }
 import ./household { Answer }
 import ./model { Model }
 import ./samples { Sample }
@@ -184,6 +185,82 @@ test "a report of the means test has its sides, its amounts and who's in or out"
           fails parent_of(ada, eve): no (household line 10, for every other)
 
     """
+}
+
+test "a report of a deduction has the rule's signs, its sides and where each answer came from" {
+  var inquiry = Inquiry.new(relief(""))
+  inquiry.alter(1, :number(2999))
+  expect write_facts(inquiry, [0]).ends_with("""
+    [1] relief(ann): refused (stage 1, round 1)
+        Rule at line 5 fails:
+          relief(P) if earnings(P) - 2000 - childcare(P) + pension(P) < 12000
+          fails earnings(ann) - 2000 - childcare(ann) + pension(ann) < 12000: 12000 against 12000
+                earnings(ann) = 15000 (household line 2)
+                childcare(ann) = 2999 (altered from 3000)
+                pension(ann) = 1999 (household line 4)
+
+    """)
+}
+
+// Checks the report of the first decision.
+fn expect_reported(case: Case, verdict: Str, sides: Str) {
+  text = write_facts(Inquiry.new(case), [case.decisions[0]])
+  expect text.contains(": {verdict}, see [1]\n") and text.contains(": {sides}\n")
+}
+
+test "deductions stop at 0, and don't come off the pension that's added after them" {
+  (answers, verdict, left) = each(
+    ("", "approved", "11999"),
+    ("earnings(ann) = 1000; pension(ann) = 12000", "refused", "12000"),
+    ("earnings(ann) = 5000; pension(ann) = 11999", "approved", "11999"),
+    ("earnings(ann) = 5001; pension(ann) = 11999", "refused", "12000"),
+    ("pension(ann) = unknown", "open", "10000 or more"),
+    ("earnings(ann) = unknown", "open", "1999 or more"),
+    ("childcare(ann) = unknown", "open", "1999 to 14999"),
+    ("childcare(ann) = unknown; earnings(ann) = 12000", "approved", "1999 to 11999"),
+    ("childcare(ann) = unknown; pension(ann) = 12000", "refused", "12000 to 25000"),
+  )
+  expect_reported(relief(answers), verdict, "{left} against 12000")
+}
+
+test "a deduction may come last or be on the right, and is exact however large" {
+  most = Int.max_value()
+  (condition, answers, verdict, sides) = each(
+    (
+      "pension(P)+earnings(P)-2000-childcare(P) < 12000",
+      "earnings(ann) = 1000; pension(ann) = 12000",
+      "approved",
+      "8000 against 12000",
+    ),
+    ("pension(P) <= 5000 - childcare(P)", "", "approved", "1999 against 2000"),
+    ("pension(P) <= 5000 - childcare(P)", "childcare(ann) = 6000", "refused", "1999 against 0"),
+    (
+      "not pension(P) > 5000 - childcare(P)",
+      "childcare(ann) = unknown",
+      "open",
+      "1999 against 0 to 5000",
+    ),
+    ("pension(P) - pension(P) = 0", "pension(ann) = unknown", "open", "0 or more against 0"),
+    (
+      "earnings(P) + pension(P) - 1 < 12000",
+      "earnings(ann) = {most}; pension(ann) = {most}",
+      "refused",
+      "18446744073709551613 against 12000",
+    ),
+  )
+  expect_reported(relief(answers, condition), verdict, sides)
+}
+
+test "a multiple of a figure can be deducted" {
+  deducting =
+    means_rules.utf8_lossy().replace("< 20000 + 4000 * children(P)", "- 4000 * children(P) < 20000")
+  (age, verdict, left) = each(
+    ("15", "approved", "17000"),
+    ("16", "refused", "21000"),
+    ("unknown", "open", "17000 to 21000"),
+  )
+  case = case_of(deducting, "{means_household.utf8_lossy()}age(dev) = {age}")
+  expect_reported(case, verdict, "{left} against 20000")
 }
 
 test "a report blames a circle only where nothing else failed" {

@@ -12,8 +12,10 @@ pub table Comparison | symbol: Str {
   unequal            | "!="
 }
 
-// Each side of a comparison is one or more of these, joined by `+`.
-pub type Operand = constant(Whole) | named(Term) | multiple(Whole, Term)
+pub type Amount = constant(Whole) | named(Term) | multiple(Whole, Term)
+
+// Each side of a comparison is one or more of these, joined by `+` or `-`.
+pub data Operand { amount: Amount, is_deducted: Bool = false }
 
 pub type Check =
   | fact(Term)  // a yes-or-no answer, or a conclusion
@@ -51,7 +53,7 @@ pub fn Ask.worded_for(self, people: [Text]) -> Text {
 }
 
 fn Operand.term(self) -> Term? {
-  if self is :named(term) | :multiple(_, term) { term } else { none }
+  if @amount is :named(term) | :multiple(_, term) { term } else { none }
 }
 
 pub fn Check.terms(self) -> List<Term> {
@@ -90,7 +92,7 @@ pub data Reference { term: Term, kind: AnswerKind, is_denied: Bool, line: Int }
 
 spec fn adds_up(side: [Operand], name: Text) -> Bool {
   any operand in side {
-    operand is :named(term) | :multiple(_, term) and term.name == name
+    operand.amount is :named(term) | :multiple(_, term) and term.name == name
   }
 }
 
@@ -140,13 +142,20 @@ pub fn Rule.references(self) -> List<Reference> {
 }
 
 fn side_text(side: [Operand], replaced: fn(Term) -> Term) -> Text {
-  parts = side.map(operand => match operand {
-    :constant(number) => "{number}"
-    :named(term) => "{replaced(term)}"
-    :multiple(factor, term) => "{factor} * {replaced(term)}"
-  })
+  var text = ""
+  for at, operand in side {
+    if at > 0 {
+      text += if operand.is_deducted { " - " } else { " + " }
+    }
 
-  parts.join(" + ")
+    text += match operand.amount {
+      :constant(number) => "{number}"
+      :named(term) => "{replaced(term)}"
+      :multiple(factor, term) => "{factor} * {replaced(term)}"
+    }
+  }
+
+  text
 }
 
 // Writes the clause with each of its terms replaced, as when its variables stand for people.
@@ -192,14 +201,19 @@ fn read_term(edit reader: Reader) -> Term {
   term
 }
 
-fn read_operand(edit reader: Reader) -> Operand {
+fn read_amount(edit reader: Reader) -> Amount {
   number = reader.number() else return :named(read_term(edit reader))
   if reader.eat_symbol("*") { :multiple(number, read_term(edit reader)) } else { :constant(number) }
 }
 
 fn read_side(edit reader: Reader) -> List<Operand> {
-  var side: List<Operand> = [read_operand(edit reader)]
-  while reader.eat_symbol("+") { side.push(read_operand(edit reader)) }
+  var side: List<Operand> = [Operand { amount: read_amount(edit reader) }]
+  loop {
+    is_deducted = reader.eat_symbol("-")
+    if not is_deducted and not reader.eat_symbol("+") { break }
+    side.push(Operand { amount: read_amount(edit reader), is_deducted })
+  }
+
   line = reader.line()
   if reader.eat_symbol("*") {
     fail Mistake { line, message: "only a constant may come before `*`" }
@@ -227,7 +241,8 @@ fn read_clause(edit reader: Reader, is_denied: Bool) -> Clause {
     return Clause { check, is_denied, line }
   }
 
-  [:named(term)] = left else fail reader.expected("a comparison such as `<`")
+  [Operand { amount: :named(term), .. }] =
+    left else fail reader.expected("a comparison such as `<`")
   Clause { check: :fact(term), is_denied, line }
 }
 

@@ -25,6 +25,13 @@ test "either side may be a constant, a multiple or a sum" {
   expect parse("rule {rule.replace(" + ", "+").replace(" * ", "*")}").rules[0].text() == rule
 }
 
+test "`-` may come before any kind of part, on either side, with or without spaces" {
+  side = each("age(A) - 2", "7 - age(A) + 1", "age(A) + 2 - 3 * age(B) - count - total")
+  rule = "a if {each("{side} < limit", "not limit - 1 >= {side}")}"
+  expect parse("rule {rule}").rules[0].text() == rule
+  expect parse("rule {rule.replace(" - ", each("-", " -", "-\n", "\n- "))}").rules[0].text() == rule
+}
+
 test "a sum has to be compared, and with more than constants" {
   expect problem("rule a if b and\n{each("1 < 2", "not 1 + 2 = 3")}")
     == "2: this compares only constants"

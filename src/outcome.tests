@@ -135,6 +135,10 @@ test "a figure can't be answered" {
   expect means_test("children(ada) = 2") fails terms.Mistake { line: 15, .. }
 }
 
+test "an answer can't be negative, though the rules have deductions" {
+  expect helpers.relief("pension(ann) = -5") fails terms.Mistake { line: 4, .. }
+}
+
 fn expect_as_modeled(sample: Sample) {
   (case, model) = (case_from(sample), Model.new(sample))
   outcome = outcome_of(case)

@@ -202,14 +202,43 @@ fn read_term(edit reader: Reader) -> Term {
 }
 
 fn read_amount(edit reader: Reader) -> Amount {
+  line = reader.line()
+  if reader.eat_symbol("-") {
+    fail Mistake {
+      line,
+      message: "`-` needs an amount before it, as there are no negative numbers",
+    }
+  }
+
   number = reader.number() else return :named(read_term(edit reader))
   if reader.eat_symbol("*") { :multiple(number, read_term(edit reader)) } else { :constant(number) }
+}
+
+// `count` and `total` may be names too, so it reads on to the person counted.
+fn eat_figure_start(edit reader: Reader) -> Bool {
+  if not reader.eat_word("count") and not reader.eat_word("total") { return false }
+  _ = read_term(edit reader) catch _ { return false }
+  if not reader.eat_word("of") { return false }
+  tallied = reader.term("a variable") catch _ { return false }
+  is_variable(tallied.name) or not tallied.arguments.is_empty()
+}
+
+// Reads a `-`, if that comes next. One that ends its side is reported at its own line, and not at
+// whatever follows it.
+fn eat_minus(edit reader: Reader) -> Bool {
+  line = reader.line()
+  if not reader.eat_symbol("-") { return false }
+  if not reader.is_at_name_or_number() or reader.would_eat(eat_figure_start) {
+    fail Mistake { line, message: "`-` needs an amount after it" }
+  }
+
+  true
 }
 
 fn read_side(edit reader: Reader) -> List<Operand> {
   var side: List<Operand> = [Operand { amount: read_amount(edit reader) }]
   loop {
-    is_deducted = reader.eat_symbol("-")
+    is_deducted = eat_minus(edit reader)
     if not is_deducted and not reader.eat_symbol("+") { break }
     side.push(Operand { amount: read_amount(edit reader), is_deducted })
   }

@@ -32,10 +32,36 @@ test "`-` may come before any kind of part, on either side, with or without spac
   expect parse("rule {rule.replace(" - ", each("-", " -", "-\n", "\n- "))}").rules[0].text() == rule
 }
 
+test "a side can't begin or end with `-`, or have two signs in a row, whatever is on the next line" {
+  nothing_before = "`-` needs an amount before it, as there are no negative numbers"
+  nothing_after = "`-` needs an amount after it"
+  (condition, message) = each(
+    ("- 2000 + earnings(P) < 5", nothing_before),
+    ("earnings(P) > -1", nothing_before),
+    ("earnings(P) > -", nothing_before),
+    ("earnings(P) + - 1 < 5", nothing_before),
+    ("earnings(P) - < 5", nothing_after),
+    ("earnings(P) < 5 -", nothing_after),
+    ("earnings(P) - + 1 < 5", nothing_after),
+    ("earnings(P) --1 < 5", nothing_after),
+    ("2 * -earnings(P) < 5", "expected a name, but found `-`"),
+    ("5 - 3 < 4", "this compares only constants"),
+  )
+  next = each("", "unless b", "rule b if c", "count n of Q", "total total(P) of of(Q)")
+  expect problem("\n\n\n\nrule relief(P) if {condition}\n{next}") == "5: {message}"
+}
+
+test "a deducted `count` or `total` isn't taken for the start of a figure" {
+  rule = "a if 1 < 2 - {each("count", "total", "total(P)")}"
+  figure = each("count n of Q", "count of of Q", "total of of pay(Q)", "total of(P) of of(Q)")
+  expect parse("rule {rule}\n{figure}").rules.map(one => one.text()) == [rule, figure]
+}
+
 test "a sum has to be compared, and with more than constants" {
   expect problem("rule a if b and\n{each("1 < 2", "not 1 + 2 = 3")}")
     == "2: this compares only constants"
-  expect problem("rule a if {each("b + c", "2 * b", "2")}").starts_with("1: expected a comparison")
+  expect problem("rule a if {each("b + c", "b - c", "2 * b", "2")}")
+    .starts_with("1: expected a comparison")
   expect problem("rule a if {each("b * 2 < 1", "1 < 2 * b * c")}")
     == "1: only a constant may come before `*`"
   expect problem("rule a if b < 2 * 3") == "1: expected a name, but found `3`"
@@ -92,5 +118,5 @@ test "a mistake is reported at its line" {
 }
 
 test "no text makes the reader panic" (text: Text) {
-  _ = problem(each("", "ask ", "rule a if ", "count a of ", "total a of ") + text)
+  _ = problem(each("", "ask ", "rule a if ", "rule a if b - ", "count a of ", "total a of ") + text)
 }

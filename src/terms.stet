@@ -64,6 +64,19 @@ pub fn Reader.peek_word(edit self) -> Text {
   ahead.eat_chars_while(is_in_word)
 }
 
+pub fn Reader.is_at_name_or_number(edit self) -> Bool {
+  word = @peek_word()
+  not word.is_empty() and not keywords.has(word)
+}
+
+// Tries `eat`, and then goes back to where it was.
+pub fn Reader.would_eat(edit self, eat: fn(edit Reader) -> Bool) -> Bool {
+  start = copy @scanner
+  is_eaten = eat(edit self)
+  @scanner = start
+  is_eaten
+}
+
 pub fn Reader.eat_word(edit self, word: Str) -> Bool { @peek_word() == word and @scanner.eat(word) }
 
 pub fn Reader.eat_symbol(edit self, symbol: Str) -> Bool { @scanner.eat_token(symbol) }

@@ -229,8 +229,9 @@ fn add_share(edit entries: List<Entry>, inquiry: Inquiry, share: Share) {
 }
 
 fn part_entry(inquiry: Inquiry, part: Part) -> Entry {
+  sign = if part.is_deducted { "- " } else { "" }
   (subject, note) = match part.source {
-    :constant(number) => return Entry { text: "{number}" }
+    :constant(number) => return Entry { text: "{sign}{number}" }
     :figure(figure) =>
       (Subject.figure(figure), explain.describe_figure(inquiry.case, inquiry.outcome, figure))
     :answer(question) =>
@@ -239,7 +240,7 @@ fn part_entry(inquiry: Inquiry, part: Part) -> Entry {
 
   term = name(inquiry, subject)
   Entry {
-    text: if part.factor == 1 { term } else { "{part.factor} * {term}" },
+    text: if part.factor == 1 { "{sign}{term}" } else { "{sign}{part.factor} * {term}" },
     note: if part.factor == 1 { note.trim_prefix("{term} = ") } else { note },
     subject,
   }

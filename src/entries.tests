@@ -79,6 +79,21 @@ test "the answers page has the amounts of a total, though they hold nothing up" 
   expect answers(inquiry).map(entry => outline(inquiry, entry)) == ["pay | p | unknown | pay(p)"]
 }
 
+test "a deducted part has its `-` in front, whatever its kind" {
+  rules = "ask m number count n of P decide a rule a if 9 - m - 2 * n + m > m - 1 - n - 3 * m"
+  inquiry = Inquiry.new(case_of(rules, "people p m = 4"))
+  expect details(inquiry, :comparison(0)).map(entry => outline(inquiry, entry)) == [
+    "Left side: 7 | 9",
+    "- m | 4 (household line 1) | m",
+    "- 2 * n | n = 1 | n",
+    "m | 4 (household line 1) | m",
+    "Right side: 0 | m | 4 (household line 1) | m",
+    "- 1",
+    "- n | 1 | n",
+    "- 3 * m | m = 4 (household line 1) | m",
+  ]
+}
+
 // The entries that say what a line of a saved explanation does: one for each of its sources.
 fn entries_for(citation: Citation, case: grounding.Case) -> List<Entry> {
   truth: Truth = match citation.status {

@@ -458,6 +458,18 @@ test "she can alter an amount from its total, and stays on it" {
   expect_in_means_test("{to_amount}?=13000\r", ["Set income(ben) = 13000.", "support(ada) refused"])
 }
 
+test "she steps into a comparison with deductions, and alters one" {
+  (case, to_childcare) = (helpers.relief(""), "{right}{right}{down}{down}")
+  expect small_screen(case, "").0.contains("11999 against 12000")
+  expect List.filled_by(4, at => small_screen(case, "{right}{right}{down.repeat(at)}").1)
+    == ["earnings(ann)", "- 2000", "- childcare(ann)", "pension(ann)"]
+
+  (keys, verdict, side) = each(("=2999\r", "refused", "12000"), ("?", "open", "1999 to 14999"))
+  (screen, highlight) = small_screen(case, "{to_childcare}{keys}")
+  expect screen.contains("relief(ann) {verdict}.") and screen.contains("{side} against 12000")
+  expect highlight == "- childcare(ann)"
+}
+
 test "a reload keeps her at a figure on the page of rounds" {
   var app = App.new(means_test("")), session = ui.Session.new((80, 24), theme)
   session.send_keys("3{down}")

@@ -212,16 +212,23 @@ pub fn Model.span(self, atom: Atom) -> Span {
   Span { low: number else 0, high: number }
 }
 
+// This stands for a high end that isn't there. No sample's numbers come near half of it.
+const endless = 1_000_000_000
+
+// Works the side out for every way of putting each part at one end of its range.
 pub fn Model.sum(self, addends: [Addend]) -> Span {
-  var low = 0, high = 0, is_bounded = true
+  var values: List<Int> = [0]
   for addend in addends {
-    times = addend.number else 1
     span = if addend.atom is some(atom) { @span(atom) } else { Span { low: 1, high: 1 } }
-    low += times * span.low
-    if span.high is some(most) { high += times * most } else if times > 0 { is_bounded = false }
+    ends = [span.low, span.high else endless].map(end => (addend.number else 1) * end)
+    values = values.flat_map(so_far => ends.map(end => {
+      if addend.is_deducted { so_far - min(end, so_far) } else { so_far + end }
+    }))
   }
 
-  Span { low, high: if is_bounded { high } else { none } }
+  values.sort()
+  most = values[values.size - 1]
+  Span { low: values[0], high: if most < endless / 2 { most } else { none } }
 }
 
 // Tries each value at or just above an end of either range, which is enough to find every way that

@@ -302,7 +302,7 @@ test "drawn reports with figures often have each kind of line about them" {
   reports = List.filled_by(60, seed => audited_report(Sample.with_figures(u64(seed))))
   for phrase in [
     "is undecided", "ruled out", "one of the people", "  with ", "  for every", " of fig",
-    "or more against", "0 * ",
+    "or more against", "0 * ", " + ", " - ", " - fig",
   ] {
     expect reports.count(text => text.contains(phrase)) >= 6
   }

@@ -29,7 +29,7 @@ pub data Atom { name: Text, about: List<Text> }
 pub fn is_figure(name: Str) -> Bool { name.starts_with("fig") }
 
 // With no atom it's a constant, and with no number it's written without `*`.
-pub data Addend { number: Int?, atom: Atom? }
+pub data Addend { number: Int?, atom: Atom?, is_deducted: Bool = false }
 
 pub type Check =
   | answered(Atom)
@@ -173,7 +173,7 @@ fn draw_number(edit rng: Rng, figures: [Heading], scope: [Text]) -> Atom {
 }
 
 fn draw_sums(edit rng: Rng, figures: [Heading], scope: [Text]) -> Check {
-  var addends = List.filled_by(2 + rng.below(3), at => {
+  var addends = List.filled_by(2 + rng.below(4), at => {
     if at > 0 and rng.below(2) == 0 { return Addend { number: rng.below(4), atom: none } }
     number: Int? = if rng.below(3) == 0 { rng.below(3) } else { none }
     Addend { number, atom: draw_number(edit rng, figures, scope) }
@@ -181,6 +181,10 @@ fn draw_sums(edit rng: Rng, figures: [Heading], scope: [Text]) -> Check {
 
   rng.shuffle(edit addends)
   middle = 1 + rng.below(addends.size - 1)
+  for at in 1..addends.size {
+    if at != middle { addends[at].is_deducted = rng.below(2) == 0 }
+  }
+
   :sums(addends[..middle], one_of(edit rng, symbols), addends[middle..])
 }
 
@@ -310,10 +314,10 @@ pub fn Check.atoms(self) -> List<Atom> {
   }
 }
 
-// Whether it has a figure, `+` or `*`.
+// Whether it has a figure, `+`, `-` or `*`.
 pub fn Check.has_ranges(self) -> Bool {
   text = @text()
-  text.contains("+") or text.contains("*") or @atoms().any(atom => is_figure(atom.name))
+  ["+", "-", "*"].any(sign => text.contains(sign)) or @atoms().any(atom => is_figure(atom.name))
 }
 
 pub fn Literal.with_addends(self, replaced: fn(Addend) -> Addend) -> Literal {
@@ -370,10 +374,11 @@ pub Atom is Shown {
 fn sum_text(addends: [Addend]) -> Text {
   texts = addends.map(addend => {
     factors = [addend.number.map(number => "{number}"), addend.atom.map(atom => atom.text())]
-    factors.filter_map(factor => factor).join(" * ")
+    sign = if addend.is_deducted { "-" } else { "+" }
+    "{sign} {factors.filter_map(factor => factor).join(" * ")}"
   })
 
-  texts.join(" + ")
+  texts.join(" ").trim_prefix("+ ")
 }
 
 fn Check.text(self) -> Text {

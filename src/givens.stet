@@ -55,6 +55,11 @@ pub fn Source.range(self, answers: [Answer?], figures: [Range]) -> Range {
   Range.exactly(@number(answers) else return Range.unknown())
 }
 
+fn Part.applied_to(self, total: Range, answers: [Answer?], figures: [Range]) -> Range {
+  amount = @source.range(answers, figures).times(@factor)
+  if @is_deducted { total.minus(amount) } else { total.plus(amount) }
+}
+
 // It goes from left to right, so a deduction only comes off what's before it.
 pub fn sum(parts: [Part], answers: [Answer?], figures: [Range]) -> Range {
   claim result.bounds() == ranges.total(Values { answers, figures }.parts(parts))
@@ -63,11 +68,31 @@ pub fn sum(parts: [Part], answers: [Answer?], figures: [Range]) -> Range {
   for at, part in parts {
     invariant total.bounds() == ranges.total(Values { answers, figures }.parts(parts)[..at])
 
-    amount = part.source.range(answers, figures).times(part.factor)
-    total = if part.is_deducted { total.minus(amount) } else { total.plus(amount) }
+    total = part.applied_to(total, answers, figures)
   }
 
   total
+}
+
+// Leaves out each deduction that's sure to have nothing to come off.
+fn live_parts(parts: [Part], answers: [Answer?], figures: [Range]) -> List<Part> {
+  var live = List<Part>(), total = Range.exactly(0)
+  for part in parts {
+    if not (part.is_deducted and total.is_zero()) { live.push(part) }
+    total = part.applied_to(total, answers, figures)
+  }
+
+  live
+}
+
+pub fn Test.live_parts(self, answers: [Answer?], figures: [Range]) -> List<Part> {
+  // Without a deduction, there's no need to work the sides out again.
+  parts = @parts()
+  if @check is :ranges(left, _, right) and parts.any(part => part.is_deducted) {
+    live_parts(left, answers, figures) + live_parts(right, answers, figures)
+  } else {
+    parts
+  }
 }
 
 fn compare(left: Int, comparison: Comparison, right: Int) -> Bool {

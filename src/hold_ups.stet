@@ -76,7 +76,7 @@ fn add_wait(edit waits: Graph, condition: Condition, case: Case, outcome: Outcom
   match condition {
     :holds(fact) | :unless(fact) => waits.add(fact)
     :given(test) => if outcome.givens[test] is :open {
-      for part in case.tests[test].parts() {
+      for part in case.tests[test].live_parts(outcome.answers, outcome.ranges) {
         if part.factor > 0 { add_source_wait(edit waits, part.source, case, outcome) }
       }
     }

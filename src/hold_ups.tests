@@ -39,6 +39,25 @@ test "nothing is asked for a part that's sure to be 0, or for a sum that's alrea
   expect missing("rule a if m + n > 5 and x", "m = 6") == "x"
 }
 
+test "a deduction is asked for, unless it's sure to have nothing to come off" {
+  (answers, expected) = each(
+    ("pension(ann) = unknown", "pension(ann)"),
+    ("childcare(ann) = unknown", "childcare(ann)"),
+    ("earnings(ann) = unknown; childcare(ann) = unknown", "earnings(ann) childcare(ann)"),
+    (
+      "earnings(ann) = 2001; childcare(ann) = unknown; pension(ann) = unknown",
+      "childcare(ann) pension(ann)",
+    ),
+    ("earnings(ann) = 2000; childcare(ann) = unknown; pension(ann) = unknown", "pension(ann)"),
+  )
+  expect holding_up(helpers.relief(answers), 0) == expected
+}
+
+test "a figure that comes off 0 holds nothing up, but an answer that's also added does" {
+  expect missing("rule a if m > 1 - 2 - c count c of P if x", "") == "m"
+  expect missing("rule a if 0 - n + n < 5", "") == "n"
+}
+
 test "the means test waits for nobody who's sure to add 0" {
   (answers, expected) = each(
     ("", "age(dev)"),

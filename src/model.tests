@@ -155,13 +155,19 @@ fn Model.follow_open_rules(self, fact: Atom, edit reached: Set<Atom>) {
         @follow_open_rules(other, edit reached)
       } else if literal.check is :sums(left, _, right) {
         if @is_met(literal) is not none { continue }
-        for addend in left + right {
-          if addend.number != 0 and addend.atom is some(atom) { @follow_value(atom, edit reached) }
-        }
+        @follow_side(left, edit reached)
+        @follow_side(right, edit reached)
       } else {
         reached.extend(literal.check.atoms().map(as_asked))
       }
     }
+  }
+}
+
+fn Model.follow_side(self, addends: [Addend], edit reached: Set<Atom>) {
+  for at, addend in addends {
+    if addend.number == 0 or (addend.is_deducted and @sum(addends[..at]).high == 0) { continue }
+    if addend.atom is some(atom) { @follow_value(atom, edit reached) }
   }
 }
 

@@ -25,6 +25,8 @@ pub fn Range.is_exact(self) -> Bool {
   @is_at_most(self)
 }
 
+pub fn Range.is_zero(self) -> Bool { @high is some(high) and high.is_zero() }
+
 pub Range is Shown {
   fn text(self) -> Text {
     high = @high else return "{@low} or more"

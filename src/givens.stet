@@ -56,17 +56,19 @@ pub fn Source.range(self, answers: [Answer?], figures: [Range]) -> Range {
 }
 
 fn Part.applied_to(self, total: Range, answers: [Answer?], figures: [Range]) -> Range {
+  claim result.bounds() == Values { answers, figures }.apply(total.bounds(), self)
+
   amount = @source.range(answers, figures).times(@factor)
   if @is_deducted { total.minus(amount) } else { total.plus(amount) }
 }
 
 // It goes from left to right, so a deduction only comes off what's before it.
 pub fn sum(parts: [Part], answers: [Answer?], figures: [Range]) -> Range {
-  claim result.bounds() == ranges.total(Values { answers, figures }.parts(parts))
+  claim result.bounds() == Values { answers, figures }.side(parts)
 
   var total = Range.exactly(0)
   for at, part in parts {
-    invariant total.bounds() == ranges.total(Values { answers, figures }.parts(parts)[..at])
+    invariant total.bounds() == Values { answers, figures }.side(parts[..at])
 
     total = part.applied_to(total, answers, figures)
   }
@@ -76,8 +78,13 @@ pub fn sum(parts: [Part], answers: [Answer?], figures: [Range]) -> Range {
 
 // Leaves out each deduction that's sure to have nothing to come off.
 fn live_parts(parts: [Part], answers: [Answer?], figures: [Range]) -> List<Part> {
+  claim result == Values { answers, figures }.live(parts)
+
   var live = List<Part>(), total = Range.exactly(0)
-  for part in parts {
+  for at, part in parts {
+    invariant total.bounds() == Values { answers, figures }.side(parts[..at])
+    invariant live == Values { answers, figures }.live(parts[..at])
+
     if not (part.is_deducted and total.is_zero()) { live.push(part) }
     total = part.applied_to(total, answers, figures)
   }
@@ -86,6 +93,8 @@ fn live_parts(parts: [Part], answers: [Answer?], figures: [Range]) -> List<Part>
 }
 
 pub fn Test.live_parts(self, answers: [Answer?], figures: [Range]) -> List<Part> {
+  claim result == Values { answers, figures }.live_parts(self)
+
   // Without a deduction, there's no need to work the sides out again.
   parts = @parts()
   if @check is :ranges(left, _, right) and parts.any(part => part.is_deducted) {

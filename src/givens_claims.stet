@@ -38,6 +38,35 @@ pub spec fn Values.part(self, part: Part) -> Bounds { @bounds(part.source).times
 
 pub spec fn Values.parts(self, parts: [Part]) -> [Bounds] { parts.map(part => @part(part)) }
 
+spec fn Values.apply(self, so_far: Bounds, part: Part) -> Bounds {
+  if part.is_deducted { so_far.minus(@part(part)) } else { so_far.plus(@part(part)) }
+}
+
+pub spec fn Values.side(self, parts: [Part]) -> Bounds {
+  // No deduction takes it below 0.
+  claim result.low >= 0 and result.has(result.low)
+
+  last = parts.last() else return ranges.only(0)
+  @apply(@side(parts[..parts.size - 1]), last)
+}
+
+// All of a side's parts but the deductions from 0.
+spec fn Values.live(self, parts: [Part]) -> [Part] {
+  claim every part in result { parts.has(part) }
+  claim if every part in parts { not part.is_deducted } { result == parts }
+
+  last = parts.last() else return []
+  earlier = parts[..parts.size - 1]
+  if last.is_deducted and @side(earlier) == ranges.only(0) { return @live(earlier) }
+  @live(earlier) + [last]
+}
+
+pub spec fn Values.live_parts(self, test: Test) -> [Part] {
+  claim every part in result { parts_of(test).has(part) }
+
+  if test.check is :ranges(left, _, right) { @live(left) + @live(right) } else { parts_of(test) }
+}
+
 spec fn Values.passes(self, check: Check) -> Truth {
   match check {
     :is_yes(question) => match @answers.get(question) {
@@ -50,8 +79,7 @@ spec fn Values.passes(self, check: Check) -> Truth {
       if not (x.is_one_number() and y.is_one_number()) { return :open }
       if ranges.holds(x.low, comparison, y.low) { :yes } else { :no }
     }
-    :ranges(left, comparison, right) =>
-      ranges.compared(ranges.total(@parts(left)), comparison, ranges.total(@parts(right)))
+    :ranges(left, comparison, right) => ranges.compared(@side(left), comparison, @side(right))
   }
 }
 
@@ -78,35 +106,72 @@ proof fn sum_narrows(parts: [Part], early: Values, late: Values) {
     late.bounds(part.source).is_within(early.bounds(part.source))
   }
 
-  claim ranges.total(late.parts(parts)).is_within(ranges.total(early.parts(parts)))
+  claim late.side(parts).is_within(early.side(parts))
 
-  ranges.total_narrows(late.parts(parts), early.parts(parts))
+  if parts.last() is some(last) {
+    sum_narrows(parts[..parts.size - 1], early, late)
+    prove late.part(last).is_within(early.part(last))
+  }
 }
 
-pub proof fn exact_parts_settle(test: Test, values: Values) {
+pub proof fn exact_parts_settle(test: Test, early: Values, late: Values) {
   require every part in parts_of(test) {
-    part.factor == 0 or values.bounds(part.source).is_one_number()
+    late.bounds(part.source).is_within(early.bounds(part.source))
   }
 
-  claim values.truth(test) is not :open
+  require every part in early.live_parts(test) {
+    part.factor == 0 or late.bounds(part.source).is_one_number()
+  }
+
+  claim late.truth(test) is not :open
 
   // Both sides are then one number, so there's only one pair to compare.
   if test.check is :ranges(left, _, right) {
-    ranges.total_is_one_number(values.parts(left))
-    ranges.total_is_one_number(values.parts(right))
+    sum_is_one_number(left, early, late)
+    sum_is_one_number(right, early, late)
+  }
+}
+
+proof fn sum_is_one_number(parts: [Part], early: Values, late: Values) {
+  require every part in parts {
+    late.bounds(part.source).is_within(early.bounds(part.source))
+  }
+
+  require every part in early.live(parts) {
+    part.factor == 0 or late.bounds(part.source).is_one_number()
+  }
+
+  claim late.side(parts).is_one_number()
+
+  // A deduction that had nothing to come off still has nothing.
+  if parts.size > 0 {
+    sum_narrows(parts[..parts.size - 1], early, late)
+    sum_is_one_number(parts[..parts.size - 1], early, late)
   }
 }
 
 pub proof fn same_parts_keep_a_truth(test: Test, early: Values, late: Values) {
   require adds_answers(early.answers, late.answers)
-  require every part in parts_of(test) {
+  require every part in early.live_parts(test) {
     part.factor == 0 or late.bounds(part.source) == early.bounds(part.source)
   }
 
   claim late.truth(test) == early.truth(test)
 
-  // A part that's multiplied by 0 may have changed, but what it adds to its side hasn't.
   if test.check is :ranges(left, _, right) {
-    prove late.parts(left) == early.parts(left) and late.parts(right) == early.parts(right)
+    same_parts_keep_a_sum(left, early, late)
+    same_parts_keep_a_sum(right, early, late)
   }
+}
+
+// A part that's multiplied by 0 or taken off 0 may have changed, but what it does to its side
+// hasn't.
+proof fn same_parts_keep_a_sum(parts: [Part], early: Values, late: Values) {
+  require every part in early.live(parts) {
+    part.factor == 0 or late.bounds(part.source) == early.bounds(part.source)
+  }
+
+  claim late.side(parts) == early.side(parts)
+
+  if parts.size > 0 { same_parts_keep_a_sum(parts[..parts.size - 1], early, late) }
 }

@@ -21,7 +21,7 @@ spec fn has_nodes_for(nodes: [Int], condition: Condition, case: Case, outcome: O
   match condition {
     :holds(fact) | :unless(fact) => nodes.has(fact)
     :given(at) => if case.tests.get(at) is some(test) and outcome.givens.get(at) == Truth.open {
-      every part in givens.parts_of(test) {
+      every part in outcome.values().live_parts(test) {
         part.factor == 0 or has_node_for(nodes, part.source, case, outcome)
       }
     } else {

@@ -18,7 +18,7 @@ spec fn Search.covers_figure(self, at: Int) -> Bool {
 spec fn Search.tests(self) -> [Bool] {
   @case.tests.map(test => {
     @early.values().truth(test) is not :open
-      or every part in givens.parts_of(test) { part.factor == 0 or @covers(part.source) }
+      or every part in @early.values().live_parts(test) { part.factor == 0 or @covers(part.source) }
   })
 }
 
@@ -123,7 +123,7 @@ proof fn tests_follow(search: Search, stage: Int) {
     }
   } by {
     if search.has_all {
-      givens.exact_parts_settle(test, late.values())
+      givens.exact_parts_settle(test, early.values(), late.values())
     } else {
       givens.same_parts_keep_a_truth(test, early.values(), late.values())
     }

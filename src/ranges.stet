@@ -25,7 +25,11 @@ pub fn Range.is_exact(self) -> Bool {
   @is_at_most(self)
 }
 
-pub fn Range.is_zero(self) -> Bool { @high is some(high) and high.is_zero() }
+pub fn Range.is_zero(self) -> Bool {
+  claim result == (@bounds() == only(0))
+
+  @high is some(high) and high.is_zero()
+}
 
 pub Range is Shown {
   fn text(self) -> Text {
@@ -58,6 +62,8 @@ pub fn Range.plus(self, other: Range) -> Range {
 
 // The least is left when the most is taken off, so each end goes with the deduction's other end.
 pub fn Range.minus(self, deduction: Range) -> Range {
+  claim result.bounds() == @bounds().minus(deduction.bounds())
+
   Range {
     low: if deduction.high is some(most) { take_off(@low, most) } else { Nat.zero() },
     high: @high.map(high => take_off(high, deduction.low)),

@@ -34,6 +34,13 @@ pub spec fn Bounds.plus(self, other: Bounds) -> Bounds {
   }
 }
 
+pub spec fn Bounds.minus(self, deduction: Bounds) -> Bounds {
+  Bounds {
+    low: if deduction.high is some(most) { max(@low - most, 0) } else { 0 },
+    high: if @high is some(high) { max(high - deduction.low, 0) } else { none },
+  }
+}
+
 pub spec fn total(parts: [Bounds]) -> Bounds {
   last = parts.last() else return only(0)
   total(parts[..parts.size - 1]).plus(last)

@@ -50,6 +50,26 @@ pub spec fn Values.side(self, parts: [Part]) -> Bounds {
   @apply(@side(parts[..parts.size - 1]), last)
 }
 
+// No deduction comes off a part that's written after it.
+pub proof fn deductions_spare_later_parts(values: Values, parts: [Part], at: Int) {
+  require 0 <= at <= parts.size
+
+  // Whatever comes before the later parts, the side is worth at least what they are alone.
+  claim values.side(parts).low >= values.side(parts[at..]).low
+  claim if values.side(parts).high is some(high) {
+    values.side(parts[at..]).high is some(alone) and high >= alone
+  }
+
+  // Those after the last deduction are added in full. So a side with none is just a total.
+  claim if every part in parts[at..] { not part.is_deducted } {
+    values.side(parts) == values.side(parts[..at]).plus(ranges.total(values.parts(parts[at..])))
+  }
+
+  if at < parts.size {
+    deductions_spare_later_parts(values, parts[..parts.size - 1], at)
+  }
+}
+
 // All of a side's parts but the deductions from 0.
 spec fn Values.live(self, parts: [Part]) -> [Part] {
   claim every part in result { parts.has(part) }
@@ -101,7 +121,7 @@ pub proof fn narrowing_keeps_a_truth(test: Test, early: Values, late: Values) {
   }
 }
 
-proof fn sum_narrows(parts: [Part], early: Values, late: Values) {
+pub proof fn sum_narrows(parts: [Part], early: Values, late: Values) {
   require every part in parts {
     late.bounds(part.source).is_within(early.bounds(part.source))
   }

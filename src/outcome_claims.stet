@@ -205,3 +205,23 @@ pub proof fn figures_stay_in_range(case: Case, few: [Answer?], many: [Answer?], 
     answers_only_narrow(case, early, late, case.plan.stage_count)
   }
 }
+
+// So does each side of a comparison.
+pub proof fn sides_stay_in_range(case: Case, few: [Answer?], many: [Answer?], test: Size) {
+  require givens.adds_answers(few, many) and test < case.tests.size
+
+  claim if Outcome.new(case, few) returns early
+      and Outcome.new(case, many) returns late
+      and case.tests[test].check is :ranges(left, _, right) {
+    late.values().side(left).is_within(early.values().side(left))
+      and late.values().side(right).is_within(early.values().side(right))
+  }
+
+  if Outcome.new(case, few) returns early
+      and Outcome.new(case, many) returns late
+      and case.tests[test].check is :ranges(left, _, right) {
+    answers_only_narrow(case, early, late, case.plan.stage_count)
+    givens.sum_narrows(left, early.values(), late.values())
+    givens.sum_narrows(right, early.values(), late.values())
+  }
+}

@@ -90,6 +90,19 @@ pub spec fn compared(left: Bounds, comparison: Comparison, right: Bounds) -> Tru
 // Unlike `every x: Int`, this isn't limited to 64 bits.
 spec data Pair { x: Int, y: Int }
 
+// Whatever an amount and its deduction turn out to be, what's left is in range.
+pub proof fn every_remainder_is_in_range(amount: Bounds, deduction: Bounds) {
+  claim every pair: Pair {
+    if amount.has(pair.x) and deduction.has(pair.y) {
+      amount.minus(deduction).has(pair.x - min(pair.x, pair.y))
+    }
+  }
+
+  claim if amount.is_one_number() and deduction.is_one_number() {
+    amount.minus(deduction).is_one_number()
+  }
+}
+
 spec fn Pair.gives(self, left: Bounds, comparison: Comparison, right: Bounds) -> Bool? {
   if left.has(@x) and right.has(@y) { holds(@x, comparison, @y) } else { none }
 }

@@ -51,6 +51,14 @@ def test_means_test():
     assert "fails age(dev) < 16: age(dev) = 16 (altered from unknown)" in saved
 
 
+def test_relief():
+    keys = b"\r\r" + b"\x1b[B" * 2 + b"=2999\rs"
+    saved = run(EXAMPLES / "relief.rules", EXAMPLES / "relief.household", keys, "relief")
+    assert saved == Path("relief/relief-ann.txt").read_text()
+    assert "relief(ann): refused" in saved
+    assert "- 2000 - childcare(ann) + pension(ann) < 12000: 12000 against 12000\n" in saved
+
+
 def test_self_denial():
     command = [os.environ["PROGRAM"], EXAMPLES / "self-denial.rules", EXAMPLES / "okafor.household"]
     result = subprocess.run(command, capture_output=True, text=True)
@@ -111,6 +119,15 @@ def test_totals_of_totals(people=10, links=300):
     assert f": {7 * people**links} against 1\n" in saved
 
 
+def test_many_deductions(people=100, pairs=2000):
+    """Each deduction takes all that's there, so only the last part is left."""
+    write_household(people, "every other pay = 7")
+    side = "pay(P)" + " - 2 * pay(P) + pay(P)" * pairs
+    Path("long.rules").write_text(f"ask pay(P) number decide g(P) rule g(P) if {side} < 8")
+    saved = run("long.rules", "wide.household", b"\r\r?", "long")
+    assert saved.count(": 7 against 8\n") == people - 1 and ": 0 or more against 8\n" in saved
+
+
 def test_large(people=40, links=2000):
     """A line of descent through everybody, and then a long chain of exceptions."""
     rules = [
@@ -137,6 +154,7 @@ def test_large(people=40, links=2000):
 
 test_example()
 test_means_test()
+test_relief()
 test_self_denial()
 test_too_wide(people=10, variables=7)
 test_too_wide(people=10, variables=25)
@@ -144,4 +162,5 @@ test_too_wide(people=50_000, variables=2)
 test_at_the_limit()
 test_count_of_a_thousand()
 test_totals_of_totals()
+test_many_deductions()
 test_large()

@@ -67,7 +67,7 @@ an exception to it.
 - A `count` is of a variable, and a `total` is of a number question or another figure. Exactly one
   variable there isn't in the head: the person counted.
 - Conditions are optional, and as in a rule. Exceptions and `!=` may use the person counted.
-- `+` joins constants, number questions and figures. The last two may follow a constant and `*`.
+- `+` and `-` join constants, number questions and figures. The last two may follow a constant and `*`.
 
 A person is **in** if the conditions hold for some choice of the remaining variables, **out** if they
 fail for every choice, and otherwise **undecided**. Nobody counts twice. So a number has a range, such
@@ -75,10 +75,10 @@ as `2`, `1 to 3` or `18000 or more`, and a missing answer's is `0 or more`.
 
 - A figure's low end adds the lowest amounts of those in. Its high end adds the highest amounts of
   those in or undecided. In a count, each amount is 1.
-- Sums and multiples go end by end, and are exact however large. `0 *` anything is 0.
+- `+` and `*` go end by end, and are exact however large. `0 *` anything is 0.
 - A comparison is met if it holds for every pair of values from its sides' ranges, fails if it holds
   for none, and is otherwise open. Two parts that share an answer don't narrow a range.
-- One with no figure, `+` or `*` stays open while an answer in it is missing.
+- One with no figure, `+`, `-` or `*` stays open while an answer in it is missing.
 - Nothing is asked for a person or a part that's sure to add 0.
 
 To try it:
@@ -89,6 +89,33 @@ Ada's support is open, at `25000 against 24000 to 28000`. Press Right, Down and 
 comparison. Go down to `4000 * children(ada)` and press Right to see who's in, undecided or out, and
 why. Then `=` 15 Enter gives Dev's age and approves it. There `s` saves the figure's explanation, and
 after Left it saves the decision's. Every figure is on the page of rounds too, with its range.
+
+## Deductions
+
+    rule relief(P) if earnings(P) - 2000 - childcare(P) + pension(P) < 12000
+
+`-` may stand wherever `+` may. A side is worked out from left to right, with `*` first, and is exact
+however large. A deduction takes off at most what's there so far, and the rest of it is lost.
+
+So **the order matters**: write a deduction after what it may come off, and before what it mustn't.
+With earnings of 1000, childcare of 3000 and a pension of 12000:
+
+| The side | Comes to |
+|-|-|
+| `earnings(P) - 2000 - childcare(P) + pension(P)` | 12000, as the deductions only take the earnings |
+| `pension(P) + earnings(P) - 2000 - childcare(P)` | 8000, as they come off the pension too |
+
+- There are no negative numbers. A side can't begin or end with `-`, or have two signs in a row.
+- A deduction's highest value comes off the low end of what's there, and its lowest off the high end.
+  So 13000 less a missing answer is `0 to 13000`.
+- Nothing is asked for a deduction if what's there before it is sure to be 0.
+
+To try it:
+
+    tmp/main examples/relief.rules examples/relief.household
+
+Ann's relief is approved, at `11999 against 12000`. Press Right twice to step into the comparison, and
+go down to `- childcare(ann)`. Then `=` 2999 Enter refuses it, and `?` leaves it open.
 
 ## The limit
 Each `ask` counts as the number of people to the power of its places. Each rule counts as the number
@@ -115,10 +142,13 @@ or a figure.
 Finding a rule's variables, the message and its line, and what a refused reload keeps are only tested.
 
 **Deciding.** These start from the rules once they've been applied to the people.
-- A condition on a missing answer is open, unless it has a figure, `+` or `*`. However the missing
-  answers are filled in, no approval or refusal changes, and each figure stays within its range.
-- Sums, multiples and figures have the ranges that "Figures and sums" gives, with no overflow. A
+- A condition on a missing answer is open, unless it has a figure, `+`, `-` or `*`. However the
+  missing answers are filled in, no approval or refusal changes, and each figure and each side of a
+  comparison stays within its range.
+- Sums, multiples, deductions and figures have the ranges that are given above, with no overflow. A
   comparison of ranges is met just if it holds for every pair of values, and fails just if for none.
+- A deduction never takes an amount below 0, and never comes off a part that's after it. A side is
+  worth at least what its later parts are alone, and those after its last deduction are added in full.
 - A fact that holds has a rule whose conditions were all met by answers or in earlier rounds, so
   nothing supports itself. A fact is no only if each of its rules has a failed condition, for every
   choice of people. It's open only if no rule holds and one still may.
@@ -134,7 +164,8 @@ Finding a rule's variables, the message and its line, and what a refused reload 
 Reading the household, applying the rules to its people, the number of a figure's round, writing a
 range as text, and which questions are said to hold something up are only tested. Those are the ones
 that open conditions wait for in rules that haven't failed, so one may make no difference (see
-NOTES.md). That nothing is asked for what's sure to add 0 is only tested too.
+NOTES.md). That nothing is asked for what's sure to add 0, or for a deduction from 0, is only tested
+too. So is reading a side's parts in the order and with the signs that they're written in.
 
 **Altering and saving.**
 - Altering an answer changes only that answer, and an undo straight afterward puts it back.
@@ -151,11 +182,11 @@ So is the fact that the selected question is highlighted and in view, that loadi
 nothing crashes.
 
 ## How the rest is tested
-Besides examples, the tests draw rulebooks, with and without figures, and households of one to four
-people (src/samples.tests). A slow model that shares no code with the program says what they should
-decide (src/model.tests). Their saved explanations are read back and checked against it line by line
-(src/audit.tests), and the screen's details have to say the same. Rules that are drawn with circles
-go from their text to their rejection (src/rulebook.tests). Altered answers are carried between drawn
-versions of the files, and then undone (src/inquiry.tests). Drawn keys have to leave a highlighted
-question on the screen (src/view.tests). test/run.py types into the built program, with files up to
-the limit, and times the refusal of larger ones.
+Besides examples, the tests draw rulebooks, with and without figures and deductions, and households of
+one to four people (src/samples.tests). A slow model that shares no code with the program says what
+they should decide (src/model.tests). Their saved explanations are read back and checked against it
+line by line (src/audit.tests), and the screen's details have to say the same. Rules that are drawn
+with circles go from their text to their rejection (src/rulebook.tests). Altered answers are carried
+between drawn versions of the files, and then undone (src/inquiry.tests). Drawn keys have to leave a
+highlighted question on the screen (src/view.tests). test/run.py types into the built program, with
+files up to the limit, and times the refusal of larger ones.

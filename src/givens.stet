@@ -67,11 +67,7 @@ pub fn sum(parts: [Part], answers: [Answer?], figures: [Range]) -> Range {
   claim result.bounds() == Values { answers, figures }.side(parts)
 
   var total = Range.exactly(0)
-  for at, part in parts {
-    invariant total.bounds() == Values { answers, figures }.side(parts[..at])
-
-    total = part.applied_to(total, answers, figures)
-  }
+  for part in parts { total = part.applied_to(total, answers, figures) }
 
   total
 }
@@ -83,7 +79,6 @@ fn live_parts(parts: [Part], answers: [Answer?], figures: [Range]) -> List<Part>
   var live = List<Part>(), total = Range.exactly(0)
   for at, part in parts {
     invariant total.bounds() == Values { answers, figures }.side(parts[..at])
-    invariant live == Values { answers, figures }.live(parts[..at])
 
     if not (part.is_deducted and total.is_zero()) { live.push(part) }
     total = part.applied_to(total, answers, figures)

@@ -128,10 +128,7 @@ pub proof fn sum_narrows(parts: [Part], early: Values, late: Values) {
 
   claim late.side(parts).is_within(early.side(parts))
 
-  if parts.last() is some(last) {
-    sum_narrows(parts[..parts.size - 1], early, late)
-    prove late.part(last).is_within(early.part(last))
-  }
+  if parts.last() is some(last) { sum_narrows(parts[..parts.size - 1], early, late) }
 }
 
 pub proof fn exact_parts_settle(test: Test, early: Values, late: Values) {

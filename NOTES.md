@@ -51,10 +51,7 @@ None.
 - Ranges may settle a comparison with none of its answers given, as in `income + 1 > 0`. Its chain then
   ends at the rule's constants, and says that the answers are unknown.
 - A range stands for every whole number between its ends, even one that no answers could give.
-- A deduction's highest value comes off the low end of what's there, and its lowest off the high end,
-  as rule 1 needs. So 13000 less a missing answer is `0 to 13000`.
-- Nothing is asked for a deduction if what's there before it is sure to be 0, since it's a part that's
-  sure to add 0. An added part is still asked for, even if a later deduction is sure to take it all.
+- An open comparison asks for an added part even if a later deduction is sure to take all of it.
 - A misplaced `-` is reported at the line that the `-` is on, even if its rule spans several.
 - A household may repeat an answer, but not contradict it. Numbers are whole, and not negative.
 - `every other` also covers people who are added to the file later.

@@ -130,7 +130,7 @@ the limit can still take several seconds and a gigabyte or two, or more if their
 ## What's proved
 **Rejecting rules.** These start from the rules as they've been read from the text.
 - Rules are never accepted if a conclusion leads back to its own denial, by a chain of any length.
-- Nor are they if every rule for some group of conclusions leads back into that group.
+- Nor are they if some conclusions only support each other, with no rule that starts outside them.
 - Nor are they if a figure leads back to itself, by a chain of any length.
 
 Reading the text, the messages, and accepting rules that have no such circle are only tested.
@@ -142,44 +142,42 @@ or a figure.
 Finding a rule's variables, the message and its line, and what a refused reload keeps are only tested.
 
 **Deciding.** These start from the rules once they've been applied to the people.
-- A condition on a missing answer is open, unless it has a figure, `+`, `-` or `*`. However the
-  missing answers are filled in, no approval or refusal changes, and each figure and each side of a
-  comparison stays within its range.
-- Sums, multiples, deductions and figures have the ranges that are given above, with no overflow. A
-  comparison of ranges is met just if it holds for every pair of values, and fails just if for none.
-- A deduction never takes an amount below 0, and never comes off a part that's after it. A side is
-  worth at least what its later parts are alone, and those after its last deduction are added in full.
-- A fact that holds has a rule whose conditions were all met by answers or in earlier rounds, so
-  nothing supports itself. A fact is no only if each of its rules has a failed condition, for every
-  choice of people. It's open only if no rule holds and one still may.
-- A fact is settled in a later round than each of its exceptions. That exceptions belong to earlier
-  stages, which this relies on, is checked at every load.
-- Each figure and comparison follows from the facts and figures as they finally stand. That they rely
-  only on earlier stages is checked at every load.
+- However the missing answers are filled in, no approval or refusal changes, and each figure and each
+  side of a comparison stays within its range.
+- A condition on a missing answer is open, unless it has a figure, `+`, `-` or `*`. One that has is met
+  just if it holds for every pair of values in its sides' ranges, and fails just if it holds for none.
+- Sums, multiples, deductions and figures have the ranges that are given above, with no overflow.
+- A deduction never takes an amount below 0, and never comes off a part that's after it.
+- A conclusion that holds has a rule whose conditions were all met by answers or in earlier rounds, so
+  nothing supports itself.
+- A conclusion is no only if each of its rules has a failed condition, for every choice of people. It's
+  open only if no rule holds and one hasn't failed. That doesn't mean that some answers could meet it:
+  `age(P) < 18 and age(P) > 65` is open while the age is missing.
+- A conclusion is settled in a later round than each of its exceptions, and each figure and comparison
+  follows from the final results. Both rely on an order of work that's checked at every load.
 - The rounds come to an end.
-- Giving all the answers that are found to hold up a decision settles it, whatever they are. Giving
-  only others leaves it open. In the same way, they make a figure one number, and others leave its
-  range as it was.
+- Giving all the answers that are named as holding up a decision settles it, whatever they are. Giving
+  only others leaves it open. In the same way, those named for a figure make it one number, and others
+  leave its range as it was.
 
-Reading the household, applying the rules to its people, the number of a figure's round, writing a
-range as text, and which questions are said to hold something up are only tested. Those are the ones
-that open conditions wait for in rules that haven't failed, so one may make no difference (see
-NOTES.md). That nothing is asked for what's sure to add 0, or for a deduction from 0, is only tested
-too. So is reading a side's parts in the order and with the signs that they're written in.
+It isn't proved that every named answer is needed, and one may make no difference (see NOTES.md). That
+nothing is asked for a rule that has failed, for what's sure to add 0 or for a deduction from 0 is only
+tested. So are reading the household, reading a side's parts and signs, applying the rules to the
+people, the number of a figure's round, and writing a range as text.
 
 **Altering and saving.**
-- Altering an answer changes only that answer, and an undo straight afterward puts it back.
-- The findings and ranges, the answers that hold them up and the screen's two lists, apart from "Just
-  answered", are always what would be worked out afresh from the current answers.
-- Altering an answer or undoing leaves a selected question selected, and returning from a question
-  selects it. A list never has a question both as "Just answered" and among its other entries.
-- Once you've stepped into conclusions or figures, the one that's picked for saving is the last on
-  your way.
+- Altering an answer changes only that answer. If the new answer is different, an undo straight
+  afterward puts the old one back.
+- The conclusions and ranges, the answers that hold them up and the screen's two lists, apart from
+  "Just answered", are always what would be worked out afresh from the current answers.
+- The highlight stays on a question when you alter an answer or undo, though a reload may move it.
+  Returning from a question highlights it.
+- A list never has a question both as "Just answered" and among its other entries.
+- If you've stepped into conclusions or figures, the last of them is the one that's picked for saving.
 - The program's only ways to write are making a folder and saving under a name that's free.
 
-What the lists and the explanations say, drawing the screen, the keys and reloading are only tested.
-So is the fact that the selected question is highlighted and in view, that loading finishes, and that
-nothing crashes.
+These are only tested: what the lists and the explanations say, what each key does, what a reload
+keeps, drawing the screen with the highlight in view, that loading finishes, and that nothing crashes.
 
 ## How the rest is tested
 Besides examples, the tests draw rulebooks, with and without figures and deductions, and households of

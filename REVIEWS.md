@@ -61,3 +61,57 @@ Meanwhile the screen says nothing, and Ctrl-C waits. examples/relief.rules grows
 - **Should a side that ends with `+` be reported at its own line, as with `-`?** With ` +` after the
   rule in relief.rules, the mistake is at line 6 of 5. If `count n of Q` follows at line 8, that sound
   line gets the blame.
+
+## 2027-01-08, a second review, at 87a0d92
+I found no wrong decision or reason, no lost data and no panic. There are two more small bugs, and
+either can lead her to alter the wrong answer. The notice then names what was set, and `u` undoes it.
+
+### What I tried, all in the built program
+- 2,000 drawn rulebooks with recursion, denials, mutual questions, repeated variables and up to three
+  places, but no numbers. A model of my own agreed on which 799 to reject, and on all 37,409 steps that
+  the rest saved: their verdicts, cited conditions, line numbers, order of rounds and marked circles.
+- The screen in a terminal: long names, Thai names, long and unnamed wordings, control codes in comments,
+  odd numbers and pastes, and resizing or signals while a number is being typed.
+- Saving when the folder has gone, the write fails or the name is too long. Reloading from a pipe, into
+  a self-denial, and as a question starts or stops being mutual. About 20 odd wordings and households.
+- Large files with no answers, and a chain through 990 people. No load or key took over 5 s.
+
+### Bugs
+**3. Left returns to another choice of people than the one she left.** Load examples/portal.rules with
+a household of just `people ada, ben, cleo`, at 80 by 24. Press Right and End, to reach `resident(ada)`
+under "with C = cleo". Press Right and then Left.
+
+She should be back under Cleo, as README.md says that Left "returns the way you came". She's on
+`resident(ada)` under "with C = ben", on the same row of the screen, in a block that looks nearly the
+same. Up and `n` now sets `lives_with(ada, ben) = no`. Without the Right and Left, those keys set
+`lives_with(ada, cleo) = no`.
+
+**4. A mutual question's wording can name the wrong person, depending on the alphabet.** The household
+is `people tom, ida, sam`, and the rules are:
+
+    ask lives_with(A, B) mutual "Does {B} live with you?"
+    decide discount(P)
+    rule shares(P) if lives_with(P, Q) and P != Q
+    rule discount(P) unless shares(P)
+
+Tom's discount waits on whether Ida and Sam live with him. SPEC.md asks to show which answers those
+are, so they should be named, or else the wording refused. It loads, and the screen names neither:
+
+    Held up by 2 missing answers
+    ? Does tom live with you?
+    ? Does tom live with you?
+
+`s` saves `held up by lives_with(ida, tom): Does tom live with you?`. With `tom` renamed to `abe`, or
+without `mutual`, it asks "Does ida live with you?" and "Does sam live with you?".
+
+### For the owner to decide
+- **Should the screen say whose answer it is when the wording doesn't?** With `ask age(P) number "What
+  is this person's age?"`, two people's missing ages are identical rows under "Held up by". The box for
+  `=` names nobody either. She finds out by stepping in, or from the notice once she has set it.
+- **Should `?` and `u` keep her place on the answers page?** In the portal example, press `2` and Down
+  six times, to reach Dev's age. `?` moves her to its copy under "Holding up decisions". So Down and
+  `=` 60 Enter sets `years_here(ida)`, not Ida's age. An undo back to unknown jumps too. Rule 8 in
+  NOTES.md is kept, as it's the same question.
+- **Should one alteration always take one undo?** With the files of bug 4, press Right and `y`. Remove
+  `mutual`, and press `r` and `u`. Only one order is taken back, so Tom is open while Ida is still
+  refused, on a mix of answers that she never gave. A second `u` takes back the other.

@@ -261,3 +261,14 @@ test "a comment doesn't swallow an exception in a file whose lines end with CR" 
   Stdin.after(1s, "sq")
   expect main() == 0 and saved("explanations/a.txt").contains("a: refused")
 }
+
+test "a band of ages isn't read as a deduction" {
+  condition = each("age(P) = 16-18", "16-18 = age(P)", "age(P) = 5 + 11 - 18")
+  Fs.write_file("a.rules", "ask age(P) number\ndecide youth(P)\nrule youth(P) if {condition}")
+  Fs.write_file("a.household", "people ann age(ann) = 17")
+  Terminal.attached = false
+  expect main() == 1
+    and Log.lines == [
+      "eligibility: a.rules:3: `-` deducts, and this takes off more than is there; a band needs two comparisons, as in `age(P) >= 16 and age(P) <= 18`",
+    ]
+}

@@ -251,6 +251,17 @@ test "a deduction may come last or be on the right, and is exact however large" 
   expect_reported(relief(answers, condition), verdict, sides)
 }
 
+test "a constant may be deducted if there's enough before it, or its side has an answer" {
+  (condition, sides) = each(
+    ("age(P) < 20 - 2", "17 against 18"),
+    ("age(P) > 18 - 18", "17 against 0"),
+    ("age(P) - 18 = 0", "0 against 0"),
+    ("age(P) = 16 - 18 + age(P)", "17 against 17"),
+  )
+  youth = "ask age(P) number\ndecide youth(P)\nrule youth(P) if {condition}"
+  expect_reported(case_of(youth, "people ann age(ann) = 17"), "approved", sides)
+}
+
 test "a multiple of a figure can be deducted" {
   deducting =
     means_rules.utf8_lossy().replace("< 20000 + 4000 * children(P)", "- 4000 * children(P) < 20000")

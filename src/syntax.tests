@@ -1,3 +1,5 @@
+import random
+
 fn problem(text: Str) -> Text {
   _ = parse(text) catch e { return "{e.line}: {e.message}" }
   "accepted"
@@ -55,6 +57,34 @@ test "a deducted `count` or `total` isn't taken for the start of a figure" {
   rule = "a if 1 < 2 - {each("count", "total", "total(P)")}"
   figure = each("count n of Q", "count of of Q", "total of of pay(Q)", "total of(P) of of(Q)")
   expect parse("rule {rule}\n{figure}").rules.map(one => one.text()) == [rule, figure]
+}
+
+test "a side of constants loads just if none of its deductions is lost, and any other side does" (
+  seed: u64,
+) {
+  var rng = random.new(seed), side = "", is_constant = true
+  var added: i128 = 0, deducted: i128 = 0, lost_at: Int? = none
+  numbers = [0, 1, 2, 3, Int.max_value()]
+  for at in 0..1 + rng.below(6) {
+    (number, is_deducted) = (numbers[rng.below(numbers.size)], at > 0 and rng.below(2) == 0)
+    if is_deducted { deducted += number } else { added += number }
+    if at > 0 {
+      side += if is_deducted { "\n-\n" } else { "\n+\n" }
+    }
+
+    if deducted > added and lost_at is none { lost_at = side.count("\n") }
+
+    is_answer = rng.below(8) == 0
+    side += if not is_answer { "{number}" } else if number == 1 { "m" } else { "{number} * m" }
+    if is_answer { is_constant = false }
+  }
+
+  found = problem("rule a {each("if", "unless")} {each("n = {side}", "{side} < n")}")
+  if is_constant and lost_at is some(line) {
+    expect found.starts_with("{line}: `-` deducts")
+  } else {
+    expect found == "accepted"
+  }
 }
 
 test "a sum has to be compared, and with more than constants" {

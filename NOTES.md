@@ -52,7 +52,8 @@ None.
   ends at the rule's constants, and says that the answers are unknown.
 - A range stands for every whole number between its ends, even one that no answers could give.
 - An open comparison asks for an added part even if a later deduction is sure to take all of it.
-- A misplaced `-` is reported at the line that the `-` is on, even if its rule spans several.
+- A misplaced `-` is reported at the line that the `-` is on, even if its rule spans several. So is
+  the first deduction that's too large in a side of constants. A multiple isn't a constant, even `0 *`.
 - A household may repeat an answer, but not contradict it. Numbers are whole, and not negative.
 - `every other` also covers people who are added to the file later.
 - A fact that only a circle could support is no, once every way into the circle has failed. While

@@ -106,6 +106,8 @@ With earnings of 1000, childcare of 3000 and a pension of 12000:
 | `pension(P) + earnings(P) - 2000 - childcare(P)` | 8000, as they come off the pension too |
 
 - There are no negative numbers. A side can't begin or end with `-`, or have two signs in a row.
+- In a side that has only constants, a deduction that's larger than what's there before it is a mistake,
+  as in `age(P) = 16-18`. A band needs two comparisons: `age(P) >= 16 and age(P) <= 18`.
 - A deduction's highest value comes off the low end of what's there, and its lowest off the high end.
   So 13000 less a missing answer is `0 to 13000`.
 - Nothing is asked for a deduction if what's there before it is sure to be 0.

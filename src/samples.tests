@@ -185,7 +185,20 @@ fn draw_sums(edit rng: Rng, figures: [Heading], scope: [Text]) -> Check {
     if at != middle { addends[at].is_deducted = rng.below(2) == 0 }
   }
 
-  :sums(addends[..middle], one_of(edit rng, symbols), addends[middle..])
+  :sums(loadable(addends[..middle]), one_of(edit rng, symbols), loadable(addends[middle..]))
+}
+
+// A side of constants can't deduct more than is there, so such a part is added instead.
+fn loadable(take side: List<Addend>) -> List<Addend> {
+  if side.any(addend => addend.atom is not none) { return side }
+  var total = 0
+  for edit addend in side {
+    number = addend.number else panic("a part with no atom is a constant")
+    if number > total { addend.is_deducted = false }
+    total += if addend.is_deducted { -number } else { number }
+  }
+
+  side
 }
 
 fn draw_check(edit rng: Rng, headings: [Heading], scope: [Text]) -> Check {

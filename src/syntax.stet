@@ -235,9 +235,23 @@ fn eat_minus(edit reader: Reader) -> Bool {
   true
 }
 
+// In a side that has only constants, the first deduction that's larger than what's before it.
+fn lost_deduction(side: [Operand]) -> Size? {
+  var total: i128 = 0, lost: Size? = none
+  for at, operand in side {
+    :constant(number) = operand.amount else return none
+    if operand.is_deducted { total -= number } else { total += number }
+    if total < 0 and lost is none { lost = at }
+  }
+
+  lost
+}
+
 fn read_side(edit reader: Reader) -> List<Operand> {
   var side: List<Operand> = [Operand { amount: read_amount(edit reader) }]
+  var sign_lines = List<Int>()
   loop {
+    sign_lines.push(reader.line())
     is_deducted = eat_minus(edit reader)
     if not is_deducted and not reader.eat_symbol("+") { break }
     side.push(Operand { amount: read_amount(edit reader), is_deducted })
@@ -246,6 +260,13 @@ fn read_side(edit reader: Reader) -> List<Operand> {
   line = reader.line()
   if reader.eat_symbol("*") {
     fail Mistake { line, message: "only a constant may come before `*`" }
+  }
+
+  if lost_deduction(side) is some(at) {
+    fail Mistake {
+      line: sign_lines[at - 1],
+      message: "`-` deducts, and this takes off more than is there; a band needs two comparisons, as in `age(P) >= 16 and age(P) <= 18`",
+    }
   }
 
   side

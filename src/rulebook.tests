@@ -61,6 +61,11 @@ test "declarations are checked" {
   expect parse("") fails Mistake { line: 1, .. }
 }
 
+test "a mutual question's wording has to name both of its places" {
+  expect problem(`ask lives_with(A, B) mutual "Does {B} live with you?"`)
+    == "2: a mutual question's wording has to name both `\{A}` and `\{B}`"
+}
+
 fn problem_in(text: Str) -> Text {
   _ = parse(text) catch e { return "{e.line}: {e.message}" }
   "accepted"

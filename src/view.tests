@@ -2,6 +2,7 @@
 import random
 import ./grounding { Case }
 import ./helpers { case_from, case_of, means_test }
+import ./report
 import ./samples { Sample }
 
 const rules = embed "../examples/portal.rules"
@@ -494,4 +495,39 @@ test "a sum's sides are on the screen, however long it is" (seed: u64) {
     expect ui.highlighted_text(frame).contains("income_from_source_0(p)")
     expect frame.text().contains("9 or more against {limit}")
   }
+}
+
+fn discount_case(ending: Str) -> Case {
+  book = """
+    ask lives_with(A, B) {ending}
+    decide discount(P)
+    rule shares(P) if lives_with(P, Q) and P != Q
+    rule discount(P) unless shares(P)
+    """
+  case_of(book, "people tom, ida, sam")
+}
+
+test "a missing answer has its question added just if its wording leaves out a place" {
+  (ending, expected) = each(
+    (`mutual "Does {B} live with {A}?"`, "? Does tom live with NAME?"),
+    (`"Does {B} live with you?"`, "? Does NAME live with you? (lives_with(tom, NAME))"),
+  )
+  (keys, name) = each((right, "ida"), ("{right}{down}", "sam"))
+  expect small_screen(discount_case(ending), keys).1 == expected.replace("NAME", name)
+}
+
+test "a wording that names nobody says whose age it is on the screen, and is saved as it was" {
+  book = """
+    ask age(P) number "What is this person's age?"
+    ask lives_with(A, B) mutual
+    decide g(P)
+    rule g(P) if lives_with(P, Q) and P != Q and age(Q) >= 18
+    """
+  case = case_of(book, "people tom, ida, sam every other lives_with = yes")
+  expect small_screen(case, right).1 == "? What is this person's age? (age(ida))"
+  expect small_screen(case, "{right}{down}").1 == "? What is this person's age? (age(sam))"
+  expect small_screen(case, "{right}=").0.contains("│ What is this person's age? (age(ida))")
+  expect small_screen(case, "{right}=3\r").1 == "What is this person's age? (age(ida)) 3"
+  expect report.write_facts(App.new(case).inquiry, [0])
+    .contains("held up by age(ida): What is this person's age?\n")
 }

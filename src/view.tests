@@ -531,3 +531,37 @@ test "a wording that names nobody says whose age it is on the screen, and is sav
   expect report.write_facts(App.new(case).inquiry, [0])
     .contains("held up by age(ida): What is this person's age?\n")
 }
+
+test "whatever its wording, a question is refused or shown with all of its people" (seed: u64) {
+  var rng = random.new(seed), people: List<Text> = ["tom", "ida", "sam"]
+  rng.shuffle(edit people)
+  variables: List<Text> = copy ["A", "AB", "B"].map(name => "{name}")[..rng.below(4)]
+  named = (variables + variables).filter(_ => rng.below(2) == 0)
+  is_mutual = variables.size == 2 and rng.below(2) == 0
+  is_complete = variables.all(variable => named.has(variable))
+
+  // It has the variables outside braces too, where they name nobody.
+  wording = "Is A or B{named.map(variable => " \{{variable}}").join("")} so"
+  term = samples.Atom { name: "q", about: variables }
+  ask = "ask {term} number {if is_mutual { "mutual" } else { "" }} \"{wording}\""
+  book = "decide g rule g if {term} > 0 rule g if other\n{ask} ask other"
+  case = case_of(book, "people {people.join(", ")}") catch mistake {
+    expect is_mutual and not is_complete and mistake.line == 2
+    return
+  }
+
+  expect is_complete or not is_mutual
+  question = rng.below(case.questions.items.size - 1)
+  asked = case.questions.items[question]
+  var expected = wording
+  for at, variable in variables {
+    expected = expected.replace("\{{variable}}", asked.arguments[at])
+  }
+
+  if not is_complete { expected += " ({asked})" }
+
+  keys = "{right}{down.repeat(question)}"
+  expect small_screen(case, keys).1 == "? {expected}"
+  expect large_screen(case, "{keys}=").contains("│ {expected} │")
+  expect small_screen(case, "{keys}=0\r").1 == "{expected} 0"
+}

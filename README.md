@@ -42,6 +42,8 @@ list no longer has it, it's shown under "Just answered". That only marks your pl
 - `not x` in a condition means the same as `unless x`.
 - Numbers are compared by `<`, `<=`, `>`, `>=`, `=` or `!=`. Either side may be a constant, an answer,
   a figure or a sum, but not every part may be a constant.
+- It's a mistake if a mutual question's wording doesn't name both of its places. Any other wording may
+  leave one out, and the screen then adds the question: `What is this person's age? (age(ida))`.
 
 ## A household
 

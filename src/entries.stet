@@ -37,6 +37,13 @@ pub fn name(inquiry: Inquiry, subject: Subject) -> Text {
   }
 }
 
+// A question's wording, and then its name if the wording doesn't say whose answer it is.
+pub fn full_wording(inquiry: Inquiry, question: Size) -> Text {
+  (term, wording) =
+    (inquiry.case.questions.items[question], explain.wording(inquiry.case, question))
+  if inquiry.case.book.asks[term.name].names_every_place() { wording } else { "{wording} ({term})" }
+}
+
 pub fn decisions(inquiry: Inquiry) -> List<Entry> {
   (case, outcome) = (inquiry.case, inquiry.outcome)
   var entries = List<Entry>()
@@ -128,7 +135,7 @@ pub fn just_answered(inquiry: Inquiry, question: Size, is_worded: Bool) -> Entry
   Entry {
     heading: "Just answered",
     text: if is_worded {
-      explain.wording(inquiry.case, question)
+      full_wording(inquiry, question)
     } else {
       name(inquiry, :question(question))
     },
@@ -208,7 +215,7 @@ fn add_hold_ups(edit entries: List<Entry>, inquiry: Inquiry, questions: [Size]) 
   heading = "Held up by {questions.size.with_noun("missing answer", "missing answers")}"
   add_group(edit entries, heading, "", questions.map(question => Entry {
     truth: :open,
-    text: explain.wording(inquiry.case, question),
+    text: full_wording(inquiry, question),
     subject: :question(question),
   }))
 }

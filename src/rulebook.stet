@@ -84,6 +84,12 @@ fn Rulebook.add_ask(edit self, ask: Ask) {
     fail Mistake { line, message: "the wording has braces that don't hold one of its variables" }
   }
 
+  // Its people go by the alphabet, so one place alone could name either of them.
+  if ask.is_mutual and not ask.names_every_place() {
+    places = ask.term.arguments.map(variable => "`\{{variable}}`").join(" and ")
+    fail Mistake { line, message: "a mutual question's wording has to name both {places}" }
+  }
+
   @asks[name] = ask
 }
 

@@ -52,6 +52,12 @@ pub fn Ask.worded_for(self, people: [Text]) -> Text {
   text
 }
 
+// Whether `worded_for` names all of the people.
+pub fn Ask.names_every_place(self) -> Bool {
+  wording = @wording else return true
+  @term.arguments.all(variable => wording.contains("\{{variable}}"))
+}
+
 fn Operand.term(self) -> Term? {
   if @amount is :named(term) | :multiple(_, term) { term } else { none }
 }

@@ -131,7 +131,7 @@ fn file_keys(app: App) -> Request? {
 fn number_dialog(edit app: App) {
   question = app.question() else panic("a draft is for a question")
   ui.dialog("number", "Alter an answer", () => {
-    ui.text(explain.wording(app.inquiry.case, question))
+    ui.text(entries.full_wording(app.inquiry, question))
     if edit app.draft is some(typed)
         and ui.text_input("number", edit typed, placeholder: "a whole number") {
       app.accept_draft()

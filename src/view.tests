@@ -18,6 +18,7 @@ const up = "\x1b[A"
 const down = "\x1b[B"
 const right = "\x1b[C"
 const left = "\x1b[D"
+const end = "\x1b[F"
 
 // This selects a decision, from the top of the list.
 const to_ida_pension = down.repeat(9)
@@ -564,4 +565,41 @@ test "whatever its wording, a question is refused or shown with all of its peopl
   expect small_screen(case, keys).1 == "? {expected}"
   expect large_screen(case, "{keys}=").contains("│ {expected} │")
   expect small_screen(case, "{keys}=0\r").1 == "{expected} 0"
+}
+
+test "Left returns to the choice of people that she left" {
+  case = case_of(rules.utf8_lossy(), "people ada, ben, cleo")
+  expect small_screen(case, "{right}{end}{right}{left}{up}n").0
+    .contains("Set lives_with(ada, cleo) = no.")
+}
+
+test "altering and undoing keep her in the same group, or under the same rule" {
+  (keys, notice) = each(
+    ("2{down.repeat(6)}?{down}=60\r", "Set age(ida) = 60."),
+    ("2]]]]{down}{down}yu{down}y", "Set student(dev) = yes."),
+    ("{right}{down}?{down}{down}n", "Set lives_with(ada, cleo) = no."),
+  )
+  expect screen_after(keys).contains(notice)
+}
+
+test "she comes back to her row, after a step into it or a visit to another page" {
+  expect highlighted_after("2{down}{right}yu{left}") == "? student(cleo)"
+  expect highlighted_after("2]]]]{down}{down}12") == "cleo unknown"
+}
+
+test "once her copy has gone, she goes to the first that's left, and stays there" {
+  expect highlighted_after("2{down}y") == "cleo yes"
+  expect highlighted_after("2{down}yu") == "cleo unknown"
+}
+
+test "she stays under her rule when another of its conditions fails" {
+  book = "ask age number decide g rule g if age >= 66\nrule g if age >= 16 and age <= 18"
+  expect small_screen(case_of(book, "people p age = 20"), "{right}{down}=10\r").1 == "✗ age >= 16"
+}
+
+test "she returns to her choice of people, after an answer has failed them all" {
+  book = "ask near(A, B) ask here(P) decide g(P) rule g(P) if near(P, Q) and here(P)"
+  keys = "{right}{end}n{each("u", "y", "?", "{right}y{left}")}{up}n"
+  expect small_screen(case_of(book, "people ada, ben, cleo"), keys).0
+    .contains("Set near(ada, cleo) = no.")
 }

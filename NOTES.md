@@ -14,7 +14,8 @@ None.
 6. After I alter an answer, the verdicts, reasons and missing answers that I see and save are what
    I'd get by loading a household with that answer.
 7. Saving an explanation never overwrites my rules, my household or an earlier explanation.
-8. Altering an answer or undoing never moves the highlight off the question that it's on.
+8. Altering an answer or undoing never moves the highlight off the question that it's on. Left,
+   altering and undoing never move me to another copy of an entry while mine is still listed.
 9. Files over the limit in README.md are refused before the rules are applied to anyone, and a refused
    reload loses none of my altered answers or my undo history.
 10. However the missing answers turn out, a figure's value is within the range that I was shown.
@@ -71,8 +72,13 @@ None.
   crowd out its ranges. The page of rules and a saved explanation have all of it.
 - A list has at most one "Just answered" entry, at its top, with no mark or color. It goes when the
   list has the question again, or the highlight moves to another entry.
-- The answers page keeps that entry over a reload or a visit to another page. If it's a reload that
-  takes the highlighted question off that page, the highlight goes to the first row.
+- A condition that fails for every choice of people counts as its copy under each of them. When the
+  choices are listed again, I'm back under the one that I came from, unless I've moved.
+- If my condition has gone, but another under the same rule and choice has its question, I go there.
+- Left returns to the copy that I stepped in from, even if it has left the list and come back. A visit
+  to another page keeps my copy too.
+- The answers page keeps "Just answered" over a reload or a visit to another page. If it's a reload
+  that takes the highlighted question off that page, the highlight goes to the first row.
 - The answers page leaves out questions that no rule or figure reads and the household doesn't
   mention, unless they've been altered.
 - Altered answers are never written to the household's file, and end when the program does. A saved

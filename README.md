@@ -23,8 +23,10 @@ rejected, use examples/self-denial.rules.
 | `r` | Reloads both files, after you've edited them |
 | `q` | Quits |
 
-The highlight stays on a question while you alter it or undo, and Left brings you back to it. If its
-list no longer has it, it's shown under "Just answered". That only marks your place, and isn't saved.
+The highlight stays on a question while you alter it or undo, and Left brings you back to it. If a list
+has an entry several times, you stay on your own copy: under the same rule and choice of people, or in
+the same group. If that copy has gone, you go to the first that's left. If the list no longer has the
+question at all, it's shown under "Just answered". That only marks your place, and isn't saved.
 
 ## Rules
 

@@ -1,5 +1,5 @@
 // Where the analyst is looking, and what she can do from there. This knows nothing of keys.
-import ./entries { Entry }
+import ./entries { Entry, Place }
 import ./explain { Subject, Topic }
 import ./grounding { Case }
 import ./household { Answer }
@@ -22,6 +22,25 @@ fn Page.rows(self, inquiry: Inquiry) -> List<Entry> {
   }
 }
 
+// Which copy of a subject she's on.
+pub data Spot {
+  place: Place,
+  // The choice of people that she's under, or that she was under until they all failed.
+  choice: Size?,
+}
+
+// Her copy of a subject, or else one that stands for it now that its verdict has changed.
+fn Spot.find_in(self, listed: [Entry], subject: Subject?) -> Size? {
+  listed.find_where(entry => entry.subject == subject and entry.place == @place) else {
+    nearby = List
+      .filled_by(listed.size, at => Size(at))
+      .filter(at => listed[at].subject == subject and listed[at].place.overlaps(@place))
+    nearby.min_by(at => {
+      (listed[at].place.condition != @place.condition, listed[at].place.choice != @choice)
+    })
+  }
+}
+
 pub type Listing {
   pub readonly entries: Frozen<List<Entry>>,
   // The question that she's on, if the entries don't have it. It stands before them until she
@@ -29,13 +48,20 @@ pub type Listing {
   pub readonly just_answered: Size? = none,
   // Her position, which is 0 while she's on `just_answered`.
   pub readonly selected: Size = 0,
+  // The choice of people that she was under before the list changed, until she moves.
+  earlier_choice: Size? = none,
 }
   claim if @just_answered is some(question) {
     @selected == 0 and every entry in @entries.value { entry.subject != Subject.question(question) }
   }
 
-// It selects `wanted` if that's listed or is a question, and otherwise the first entry.
-fn Listing.new(take listed: List<Entry>, wanted: Subject?) -> Listing {
+// It selects `wanted` if that's listed or is a question, and otherwise the first entry. Of several
+// copies it selects hers, or the first if hers has gone.
+fn Listing.new(take listed: List<Entry>, wanted: Subject?, spot: Spot? = none) -> Listing {
+  if spot is some(mine) and mine.find_in(listed, wanted) is some(selected) {
+    return Listing { entries: Frozen.of(listed), selected, earlier_choice: mine.choice }
+  }
+
   found = listed.find_where(entry => entry.subject == wanted and wanted is not none)
   if found is none and wanted is some(:question(question)) {
     return Listing { entries: Frozen.of(listed), just_answered: question }
@@ -49,7 +75,19 @@ fn Listing.subject(self) -> Subject? {
   (try @entries.get(@selected)).subject
 }
 
-fn Listing.select(edit self, entry: Size) { (@just_answered, @selected) = (none, entry) }
+fn Listing.spot(self) -> Spot? {
+  if @just_answered is not none { return none }
+  place = (try @entries.get(@selected)).place
+  Spot { place, choice: place.choice else @earlier_choice }
+}
+
+fn Listing.select(edit self, entry: Size) {
+  if entry != @selected { @earlier_choice = none }
+  (@just_answered, @selected) = (none, entry)
+}
+
+// A subject that she has stepped into, and the copy of it that she was on.
+pub data Step { subject: Subject, spot: Spot? }
 
 // What came of her last action.
 pub data Notice { text: Text, is_problem: Bool = false }
@@ -59,10 +97,10 @@ pub type App {
   pub readonly page: Page = :decisions,
   pub readonly rows: Listing,
   // The row that she was on when she left each page.
-  bookmarks: Map<Page, Subject?> = Map(),
+  bookmarks: Map<Page, (Subject?, Spot?)> = Map(),
   // The subjects that she has stepped through, from the selected row back toward the answers.
   // While it's empty she's moving among the rows, and otherwise among the details.
-  pub readonly trail: List<Subject> = [],
+  pub readonly trail: List<Step> = [],
   // These are about `subject()`.
   pub readonly details: Listing,
   pub notice: Notice = Notice { text: "" },
@@ -73,7 +111,7 @@ pub type App {
   claim @rows.entries.value == @page.rows(@inquiry)
   claim @details.entries.value == details_at(@inquiry, @rows, @trail)
   // If she stepped in from a question's row, that row is there to come back to.
-  claim if @trail.first() is some(:question(question)) {
+  claim if @trail.first()?.subject is some(:question(question)) {
     @rows.subject() == Subject.question(question)
   }
   // A question stays highlighted until she moves or reloads, so her next key alters the same one.
@@ -106,15 +144,24 @@ fn App.showing(take inquiry: Inquiry, page: Page, row: Subject?) -> App {
 // What's being explained.
 pub fn App.subject(self) -> Subject? { subject_at(@rows, @trail) }
 
-fn subject_at(rows: Listing, trail: [Subject]) -> Subject? { trail.last() else rows.subject() }
+fn subject_at(rows: Listing, trail: [Step]) -> Subject? {
+  trail.last()?.subject else rows.subject()
+}
 
-fn details_at(inquiry: Inquiry, rows: Listing, trail: [Subject]) -> List<Entry> {
+fn details_at(inquiry: Inquiry, rows: Listing, trail: [Step]) -> List<Entry> {
   if subject_at(rows, trail) is some(subject) { entries.details(inquiry, subject) } else { [] }
 }
 
 // While she's among the rows, she has no place in the details to keep.
-fn details_on(inquiry: Inquiry, rows: Listing, trail: [Subject], place: Subject?) -> Listing {
-  Listing.new(details_at(inquiry, rows, trail), if trail.is_empty() { none } else { place })
+fn details_on(
+  inquiry: Inquiry,
+  rows: Listing,
+  trail: [Step],
+  wanted: Subject?,
+  spot: Spot?,
+) -> Listing {
+  listed = details_at(inquiry, rows, trail)
+  if trail.is_empty() { Listing.new(listed, none) } else { Listing.new(listed, wanted, spot) }
 }
 
 pub fn App.select_row(edit self, row: Size) {
@@ -125,9 +172,10 @@ pub fn App.select_row(edit self, row: Size) {
 }
 
 pub fn App.turn_to(edit self, page: Page) {
-  @bookmarks[@page] = @rows.subject()
+  @bookmarks[@page] = (@rows.subject(), @rows.spot())
   @page = page
-  @rows = Listing.new(page.rows(@inquiry), @bookmarks.get(page) else none)
+  (row, spot) = @bookmarks.get(page) else (none, none)
+  @rows = Listing.new(page.rows(@inquiry), row, spot)
   @trail.clear()
   @details = Listing.new(details_at(@inquiry, @rows, @trail), none)
 }
@@ -155,35 +203,38 @@ pub fn App.select_detail(edit self, row: Size) {
 // The subject of the entry that's highlighted.
 pub fn App.highlighted(self) -> Subject? { highlighted_at(@rows, @trail, @details) }
 
-fn highlighted_at(rows: Listing, trail: [Subject], details: Listing) -> Subject? {
+fn highlighted_at(rows: Listing, trail: [Step], details: Listing) -> Subject? {
   if trail.is_empty() { rows.subject() } else { details.subject() }
 }
 
 pub fn App.step_in(edit self) {
   subject = @highlighted() else return
-  @trail.push(subject)
+  spot = if @trail.is_empty() { @rows.spot() } else { @details.spot() }
+  @trail.push(Step { subject, spot })
   @details = Listing.new(details_at(@inquiry, @rows, @trail), none)
 }
 
 pub fn App.step_out(edit self) {
-  claim if (old @trail).last() is some(:question(question)) {
+  claim if (old @trail).last()?.subject is some(:question(question)) {
     @highlighted() == Subject.question(question)
   }
 
   left = @trail.pop() else return
-  @details = details_on(@inquiry, @rows, @trail, left)
+  @details = details_on(@inquiry, @rows, @trail, left.subject, left.spot)
 }
 
 // The fact or figure that's being explained, or else the last that she stepped through.
 pub fn App.conclusion(self) -> Topic? {
   claim every at, step in @trail {
-    if every later in at + 1..@trail.size { @trail[later] is :question(_) | :comparison(_) } {
-      (if step is :fact(fact) { result == Topic.fact(fact) })
-        and if step is :figure(figure) { result == Topic.figure(figure) }
+    if every later in at + 1..@trail.size {
+      @trail[later].subject is :question(_) | :comparison(_)
+    } {
+      (if step.subject is :fact(fact) { result == Topic.fact(fact) })
+        and if step.subject is :figure(figure) { result == Topic.figure(figure) }
     }
   }
 
-  match @trail.last_where(step => step is :fact(_) | :figure(_)) else @subject() {
+  match @trail.last_where(step => step.subject is :fact(_) | :figure(_))?.subject else @subject() {
     some(:fact(fact)) => :fact(fact)
     some(:figure(figure)) => :figure(figure)
     some(:question(_) | :comparison(_)) | none => none
@@ -262,6 +313,9 @@ fn App.show_change(edit self, verb: Str, question: Size, take altered: Inquiry) 
   answer = household.answer_text(after.answers[question])
   @notice = Notice { text: "{verb} {case.questions.items[question]} = {answer}. {effect}" }
   @inquiry = altered
-  @rows = Listing.new(@page.rows(@inquiry), @rows.subject())
-  @details = details_on(@inquiry, @rows, @trail, @details.subject())
+
+  // Left returns to the row that she stepped in from, even if it has left the list and come back.
+  spot = if @trail.first() is some(step) { step.spot } else { @rows.spot() }
+  @rows = Listing.new(@page.rows(@inquiry), @rows.subject(), spot)
+  @details = details_on(@inquiry, @rows, @trail, @details.subject(), @details.spot())
 }

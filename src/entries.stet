@@ -1,10 +1,29 @@
 // What the screen's lists say. How they look is for view.stet.
-import ./engine { Truth }
+import ./engine { Condition, Truth }
 import ./explain { Reason, Share, Subject }
 import ./givens { Part }
 import ./household
 import ./inquiry { Inquiry }
 import ./terms { Term }
+
+// A part of a list, whatever its heading says of its verdict. No subject is in two groups that
+// are both `main`.
+pub type Group = main | missing | rule(Size) | person(Size) | amount(Size) | side(Size)
+
+// Tells an entry from the other copies of its subject in a list, however the answers are altered.
+pub data Place {
+  group: Group = :main,
+  // A failed condition stands for every choice of people, and so has none.
+  choice: Size? = none,
+  condition: Condition? = none,
+  // A rule may repeat a condition, and a side may repeat a part.
+  position: Size = 0,
+}
+
+// Whether they're in the same group and, if both are under a choice of people, the same one.
+pub fn Place.overlaps(self, other: Place) -> Bool {
+  @group == other.group and (@choice is none or other.choice is none or @choice == other.choice)
+}
 
 // One item of a list. The first of a group carries the group's heading.
 pub data Entry {
@@ -15,6 +34,7 @@ pub data Entry {
   value: Text = "",
   note: Text = "",
   subject: Subject? = none,
+  place: Place = Place {},
 }
 
 fn add_group(edit entries: List<Entry>, heading: Str, subheading: Str, take group: List<Entry>) {
@@ -75,6 +95,7 @@ pub fn answers(inquiry: Inquiry) -> List<Entry> {
       truth: :open,
       text: name(inquiry, :question(question)),
       subject: :question(question),
+      place: Place { group: :missing },
     }))
   }
 
@@ -179,8 +200,13 @@ pub fn details(inquiry: Inquiry, subject: Subject) -> List<Entry> {
     :fact(fact) => {
       add_hold_ups(edit entries, inquiry, inquiry.hold_ups.missing_for([fact]))
       for section in explain.step_back(inquiry.case, inquiry.outcome, fact) {
-        group = section.reasons.flat_map(reason => reason_entries(inquiry, reason))
-        add_group(edit entries, section.heading, section.rule, group)
+        place = Place { group: :rule(section.rule_number), choice: section.choice }
+        add_group(
+          edit entries,
+          section.heading,
+          section.rule,
+          reason_group(inquiry, section.reasons, place),
+        )
       }
     }
     :figure(figure) => {
@@ -197,7 +223,10 @@ pub fn details(inquiry: Inquiry, subject: Subject) -> List<Entry> {
       add_group(edit entries, "Decisions that it holds up", "", held)
     }
     :comparison(test) => for at, side in explain.sides(inquiry.case, inquiry.outcome, test) {
-      group = side.parts.map(part => part_entry(inquiry, part))
+      group = List.filled_by(side.parts.size, position => {
+        part_entry(inquiry, side.parts[position], Place { group: :side(at), position })
+      })
+
       add_group(
         edit entries,
         "{if at == 0 { "Left" } else { "Right" }} side: {side.range}",
@@ -217,28 +246,32 @@ fn add_hold_ups(edit entries: List<Entry>, inquiry: Inquiry, questions: [Size]) 
     truth: :open,
     text: full_wording(inquiry, question),
     subject: :question(question),
+    place: Place { group: :missing },
   }))
 }
 
 fn add_share(edit entries: List<Entry>, inquiry: Inquiry, share: Share) {
-  first = entries.size
+  (first, place) = (entries.size, Place { group: :person(share.person) })
   if share.grounds.is_empty() {
-    entries.push(Entry { truth: share.standing, text: share.remark })
+    entries.push(Entry { truth: share.standing, text: share.remark, place })
   }
 
   for ground in share.grounds {
-    group = ground.reasons.flat_map(reason => reason_entries(inquiry, reason))
+    group = reason_group(inquiry, ground.reasons, Place { ..place, choice: ground.choice })
     add_group(edit entries, "", ground.scope, group)
   }
 
-  if share.amount is some(source) { entries.push(part_entry(inquiry, Part { source })) }
+  if share.amount is some(source) {
+    entries.push(part_entry(inquiry, Part { source }, Place { group: :amount(share.person) }))
+  }
+
   entries[first].heading = share.heading
 }
 
-fn part_entry(inquiry: Inquiry, part: Part) -> Entry {
+fn part_entry(inquiry: Inquiry, part: Part, place: Place) -> Entry {
   sign = if part.is_deducted { "- " } else { "" }
   (subject, note) = match part.source {
-    :constant(number) => return Entry { text: "{sign}{number}" }
+    :constant(number) => return Entry { text: "{sign}{number}", place }
     :figure(figure) =>
       (Subject.figure(figure), explain.describe_figure(inquiry.case, inquiry.outcome, figure))
     :answer(question) =>
@@ -250,11 +283,26 @@ fn part_entry(inquiry: Inquiry, part: Part) -> Entry {
     text: if part.factor == 1 { "{sign}{term}" } else { "{sign}{part.factor} * {term}" },
     note: if part.factor == 1 { note.trim_prefix("{term} = ") } else { note },
     subject,
+    place,
   }
 }
 
+fn reason_group(inquiry: Inquiry, reasons: [Reason], under: Place) -> List<Entry> {
+  if reasons.is_empty() { return [Entry { text: "(none)", place: under }] }
+  var group = List<Entry>()
+  for position, reason in reasons {
+    group += reason_entries(inquiry, reason, Place {
+      ..under,
+      condition: reason.condition,
+      position,
+    })
+  }
+
+  group
+}
+
 // A comparison of two answers has an entry for each, so that either can be altered.
-fn reason_entries(inquiry: Inquiry, reason: Reason) -> List<Entry> {
+fn reason_entries(inquiry: Inquiry, reason: Reason, place: Place) -> List<Entry> {
   explain.subjects(inquiry.case, reason.condition).map(subject => Entry {
     truth: reason.truth,
     text: reason.text,
@@ -265,5 +313,6 @@ fn reason_entries(inquiry: Inquiry, reason: Reason) -> List<Entry> {
       :figure(_) => panic("a condition only has a figure inside a comparison")
     },
     subject,
+    place,
   })
 }

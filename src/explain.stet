@@ -28,15 +28,22 @@ pub data Reason {
   is_circular: Bool,
 }
 
-// What one rule did for the fact.
-pub data Section { heading: Text, rule: Text, reasons: List<Reason> }
+// What one rule did for the fact, with one choice of people or, if it failed, with all of them.
+pub data Section {
+  heading: Text,
+  rule: Text,
+  rule_number: Size,
+  choice: Size?,
+  reasons: List<Reason>,
+}
 
 // Why a person is in a figure, undecided or out. Its scope is a choice of the remaining variables
 // or all of them, and is empty if there are none.
-pub data Ground { scope: Text, reasons: List<Reason> }
+pub data Ground { scope: Text, choice: Size?, reasons: List<Reason> }
 
 // What one person does for a figure.
 pub data Share {
+  person: Size,
   heading: Text,
   standing: Truth,
   grounds: List<Ground>,
@@ -189,6 +196,7 @@ fn share(case: Case, outcome: Outcome, figure: Size, person: Size) -> Share {
   amount = member.amount.range(outcome.answers, outcome.ranges)
   grounds = step.grounds(standing).filter(ground => not ground.reasons.is_empty())
   Share {
+    person,
     heading: match standing {
       :yes => "{name} is in, and adds {amount}"
       :open => "{name} is undecided, and would add {amount}"
@@ -281,6 +289,8 @@ fn Step.whole_way(self, way: Size, verb: Str) -> Section {
   Section {
     heading: "Rule at line {rule.line} {verb}{@with_choice(way)}",
     rule: rule.text(),
+    rule_number: @applications[way].rule,
+    choice: @applications[way].choice,
     reasons: @reasons(way),
   }
 }
@@ -313,17 +323,29 @@ fn Step.failed_rule(self, rule_number: Size) -> Section {
     "fails{for_every_choice(rule)}"
   }
 
-  Section { heading: "Rule at line {rule.line} {ending}", rule: rule.text(), reasons }
+  Section {
+    heading: "Rule at line {rule.line} {ending}",
+    rule: rule.text(),
+    rule_number,
+    choice: none,
+    reasons,
+  }
 }
 
 fn Step.grounds(self, standing: Truth) -> List<Ground> {
   ways: List<Size> = match standing {
     :yes => [@proving_way()]
     :open => @open_ways()
-    :no => return [Ground { scope: for_every_choice(@rules[0]).trim(), reasons: @failures(0) }]
+    :no => return [
+      Ground { scope: for_every_choice(@rules[0]).trim(), choice: none, reasons: @failures(0) },
+    ]
   }
 
-  ways.map(way => Ground { scope: @with_choice(way).trim(), reasons: @reasons(way) })
+  ways.map(way => Ground {
+    scope: @with_choice(way).trim(),
+    choice: @applications[way].choice,
+    reasons: @reasons(way),
+  })
 }
 
 fn Step.remark(self) -> Text {

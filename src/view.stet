@@ -185,7 +185,7 @@ fn rows(edit app: App) {
 fn details(edit app: App) {
   subject = app.subject() else return
   if app.trail.size > 1 {
-    path = app.trail[..app.trail.size - 1].map(step => entries.name(app.inquiry, step))
+    path = app.trail[..app.trail.size - 1].map(step => entries.name(app.inquiry, step.subject))
     ui.label("from {path.reversed().join(" ‹ ")}", style: muted)
   }
 

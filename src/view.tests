@@ -74,7 +74,8 @@ test "taking an answer away opens a decision, and doesn't refuse it" {
   to_age = "{down.repeat(8)}{right}"
   expect highlighted_after(to_age) == "✓ age(dev) >= 66"
   expect screen_after("{to_age}?").contains("pension(dev): open")
-  expect highlighted_after("{to_age}?") == "? How old is dev?"
+  expect highlighted_after("{to_age}?") == "? age(dev) >= 66"
+  expect highlighted_after("{to_age}?{up}") == "? How old is dev?"
 }
 
 test "a number is typed in a dialog, where letters aren't commands" {

@@ -272,3 +272,29 @@ test "a band of ages isn't read as a deduction" {
       "eligibility: a.rules:3: `-` deducts, and this takes off more than is there; a band needs two comparisons, as in `age(P) >= 16 and age(P) <= 18`",
     ]
 }
+
+test "a reload that drops five answers says where to read them, and they change nothing" {
+  run_as_written()
+  (rules, home) = (example_rules.utf8_lossy(), example_household.utf8_lossy())
+  Fs.write_file("a.rules", rules)
+  Fs.write_file("a.household", home)
+  Stdin.after(1s, "S2\x1b[Fy{"\x1b[Ay".repeat(4)}")
+  Stdin.after(3s, "r")
+  Stdin.after(5s, "r\x1b[F")
+  Stdin.after(6s, "nSq")
+  (code, _) = tasks.all(
+    () => main(),
+    () => for name in ["resides_with", "lives_with"] {
+      _ = tasks.sleep(2s)
+      Fs.write_file("a.rules", rules.replace("lives_with", name))
+      Fs.write_file("a.household", home.replace("lives_with", name))
+    },
+  )
+
+  expect code == 0
+  expect Stdout.out.contains(
+    "Reloaded. 5 answers were dropped: see the end of the answers page (2)."
+  )
+  expect Stdout.out.contains("Dropped at a reload")
+  expect saved("explanations/all-decisions-2.txt") == saved("explanations/all-decisions.txt")
+}

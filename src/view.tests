@@ -604,3 +604,30 @@ test "she returns to her choice of people, after an answer has failed them all" 
   expect small_screen(case_of(book, "people ada, ben, cleo"), keys).0
     .contains("Set near(ada, cleo) = no.")
 }
+
+// What's highlighted once she has pressed these keys.
+fn press(edit session: ui.Session, edit app: App, keys: Str) -> Text {
+  session.send_keys(keys, uses_alt: false)
+  ui.highlighted_text(render(edit session, edit app)).words().list().join(" ")
+}
+
+test "dropped answers end the answers page, where she can read them but not alter them" {
+  var app = example(), session = ui.Session.new((80, 24), theme)
+  _ = press(edit session, edit app, "2{end}y{"{up}y".repeat(4)}")
+  for name in ["resides_with", "lives_with"] {
+    [book, answers] = [rules[..], home[..]].map(
+      file => file.utf8_lossy().replace("lives_with", name)
+    ) else panic("there are two files")
+    app.reload(case_of(book, answers))
+    _ = press(edit session, edit app, "{end}[")
+    expect render(edit session, edit app).text().contains("Dropped at a reload")
+    for pair in ["ben, dev", "ben, ida", "cleo, dev", "cleo, ida", "dev, ida"] {
+      expect press(edit session, edit app, "{right}n?=u") == "lives_with({pair}) yes"
+      _ = press(edit session, edit app, down)
+    }
+
+    expect app.inquiry.altered_questions().is_empty() and app.draft is none
+  }
+
+  expect press(edit session, edit app, "[{up}") == "dev, ida no"
+}

@@ -4,6 +4,7 @@ import ./grounding { Case }
 import ./helpers { case_from, case_of, means_test }
 import ./report
 import ./samples { Sample }
+import ./terms
 
 const rules = embed "../examples/portal.rules"
 const home = embed "../examples/okafor.household"
@@ -630,4 +631,37 @@ test "dropped answers end the answers page, where she can read them but not alte
   }
 
   expect press(edit session, edit app, "[{up}") == "dev, ida no"
+}
+
+// Asks each of these names of two people, as a number.
+fn asking(names: [Text]) -> Case {
+  asks = names.map(name => "ask {name}(A, B) number").join(" ")
+  case_of("{asks} ask x decide g rule g if x", "people ann, bo, cornelius every other x = no")
+}
+
+test "she can read every answer that was last dropped, however many and however long" (seed: u64) {
+  var rng = random.new(seed), session = ui.Session.new((80, 24), theme)
+  names = List.filled_by(4, at => "q{at}{"_long".repeat(rng.below(12))}")
+  var app = App.new(asking(names)), given = Map<terms.Term, Int>(), expected = List<Text>()
+  app.turn_to(:answers)
+  for _ in 0..3 {
+    for question, term in copy app.inquiry.case.questions.items {
+      if term.name == "x" or rng.below(3) == 0 { continue }
+      given[term] = if rng.below(4) == 0 { Int.max_value() } else { rng.below(100) }
+      app.alter(question, :number(given[term]))
+    }
+
+    kept = names.filter(_ => rng.below(3) > 0)
+    lost = given.filter((term, _) => not kept.has(term.name))
+    if not lost.is_empty() {
+      expected = lost.map((term, number) => "{term}{number}".replace(" ", "")).sorted()
+    }
+
+    given.retain((term, _) => kept.has(term.name))
+    app.reload(asking(kept))
+    _ = press(edit session, edit app, "{end}{up.repeat(expected.size)}")
+    expect expected.map(_ => press(edit session, edit app, down).replace(" ", "")) == expected
+    expect app.rows.entries.count(entry => entry.heading == "Dropped at a reload")
+      == min(expected.size, 1)
+  }
 }

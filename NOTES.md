@@ -23,6 +23,7 @@ None.
 11. A figure is worked out only after everything that it relies on is settled. One that depends on
     itself is rejected before the run starts.
 12. A deduction never takes an amount below 0, and never comes off a part that's written after it.
+13. I can read every altered answer that a reload drops, however many there are.
 
 ## Other rules
 - The household's list of people is complete. "Nobody lives with Ada" means nobody on that list.
@@ -84,7 +85,9 @@ None.
 - Altered answers are never written to the household's file, and end when the program does. A saved
   explanation lists them.
 - A reload keeps each altered answer whose question is still asked and takes the same kind of answer,
-  and names those that it drops. If a question stops being mutual, both orders keep the answer. If
-  it becomes mutual and its orders were altered differently, the household's answer applies.
+  and drops the rest. If a question stops being mutual, both orders keep the answer. If it becomes
+  mutual and its orders were altered differently, the household's answer applies.
+- Dropped answers are listed in the order that the old files had their questions. The notice says how
+  many there are and where to read them, ahead of any names.
 - Undo goes back past a reload, and skips the alterations that make no difference any more.
 - If an explanation's file name is taken, it gets a number, as in pension-ida-2.txt.

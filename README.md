@@ -28,6 +28,10 @@ has an entry several times, you stay on your own copy: under the same rule and c
 the same group. If that copy has gone, you go to the first that's left. If the list no longer has the
 question at all, it's shown under "Just answered". That only marks your place, and isn't saved.
 
+A reload drops an altered answer that the edited files have no place for. The notice says how many, and
+the answers page ends with "Dropped at a reload", which has each one with the answer that you gave. That
+group stays until a later reload drops others. It can't be altered, affects no decision and isn't saved.
+
 ## Rules
 
     ask age(P) number "How old is {P}?"     # a whole number, with optional wording

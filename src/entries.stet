@@ -3,12 +3,12 @@ import ./engine { Condition, Truth }
 import ./explain { Reason, Share, Subject }
 import ./givens { Part }
 import ./household
-import ./inquiry { Inquiry }
+import ./inquiry { Dropped, Inquiry }
 import ./terms { Term }
 
 // A part of a list, whatever its heading says of its verdict. No subject is in two groups that
 // are both `main`.
-pub type Group = main | missing | rule(Size) | person(Size) | amount(Size) | side(Size)
+pub type Group = main | missing | rule(Size) | person(Size) | amount(Size) | side(Size) | dropped
 
 // Tells an entry from the other copies of its subject in a list, however the answers are altered.
 pub data Place {
@@ -85,7 +85,7 @@ pub fn decisions(inquiry: Inquiry) -> List<Entry> {
 }
 
 // The questions that a rule reads or the household mentions, and any that she has altered. Those
-// that hold up a decision come first.
+// that hold up a decision come first, and those that a reload dropped come last.
 pub fn answers(inquiry: Inquiry) -> List<Entry> {
   case = inquiry.case
   var entries = List<Entry>(), by_name = Map<Text, List<Entry>>()
@@ -116,7 +116,22 @@ pub fn answers(inquiry: Inquiry) -> List<Entry> {
   }
 
   for heading, group in by_name { add_group(edit entries, heading, "", group) }
+  add_dropped(edit entries, inquiry.dropped)
   entries
+}
+
+// These have no subject, so she can't step into them or alter them.
+fn add_dropped(edit entries: List<Entry>, dropped: [Dropped]) {
+  if dropped.is_empty() { return }
+  add_group(
+    edit entries,
+    "Dropped at a reload",
+    "",
+    List.filled_by(dropped.size, position => Entry {
+      text: "{dropped[position].question} {household.answer_text(dropped[position].answer)}",
+      place: Place { group: :dropped, position },
+    }),
+  )
 }
 
 // Every fact and figure, in the order that the run settled them.

@@ -3,8 +3,12 @@ import ./grounding { Case }
 import ./hold_ups { HoldUps }
 import ./household { Answer }
 import ./outcome { Outcome }
+import ./terms { Term }
 
 data Alteration { question: Size, before: Answer? }
+
+// An altered answer that a reload didn't keep. The rules may not ask its question any more.
+pub data Dropped { question: Term, answer: Answer? }
 
 // The screen copies this at each key, so its large parts are shared.
 pub type Inquiry {
@@ -14,6 +18,8 @@ pub type Inquiry {
   pub readonly outcome: Frozen<Outcome>,
   pub readonly hold_ups: Frozen<HoldUps>,
   alterations: List<Alteration> = [],
+  // These are from the last reload that dropped any.
+  pub readonly dropped: Frozen<List<Dropped>> = Frozen.of([]),
 }
   // Nothing is left over from an earlier answer.
   claim identical(@outcome.value, Outcome.new(@case.value, @outcome.answers))
@@ -102,6 +108,12 @@ pub fn Inquiry.reloaded(self, take case: Case) -> Inquiry {
   }
 
   fresh.alterations.reverse()
+  dropped = @dropped_in(fresh).sorted().map(question => Dropped {
+    question: @case.questions.items[question],
+    answer: @outcome.answers[question],
+  })
+
+  fresh.dropped = if dropped.is_empty() { @dropped } else { Frozen.of(dropped) }
   fresh
 }
 

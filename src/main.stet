@@ -59,8 +59,13 @@ fn reload_notice(before: Inquiry, after: Inquiry) -> Text {
   altered = before.altered_questions().size
   if altered == 0 { return "Reloaded." }
   dropped = before.dropped_in(after).map(question => before.case.questions.items[question].text())
-  ending: Text = if dropped.is_empty() { "" } else { " Dropped: {dropped.join(", ")}." }
-  "Reloaded. Answers that differ from the file: {after.altered_questions().size}, of {altered} before.{ending}"
+  tally =
+    "Answers that differ from the file: {after.altered_questions().size}, of {altered} before."
+  if dropped.is_empty() { return "Reloaded. {tally}" }
+
+  // The screen cuts a long notice short, so the names come last.
+  count = dropped.size.with_noun("answer was", "answers were")
+  "Reloaded. {count} dropped: see the end of the answers page (2).\n{tally} Dropped: {dropped.join(", ")}."
 }
 
 // Takes over the terminal, runs the view until it ends, and then puts the terminal back.

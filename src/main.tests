@@ -279,7 +279,7 @@ test "a reload that drops five answers says where to read them, and they change 
   Fs.write_file("a.rules", rules)
   Fs.write_file("a.household", home)
   Stdin.after(1s, "S2\x1b[Fy{"\x1b[Ay".repeat(4)}")
-  Stdin.after(3s, "r")
+  Stdin.after(3s, "r\x0c")  // Ctrl-L draws the whole screen, and not just what has changed.
   Stdin.after(5s, "r\x1b[F")
   Stdin.after(6s, "nSq")
   (code, _) = tasks.all(

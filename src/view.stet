@@ -176,7 +176,9 @@ fn rows(edit app: App) {
   chosen = entry_list(app.page.name, listing, placeholder, is_active, (item, at) => {
     is_selected = at == listing.selected
     style = Style { reverse: is_selected and is_active, underline: is_selected and not is_active }
-    entry(item, style, is_first: at == 0, wraps: false)
+
+    // A dropped answer has no details to give its name in full.
+    entry(item, style, is_first: at == 0, wraps: item.place.group is :dropped)
   })
 
   if chosen is some(row) { app.select_row(row) }

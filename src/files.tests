@@ -1,6 +1,6 @@
 import random
 import system { FakeDisk }
-import ./helpers { case_from, every_fact }
+import ./helpers { case_from, every_fact, relief_household, relief_rules }
 import ./inquiry { Inquiry }
 import ./report
 import ./samples { Sample }
@@ -61,4 +61,32 @@ test "a variable may begin with any capital" {
 test "a mark that can't be seen doesn't make a second variable" {
   run_as_written()
   expect loaded("ask x(P) decide a(P) rule a(P) if x(P\u{fe0f})", "people p") fails Problem { .. }
+}
+
+fn problem(rules: Str, home: Str) -> Text {
+  _ = loaded(rules, home) catch Problem(e) { return e.message }
+  "accepted"
+}
+
+test "an unfinished rule is a mistake at its own line, whatever sound statement follows" {
+  run_as_written()
+  ending = each(" +", " and", " + 2 *")
+  next = each("", "\n\nrule relief(P) if pension(P) < 3\n", "\n\ncount n of Q\n")
+  rules = "{relief_rules.utf8_lossy().trim_end()}{ending}\n{next}"
+  expect problem(rules, relief_household.utf8_lossy()).starts_with("a.rules:5: ")
+}
+
+test "a rule may still go on to the next line after a sign" {
+  run_as_written()
+  rules = "{relief_rules.utf8_lossy().trim_end()} +\n5\n"
+  text = explained(loaded(rules, relief_household.utf8_lossy()))
+  expect text.contains("relief(ann): approved") and text.contains(": 11999 against 12005\n")
+}
+
+test "an answer with nothing after its `=` is a mistake at its own line" {
+  run_as_written()
+  (answer, line) = each((" 15000", 2), (" 1999", 4))
+  home = relief_household.utf8_lossy().replace(answer, "")
+  expect problem(relief_rules.utf8_lossy(), home)
+    .starts_with("a.household:{line}: expected a whole number")
 }

@@ -14,8 +14,8 @@ pub fn case_of(rules: Str, people_and_answers: Str) -> Case {
 
 pub const means_rules = embed "../examples/means-test.rules"
 pub const means_household = embed "../examples/means-test.household"
-const relief_rules = embed "../examples/relief.rules"
-const relief_household = embed "../examples/relief.household"
+pub const relief_rules = embed "../examples/relief.rules"
+pub const relief_household = embed "../examples/relief.household"
 
 // Each of `answers` replaces any line for its question.
 fn with_answers(home: [u8], answers: Str) -> Text {

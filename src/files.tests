@@ -4,6 +4,7 @@ import ./helpers { case_from, every_fact, relief_household, relief_rules }
 import ./inquiry { Inquiry }
 import ./report
 import ./samples { Sample }
+import ./syntax
 
 with Fs, Disk = FakeDisk.new()
 
@@ -89,4 +90,73 @@ test "an answer with nothing after its `=` is a mistake at its own line" {
   home = relief_household.utf8_lossy().replace(answer, "")
   expect problem(relief_rules.utf8_lossy(), home)
     .starts_with("a.household:{line}: expected a whole number")
+}
+
+// The first few words and signs of a statement, over several lines and among comments.
+fn cut_short(edit rng: random.Rng, statement: Str) -> Text {
+  spaced = statement.replace("(", " ( ").replace(")", " )").replace(",", " ,")
+  words = spaced.words().list()
+  var text: Text = words[0]
+  for word in words[1..1 + rng.below(words.size)] { text += "{draw_gap(edit rng)}{word}" }
+  text
+}
+
+fn draw_gap(edit rng: random.Rng) -> Str { [" ", " ", "\n", " # a + \"b\n\n"][rng.below(4)] }
+
+// Checks a file that begins with `start`, and goes on with each of `followers` or with nothing.
+fn expect_blamed(
+  edit rng: random.Rng,
+  start: Str,
+  followers: [Text],
+  parse: fn(Str) fails Mistake,
+) {
+  parse(start) catch alone {
+    // What's left of a comparison may have a mistake of another kind.
+    if alone.message.contains("only constants") or alone.message.contains("`-` deducts") { return }
+    for follower in followers + [""] {
+      text = "{start}{draw_gap(edit rng)}{follower.replace(" ", draw_gap(edit rng))}\n"
+      parse(text) catch mistake {
+        expect mistake.line == start.lines().size
+        continue
+      }
+
+      panic("this was accepted: {text}")
+    }
+  }
+}
+
+test "a rules file's statement that's cut short anywhere is a mistake at its last word" (
+  seed: u64,
+) {
+  var rng = random.new(seed)
+  statements: List<Text> = Sample.with_figures(seed).rules.map(rule => rule.text()) + [
+    `ask near(A, B) number mutual "{A}#{B}"`,
+    "decide total(P)",
+    "rule count if total > count",
+    "count total of Q",
+    "total total of of(Q)",
+    "total count(P) of total(Q)",
+  ]
+  for statement in statements {
+    start = "decide a\n{cut_short(edit rng, statement)}"
+    expect_blamed(edit rng, start, statements, text => { _ = syntax.parse(text) })
+  }
+}
+
+test "so is a household's" (seed: u64) {
+  var rng = random.new(seed)
+  sample = Sample.new(seed)
+  book = rulebook.parse(sample.rules_text())
+  lines = sample.household_text().lines().map(line => "{line}")
+  (people, answers) = (lines[0], lines[1..])
+  for statement in lines.first_items(12) {
+    cut = cut_short(edit rng, statement)
+    start = if statement == people { cut } else { "{people}\n{cut}" }
+
+    // After `every other`, an answer about nobody finishes the statement.
+    followers = answers.last_items(12).filter(
+      answer => not cut.ends_with("other") or answer.contains("(") or answer.contains("every")
+    )
+    expect_blamed(edit rng, start, followers, text => { _ = household.parse(text, book) })
+  }
 }

@@ -35,6 +35,8 @@ None.
   that can't change the decision. A comparison that its ranges have settled waits for nothing.
 - A mistake in either file is reported with its line, and the program exits with 1 before the screen
   opens. At a reload, the files that were already loaded stay in use.
+- An unfinished statement is reported at the line of its last word or sign, if the end of the file or a
+  sound statement follows it. Otherwise the mistake is at the first word or sign that doesn't fit.
 - Files over the limit are reported at the ask, rule or figure that counts most, or the earliest of
   those, with its number of variables or places, the number of people and the limit. Any other mistake
   in either file is reported first.

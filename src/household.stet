@@ -1,7 +1,7 @@
 // An invented household: its people, and what they've answered.
 import ./rulebook { Rulebook }
 import ./syntax { Ask }
-import ./terms { Mistake, Reader, Term, Whole }
+import ./terms { Mistake, Reader, Term, Unexpected, Whole }
 
 // A missing answer isn't one of these. It's `none`.
 pub type Answer = yes | no | number(Whole)
@@ -32,7 +32,26 @@ pub fn Household.statement_for(self, question: Term) -> Statement? {
 
 pub fn parse(text: Str, book: Rulebook) -> Household {
   var reader = Reader.new(text)
-  people_line = reader.line()
+  read_household(edit reader, book) catch Unexpected(found) {
+    fail reader.blame(found, (edit ahead) => eat_statement(edit ahead, book) catch _ { false })
+  }
+}
+
+// Reads an answer, whoever it's about, since an unfinished list of people may lack them.
+fn eat_statement(edit reader: Reader, book: Rulebook) -> Bool {
+  name = if reader.eat_word("every") {
+    if not reader.eat_word("other") { return false }
+    reader.name("a question's name")
+  } else {
+    reader.term("a person's name").name
+  }
+
+  _ = read_answer(edit reader, book.asks.get(name) else return false)
+  true
+}
+
+fn read_household(edit reader: Reader, book: Rulebook) -> Household {
+  people_line = reader.begin_statement()
   if not reader.eat_word("people") { fail reader.expected("`people` and their names") }
   var household = Household { people: reader.names("a person's name"), people_line }
   var listed = Set<Text>()
@@ -45,7 +64,7 @@ pub fn parse(text: Str, book: Rulebook) -> Household {
   }
 
   while not reader.is_at_end() {
-    line = reader.line()
+    line = reader.begin_statement()
     if reader.eat_word("every") {
       household.read_every_other(edit reader, book, line)
     } else {

@@ -52,6 +52,13 @@ test "an answer has to fit a question" {
   expect problem("here(bo) = 1") == "2: expected `yes`, `no` or `unknown`, but found `1`"
 }
 
+test "an answer that goes wrong on a later line is a mistake there" {
+  expect problem("age(bo) =\nold\nhere(bo) = no")
+    == "3: expected a whole number or `unknown`, but found `old`"
+  expect problem("every other\nage = 3\n)") == "4: expected a name, but found `)`"
+  expect problem("every other age(bo) = 3") == "2: expected `=`, but found `(`"
+}
+
 test "the people come first, once each" {
   expect parse("people bo, bo", rulebook.parse(rules)) fails Mistake { line: 1, .. }
   expect parse("", rulebook.parse(rules)) fails Mistake { line: 1, .. }

@@ -1,6 +1,6 @@
 // Reads the statements of a rules file. Whether they make sense together is for rulebook.stet.
 import unicode
-import ./terms { Mistake, Reader, Term, Whole }
+import ./terms { Mistake, Reader, Term, Unexpected, Whole }
 
 // A symbol comes before any that it starts with, since they're tried in this order.
 pub table Comparison | symbol: Str {
@@ -352,22 +352,34 @@ fn read_ask(edit reader: Reader, line: Int) -> Ask {
   Ask { term, kind, is_mutual, wording: reader.quoted(), line }
 }
 
+fn Statements.read_next(edit self, edit reader: Reader, line: Int) {
+  if reader.eat_word("ask") {
+    @asks.push(read_ask(edit reader, line))
+  } else if reader.eat_word("decide") {
+    @decides.push(Decide { term: read_term(edit reader), line })
+  } else if reader.eat_word("rule") {
+    @rules.push(read_rule(edit reader, line))
+  } else if reader.eat_word("count") {
+    @rules.push(read_figure(edit reader, line, is_count: true))
+  } else if reader.eat_word("total") {
+    @rules.push(read_figure(edit reader, line, is_count: false))
+  } else {
+    fail reader.expected("`ask`, `decide`, `rule`, `count` or `total`")
+  }
+}
+
+fn eat_statement(edit reader: Reader) -> Bool {
+  var unused = Statements {}
+  unused.read_next(edit reader, reader.line()) catch _ { return false }
+  true
+}
+
 pub fn parse(text: Str) -> Statements {
   var reader = Reader.new(text), statements = Statements {}
   while not reader.is_at_end() {
-    line = reader.line()
-    if reader.eat_word("ask") {
-      statements.asks.push(read_ask(edit reader, line))
-    } else if reader.eat_word("decide") {
-      statements.decides.push(Decide { term: read_term(edit reader), line })
-    } else if reader.eat_word("rule") {
-      statements.rules.push(read_rule(edit reader, line))
-    } else if reader.eat_word("count") {
-      statements.rules.push(read_figure(edit reader, line, is_count: true))
-    } else if reader.eat_word("total") {
-      statements.rules.push(read_figure(edit reader, line, is_count: false))
-    } else {
-      fail reader.expected("`ask`, `decide`, `rule`, `count` or `total`")
+    line = reader.begin_statement()
+    statements.read_next(edit reader, line) catch Unexpected(found) {
+      fail reader.blame(found, eat_statement)
     }
   }
 

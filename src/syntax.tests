@@ -136,7 +136,11 @@ test "a mistake is reported at its line" {
   expect problem("\nrule a") == "2: expected `if` or `unless`, but found the end of the file"
   expect problem("rule a if b\nc")
     == "2: expected `ask`, `decide`, `rule`, `count` or `total`, but found `c`"
-  expect problem("rule a if b and\nrule c if d") == "2: expected a name, but found `rule`"
+  expect problem("rule a if b and\nrule c if d") == "1: expected a name, but found `rule`"
+  expect problem("rule a if b and\n\ncount n of Q")
+    == "1: this statement is unfinished, and the next begins at line 3"
+  expect problem("rule a if b and\nrule(P)") == "2: expected a name, but found `rule`"
+  expect problem("rule a if b +\n< 5\ndecide a") == "2: expected a name, but found `<`"
   expect problem("rule a if b(P") == "1: expected `)`, but found the end of the file"
   expect problem("rule a if b or c").contains("a second rule")
   expect problem("rule a unless b and c").contains("`or` between exceptions")

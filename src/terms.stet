@@ -17,6 +17,9 @@ pub type Whole = Int where it >= 0
 // Why a file is rejected.
 pub data Mistake { line: Int, message: Text }
 
+// What was found doesn't continue its statement. `Reader.blame` says which line is at fault.
+pub type Unexpected { offset: Size, message: Text }
+
 const keywords = ["and", "ask", "decide", "every", "if", "not", "or", "people", "rule", "unless"]
 
 // Accents and vowel signs are marks. One that can't be seen would make two names look the same.
@@ -29,13 +32,22 @@ fn is_in_word(char: Char) -> Bool {
 }
 
 // Line breaks count as spaces, and a comment runs from # to the end of its line.
-pub type Reader { scanner: Scanner, lines: scan.LineIndex }
+pub type Reader {
+  scanner: Scanner,
+  lines: scan.LineIndex,
+  // Where the statement that's being read begins, and the one before it.
+  this_statement: Scanner,
+  last_statement: Scanner,
+}
 
 pub fn Reader.new(text: Str) -> Reader {
   content = text.trim_prefix("\u{feff}")
+  scanner = scan.new(content, scan.Comments { line: "#" })
   Reader {
-    scanner: scan.new(content, scan.Comments { line: "#" }),
+    scanner,
     lines: scan.LineIndex.new(content),
+    this_statement: scanner,
+    last_statement: scanner,
   }
 }
 
@@ -47,15 +59,53 @@ pub fn Reader.line(edit self) -> Int {
   @lines.line_at(@scanner.offset())
 }
 
-pub fn Reader.expected(edit self, wanted: Str) -> Mistake {
-  line = @line()
+// Returns the line that it begins at.
+pub fn Reader.begin_statement(edit self) -> Int {
+  @last_statement = @this_statement
+  @this_statement = @scanner
+  @line()
+}
+
+pub fn Reader.expected(edit self, wanted: Str) -> Unexpected {
   word = @peek_word()
   found: Text = match @scanner.peek() {
     none => "the end of the file"
     some(char) => if word.is_empty() { "`{char}`" } else { "`{word}`" }
   }
 
-  Mistake { line, message: "expected {wanted}, but found {found}" }
+  Unexpected { offset: @scanner.offset(), message: "expected {wanted}, but found {found}" }
+}
+
+// A mistake is where it was found, unless a statement stops short of the end of the file or of a
+// sound statement. It may have taken that one's first words for its own, as in `a if b and count`,
+// and so have seemed complete. So this goes back a statement, and tries each place from there.
+pub fn Reader.blame(
+  edit self,
+  found: Unexpected,
+  eat_statement: fn(edit Reader) -> Bool,
+) -> Mistake {
+  var mistake = Mistake { line: @lines.line_at(found.offset), message: found.message }
+  @scanner = @last_statement
+  while not @is_at_end() and @scanner.offset() < found.offset {
+    line = @line()
+    @skip_word_or_sign()
+    is_last = @is_at_end() or @would_eat((edit ahead) => {
+      eat_statement(edit ahead) and ahead.scanner.offset() > found.offset
+    })
+
+    if not is_last or line == mistake.line { continue }
+    if @scanner.offset() < found.offset {
+      mistake.message = "this statement is unfinished, and the next begins at line {@line()}"
+    }
+
+    return Mistake { ..mistake, line }
+  }
+
+  mistake
+}
+
+fn Reader.skip_word_or_sign(edit self) {
+  if @quoted() is none and @scanner.eat_chars_while(is_in_word).is_empty() { _ = @scanner.next() }
 }
 
 pub fn Reader.peek_word(edit self) -> Text {

@@ -182,12 +182,16 @@ people, the number of a figure's round, and writing a range as text.
   "Just answered", are always what would be worked out afresh from the current answers.
 - The highlight stays on a question when you alter an answer or undo, though a reload may move it.
   Returning from a question highlights it.
+- Left, altering and undoing keep you on your copy of an entry, if the list still has one with the same
+  group, choice of people, condition and position. Giving entries those is only tested, and so is
+  following a condition into a rule's failure, or back out of it.
 - A list never has a question both as "Just answered" and among its other entries.
 - If you've stepped into conclusions or figures, the last of them is the one that's picked for saving.
 - The program's only ways to write are making a folder and saving under a name that's free.
 
 These are only tested: what the lists and the explanations say, what each key does, what a reload
-keeps, drawing the screen with the highlight in view, that loading finishes, and that nothing crashes.
+keeps or drops, drawing the screen with the highlight in view, that loading finishes, and that nothing
+crashes.
 
 ## How the rest is tested
 Besides examples, the tests draw rulebooks, with and without figures and deductions, and households of
@@ -196,5 +200,7 @@ they should decide (src/model.tests). Their saved explanations are read back and
 line by line (src/audit.tests), and the screen's details have to say the same. Rules that are drawn
 with circles go from their text to their rejection (src/rulebook.tests). Altered answers are carried
 between drawn versions of the files, and then undone (src/inquiry.tests). Drawn keys have to leave a
-highlighted question on the screen (src/view.tests). test/run.py types into the built program, with
-files up to the limit, and times the refusal of larger ones.
+highlighted question on the screen, and drawn wordings and dropped answers are read back from it
+(src/view.tests). Drawn moves have to keep to their copy of an entry (src/app.tests). Drawn statements
+are cut short anywhere, and have to be blamed at their own line (src/files.tests). test/run.py types
+into the built program, with files up to the limit, and times the refusal of larger ones.

@@ -81,6 +81,14 @@ fn Listing.spot(self) -> Spot? {
   Spot { place, choice: place.choice else @earlier_choice }
 }
 
+// If this copy of a subject is listed, she's on it.
+spec fn Listing.keeps(self, subject: Subject?, spot: Spot?) -> Bool {
+  if spot is some(mine)
+      and @entries.any(entry => entry.subject == subject and entry.place == mine.place) {
+    @subject() == subject and @spot()?.place == mine.place
+  }
+}
+
 fn Listing.select(edit self, entry: Size) {
   if entry != @selected { @earlier_choice = none }
   (@just_answered, @selected) = (none, entry)
@@ -114,7 +122,9 @@ pub type App {
   claim if @trail.first()?.subject is some(:question(question)) {
     @rows.subject() == Subject.question(question)
   }
+  claim if @trail.first() is some(step) { @rows.keeps(step.subject, step.spot) }
   // A question stays highlighted until she moves or reloads, so her next key alters the same one.
+  // So does her copy of any entry, while it's listed.
   claim every pub method except [
     select_row,
     select_detail,
@@ -125,9 +135,15 @@ pub type App {
     step_out,
     reload,
   ] {
-    if highlighted_at(old @rows, old @trail, old @details) is some(:question(question)) {
+    (if highlighted_at(old @rows, old @trail, old @details) is some(:question(question)) {
       highlighted_at(@rows, @trail, @details) == Subject.question(question)
-    }
+    })
+      and @trail == old @trail
+      and if @trail.is_empty() {
+        @rows.keeps((old @rows).subject(), (old @rows).spot())
+      } else {
+        @details.keeps((old @details).subject(), (old @details).spot())
+      }
   }
 
 pub fn App.new(take case: Case) -> App {
@@ -207,16 +223,27 @@ fn highlighted_at(rows: Listing, trail: [Step], details: Listing) -> Subject? {
   if trail.is_empty() { rows.subject() } else { details.subject() }
 }
 
+fn App.spot(self) -> Spot? {
+  if @trail.is_empty() { @rows.spot() } else { @details.spot() }
+}
+
 pub fn App.step_in(edit self) {
+  claim if old @highlighted() is some(subject) {
+    @trail == old @trail + [Step { subject, spot: old @spot() }]
+  }
+
   subject = @highlighted() else return
-  spot = if @trail.is_empty() { @rows.spot() } else { @details.spot() }
-  @trail.push(Step { subject, spot })
+  @trail.push(Step { subject, spot: @spot() })
   @details = Listing.new(details_at(@inquiry, @rows, @trail), none)
 }
 
 pub fn App.step_out(edit self) {
   claim if (old @trail).last()?.subject is some(:question(question)) {
     @highlighted() == Subject.question(question)
+  }
+
+  claim if (old @trail).last() is some(left) {
+    (if @trail.is_empty() { @rows } else { @details }).keeps(left.subject, left.spot)
   }
 
   left = @trail.pop() else return
@@ -315,7 +342,10 @@ fn App.show_change(edit self, verb: Str, question: Size, take altered: Inquiry) 
   @inquiry = altered
 
   // Left returns to the row that she stepped in from, even if it has left the list and come back.
-  spot = if @trail.first() is some(step) { step.spot } else { @rows.spot() }
-  @rows = Listing.new(@page.rows(@inquiry), @rows.subject(), spot)
+  @rows = match @trail.first() {
+    some(step) => Listing.new(@page.rows(@inquiry), step.subject, step.spot)
+    none => Listing.new(@page.rows(@inquiry), @rows.subject(), @rows.spot())
+  }
+
   @details = details_on(@inquiry, @rows, @trail, @details.subject(), @details.spot())
 }

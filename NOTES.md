@@ -91,5 +91,9 @@ None.
   mutual and its orders were altered differently, the household's answer applies.
 - Dropped answers are listed in the order that the old files had their questions. The notice says how
   many there are and where to read them, ahead of any names.
-- Undo goes back past a reload, and skips the alterations that make no difference any more.
+- A reload may move the highlight.
+- An altered answer stops being altered once a reloaded household agrees with it. It isn't dropped.
+- Setting an answer to what it already is gives nothing to undo.
+- Undo goes back past a reload, and skips the alterations that make no difference any more. Once a
+  question stops being mutual, each order takes its own undo.
 - If an explanation's file name is taken, it gets a number, as in pension-ida-2.txt.

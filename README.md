@@ -136,6 +136,7 @@ line that counts most.
 
 So with ten people a rule may have six variables, and a wider one has to be split in two. Files near
 the limit can still take several seconds and a gigabyte or two, or more if their rules are long.
+With hundreds of thousands of decisions, `S` can take minutes.
 
 ## What's proved
 **Rejecting rules.** These start from the rules as they've been read from the text.

@@ -85,6 +85,15 @@ def test_too_wide(people, variables):
         assert part in result.stderr
 
 
+def test_long_unfinished_rule(lines=100_000):
+    """Each of its lines begins as a figure would, and so does the sound statement after it."""
+    write_household(1)
+    Path("cut.rules").write_text("rule g if 1 <" + "\ncount +" * lines + "\n\ncount n of Q")
+    command = [os.environ["PROGRAM"], "cut.rules", "wide.household"]
+    result = subprocess.run(command, capture_output=True, text=True, timeout=10)
+    assert result.returncode == 1 and f"cut.rules:{lines + 1}: " in result.stderr
+
+
 def test_at_the_limit():
     write_household(10, "every other s = yes")
     write_wide_rule(6)
@@ -159,6 +168,7 @@ test_self_denial()
 test_too_wide(people=10, variables=7)
 test_too_wide(people=10, variables=25)
 test_too_wide(people=50_000, variables=2)
+test_long_unfinished_rule()
 test_at_the_limit()
 test_count_of_a_thousand()
 test_totals_of_totals()

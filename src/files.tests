@@ -73,23 +73,22 @@ test "an unfinished rule is a mistake at its own line, whatever sound statement 
   run_as_written()
   ending = each(" +", " and", " + 2 *")
   next = each("", "\n\nrule relief(P) if pension(P) < 3\n", "\n\ncount n of Q\n")
-  rules = "{relief_rules.utf8_lossy().trim_end()}{ending}\n{next}"
-  expect problem(rules, relief_household.utf8_lossy()).starts_with("a.rules:5: ")
+  rules = "{relief_rules.trim_end()}{ending}\n{next}"
+  expect problem(rules, relief_household).starts_with("a.rules:5: ")
 }
 
 test "a rule may still go on to the next line after a sign" {
   run_as_written()
-  rules = "{relief_rules.utf8_lossy().trim_end()} +\n5\n"
-  text = explained(loaded(rules, relief_household.utf8_lossy()))
+  rules = "{relief_rules.trim_end()} +\n5\n"
+  text = explained(loaded(rules, relief_household))
   expect text.contains("relief(ann): approved") and text.contains(": 11999 against 12005\n")
 }
 
 test "an answer with nothing after its `=` is a mistake at its own line" {
   run_as_written()
   (answer, line) = each((" 15000", 2), (" 1999", 4))
-  home = relief_household.utf8_lossy().replace(answer, "")
-  expect problem(relief_rules.utf8_lossy(), home)
-    .starts_with("a.household:{line}: expected a whole number")
+  home = relief_household.replace(answer, "")
+  expect problem(relief_rules, home).starts_with("a.household:{line}: expected a whole number")
 }
 
 // The first few words and signs of a statement, over several lines and among comments.
@@ -143,7 +142,7 @@ test "a rules file's statement that's cut short anywhere is a mistake at its las
   }
 }
 
-test "so is a household's" (seed: u64) {
+test "a household's statement that's cut short anywhere is a mistake at its last word" (seed: u64) {
   var rng = random.new(seed)
   sample = Sample.new(seed)
   book = rulebook.parse(sample.rules_text())

@@ -5,23 +5,32 @@ import ./household
 import ./outcome { Outcome }
 import ./rulebook
 import ./samples { Atom, Sample }
-import ./terms { Term }
+import ./terms { Mistake, Term }
 
 pub fn case_of(rules: Str, people_and_answers: Str) -> Case {
   book = rulebook.parse(rules)
   Case.new(book, household.parse(people_and_answers, book))
 }
 
-pub const means_rules = embed "../examples/means-test.rules"
-pub const means_household = embed "../examples/means-test.household"
-pub const relief_rules = embed "../examples/relief.rules"
-pub const relief_household = embed "../examples/relief.household"
+// The line and message that `load` fails with, or else "accepted".
+pub fn mistake_in(load: fn() fails Mistake) -> Text {
+  load() catch e { return "{e.line}: {e.message}" }
+  "accepted"
+}
+
+pub const portal_rules: Str = embed "../examples/portal.rules"
+pub const portal_household: Str = embed "../examples/okafor.household"
+pub const means_rules: Str = embed "../examples/means-test.rules"
+pub const means_household: Str = embed "../examples/means-test.household"
+pub const relief_rules: Str = embed "../examples/relief.rules"
+pub const relief_household: Str = embed "../examples/relief.household"
+
+pub fn portal() -> Case { case_of(portal_rules, portal_household) }
 
 // Each of `answers` replaces any line for its question.
-fn with_answers(home: [u8], answers: Str) -> Text {
+fn with_answers(home: Str, answers: Str) -> Text {
   changes = answers.split_text("; ").list()
-  kept = home.utf8_lossy()
-    .lines()
+  kept = home.lines()
     .filter(line => changes.all(change => change.cut('=').0 != line.cut('=').0))
     .join("\n")
   "{kept}\n{changes.join("\n")}"
@@ -29,14 +38,14 @@ fn with_answers(home: [u8], answers: Str) -> Text {
 
 // The example of a means test, with other answers and more rules.
 pub fn means_test(answers: Str, rules: Str = "") -> Case {
-  case_of("{means_rules.utf8_lossy()}{rules}", with_answers(means_household, answers))
+  case_of("{means_rules}{rules}", with_answers(means_household, answers))
 }
 
 const relief_condition = "earnings(P) - 2000 - childcare(P) + pension(P) < 12000"
 
 // The example of deductions, with other answers or another condition.
 pub fn relief(answers: Str, condition: Str = relief_condition) -> Case {
-  rules = relief_rules.utf8_lossy().replace(relief_condition, condition)
+  rules = relief_rules.replace(relief_condition, condition)
   case_of(rules, with_answers(relief_household, answers))
 }
 

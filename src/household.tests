@@ -1,3 +1,5 @@
+import ./helpers { mistake_in }
+
 const rules =
   "ask age(P) number ask here(P) ask near(A, B) mutual ask parent(A, B) decide a rule a if here(P)"
 
@@ -12,8 +14,7 @@ fn Household.answer_to(self, name: Str, people: List<Text>) -> Answer? {
 }
 
 fn problem(answers: Str) -> Text {
-  _ = with_answers(answers) catch e { return "{e.line}: {e.message}" }
-  "accepted"
+  mistake_in(() => { _ = with_answers(answers) })
 }
 
 test "what the file doesn't say is missing" {
@@ -64,4 +65,6 @@ test "the people come first, once each" {
   expect parse("", rulebook.parse(rules)) fails Mistake { line: 1, .. }
 }
 
-test "no text makes the reader panic" (text: Text) { _ = problem(each("", "age(bo) = ") + text) }
+test "no text makes the household's reader panic" (text: Text) {
+  _ = problem(each("", "age(bo) = ") + text)
+}

@@ -3,7 +3,7 @@ import sockets { FakeSignals }
 import system { FakeDisk, FakeEnv, FakeLog, FakeStdin, FakeStdout }
 import tasks
 import unix { FakeTerminal }
-import ./helpers { means_household, means_rules }
+import ./helpers { means_household, means_rules, portal_household, portal_rules }
 
 fn disk_with_inputs() -> FakeDisk {
   var disk = FakeDisk.new()
@@ -44,7 +44,7 @@ test "the terminal is put back after SIGTERM" {
   expect Terminal.mode is :normal and Signals.exit_signal == :term
 }
 
-test "it says so if there's no terminal" {
+test "the program says so if there's no terminal" {
   Terminal.attached = false
   expect main() == 1 and Log.lines.any(line => line.contains("can't use the terminal"))
 }
@@ -56,7 +56,7 @@ test "rules that depend on their own denial are rejected before the screen opens
     == ["eligibility: a.rules:2: `a` depends on its own denial: `a` needs `not a` (line 2)"]
 }
 
-test "so are rules that only support each other" {
+test "rules that only support each other are rejected before the screen opens" {
   Fs.write_file("a.rules", "decide a\nrule a if b\nrule b if a")
   expect main() == 1 and Stdout.out.is_empty()
   expect Log.lines == [
@@ -64,8 +64,8 @@ test "so are rules that only support each other" {
   ]
 }
 
-test "so is a figure that depends on itself" {
-  Fs.write_file("a.rules", means_rules.utf8_lossy().replace("< 16", "< 16 and support(C)"))
+test "a figure that depends on itself is rejected before the screen opens" {
+  Fs.write_file("a.rules", means_rules.replace("< 16", "< 16 and support(C)"))
   expect main() == 1 and Stdout.out.is_empty()
   expect Log.lines == [
     "eligibility: a.rules:7: `children` is a figure that depends on itself: `children` needs `support` (line 7), `support` needs `children` (line 9)",
@@ -132,13 +132,10 @@ test "s saves the conclusion that she's at, or the last one on her way to a ques
     .contains("CONCLUSIONS\n\n{name}: {verdict}, see [1]\n\nREASONS")
 }
 
-const example_rules = embed "../examples/portal.rules"
-const example_household = embed "../examples/okafor.household"
-
 test "after no and then yes, she saves an approval with that one answer altered" {
   run_as_written()
-  Fs.write_file("a.rules", example_rules)
-  Fs.write_file("a.household", example_household)
+  Fs.write_file("a.rules", portal_rules)
+  Fs.write_file("a.household", portal_household)
   Stdin.after(1s, "\x1b[Cnysq")
   expect main() == 0
 
@@ -275,9 +272,8 @@ test "a band of ages isn't read as a deduction" {
 
 test "a reload that drops five answers says where to read them, and they change nothing" {
   run_as_written()
-  (rules, home) = (example_rules.utf8_lossy(), example_household.utf8_lossy())
-  Fs.write_file("a.rules", rules)
-  Fs.write_file("a.household", home)
+  Fs.write_file("a.rules", portal_rules)
+  Fs.write_file("a.household", portal_household)
   Stdin.after(1s, "S2\x1b[Fy{"\x1b[Ay".repeat(4)}")
   Stdin.after(3s, "r\x0c")  // Ctrl-L draws the whole screen, and not just what has changed.
   Stdin.after(5s, "r\x1b[F")
@@ -286,8 +282,8 @@ test "a reload that drops five answers says where to read them, and they change 
     () => main(),
     () => for name in ["resides_with", "lives_with"] {
       _ = tasks.sleep(2s)
-      Fs.write_file("a.rules", rules.replace("lives_with", name))
-      Fs.write_file("a.household", home.replace("lives_with", name))
+      Fs.write_file("a.rules", portal_rules.replace("lives_with", name))
+      Fs.write_file("a.household", portal_household.replace("lives_with", name))
     },
   )
 

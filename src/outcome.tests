@@ -11,7 +11,7 @@ fn decide(rules: Str, people_and_answers: Str) -> Text {
   case.decisions.map(fact => outcome.truth(fact).name).join(" ")
 }
 
-test "each comparison, at its boundary and with no answer" {
+test "each comparison is right at its boundary, and open with no answer" {
   (symbol, expected, denied) = each(
     ("<", "yes no no open", "no yes yes open"),
     ("<=", "yes yes no open", "no no yes open"),

@@ -22,7 +22,7 @@ test "a deduction stops at 0, and one that's missing may take everything or noth
   expect Range.unknown().minus(Range.unknown()).text() == "0 or more"
 }
 
-test "they're exact however large" {
+test "sums, multiples and deductions are exact however large" {
   most = Int.max_value()
   large = from(most, 0).times(most).times(most)
   expect large.text() == "784637716923335095224261902710254454442933591094742482943"

@@ -263,14 +263,13 @@ test "a constant may be deducted if there's enough before it, or its side has an
 }
 
 test "a multiple of a figure can be deducted" {
-  deducting =
-    means_rules.utf8_lossy().replace("< 20000 + 4000 * children(P)", "- 4000 * children(P) < 20000")
+  deducting = means_rules.replace("< 20000 + 4000 * children(P)", "- 4000 * children(P) < 20000")
   (age, verdict, left) = each(
     ("15", "approved", "17000"),
     ("16", "refused", "21000"),
     ("unknown", "open", "17000 to 21000"),
   )
-  case = case_of(deducting, "{means_household.utf8_lossy()}age(dev) = {age}")
+  case = case_of(deducting, "{means_household}age(dev) = {age}")
   expect_reported(case, verdict, "{left} against 20000")
 }
 

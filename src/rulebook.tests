@@ -1,5 +1,9 @@
-import ./helpers { means_rules }
+import ./helpers { means_rules, mistake_in }
 import ./samples { Sample, SampleRule }
+
+fn problem_in(text: Str) -> Text {
+  mistake_in(() => { _ = parse(text) })
+}
 
 // The rules begin at line 2.
 fn problem(rules: Str) -> Text {
@@ -47,7 +51,7 @@ test "a name is used in one way throughout" {
     == "2: this rule doesn't rest on any answer or conclusion"
 }
 
-test "declarations are checked" {
+test "a mistake in an `ask` or a `decide` is reported at its line" {
   expect problem("ask open") == "2: `open` is already asked at line 1"
   expect problem("ask b(P) mutual") == "2: only a question about two people can be mutual"
   expect problem("ask b(P, P)") == "2: `b(P, P)` repeats a variable"
@@ -64,11 +68,6 @@ test "declarations are checked" {
 test "a mutual question's wording has to name both of its places" {
   expect problem(`ask lives_with(A, B) mutual "Does {B} live with you?"`)
     == "2: a mutual question's wording has to name both `\{A}` and `\{B}`"
-}
-
-fn problem_in(text: Str) -> Text {
-  _ = parse(text) catch e { return "{e.line}: {e.message}" }
-  "accepted"
 }
 
 test "a mistake about a figure is reported at its line" {
@@ -90,7 +89,7 @@ test "a mistake about a figure is reported at its line" {
     ("rule g if children(P)", "`children` is a number, so compare it with something"),
     ("rule g if 1 < 2", "this compares only constants"),
   )
-  expect problem_in("{means_rules.utf8_lossy()}{line}").starts_with("10: {message}")
+  expect problem_in("{means_rules}{line}").starts_with("10: {message}")
 }
 
 test "a figure needs no condition, and its exceptions and `!=` may use the person counted" {
@@ -101,7 +100,7 @@ test "a figure needs no condition, and its exceptions and `!=` may use the perso
     "total all_children of children(Q)",
     "ask owes(A, B) number total t of owes(Q, Q)",
   )
-  expect problem_in("{means_rules.utf8_lossy()}{line}") == "accepted"
+  expect problem_in("{means_rules}{line}") == "accepted"
 }
 
 test "a figure is in a later stage than all that it relies on, and an earlier one than its users" {
@@ -205,7 +204,7 @@ test "a text is rejected exactly when a conclusion denies itself or has no found
   _ = checked_fate(Sample.tangled(seed))
 }
 
-test "drawn rules often meet each fate" {
+test "drawn rules are often accepted, often deny themselves and often have no foundation" {
   fates = List.filled_by(300, seed => checked_fate(Sample.tangled(u64(seed))))
   for fate in Fate.all { expect fates.count(met => met == fate) >= 30 }
 }
@@ -232,7 +231,7 @@ test "a drawn figure is rejected exactly when it depends on itself" (seed: u64) 
   _ = has_circular_figure(Sample.with_tangled_figure(seed))
 }
 
-test "drawn figures often do, and often don't" {
+test "drawn figures often depend on themselves, and often don't" {
   fates = List.filled_by(100, seed => has_circular_figure(Sample.with_tangled_figure(u64(seed))))
   expect 20 <= fates.count(is_circular => is_circular) <= 80
 }

@@ -3,8 +3,9 @@ type Node = Int where 0 <= it < 5
 fn needs(from: Size, on: Size) -> Dependency { Dependency { from, on, is_denial: false, line: 1 } }
 fn denies(from: Size, on: Size) -> Dependency { Dependency { from, on, is_denial: true, line: 1 } }
 
-test "only a denial starts a new stage" {
+test "a denial or a figure starts a new stage, and nothing else does" {
   expect assign(4, [denies(0, 1), needs(1, 2), denies(2, 3), needs(2, 1)]) == [2, 1, 1, 0]
+  expect assign(2, [Dependency { ..needs(0, 1), has_figure: true }]) == [1, 0]
   expect assign(0, []) == []
 }
 

@@ -1,8 +1,8 @@
 import random
+import ./helpers { mistake_in }
 
 fn problem(text: Str) -> Text {
-  _ = parse(text) catch e { return "{e.line}: {e.message}" }
-  "accepted"
+  mistake_in(() => { _ = parse(text) })
 }
 
 test "a rule may span lines, among comments" {
@@ -151,6 +151,6 @@ test "a mistake is reported at its line" {
   expect problem("ask a \"Well?\nask b \"").starts_with("1: the quoted text has no closing quote")
 }
 
-test "no text makes the reader panic" (text: Text) {
+test "no text makes the rules' reader panic" (text: Text) {
   _ = problem(each("", "ask ", "rule a if ", "rule a if b - ", "count a of ", "total a of ") + text)
 }

@@ -1,15 +1,12 @@
 // A Session runs the view with no terminal.
 import random
 import ./grounding { Case }
-import ./helpers { case_from, case_of, means_test }
+import ./helpers { case_from, case_of, means_test, portal, portal_household, portal_rules }
 import ./report
 import ./samples { Sample }
 import ./terms
 
-const rules = embed "../examples/portal.rules"
-const home = embed "../examples/okafor.household"
-
-fn example() -> App { App.new(case_of(rules.utf8_lossy(), home.utf8_lossy())) }
+fn example() -> App { App.new(portal()) }
 
 fn render(edit session: ui.Session, edit app: App) -> tui.Frame {
   session.render((edit provider) => with ui.View = edit provider { _ = show(edit app) })
@@ -180,7 +177,7 @@ test "a reload keeps her row, though the people have changed" {
   var app = example(), session = ui.Session.new((80, 24), theme)
   session.send_keys("{to_ida_pension}{right}")
   _ = render(edit session, edit app)
-  app.reload(case_of(rules.utf8_lossy(), "people zed, ida age(ida) = 3"))
+  app.reload(case_of(portal_rules, "people zed, ida age(ida) = 3"))
   expect ui.highlighted_text(render(edit session, edit app)).words().list()
     == ["✗", "ida", "refused"]
 }
@@ -189,7 +186,7 @@ test "after a reload, she alters the question that she was on" {
   var app = example(), session = ui.Session.new((80, 24), theme)
   session.send_keys("2]{down}")
   _ = render(edit session, edit app)
-  app.reload(case_of(rules.utf8_lossy(), "people ben, ada every other age = 3"))
+  app.reload(case_of(portal_rules, "people ben, ada every other age = 3"))
   session.send_keys("=9\r")
   expect render(edit session, edit app).text().contains("Set age(ben) = 9.")
 }
@@ -478,7 +475,7 @@ test "a reload keeps her at a figure on the page of rounds" {
   var app = App.new(means_test("")), session = ui.Session.new((80, 24), theme)
   session.send_keys("3{down}")
   _ = render(edit session, edit app)
-  app.reload(case_of(helpers.means_rules.utf8_lossy(), "people x, y, ben"))
+  app.reload(case_of(helpers.means_rules, "people x, y, ben"))
   expect render(edit session, edit app).text().contains("children(ben): 0 to 3")
 }
 
@@ -570,7 +567,7 @@ test "whatever its wording, a question is refused or shown with all of its peopl
 }
 
 test "Left returns to the choice of people that she left" {
-  case = case_of(rules.utf8_lossy(), "people ada, ben, cleo")
+  case = case_of(portal_rules, "people ada, ben, cleo")
   expect small_screen(case, "{right}{end}{right}{left}{up}n").0
     .contains("Set lives_with(ada, cleo) = no.")
 }
@@ -616,10 +613,12 @@ test "dropped answers end the answers page, where she can read them but not alte
   var app = example(), session = ui.Session.new((80, 24), theme)
   _ = press(edit session, edit app, "2{end}y{"{up}y".repeat(4)}")
   for name in ["resides_with", "lives_with"] {
-    [book, answers] = [rules[..], home[..]].map(
-      file => file.utf8_lossy().replace("lives_with", name)
-    ) else panic("there are two files")
-    app.reload(case_of(book, answers))
+    app.reload(
+      case_of(
+        portal_rules.replace("lives_with", name),
+        portal_household.replace("lives_with", name),
+      )
+    )
     _ = press(edit session, edit app, "{end}[")
     expect render(edit session, edit app).text().contains("Dropped at a reload")
     for pair in ["ben, dev", "ben, ida", "cleo, dev", "cleo, ida", "dev, ida"] {

@@ -4,6 +4,7 @@ import system { FakeDisk, FakeEnv, FakeLog, FakeStdin, FakeStdout }
 import tasks
 import unix { FakeTerminal }
 import ./helpers { means_household, means_rules, portal_household, portal_rules }
+import ./screens { backspace, down, end, right, up }
 
 fn disk_with_inputs() -> FakeDisk {
   var disk = FakeDisk.new()
@@ -123,7 +124,7 @@ test "s saves the conclusion that she's at, or the last one on her way to a ques
     ("\r\r", "b", "yes"),
     ("\r\r\r", "c", "yes"),
     ("\r\r\r\r", "c", "yes"),
-    ("\r\r\r\r\x7f\x7f", "b", "yes"),
+    ("\r\r\r\r{backspace}{backspace}", "b", "yes"),
     ("3", "c", "yes"),
   )
   Stdin.after(1s, "{keys}sq")
@@ -136,7 +137,7 @@ test "after no and then yes, she saves an approval with that one answer altered"
   run_as_written()
   Fs.write_file("a.rules", portal_rules)
   Fs.write_file("a.household", portal_household)
-  Stdin.after(1s, "\x1b[Cnysq")
+  Stdin.after(1s, "{right}nysq")
   expect main() == 0
 
   text = saved("explanations/child_allowance-ada.txt")
@@ -149,14 +150,13 @@ test "s saves the figure that she's in, and the decision once she has stepped ou
   run_as_written()
   Fs.write_file("a.rules", means_rules)
   Fs.write_file("a.household", means_household)
-  down = "\x1b[B"
   to_age = "\r{down}\r{down.repeat(3)}\r"
   waiting = "children(ada): 1 to 2, see [1]\n    held up by age(dev): age(dev)?"
   (keys, name, conclusion) = each(
     (to_age, "children-ada", waiting),
     ("3", "children-ada", waiting),
     ("{to_age}\r=15\r", "children-ada", "children(ada): 2, see [1]"),
-    ("{to_age}=15\r=16\r\x7f", "support-ada", "support(ada): refused, see [1]"),
+    ("{to_age}=15\r=16\r{backspace}", "support-ada", "support(ada): refused, see [1]"),
   )
   Stdin.after(1s, "{keys}sq")
   expect main() == 0 and Fs.files.size == 3
@@ -274,9 +274,9 @@ test "a reload that drops five answers says where to read them, and they change 
   run_as_written()
   Fs.write_file("a.rules", portal_rules)
   Fs.write_file("a.household", portal_household)
-  Stdin.after(1s, "S2\x1b[Fy{"\x1b[Ay".repeat(4)}")
+  Stdin.after(1s, "S2{end}y{"{up}y".repeat(4)}")
   Stdin.after(3s, "r\x0c")  // Ctrl-L draws the whole screen, and not just what has changed.
-  Stdin.after(5s, "r\x1b[F")
+  Stdin.after(5s, "r{end}")
   Stdin.after(6s, "nSq")
   (code, _) = tasks.all(
     () => main(),

@@ -91,6 +91,27 @@ test "an answer with nothing after its `=` is a mistake at its own line" {
   expect problem(relief_rules, home).starts_with("a.household:{line}: expected a whole number")
 }
 
+test "before an unsound statement, a `-` is a mistake at its own line but a `+` isn't" {
+  run_as_written()
+  (sign, expected) = each(
+    ("-", "a.rules:5: `-` needs an amount after it"),
+    ("+", "a.rules:8: expected a name, but found `rule`"),
+  )
+  expect problem("{relief_rules.trim_end()} {sign}\n\n\nrule\n", relief_household) == expected
+}
+
+test "a list of people that ends with a comma is a mistake at its own line" {
+  run_as_written()
+  expect problem(relief_rules, relief_household.replace("people ann", "people ann,"))
+    == "a.household:1: this statement is unfinished, and the next begins at line 2"
+}
+
+test "of two blank answers in a row, the second one's line is reported" {
+  run_as_written()
+  expect problem(relief_rules, relief_household.replace(" 15000", "").replace(" 3000", ""))
+    == "a.household:3: expected a whole number or `unknown`, but found `childcare`"
+}
+
 // The first few words and signs of a statement, over several lines and among comments.
 fn cut_short(edit rng: random.Rng, statement: Str) -> Text {
   spaced = statement.replace("(", " ( ").replace(")", " )").replace(",", " ,")

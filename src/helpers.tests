@@ -49,6 +49,16 @@ pub fn relief(answers: Str, condition: Str = relief_condition) -> Case {
   case_of(rules, with_answers(relief_household, answers))
 }
 
+// A discount for living alone. `ending` finishes the line that asks who lives with whom.
+pub fn discount_rules(ending: Str) -> Text {
+  """
+    ask lives_with(A, B) {ending}
+    decide discount(P)
+    rule shares(P) if lives_with(P, Q) and P != Q
+    rule discount(P) unless shares(P)
+    """
+}
+
 pub fn figure_named(case: Case, name: Str) -> Size {
   case.figures.items.find_where(term => term.text() == name) else panic("there's no figure {name}")
 }

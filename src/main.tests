@@ -1,9 +1,13 @@
 // These tests run the real main on a fake terminal. Time is simulated, so waiting takes no time.
+import arrays
 import sockets { FakeSignals }
 import system { FakeDisk, FakeEnv, FakeLog, FakeStdin, FakeStdout }
 import tasks
 import unix { FakeTerminal }
-import ./helpers { means_household, means_rules, portal_household, portal_rules }
+import extra/tui
+import ./helpers {
+  means_household, means_rules, portal_household, portal_rules, relief_household, relief_rules,
+}
 import ./screens { backspace, down, end, right, up }
 
 fn disk_with_inputs() -> FakeDisk {
@@ -23,6 +27,38 @@ with Env = FakeEnv { vars: Map(), arguments: ["a.rules", "a.household"] },
   Stdin = FakeStdin { input: [], stays_open: true },
   Stdout, Console = FakeStdout.new(),
   Terminal = FakeTerminal.new()
+
+fn saved(name: Str) -> Text {
+  (Fs.files.get(name) else panic("{name} wasn't saved")).utf8_lossy()
+}
+
+// What the files now say, if they've been edited, and the keys that she then presses.
+data Turn { rules: Text? = none, household: Text? = none, keys: Text }
+
+// Runs the program through these turns, and returns what's on the terminal after each.
+fn run_turns<n>(turns: [Turn; n]) -> [Text; n] {
+  run_as_written()
+  for at, turn in turns { Stdin.after(2s * at + 1s, turn.keys) }
+  Stdin.after(2s * n + 1s, "q")
+  (code, shown) = tasks.all(
+    () => main(),
+    () => arrays.map(turns, turn => {
+      if turn.rules is some(text) { Fs.write_file("a.rules", text) }
+      if turn.household is some(text) { Fs.write_file("a.household", text) }
+      _ = tasks.sleep(2s)
+      terminal_text()
+    }),
+  )
+
+  expect code == 0
+  shown
+}
+
+fn terminal_text() -> Text {
+  var pane = tui.Pane.new(80, 24, 0)
+  _ = pane.push(Stdout.out)
+  screens.single_spaced(pane.frame(0).text())
+}
 
 test "q quits, and the terminal is put back" {
   // If the q were lost, the program would rightly keep running.
@@ -95,8 +131,23 @@ test "a missing household isn't taken as an empty one" {
   expect main() == 1 and Log.lines == ["eligibility: a.household: no such file or folder"]
 }
 
-fn saved(name: Str) -> Text {
-  (Fs.files.get(name) else panic("{name} wasn't saved")).utf8_lossy()
+test "a comment doesn't swallow an exception in a file whose lines end with CR" {
+  run_as_written()
+  Fs.write_file("a.rules", "ask x ask y decide a\rrule a if x # but\r  unless y\r")
+  Fs.write_file("a.household", "people ada x = yes y = yes")
+  Stdin.after(1s, "sq")
+  expect main() == 0 and saved("explanations/a.txt").contains("a: refused")
+}
+
+test "a band of ages isn't read as a deduction" {
+  condition = each("age(P) = 16-18", "16-18 = age(P)", "age(P) = 5 + 11 - 18")
+  Fs.write_file("a.rules", "ask age(P) number\ndecide youth(P)\nrule youth(P) if {condition}")
+  Fs.write_file("a.household", "people ann age(ann) = 17")
+  Terminal.attached = false
+  expect main() == 1
+    and Log.lines == [
+      "eligibility: a.rules:3: `-` deducts, and this takes off more than is there; a band needs two comparisons, as in `age(P) >= 16 and age(P) <= 18`",
+    ]
 }
 
 test "each save is a new file, with the answers as they were then" {
@@ -189,6 +240,21 @@ test "an input that has an explanation's name isn't overwritten" {
   expect saved("pension-ada-2.txt").contains("pension(ada): open")
 }
 
+test "s makes the folders that --out names, and saves a decision about two people" {
+  Fs.write_file(
+    "a.rules",
+    "ask near(A, B) mutual decide joint(A, B) rule joint(A, B) if near(A, B) and A != B",
+  )
+  Fs.write_file("a.household", "people tom, ida")
+  Env.arguments = ["a.rules", "a.household", "--out", "a/b"]
+  [shown] = run_turns([Turn { keys: "{down}s" }])
+  expect shown.contains("Saved a/b/joint-tom-ida.txt")
+
+  text = saved("a/b/joint-tom-ida.txt")
+  expect text.contains("held up by near(ida, tom): near(ida, tom)?")
+  expect text.contains("open  near(tom, ida): near(ida, tom) = unknown (not supplied)")
+}
+
 test "a save that fails says so, and leaves no part of a file" {
   run_as_written()
   Fs.free_bytes = 20
@@ -197,100 +263,115 @@ test "a save that fails says so, and leaves no part of a file" {
   expect main() == 0 and Stdout.out.contains("Not saved") and Fs.files.size == 2
 }
 
-// Runs the program, while someone edits the rules and she then reloads them and saves.
-fn run_with_edit(rules: Str) -> u8 {
-  run_as_written()
-  Stdin.after(1s, "\r=60\r")
-  Stdin.after(3s, "r")
-  Stdin.after(4s, "Sq")
-  (code, _) = tasks.all(
-    () => main(),
-    () => {
-      _ = tasks.sleep(2s)
-      Fs.write_file("a.rules", rules)
-    },
-  )
-  code
+// She alters the age, someone edits the rules, and she then reloads them and saves.
+fn run_with_edit(rules: Str) {
+  _ = run_turns([Turn { keys: "\r=60\r" }, Turn { rules, keys: "r" }, Turn { keys: "S" }])
 }
 
 test "r runs the edited rules on the altered answers" {
-  expect run_with_edit("ask age(P) number decide pension(P) rule pension(P) if age(P) >= 60") == 0
+  run_with_edit("ask age(P) number decide pension(P) rule pension(P) if age(P) >= 60")
   expect not Stdout.out.contains("Dropped")
   expect saved("explanations/all-decisions.txt").contains("pension(ada): approved")
 }
 
 test "r says so when it drops an altered answer" {
-  expect run_with_edit("ask age(P) decide pension(P) rule pension(P) if age(P)") == 0
+  run_with_edit("ask age(P) decide pension(P) rule pension(P) if age(P)")
   expect Stdout.out.contains("0, of 1 before. Dropped: age(ada).")
   expect saved("explanations/all-decisions.txt").contains("pension(ada): open")
 }
 
 test "rules that are rejected at a reload leave the old ones in place" {
-  expect run_with_edit("decide a rule a unless a") == 0 and Stdout.out.contains("its own denial")
+  run_with_edit("decide a rule a unless a")
+  expect Stdout.out.contains("its own denial")
   expect saved("explanations/all-decisions.txt").contains("pension(ada): refused")
 }
 
 test "a reload that's too large is refused, and keeps her altered answer and its undo" {
-  run_as_written()
   rules = "ask s(P)\ndecide g(P)\nrule g(A) if s(A)"
   Fs.write_file("a.rules", rules)
   Fs.write_file("a.household", "people a, b, c, d, e, f, g, h, i, j")
-  Stdin.after(1s, "\ry")
-  Stdin.after(3s, "r")
-  Stdin.after(4s, "susq")
-  (code, _) = tasks.all(
-    () => main(),
-    () => {
-      _ = tasks.sleep(2s)
-      Fs.write_file("a.rules", "{rules}\nrule w(A, A, A, A, A, A, A) if s(A)")
-    },
-  )
+  _ = run_turns([
+    Turn { keys: "\ry" },
+    Turn { rules: "{rules}\nrule w(A, A, A, A, A, A, A) if s(A)", keys: "r" },
+    Turn { keys: "sus" },
+  ])
 
-  expect code == 0 and Stdout.out.contains("a.rules:4: 7 places and 10 people")
+  expect Stdout.out.contains("a.rules:4: 7 places and 10 people")
   expect saved("explanations/g-a.txt").contains("g(a): approved")
   expect saved("explanations/g-a-2.txt").contains("g(a): open")
 }
 
-test "a comment doesn't swallow an exception in a file whose lines end with CR" {
-  run_as_written()
-  Fs.write_file("a.rules", "ask x ask y decide a\rrule a if x # but\r  unless y\r")
-  Fs.write_file("a.household", "people ada x = yes y = yes")
-  Stdin.after(1s, "sq")
-  expect main() == 0 and saved("explanations/a.txt").contains("a: refused")
-}
-
-test "a band of ages isn't read as a deduction" {
-  condition = each("age(P) = 16-18", "16-18 = age(P)", "age(P) = 5 + 11 - 18")
-  Fs.write_file("a.rules", "ask age(P) number\ndecide youth(P)\nrule youth(P) if {condition}")
-  Fs.write_file("a.household", "people ann age(ann) = 17")
-  Terminal.attached = false
-  expect main() == 1
-    and Log.lines == [
-      "eligibility: a.rules:3: `-` deducts, and this takes off more than is there; a band needs two comparisons, as in `age(P) >= 16 and age(P) <= 18`",
-    ]
-}
-
 test "a reload that drops five answers says where to read them, and they change nothing" {
-  run_as_written()
   Fs.write_file("a.rules", portal_rules)
   Fs.write_file("a.household", portal_household)
-  Stdin.after(1s, "S2{end}y{"{up}y".repeat(4)}")
-  Stdin.after(3s, "r\x0c")  // Ctrl-L draws the whole screen, and not just what has changed.
-  Stdin.after(5s, "r{end}")
-  Stdin.after(6s, "nSq")
-  (code, _) = tasks.all(
-    () => main(),
-    () => for name in ["resides_with", "lives_with"] {
-      _ = tasks.sleep(2s)
-      Fs.write_file("a.rules", portal_rules.replace("lives_with", name))
-      Fs.write_file("a.household", portal_household.replace("lives_with", name))
+  [_, renamed, restored, _] = run_turns([
+    Turn { keys: "S2{end}y{"{up}y".repeat(4)}" },
+    Turn {
+      rules: portal_rules.replace("lives_with", "resides_with"),
+      household: portal_household.replace("lives_with", "resides_with"),
+      keys: "r",
     },
-  )
+    Turn { rules: portal_rules, household: portal_household, keys: "r{end}" },
+    Turn { keys: "nS" },
+  ])
 
-  expect code == 0
-  expect Stdout.out.contains(
-    "Reloaded. 5 answers were dropped: see the end of the answers page (2)."
-  )
-  expect Stdout.out.contains("Dropped at a reload")
+  expect renamed.contains("Reloaded. 5 answers were dropped: see the end of the answers page (2).")
+  expect restored.contains("Dropped at a reload")
   expect saved("explanations/all-decisions-2.txt") == saved("explanations/all-decisions.txt")
+}
+
+test "an answer that a reloaded household agrees with stops being altered, and isn't dropped" {
+  Fs.write_file("a.rules", relief_rules)
+  Fs.write_file("a.household", relief_household)
+  [_, agreed, restored, answers] = run_turns([
+    Turn { keys: "{right}{right}{down}{down}=2999\r" },
+    Turn { household: relief_household.replace("3000", "2999"), keys: "r" },
+    Turn { household: relief_household, keys: "r" },
+    Turn { keys: "u2{end}" },
+  ])
+
+  expect agreed.contains("Reloaded. Answers that differ from the file: 0, of 1 before.")
+  expect agreed.contains("ann refused") and restored.contains("ann approved")
+  expect restored.contains("Reloaded.") and not restored.contains("Answers that differ")
+  expect answers.contains("There's nothing to undo.")
+  expect not answers.contains("Dropped at a reload")
+}
+
+test "dropped answers are named in the order that she altered them, but listed in the files' order" {
+  Fs.write_file("a.rules", relief_rules)
+  Fs.write_file("a.household", relief_household)
+  [_, answers, decisions] = run_turns([
+    Turn { keys: "2{end}?{up}{up}=1\r" },
+    Turn { household: relief_household.replace("ann", "bea"), keys: "r" },
+    Turn { keys: "1" },
+  ])
+
+  expect answers.contains("2 answers were dropped") and answers.contains("Dropped: pension(ann),")
+  expect answers.cut_text("Dropped at a reload") is (_, some(listed))
+    and listed.cut_text("earnings(ann) 1 ") is (_, some(rest))
+    and rest.contains("pension(ann) unknown")
+  expect decisions.contains("bea approved")
+}
+
+test "once a question stops being mutual, each of its orders takes its own undo" {
+  rules = helpers.discount_rules("mutual")
+  Fs.write_file("a.rules", rules)
+  Fs.write_file("a.household", "people tom, ida")
+  undo = Turn { keys: "u" }
+  [_, reloaded, first, second, third] = run_turns([
+    Turn { keys: "{right}y" },
+    Turn { rules: rules.replace("mutual", ""), keys: "r" },
+    undo,
+    undo,
+    undo,
+  ])
+
+  expect reloaded.contains("0 approved 2 refused 0 open")
+  expect first.contains(
+    "Back to lives_with(tom, ida) = unknown. 1 decision changed: discount(tom) open."
+  )
+  expect second.contains(
+    "Back to lives_with(ida, tom) = unknown. 1 decision changed: discount(ida) open."
+  )
+  expect third.contains("There's nothing to undo.")
 }

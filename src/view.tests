@@ -181,6 +181,13 @@ test "she steps from a decision through a comparison and a count to an age, and 
   ])
 }
 
+test "a question inside a figure shows the way that she came, and the decision that it holds up" {
+  screen = Screen(means_test(""), "{into_children}{right}")
+  expect screen.shows("│from children(ada) ‹ comparison ‹ support(ada)")
+  expect screen.shows("age(dev) = unknown") and screen.shows("Decisions that it holds up")
+  expect screen.app.details.entries.map(entry => entry.text) == ["support(ada)"]
+}
+
 test "she can alter an amount from its total, and stays on it" {
   to_amount = "{into_comparison}{down}{right}{down.repeat(3)}"
   expect_in_means_test(to_amount, ["ben is in, and adds 10000", "10000 (household line 4)"])

@@ -52,23 +52,14 @@ test "a sum's sides are on the screen, however long it is" (seed: u64) {
   }
 }
 
-fn discount_case(ending: Str) -> Case {
-  book = """
-    ask lives_with(A, B) {ending}
-    decide discount(P)
-    rule shares(P) if lives_with(P, Q) and P != Q
-    rule discount(P) unless shares(P)
-    """
-  case_of(book, "people tom, ida, sam")
-}
-
 test "a missing answer has its question added just if its wording leaves out a place" {
   (ending, expected) = each(
     (`mutual "Does {B} live with {A}?"`, "? Does tom live with NAME?"),
     (`"Does {B} live with you?"`, "? Does NAME live with you? (lives_with(tom, NAME))"),
   )
   (keys, name) = each((right, "ida"), ("{right}{down}", "sam"))
-  expect Screen(discount_case(ending), keys).highlight() == expected.replace("NAME", name)
+  case = case_of(helpers.discount_rules(ending), "people tom, ida, sam")
+  expect Screen(case, keys).highlight() == expected.replace("NAME", name)
 }
 
 test "a wording that names nobody says whose age it is on the screen, and is saved as it was" {

@@ -1,5 +1,5 @@
 // Where the analyst is looking, and what she can do from there. This knows nothing of keys.
-import ./entries { Entry, Place }
+import ./entries { Entry, Slot }
 import ./explain { Subject, Topic }
 import ./grounding { Case }
 import ./household { Answer }
@@ -24,19 +24,19 @@ fn Page.rows(self, inquiry: Inquiry) -> List<Entry> {
 
 // Which copy of a subject she's on.
 pub data Spot {
-  place: Place,
+  slot: Slot,
   // The choice of people that she's under, or that she was under until they all failed.
   choice: Size?,
 }
 
 // Her copy of a subject, or else one that stands for it now that its verdict has changed.
 fn Spot.find_in(self, listed: [Entry], subject: Subject?) -> Size? {
-  listed.find_where(entry => entry.subject == subject and entry.place == @place) else {
+  listed.find_where(entry => entry.subject == subject and entry.slot == @slot) else {
     nearby = List
       .filled_by(listed.size, at => Size(at))
-      .filter(at => listed[at].subject == subject and listed[at].place.overlaps(@place))
+      .filter(at => listed[at].subject == subject and listed[at].slot.overlaps(@slot))
     nearby.min_by(at => {
-      (listed[at].place.condition != @place.condition, listed[at].place.choice != @choice)
+      (listed[at].slot.condition != @slot.condition, listed[at].slot.choice != @choice)
     })
   }
 }
@@ -77,15 +77,15 @@ fn Listing.subject(self) -> Subject? {
 
 fn Listing.spot(self) -> Spot? {
   if @just_answered is not none { return none }
-  place = (try @entries.get(@selected)).place
-  Spot { place, choice: place.choice else @earlier_choice }
+  slot = (try @entries.get(@selected)).slot
+  Spot { slot, choice: slot.choice else @earlier_choice }
 }
 
 // If this copy of a subject is listed, she's on it.
 spec fn Listing.keeps(self, subject: Subject?, spot: Spot?) -> Bool {
   if spot is some(mine)
-      and @entries.any(entry => entry.subject == subject and entry.place == mine.place) {
-    @subject() == subject and @spot()?.place == mine.place
+      and @entries.any(entry => entry.subject == subject and entry.slot == mine.slot) {
+    @subject() == subject and @spot()?.slot == mine.slot
   }
 }
 
@@ -168,7 +168,7 @@ fn details_at(inquiry: Inquiry, rows: Listing, trail: [Step]) -> List<Entry> {
   if subject_at(rows, trail) is some(subject) { entries.details(inquiry, subject) } else { [] }
 }
 
-// While she's among the rows, she has no place in the details to keep.
+// While she's among the rows, no detail is highlighted.
 fn details_on(
   inquiry: Inquiry,
   rows: Listing,
@@ -324,7 +324,7 @@ pub fn App.reload(edit self, take case: Case) {
   if was_listed and @rows.just_answered is not none { @select_row(0) }
 }
 
-// Moves on to altered answers, and keeps her place in both lists.
+// Moves on to altered answers, and keeps her where she is in both lists.
 fn App.show_change(edit self, verb: Str, question: Size, take altered: Inquiry) {
   (case, before, after) = (altered.case, @inquiry.outcome, altered.outcome)
   changes = case.decisions.filter(fact => before.truth(fact) != after.truth(fact)).map(fact => {

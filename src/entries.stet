@@ -11,7 +11,7 @@ import ./terms { Term }
 pub type Group = main | missing | rule(Size) | person(Size) | amount(Size) | side(Size) | dropped
 
 // Tells an entry from the other copies of its subject in a list, however the answers are altered.
-pub data Place {
+pub data Slot {
   group: Group = :main,
   // A failed condition stands for every choice of people, and so has none.
   choice: Size? = none,
@@ -21,7 +21,7 @@ pub data Place {
 }
 
 // Whether they're in the same group and, if both are under a choice of people, the same one.
-pub fn Place.overlaps(self, other: Place) -> Bool {
+pub fn Slot.overlaps(self, other: Slot) -> Bool {
   @group == other.group and (@choice is none or other.choice is none or @choice == other.choice)
 }
 
@@ -34,7 +34,7 @@ pub data Entry {
   value: Text = "",
   note: Text = "",
   subject: Subject? = none,
-  place: Place = Place {},
+  slot: Slot = Slot {},
 }
 
 fn add_group(edit entries: List<Entry>, heading: Str, subheading: Str, take group: List<Entry>) {
@@ -95,7 +95,7 @@ pub fn answers(inquiry: Inquiry) -> List<Entry> {
       truth: :open,
       text: name(inquiry, :question(question)),
       subject: :question(question),
-      place: Place { group: :missing },
+      slot: Slot { group: :missing },
     }))
   }
 
@@ -129,7 +129,7 @@ fn add_dropped(edit entries: List<Entry>, dropped: [Dropped]) {
     "",
     List.filled_by(dropped.size, position => Entry {
       text: "{dropped[position].question} {household.answer_text(dropped[position].answer)}",
-      place: Place { group: :dropped, position },
+      slot: Slot { group: :dropped, position },
     }),
   )
 }
@@ -165,8 +165,8 @@ pub fn rounds(inquiry: Inquiry) -> List<Entry> {
   entries
 }
 
-// Marks her place at a question that has left its list. It has no truth, so that it doesn't look
-// like a reason or a missing answer.
+// Stands for a question that has left its list while she was on it. It has no truth, so that it
+// doesn't look like a reason or a missing answer.
 pub fn just_answered(inquiry: Inquiry, question: Size, is_worded: Bool) -> Entry {
   Entry {
     heading: "Just answered",
@@ -215,12 +215,12 @@ pub fn details(inquiry: Inquiry, subject: Subject) -> List<Entry> {
     :fact(fact) => {
       add_hold_ups(edit entries, inquiry, inquiry.hold_ups.missing_for([fact]))
       for section in explain.step_back(inquiry.case, inquiry.outcome, fact) {
-        place = Place { group: :rule(section.rule_number), choice: section.choice }
+        slot = Slot { group: :rule(section.rule_number), choice: section.choice }
         add_group(
           edit entries,
           section.heading,
           section.rule,
-          reason_group(inquiry, section.reasons, place),
+          reason_group(inquiry, section.reasons, slot),
         )
       }
     }
@@ -239,7 +239,7 @@ pub fn details(inquiry: Inquiry, subject: Subject) -> List<Entry> {
     }
     :comparison(test) => for at, side in explain.sides(inquiry.case, inquiry.outcome, test) {
       group = List.filled_by(side.parts.size, position => {
-        part_entry(inquiry, side.parts[position], Place { group: :side(at), position })
+        part_entry(inquiry, side.parts[position], Slot { group: :side(at), position })
       })
 
       add_group(
@@ -261,32 +261,32 @@ fn add_hold_ups(edit entries: List<Entry>, inquiry: Inquiry, questions: [Size]) 
     truth: :open,
     text: full_wording(inquiry, question),
     subject: :question(question),
-    place: Place { group: :missing },
+    slot: Slot { group: :missing },
   }))
 }
 
 fn add_share(edit entries: List<Entry>, inquiry: Inquiry, share: Share) {
-  (first, place) = (entries.size, Place { group: :person(share.person) })
+  (first, slot) = (entries.size, Slot { group: :person(share.person) })
   if share.grounds.is_empty() {
-    entries.push(Entry { truth: share.standing, text: share.remark, place })
+    entries.push(Entry { truth: share.standing, text: share.remark, slot })
   }
 
   for ground in share.grounds {
-    group = reason_group(inquiry, ground.reasons, Place { ..place, choice: ground.choice })
+    group = reason_group(inquiry, ground.reasons, Slot { ..slot, choice: ground.choice })
     add_group(edit entries, "", ground.scope, group)
   }
 
   if share.amount is some(source) {
-    entries.push(part_entry(inquiry, Part { source }, Place { group: :amount(share.person) }))
+    entries.push(part_entry(inquiry, Part { source }, Slot { group: :amount(share.person) }))
   }
 
   entries[first].heading = share.heading
 }
 
-fn part_entry(inquiry: Inquiry, part: Part, place: Place) -> Entry {
+fn part_entry(inquiry: Inquiry, part: Part, slot: Slot) -> Entry {
   sign = if part.is_deducted { "- " } else { "" }
   (subject, note) = match part.source {
-    :constant(number) => return Entry { text: "{sign}{number}", place }
+    :constant(number) => return Entry { text: "{sign}{number}", slot }
     :figure(figure) =>
       (Subject.figure(figure), explain.describe_figure(inquiry.case, inquiry.outcome, figure))
     :answer(question) =>
@@ -298,15 +298,15 @@ fn part_entry(inquiry: Inquiry, part: Part, place: Place) -> Entry {
     text: if part.factor == 1 { "{sign}{term}" } else { "{sign}{part.factor} * {term}" },
     note: if part.factor == 1 { note.trim_prefix("{term} = ") } else { note },
     subject,
-    place,
+    slot,
   }
 }
 
-fn reason_group(inquiry: Inquiry, reasons: [Reason], under: Place) -> List<Entry> {
-  if reasons.is_empty() { return [Entry { text: "(none)", place: under }] }
+fn reason_group(inquiry: Inquiry, reasons: [Reason], under: Slot) -> List<Entry> {
+  if reasons.is_empty() { return [Entry { text: "(none)", slot: under }] }
   var group = List<Entry>()
   for position, reason in reasons {
-    group += reason_entries(inquiry, reason, Place {
+    group += reason_entries(inquiry, reason, Slot {
       ..under,
       condition: reason.condition,
       position,
@@ -317,7 +317,7 @@ fn reason_group(inquiry: Inquiry, reasons: [Reason], under: Place) -> List<Entry
 }
 
 // A comparison of two answers has an entry for each, so that either can be altered.
-fn reason_entries(inquiry: Inquiry, reason: Reason, place: Place) -> List<Entry> {
+fn reason_entries(inquiry: Inquiry, reason: Reason, slot: Slot) -> List<Entry> {
   explain.subjects(inquiry.case, reason.condition).map(subject => Entry {
     truth: reason.truth,
     text: reason.text,
@@ -328,6 +328,6 @@ fn reason_entries(inquiry: Inquiry, reason: Reason, place: Place) -> List<Entry>
       :figure(_) => panic("a condition only has a figure inside a comparison")
     },
     subject,
-    place,
+    slot,
   })
 }

@@ -123,11 +123,11 @@ fn entries_for(citation: Citation, case: grounding.Case) -> List<Entry> {
 }
 
 // Checks that each comparison of ranges among the details leads to the numbers that were saved with
-// it. Returns the details, without their places or the subjects of those comparisons.
+// it. Returns the details, without their slots or the subjects of those comparisons.
 fn checked_comparisons(inquiry: Inquiry, subject: Subject, step: audit.Step) -> List<Entry> {
   var shown = details(inquiry, subject), found = List<List<Text>>()
   for edit entry in shown {
-    entry.place = Place {}
+    entry.slot = Slot {}
     some(:comparison(test)) = entry.subject else continue
     numbers = details(inquiry, :comparison(test)).filter_map(part => {
       term = name(inquiry, try part.subject)

@@ -33,7 +33,7 @@ const time_to_stop = 5s
 const screen_options = ui.Options { theme: view.theme, uses_mouse: false, uses_alt: false }
 
 // Returns what to tell the analyst.
-fn carry_out(request: Request, places: Files, edit app: App) -> Text {
+fn carry_out(request: Request, files: Files, edit app: App) -> Text {
   case = app.inquiry.case
   match request {
     :save(topic) => {
@@ -43,13 +43,13 @@ fn carry_out(request: Request, places: Files, edit app: App) -> Text {
       }
 
       name = ([term.name] + term.arguments).join("-")
-      "Saved {places.save(name, report.write(app.inquiry, [topic]))}"
+      "Saved {files.save(name, report.write(app.inquiry, [topic]))}"
     }
     :save_all =>
-      "Saved {places.save("all-decisions", report.write_facts(app.inquiry, case.decisions))}"
+      "Saved {files.save("all-decisions", report.write_facts(app.inquiry, case.decisions))}"
     :reload => {
       before = app.inquiry
-      app.reload(places.load())
+      app.reload(files.load())
       reload_notice(before, app.inquiry)
     }
   }
@@ -69,11 +69,11 @@ fn reload_notice(before: Inquiry, after: Inquiry) -> Text {
 }
 
 // Takes over the terminal, runs the view until it ends, and then puts the terminal back.
-fn run_on_screen(places: Files, edit app: App) -> ui.Ending {
+fn run_on_screen(files: Files, edit app: App) -> ui.Ending {
   (ending, received) = terminal.full_screen(time_to_stop, screen => with ScreenIo = screen.io() {
     ui.run(edit app, screen_options, (edit draft, edit provider) => with ui.View = edit provider {
       request = view.show(edit draft) else return
-      draft.notice = (Notice { text: carry_out(request, places, edit draft) }) catch e {
+      draft.notice = (Notice { text: carry_out(request, files, edit draft) }) catch e {
         Notice { text: e.message, is_problem: true }
       }
     })
@@ -86,18 +86,18 @@ fn run_on_screen(places: Files, edit app: App) -> ui.Ending {
 
 fn main() -> u8 {
   options = cli.read<Options>("eligibility") catch e { return cli.report(e) }
-  places = Files {
+  files = Files {
     rules: options.rules.path(),
     household: options.household.path(),
     explanations: if options.out is some(folder) { folder.path() } else { "explanations" },
   }
 
-  case = places.load() catch e {
+  case = files.load() catch e {
     return io.report(1, "eligibility: {system.unquoted_line(e.message)}")
   }
 
   var app = App.new(case)
-  ending = run_on_screen(places, edit app) catch e {
+  ending = run_on_screen(files, edit app) catch e {
     return io.report(1, "eligibility: can't use the terminal: {e}")
   }
 

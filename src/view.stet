@@ -178,7 +178,7 @@ fn rows(edit app: App) {
     style = Style { reverse: is_selected and is_active, underline: is_selected and not is_active }
 
     // A dropped answer has no details to give its name in full.
-    entry(item, style, is_first: at == 0, wraps: item.place.group is :dropped)
+    entry(item, style, is_first: at == 0, wraps: item.slot.group is :dropped)
   })
 
   if chosen is some(row) { app.select_row(row) }

@@ -6,17 +6,17 @@ import ./terms { Mistake }
 const limit = 2_000_000
 
 // An ask, a rule or a figure, for which `width` people have to be chosen in every way.
-data Part { line: Int, width: Size, unit: Unit }
+data Job { line: Int, width: Size, unit: Unit }
 type Unit = place | variable
 
-fn ask_part(ask: Ask) -> Part {
-  Part { line: ask.line, width: ask.term.arguments.size, unit: :place }
+fn ask_job(ask: Ask) -> Job {
+  Job { line: ask.line, width: ask.term.arguments.size, unit: :place }
 }
 
 // A head that repeats a variable still has a fact for every choice of people for its places.
-fn rule_part(rule: Rule) -> Part {
+fn rule_job(rule: Rule) -> Job {
   (variables, places) = (rule.variables().size, rule.head.arguments.size)
-  Part {
+  Job {
     line: rule.line,
     width: max(variables, places),
     unit: if places > variables { :place } else { :variable },
@@ -27,19 +27,19 @@ pub fn check(book: Rulebook, people: Size) {
   claim fails == (total(book, people) > limit)
 
   rules = book.conclusions.values().flat_map(conclusion => conclusion.rules)
-  parts = book.asks.values().map(ask_part) + rules.map(rule_part)
-  prove parts.sum(part => people.power(part.width)) == total(book, people)
-  if is_over_limit(parts, people) { fail too_large(parts, people) }
+  jobs = book.asks.values().map(ask_job) + rules.map(rule_job)
+  prove jobs.sum(job => people.power(job.width)) == total(book, people)
+  if is_over_limit(jobs, people) { fail too_large(jobs, people) }
 }
 
-fn is_over_limit(parts: [Part], people: Size) -> Bool {
-  claim result == (parts.sum(part => people.power(part.width)) > limit)
+fn is_over_limit(jobs: [Job], people: Size) -> Bool {
+  claim result == (jobs.sum(job => people.power(job.width)) > limit)
 
   var room = limit
-  for at, part in parts {
-    invariant room >= 0 and room == limit - parts[..at].sum(done => people.power(done.width))
+  for at, job in jobs {
+    invariant room >= 0 and room == limit - jobs[..at].sum(done => people.power(done.width))
 
-    count = people.checked_pow(part.width) else return true
+    count = people.checked_pow(job.width) else return true
     if count > room { return true }
     room -= count
   }
@@ -47,10 +47,10 @@ fn is_over_limit(parts: [Part], people: Size) -> Bool {
   false
 }
 
-fn too_large(parts: [Part], people: Size) -> Mistake {
+fn too_large(jobs: [Job], people: Size) -> Mistake {
   // A count may not fit in an Int, so this compares widths. With one person, every count is 1.
-  largest = parts.max_by(part => (if people > 1 { part.width } else { 0 }, -part.line))
-    else panic("some part is over the limit")
+  largest = jobs.max_by(job => (if people > 1 { job.width } else { 0 }, -job.line))
+    else panic("some job is over the limit")
   width = largest.width.with_noun(largest.unit.name, "{largest.unit.name}s")
   Mistake {
     line: largest.line,

@@ -65,8 +65,8 @@ test "a tie goes to the earliest line, whether that's an ask or a rule for any c
 test "with one person every line counts as 1, however wide it is" {
   expect refusal(["ask s(P)", "decide g(P)", wide_rule("g", 100)], 1) is none
 
-  parts = [Part { line: 2, width: 9, unit: :place }, Part { line: 1, width: 1, unit: :variable }]
-  expect too_large(parts, 1).line == 1
+  jobs = [Job { line: 2, width: 9, unit: :place }, Job { line: 1, width: 1, unit: :variable }]
+  expect too_large(jobs, 1).line == 1
 }
 
 test "drawn rules are refused from the first number of people that takes them over the limit" (

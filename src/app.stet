@@ -1,10 +1,10 @@
 // Where the analyst is looking, and what she can do from there. This knows nothing of keys.
-import ./entries { Entry, Slot }
+import ./entries { Entry }
 import ./explain { Subject, Topic }
 import ./grounding { Case }
 import ./household { Answer }
 import ./inquiry { Inquiry }
-import ./outcome { Outcome }
+import ./listing { Bookmark, Listing }
 
 pub table Page | key: Char | title: Str {
   decisions    | '1'       | "Decisions"
@@ -22,81 +22,6 @@ fn Page.rows(self, inquiry: Inquiry) -> List<Entry> {
   }
 }
 
-// Which copy of a subject she's on.
-pub data Spot {
-  slot: Slot,
-  // The choice of people that she's under, or that she was under until they all failed.
-  choice: Size?,
-}
-
-// Her copy of a subject, or else one that stands for it now that its verdict has changed.
-fn Spot.find_in(self, listed: [Entry], subject: Subject?) -> Size? {
-  listed.find_where(entry => entry.subject == subject and entry.slot == @slot) else {
-    nearby = List
-      .filled_by(listed.size, at => Size(at))
-      .filter(at => listed[at].subject == subject and listed[at].slot.overlaps(@slot))
-    nearby.min_by(at => {
-      (listed[at].slot.condition != @slot.condition, listed[at].slot.choice != @choice)
-    })
-  }
-}
-
-pub type Listing {
-  pub readonly entries: Frozen<List<Entry>>,
-  // The question that she's on, if the entries don't have it. It stands before them until she
-  // moves.
-  pub readonly just_answered: Size? = none,
-  // Her position, which is 0 while she's on `just_answered`.
-  pub readonly selected: Size = 0,
-  // The choice of people that she was under before the list changed, until she moves.
-  earlier_choice: Size? = none,
-}
-  claim if @just_answered is some(question) {
-    @selected == 0 and every entry in @entries.value { entry.subject != Subject.question(question) }
-  }
-
-// It selects `wanted` if that's listed or is a question, and otherwise the first entry. Of several
-// copies it selects hers, or the first if hers has gone.
-fn Listing.new(take listed: List<Entry>, wanted: Subject?, spot: Spot? = none) -> Listing {
-  if spot is some(mine) and mine.find_in(listed, wanted) is some(selected) {
-    return Listing { entries: Frozen.of(listed), selected, earlier_choice: mine.choice }
-  }
-
-  found = listed.find_where(entry => entry.subject == wanted and wanted is not none)
-  if found is none and wanted is some(:question(question)) {
-    return Listing { entries: Frozen.of(listed), just_answered: question }
-  }
-
-  Listing { entries: Frozen.of(listed), selected: found else 0 }
-}
-
-fn Listing.subject(self) -> Subject? {
-  if @just_answered is some(question) { return :question(question) }
-  (try @entries.get(@selected)).subject
-}
-
-fn Listing.spot(self) -> Spot? {
-  if @just_answered is not none { return none }
-  slot = (try @entries.get(@selected)).slot
-  Spot { slot, choice: slot.choice else @earlier_choice }
-}
-
-// If this copy of a subject is listed, she's on it.
-spec fn Listing.keeps(self, subject: Subject?, spot: Spot?) -> Bool {
-  if spot is some(mine)
-      and @entries.any(entry => entry.subject == subject and entry.slot == mine.slot) {
-    @subject() == subject and @spot()?.slot == mine.slot
-  }
-}
-
-fn Listing.select(edit self, entry: Size) {
-  if entry != @selected { @earlier_choice = none }
-  (@just_answered, @selected) = (none, entry)
-}
-
-// A subject that she has stepped into, and the copy of it that she was on.
-pub data Step { subject: Subject, spot: Spot? }
-
 // What came of her last action.
 pub data Notice { text: Text, is_problem: Bool = false }
 
@@ -105,10 +30,10 @@ pub type App {
   pub readonly page: Page = :decisions,
   pub readonly rows: Listing,
   // The row that she was on when she left each page.
-  bookmarks: Map<Page, (Subject?, Spot?)> = Map(),
-  // The subjects that she has stepped through, from the selected row back toward the answers.
+  bookmarks: Map<Page, Bookmark> = Map(),
+  // The entries that she has stepped into, from the selected row back toward the answers.
   // While it's empty she's moving among the rows, and otherwise among the details.
-  pub readonly trail: List<Step> = [],
+  pub readonly trail: List<Bookmark> = [],
   // These are about `subject()`.
   pub readonly details: Listing,
   pub notice: Notice = Notice { text: "" },
@@ -118,11 +43,12 @@ pub type App {
   // Neither list is left over from an earlier answer, page or subject.
   claim @rows.entries.value == @page.rows(@inquiry)
   claim @details.entries.value == details_at(@inquiry, @rows, @trail)
+  claim every step in @trail { step.subject is not none }
   // If she stepped in from a question's row, that row is there to come back to.
   claim if @trail.first()?.subject is some(:question(question)) {
     @rows.subject() == Subject.question(question)
   }
-  claim if @trail.first() is some(step) { @rows.keeps(step.subject, step.spot) }
+  claim if @trail.first() is some(row) { @rows.keeps(row) }
   // A question stays highlighted until she moves or reloads, so her next key alters the same one.
   // So does her copy of any entry, while it's listed.
   claim every pub method except [
@@ -135,65 +61,68 @@ pub type App {
     step_out,
     reload,
   ] {
-    (if highlighted_at(old @rows, old @trail, old @details) is some(:question(question)) {
-      highlighted_at(@rows, @trail, @details) == Subject.question(question)
-    })
+    before = active_list(old @rows, old @trail, old @details)
+    now = active_list(@rows, @trail, @details)
+    (if before.subject() is some(:question(_)) { now.subject() == before.subject() })
       and @trail == old @trail
-      and if @trail.is_empty() {
-        @rows.keeps((old @rows).subject(), (old @rows).spot())
-      } else {
-        @details.keeps((old @details).subject(), (old @details).spot())
-      }
+      and now.keeps(before.bookmark())
   }
 
 pub fn App.new(take case: Case) -> App {
   inquiry = Inquiry.new(case)
-  App.showing(inquiry, :decisions, none)
+  App.showing(inquiry, :decisions, Bookmark {})
 }
 
-fn App.showing(take inquiry: Inquiry, page: Page, row: Subject?) -> App {
+fn App.showing(take inquiry: Inquiry, page: Page, row: Bookmark) -> App {
   rows = Listing.new(page.rows(inquiry), row)
-  details = Listing.new(details_at(inquiry, rows, []), none)
+  details = open_details(inquiry, rows, [])
   App { inquiry, page, rows, details }
 }
+
+pub fn App.is_in_details(self) -> Bool { not @trail.is_empty() }
+
+// The list that has the highlight. It takes App's fields, so that App's claims can use it.
+fn active_list(rows: Listing, trail: [Bookmark], details: Listing) -> read Listing {
+  if trail.is_empty() { rows } else { details }
+}
+
+pub fn App.highlight(self) -> Bookmark { active_list(@rows, @trail, @details).bookmark() }
 
 // What's being explained.
 pub fn App.subject(self) -> Subject? { subject_at(@rows, @trail) }
 
-fn subject_at(rows: Listing, trail: [Step]) -> Subject? {
+fn subject_at(rows: Listing, trail: [Bookmark]) -> Subject? {
   trail.last()?.subject else rows.subject()
 }
 
-fn details_at(inquiry: Inquiry, rows: Listing, trail: [Step]) -> List<Entry> {
+fn details_at(inquiry: Inquiry, rows: Listing, trail: [Bookmark]) -> List<Entry> {
   if subject_at(rows, trail) is some(subject) { entries.details(inquiry, subject) } else { [] }
 }
 
-// While she's among the rows, no detail is highlighted.
-fn details_on(
+// She's at the top of the details, unless she was already among them at `bookmark`.
+fn open_details(
   inquiry: Inquiry,
   rows: Listing,
-  trail: [Step],
-  wanted: Subject?,
-  spot: Spot?,
+  trail: [Bookmark],
+  bookmark: Bookmark = Bookmark {},
 ) -> Listing {
-  listed = details_at(inquiry, rows, trail)
-  if trail.is_empty() { Listing.new(listed, none) } else { Listing.new(listed, wanted, spot) }
+  start = if trail.is_empty() { Bookmark {} } else { bookmark }
+  Listing.new(details_at(inquiry, rows, trail), start)
 }
 
 pub fn App.select_row(edit self, row: Size) {
   is_there = row == @rows.selected and @rows.just_answered is none
-  if is_there or not @trail.is_empty() { return }
+  if is_there or @is_in_details() { return }
   @rows.select(row)
-  @details = Listing.new(details_at(@inquiry, @rows, @trail), none)
+  @details = open_details(@inquiry, @rows, @trail)
 }
 
 pub fn App.turn_to(edit self, page: Page) {
-  @bookmarks[@page] = (@rows.subject(), @rows.spot())
+  @bookmarks[@page] = @rows.bookmark()
   @page = page
-  (row, spot) = @bookmarks.get(page) else (none, none)
-  @rows = Listing.new(page.rows(@inquiry), row, spot)
+  @rows = Listing.new(page.rows(@inquiry), @bookmarks.get(page) else Bookmark {})
   @trail.clear()
-  @details = Listing.new(details_at(@inquiry, @rows, @trail), none)
+  @details = open_details(@inquiry, @rows, @trail)
 }
 
 // On the page of rounds, each group is a round.
@@ -213,41 +142,26 @@ pub fn App.previous_group(edit self) {
 }
 
 pub fn App.select_detail(edit self, row: Size) {
-  if not @trail.is_empty() { @details.select(row) }
-}
-
-// The subject of the entry that's highlighted.
-pub fn App.highlighted(self) -> Subject? { highlighted_at(@rows, @trail, @details) }
-
-fn highlighted_at(rows: Listing, trail: [Step], details: Listing) -> Subject? {
-  if trail.is_empty() { rows.subject() } else { details.subject() }
-}
-
-fn App.spot(self) -> Spot? {
-  if @trail.is_empty() { @rows.spot() } else { @details.spot() }
+  if @is_in_details() { @details.select(row) }
 }
 
 pub fn App.step_in(edit self) {
-  claim if old @highlighted() is some(subject) {
-    @trail == old @trail + [Step { subject, spot: old @spot() }]
-  }
+  claim if (old @highlight()).subject is not none { @trail == old @trail + [old @highlight()] }
 
-  subject = @highlighted() else return
-  @trail.push(Step { subject, spot: @spot() })
-  @details = Listing.new(details_at(@inquiry, @rows, @trail), none)
+  if @highlight().subject is none { return }
+  @trail.push(@highlight())
+  @details = open_details(@inquiry, @rows, @trail)
 }
 
 pub fn App.step_out(edit self) {
   claim if (old @trail).last()?.subject is some(:question(question)) {
-    @highlighted() == Subject.question(question)
+    @highlight().subject == Subject.question(question)
   }
 
-  claim if (old @trail).last() is some(left) {
-    (if @trail.is_empty() { @rows } else { @details }).keeps(left.subject, left.spot)
-  }
+  claim if (old @trail).last() is some(left) { active_list(@rows, @trail, @details).keeps(left) }
 
   left = @trail.pop() else return
-  @details = details_on(@inquiry, @rows, @trail, left.subject, left.spot)
+  @details = open_details(@inquiry, @rows, @trail, left)
 }
 
 // The fact or figure that's being explained, or else the last that she stepped through.
@@ -270,7 +184,7 @@ pub fn App.conclusion(self) -> Topic? {
 
 // The question that she can alter: the one that's highlighted, or else the one being explained.
 pub fn App.question(self) -> Size? {
-  if @highlighted() is some(:question(question)) { return question }
+  if @highlight().subject is some(:question(question)) { return question }
   if @subject() is some(:question(question)) { question } else { none }
 }
 
@@ -318,7 +232,7 @@ pub fn App.reload(edit self, take case: Case) {
   }
 
   was_listed = @rows.just_answered is none
-  self = App.showing(fresh, @page, same_row)
+  self = App.showing(fresh, @page, Bookmark { subject: same_row })
 
   // If it's the edit that took her question off the list, she hasn't just answered it.
   if was_listed and @rows.just_answered is not none { @select_row(0) }
@@ -342,10 +256,6 @@ fn App.show_change(edit self, verb: Str, question: Size, take altered: Inquiry) 
   @inquiry = altered
 
   // Left returns to the row that she stepped in from, even if it has left the list and come back.
-  @rows = match @trail.first() {
-    some(step) => Listing.new(@page.rows(@inquiry), step.subject, step.spot)
-    none => Listing.new(@page.rows(@inquiry), @rows.subject(), @rows.spot())
-  }
-
-  @details = details_on(@inquiry, @rows, @trail, @details.subject(), @details.spot())
+  @rows = Listing.new(@page.rows(@inquiry), @trail.first() else @rows.bookmark())
+  @details = open_details(@inquiry, @rows, @trail, @details.bookmark())
 }

@@ -1,10 +1,11 @@
 // What the screen shows, and what each key does.
 import extra/term_ui as ui
 import extra/tui { Style }
-import ./app { App, Listing, Page }
+import ./app { App, Page }
 import ./engine { Truth }
 import ./entries { Entry }
 import ./explain { Topic }
+import ./listing { Listing }
 
 // An entry highlights its own line, and not the heading above it.
 pub const theme = ui.Theme { selection: Style {}, inactive_selection: Style {} }
@@ -85,7 +86,7 @@ fn numbered_lines(text: Str) {
 fn stepping_keys(edit app: App) {
   if app.page is :rules { return }
   if ui.is_pressed(:right, help: "why") or ui.is_pressed(:enter) { app.step_in() }
-  if app.trail.is_empty() {
+  if not app.is_in_details() {
     if ui.is_pressed(:char('['), help: if app.page is :rounds { "prev" } else { "" }) {
       app.previous_group()
     }
@@ -169,7 +170,7 @@ fn entry_list(
 }
 
 fn rows(edit app: App) {
-  (listing, is_active) = (app.rows, app.trail.is_empty())
+  (listing, is_active) = (app.rows, not app.is_in_details())
   placeholder = listing.just_answered.map(
     question => entries.just_answered(app.inquiry, question, is_worded: false)
   )
@@ -187,13 +188,16 @@ fn rows(edit app: App) {
 fn details(edit app: App) {
   subject = app.subject() else return
   if app.trail.size > 1 {
-    path = app.trail[..app.trail.size - 1].map(step => entries.name(app.inquiry, step.subject))
+    path = app.trail[..app.trail.size - 1].map(step => {
+      entries.name(app.inquiry, step.subject else panic("she only steps into a subject"))
+    })
+
     ui.label("from {path.reversed().join(" ‹ ")}", style: muted)
   }
 
   entry(entries.summary(app.inquiry, subject), bold, is_first: true, wraps: true)
   ui.separator()
-  (listing, is_active) = (app.details, not app.trail.is_empty())
+  (listing, is_active) = (app.details, app.is_in_details())
   placeholder = listing.just_answered.map(
     question => entries.just_answered(app.inquiry, question, is_worded: true)
   )

@@ -102,7 +102,7 @@ test "a highlighted question stays highlighted and in view, whatever she alters 
       screen.reload(case_from(Sample { ..other, people: sample.people, lines: [] }))
     }
 
-    (before, is_change) = (screen.app.highlighted(), rng.below(2) == 0)
+    (before, is_change) = (screen.app.highlight().subject, rng.below(2) == 0)
     keys = if is_change { changes[..] } else { moves[..] }
     var key = keys[rng.below(keys.size)]
     is_number =
@@ -110,7 +110,7 @@ test "a highlighted question stays highlighted and in view, whatever she alters 
     if key.starts_with("=") and not is_number { key = "u" }
     screen.press(key)
     if is_change and before is some(:question(question)) {
-      expect screen.app.highlighted() == before
+      expect screen.app.highlight().subject == before
 
       shown = screen.highlight()
       people = screen.app.inquiry.case.questions.items[question].arguments

@@ -1,10 +1,11 @@
 // Where the analyst is looking, and what she can do from there. This knows nothing of keys.
 import ./entries { Entry }
-import ./explain { Subject, Topic }
+import ./explain
 import ./grounding { Case }
 import ./household { Answer }
 import ./inquiry { Inquiry }
 import ./listing { Bookmark, Listing }
+import ./subjects { Subject, Topic }
 
 pub table Page | key: Char | title: Str {
   decisions    | '1'       | "Decisions"

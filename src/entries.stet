@@ -1,9 +1,10 @@
 // What the screen's lists say. How they look is for view.stet.
 import ./engine { Condition, Truth }
-import ./explain { Reason, Share, Subject }
+import ./explain { Reason, Share }
 import ./givens { Part }
 import ./household
 import ./inquiry { Dropped, Inquiry }
+import ./subjects { Subject, Topic }
 import ./terms { Term }
 
 // A part of a list, whatever its heading says of its verdict. No subject is in two groups that
@@ -49,12 +50,7 @@ fn people_in(term: Term) -> Text {
 }
 
 pub fn name(inquiry: Inquiry, subject: Subject) -> Text {
-  match subject {
-    :fact(fact) => inquiry.case.facts.items[fact].text()
-    :question(question) => inquiry.case.questions.items[question].text()
-    :figure(figure) => inquiry.case.figures.items[figure].text()
-    :comparison(_) => "comparison"
-  }
+  if subject is :comparison(_) { "comparison" } else { subject.term(inquiry.case).text() }
 }
 
 // A question's wording, and then its name if the wording doesn't say whose answer it is.
@@ -137,29 +133,21 @@ fn add_dropped(edit entries: List<Entry>, dropped: [Dropped]) {
 // Every fact and figure, in the order that the run settled them.
 pub fn rounds(inquiry: Inquiry) -> List<Entry> {
   (case, outcome) = (inquiry.case, inquiry.outcome)
-  facts = List.filled_by(
-    outcome.findings.size,
-    fact => (outcome.findings[fact].round, Subject.fact(fact)),
-  )
-  figures = List.filled_by(outcome.ranges.size, figure => {
-    (explain.figure_round(case, outcome, figure), Subject.figure(figure))
-  })
+  facts = List.filled_by(outcome.findings.size, fact => Topic.fact(fact))
+  figures = List.filled_by(outcome.ranges.size, figure => Topic.figure(figure))
+  var timed = (facts + figures).map(topic => (explain.when_settled(case, outcome, topic), topic))
+  timed.sort_by(((when, _)) => when.round)
 
   var entries = List<Entry>()
-  in_order = (facts + figures).sorted_by(((round, _)) => round)
-  for group in in_order.chunks_by(((round, _)) => round) {
-    add_group(
-      edit entries,
-      summary(inquiry, group[0].1).note,
-      "",
-      group.map(((_, subject)) => Entry {
-        truth: if subject is :fact(fact) { outcome.truth(fact) } else { none },
-        text: name(inquiry, subject),
-        // Beside its name, a range would leave too little room to say whose it is.
-        note: if subject is :figure(figure) { outcome.ranges[figure].text() } else { "" },
-        subject,
-      }),
-    )
+  for group in timed.chunks_by(((when, _)) => when.round) {
+    (when, _) = group[0]
+    add_group(edit entries, when.text(), "", group.map(((_, topic)) => Entry {
+      truth: if topic is :fact(fact) { outcome.truth(fact) } else { none },
+      text: name(inquiry, topic.subject()),
+      // Beside its name, a range would leave too little room to say whose it is.
+      note: if topic is :figure(figure) { outcome.ranges[figure].text() } else { "" },
+      subject: topic.subject(),
+    }))
   }
 
   entries
@@ -184,15 +172,8 @@ pub fn just_answered(inquiry: Inquiry, question: Size, is_worded: Bool) -> Entry
 pub fn summary(inquiry: Inquiry, subject: Subject) -> Entry {
   (case, outcome) = (inquiry.case, inquiry.outcome)
   match subject {
-    :fact(fact) => Entry {
-      truth: outcome.truth(fact),
-      text: "{name(inquiry, subject)}: {explain.verdict(case, fact, outcome.truth(fact))}",
-      note: explain.when_settled(case, outcome, fact),
-    }
-    :figure(figure) => Entry {
-      text: "{name(inquiry, subject)}: {outcome.ranges[figure]}",
-      note: explain.when_worked_out(case, outcome, figure),
-    }
+    :fact(fact) => Entry { ..topic_summary(inquiry, :fact(fact)), truth: outcome.truth(fact) }
+    :figure(figure) => topic_summary(inquiry, :figure(figure))
     :question(question) => Entry {
       text: explain.wording(case, question),
       note: explain.describe_answer(case, outcome, question),
@@ -205,6 +186,13 @@ pub fn summary(inquiry: Inquiry, subject: Subject) -> Entry {
         note: explain.describe_sides(case, outcome, test),
       }
     }
+  }
+}
+
+fn topic_summary(inquiry: Inquiry, topic: Topic) -> Entry {
+  Entry {
+    text: explain.headline(inquiry.case, inquiry.outcome, topic),
+    note: explain.when_settled(inquiry.case, inquiry.outcome, topic).text(),
   }
 }
 
@@ -318,7 +306,7 @@ fn reason_group(inquiry: Inquiry, reasons: [Reason], under: Slot) -> List<Entry>
 
 // A comparison of two answers has an entry for each, so that either can be altered.
 fn reason_entries(inquiry: Inquiry, reason: Reason, slot: Slot) -> List<Entry> {
-  explain.subjects(inquiry.case, reason.condition).map(subject => Entry {
+  explain.subjects_in(inquiry.case, reason.condition).map(subject => Entry {
     truth: reason.truth,
     text: reason.text,
     note: match subject {

@@ -5,19 +5,10 @@ import ./grounding { Application, Case, Casting }
 import ./household
 import ./outcome { Outcome }
 import ./ranges { Range }
+import ./subjects { Subject, Topic }
 import ./syntax { Rule }
 
 pub const circle_note = "only a circle could support it"
-
-// Something that the analyst can look into.
-pub type Subject =
-  | fact(Size)
-  | figure(Size)
-  | question(Size)
-  | comparison(Size)  // a test that compares ranges
-
-// A subject that has an explanation of its own, which can be saved.
-pub type Topic = fact(Size) | figure(Size)
 
 // A condition of a rule, with people in place of its variables.
 pub data Reason {
@@ -68,16 +59,32 @@ pub fn verdict(case: Case, fact: Size, truth: Truth) -> Str {
   }
 }
 
-pub fn when_settled(case: Case, outcome: Outcome, fact: Size) -> Text {
-  "stage {case.plan.facts[fact].stage + 1}, round {outcome.findings[fact].round}"
+// A fact with its verdict, or a figure with its range.
+pub fn headline(case: Case, outcome: Outcome, topic: Topic) -> Text {
+  term = topic.subject().term(case)
+  match topic {
+    :fact(fact) => "{term}: {verdict(case, fact, outcome.truth(fact))}"
+    :figure(figure) => "{term}: {outcome.ranges[figure]}"
+  }
 }
 
-pub fn figure_round(case: Case, outcome: Outcome, figure: Size) -> Size {
-  outcome.first_rounds[case.definitions[figure].stage]
+pub data Timing { stage: Size, round: Size }
+
+pub Timing is Shown {
+  fn text(self) -> Text { "stage {@stage + 1}, round {@round}" }
 }
 
-pub fn when_worked_out(case: Case, outcome: Outcome, figure: Size) -> Text {
-  "stage {case.definitions[figure].stage + 1}, round {figure_round(case, outcome, figure)}"
+pub fn when_settled(case: Case, outcome: Outcome, topic: Topic) -> Timing {
+  match topic {
+    :fact(fact) => Timing {
+      stage: case.plan.facts[fact].stage,
+      round: outcome.findings[fact].round,
+    }
+    :figure(figure) => {
+      stage = case.definitions[figure].stage
+      Timing { stage, round: outcome.first_rounds[stage] }
+    }
+  }
 }
 
 fn subject_of(source: Source) -> Subject? {
@@ -88,7 +95,7 @@ fn subject_of(source: Source) -> Subject? {
   }
 }
 
-pub fn subjects(case: Case, condition: Condition) -> List<Subject> {
+pub fn subjects_in(case: Case, condition: Condition) -> List<Subject> {
   match condition {
     :holds(fact) | :unless(fact) => [:fact(fact)]
     :given(test) if case.tests[test].check is :ranges(_, _, _) => [:comparison(test)]
@@ -189,7 +196,7 @@ fn share(case: Case, outcome: Outcome, figure: Size, person: Size) -> Share {
     rules: case.book.conclusions[case.figures.items[figure].name].rules,
     ways: member.ways,
     applications: member.applications,
-    round: figure_round(case, outcome, figure),
+    round: when_settled(case, outcome, :figure(figure)).round,
   }
 
   (name, standing) = (case.household.people[person], outcome.standing(member))

@@ -128,7 +128,7 @@ fn follow(
   // A range may rest on a missing answer, but a condition that's settled may not.
   for number in numbers { follow(case, outcome, number, path + [subject], edit seen) }
   for reason in reasons {
-    for next in subjects(case, reason.condition) {
+    for next in subjects_in(case, reason.condition) {
       if next is :question(question) { expect outcome.answers[question] is not none }
       follow(case, outcome, next, if reason.is_circular { [] } else { path + [subject] }, edit seen)
     }

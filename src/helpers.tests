@@ -1,10 +1,10 @@
 import ./engine { Truth }
-import ./explain { Topic }
 import ./grounding { Case }
 import ./household
 import ./outcome { Outcome }
 import ./rulebook
 import ./samples { Atom, Sample }
+import ./subjects { Topic }
 import ./terms { Mistake, Term }
 
 pub fn case_of(rules: Str, people_and_answers: Str) -> Case {

@@ -1,6 +1,6 @@
 // A list on the screen, and which of its entries she's on.
 import ./entries { Entry, Slot }
-import ./explain { Subject }
+import ./subjects { Subject }
 
 // Where she is in a list, in a form that can be found again once the list has been made afresh.
 // One with nothing in it leads to the top.

@@ -37,11 +37,7 @@ fn carry_out(request: Request, files: Files, edit app: App) -> Text {
   case = app.inquiry.case
   match request {
     :save(topic) => {
-      term = match topic {
-        :fact(fact) => case.facts.items[fact]
-        :figure(figure) => case.figures.items[figure]
-      }
-
+      term = topic.subject().term(case)
       name = ([term.name] + term.arguments).join("-")
       "Saved {files.save(name, report.write(app.inquiry, [topic]))}"
     }

@@ -1,7 +1,8 @@
 // Writes explanations out in full, to be read without the program.
-import ./explain { Reason, Share, Topic }
+import ./explain { Reason, Share }
 import ./givens { Source }
 import ./inquiry { Inquiry }
+import ./subjects { Topic }
 
 // Explains each of these facts or figures, and then all that they rest on. Each has one numbered
 // step, however many others refer to it.
@@ -17,12 +18,13 @@ pub fn write(inquiry: Inquiry, topics: [Topic]) -> Text {
 
   report.line("\nCONCLUSIONS\n")
   for topic in topics {
-    report.line("{report.headline(topic)}, see [{report.step_number(topic)}]")
+    report.line("{explain.headline(case, outcome, topic)}, see [{report.step_number(topic)}]")
     report.write_hold_ups(topic)
   }
 
   report.line("\nREASONS")
   while report.waiting.pop_front() is some(topic) {
+    report.begin_step(topic)
     match topic {
       :fact(fact) => report.write_fact(fact)
       :figure(figure) => report.write_figure(figure)
@@ -46,14 +48,6 @@ type Report {
 
 fn Report.line(edit self, line: Str) { @text += "{line}\n" }
 
-fn Report.headline(self, topic: Topic) -> Text {
-  (case, outcome) = (@inquiry.case, @inquiry.outcome)
-  match topic {
-    :fact(fact) => "{case.facts.items[fact]}: {explain.verdict(case, fact, outcome.truth(fact))}"
-    :figure(figure) => "{case.figures.items[figure]}: {outcome.ranges[figure]}"
-  }
-}
-
 fn Report.step_number(edit self, topic: Topic) -> Int {
   if @step_numbers.get(topic) is some(number) { return number }
   @step_numbers[topic] = @step_numbers.size + 1
@@ -73,14 +67,14 @@ fn Report.write_hold_ups(edit self, topic: Topic) {
   }
 }
 
-fn Report.begin_step(edit self, topic: Topic, when: Str) {
-  @line("\n[{@step_numbers[topic]}] {@headline(topic)} ({when})")
+fn Report.begin_step(edit self, topic: Topic) {
+  (case, outcome) = (@inquiry.case, @inquiry.outcome)
+  when = explain.when_settled(case, outcome, topic)
+  @line("\n[{@step_numbers[topic]}] {explain.headline(case, outcome, topic)} ({when})")
 }
 
 fn Report.write_fact(edit self, fact: Size) {
-  (case, outcome) = (@inquiry.case, @inquiry.outcome)
-  @begin_step(:fact(fact), explain.when_settled(case, outcome, fact))
-  for section in explain.step_back(case, outcome, fact) {
+  for section in explain.step_back(@inquiry.case, @inquiry.outcome, fact) {
     @line("    {section.heading}:\n      {section.rule}")
     for reason in section.reasons { @write_reason(reason) }
   }
@@ -88,7 +82,6 @@ fn Report.write_fact(edit self, fact: Size) {
 
 fn Report.write_figure(edit self, figure: Size) {
   (case, outcome) = (@inquiry.case, @inquiry.outcome)
-  @begin_step(:figure(figure), explain.when_worked_out(case, outcome, figure))
   if not outcome.ranges[figure].is_exact() { @write_hold_ups(:figure(figure)) }
   rule = explain.definition(case, figure)
   shares = explain.shares(case, outcome, figure)
@@ -111,7 +104,7 @@ fn Report.write_reason(edit self, reason: Reason) {
   (case, outcome) = (@inquiry.case, @inquiry.outcome)
   var sources = List<Text>()
   if reason.is_circular { sources.push(explain.circle_note) }
-  subjects = explain.subjects(case, reason.condition)
+  subjects = explain.subjects_in(case, reason.condition)
   for subject in subjects {
     sources.push(match subject {
       :fact(fact) => "see [{@step_number(:fact(fact))}]"

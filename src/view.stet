@@ -4,8 +4,9 @@ import extra/tui { Style }
 import ./app { App, Page }
 import ./engine { Truth }
 import ./entries { Entry }
-import ./explain { Topic }
+import ./explain
 import ./listing { Listing }
+import ./subjects { Topic }
 
 // An entry highlights its own line, and not the heading above it.
 pub const theme = ui.Theme { selection: Style {}, inactive_selection: Style {} }

@@ -85,7 +85,7 @@ pub fn decisions(inquiry: Inquiry) -> List<Entry> {
 pub fn answers(inquiry: Inquiry) -> List<Entry> {
   case = inquiry.case
   var entries = List<Entry>(), by_name = Map<Text, List<Entry>>()
-  missing = inquiry.hold_ups.missing_for(case.decisions.map(fact => Int(fact)))
+  missing = inquiry.hold_ups.missing_for(case.decisions.map(fact => Topic.fact(fact)))
   if not missing.is_empty() {
     add_group(edit entries, "Holding up decisions", "", missing.map(question => Entry {
       truth: :open,
@@ -198,51 +198,60 @@ fn topic_summary(inquiry: Inquiry, topic: Topic) -> Entry {
 
 // What a question holds up, or what anything else rests on.
 pub fn details(inquiry: Inquiry, subject: Subject) -> List<Entry> {
-  var entries = List<Entry>()
   match subject {
-    :fact(fact) => {
-      add_hold_ups(edit entries, inquiry, inquiry.hold_ups.missing_for([fact]))
-      for section in explain.step_back(inquiry.case, inquiry.outcome, fact) {
-        slot = Slot { group: :rule(section.rule_number), choice: section.choice }
-        add_group(
-          edit entries,
-          section.heading,
-          section.rule,
-          reason_group(inquiry, section.reasons, slot),
-        )
-      }
-    }
-    :figure(figure) => {
-      add_hold_ups(edit entries, inquiry, inquiry.hold_ups.missing_for_figure(figure))
-      rule = explain.definition(inquiry.case, figure)
-      shares = explain.shares(inquiry.case, inquiry.outcome, figure)
-      headcount = Entry { text: explain.headcount(shares) }
-      add_group(edit entries, "Figure at line {rule.line}", rule.text(), [headcount])
-      for share in shares { add_share(edit entries, inquiry, share) }
-    }
-    :question(question) => {
-      held = inquiry.hold_ups.held_by(question, inquiry.case.decisions)
-        .map(fact => Entry { truth: :open, text: name(inquiry, :fact(fact)), subject: :fact(fact) })
-      add_group(edit entries, "Decisions that it holds up", "", held)
-    }
-    :comparison(test) => for at, side in explain.sides(inquiry.case, inquiry.outcome, test) {
-      group = List.filled_by(side.parts.size, position => {
-        part_entry(inquiry, side.parts[position], Slot { group: :side(at), position })
-      })
+    :fact(fact) => fact_details(inquiry, fact)
+    :figure(figure) => figure_details(inquiry, figure)
+    :question(question) => question_details(inquiry, question)
+    :comparison(test) => comparison_details(inquiry, test)
+  }
+}
 
-      add_group(
-        edit entries,
-        "{if at == 0 { "Left" } else { "Right" }} side: {side.range}",
-        "",
-        group,
-      )
-    }
+fn fact_details(inquiry: Inquiry, fact: Size) -> List<Entry> {
+  var entries = List<Entry>()
+  add_hold_ups(edit entries, inquiry, :fact(fact))
+  for section in explain.step_back(inquiry.case, inquiry.outcome, fact) {
+    slot = Slot { group: :rule(section.rule_number), choice: section.choice }
+    group = reason_group(inquiry, section.reasons, slot)
+    add_group(edit entries, section.heading, section.rule, group)
   }
 
   entries
 }
 
-fn add_hold_ups(edit entries: List<Entry>, inquiry: Inquiry, questions: [Size]) {
+fn figure_details(inquiry: Inquiry, figure: Size) -> List<Entry> {
+  var entries = List<Entry>()
+  add_hold_ups(edit entries, inquiry, :figure(figure))
+  rule = explain.definition(inquiry.case, figure)
+  shares = explain.shares(inquiry.case, inquiry.outcome, figure)
+  headcount = Entry { text: explain.headcount(shares) }
+  add_group(edit entries, "Figure at line {rule.line}", rule.text(), [headcount])
+  for share in shares { add_share(edit entries, inquiry, share) }
+
+  entries
+}
+
+fn question_details(inquiry: Inquiry, question: Size) -> List<Entry> {
+  var entries = List<Entry>()
+  held = inquiry.hold_ups.held_by(question, inquiry.case.decisions)
+    .map(fact => Entry { truth: :open, text: name(inquiry, :fact(fact)), subject: :fact(fact) })
+  add_group(edit entries, "Decisions that it holds up", "", held)
+  entries
+}
+
+fn comparison_details(inquiry: Inquiry, test: Size) -> List<Entry> {
+  var entries = List<Entry>()
+  for at, side in explain.sides(inquiry.case, inquiry.outcome, test) {
+    heading = "{if at == 0 { "Left" } else { "Right" }} side: {side.range}"
+    add_group(edit entries, heading, "", List.filled_by(side.parts.size, position => {
+      part_entry(inquiry, side.parts[position], Slot { group: :side(at), position })
+    }))
+  }
+
+  entries
+}
+
+fn add_hold_ups(edit entries: List<Entry>, inquiry: Inquiry, topic: Topic) {
+  questions = inquiry.hold_ups.missing_for([topic])
   if questions.is_empty() { return }
   heading = "Held up by {questions.size.with_noun("missing answer", "missing answers")}"
   add_group(edit entries, heading, "", questions.map(question => Entry {
@@ -273,18 +282,17 @@ fn add_share(edit entries: List<Entry>, inquiry: Inquiry, share: Share) {
 
 fn part_entry(inquiry: Inquiry, part: Part, slot: Slot) -> Entry {
   sign = if part.is_deducted { "- " } else { "" }
-  (subject, note) = match part.source {
+  (subject, value) = match part.source {
     :constant(number) => return Entry { text: "{sign}{number}", slot }
-    :figure(figure) =>
-      (Subject.figure(figure), explain.describe_figure(inquiry.case, inquiry.outcome, figure))
+    :figure(figure) => (Subject.figure(figure), inquiry.outcome.ranges[figure].text())
     :answer(question) =>
-      (Subject.question(question), explain.describe_answer(inquiry.case, inquiry.outcome, question))
+      (Subject.question(question), explain.sourced_answer(inquiry.case, inquiry.outcome, question))
   }
 
   term = name(inquiry, subject)
   Entry {
     text: if part.factor == 1 { "{sign}{term}" } else { "{sign}{part.factor} * {term}" },
-    note: if part.factor == 1 { note.trim_prefix("{term} = ") } else { note },
+    note: if part.factor == 1 { value } else { "{term} = {value}" },
     subject,
     slot,
   }

@@ -133,18 +133,20 @@ fn origin(case: Case, outcome: Outcome, question: Size) -> Text {
   }
 }
 
-pub fn describe_answer(case: Case, outcome: Outcome, question: Size) -> Text {
-  answer = household.answer_text(outcome.answers[question])
-  "{case.questions.items[question]} = {answer} ({origin(case, outcome, question)})"
+// Such as "9 (household line 2)".
+pub fn sourced_answer(case: Case, outcome: Outcome, question: Size) -> Text {
+  "{household.answer_text(outcome.answers[question])} ({origin(case, outcome, question)})"
 }
 
-pub fn describe_figure(case: Case, outcome: Outcome, figure: Size) -> Text {
-  "{case.figures.items[figure]} = {outcome.ranges[figure]}"
+// Such as "age(cleo) = 9 (household line 2)".
+pub fn describe_answer(case: Case, outcome: Outcome, question: Size) -> Text {
+  "{case.questions.items[question]} = {sourced_answer(case, outcome, question)}"
 }
 
 // The answer behind a reason. It doesn't repeat the question if that's all the reason says.
 pub fn answer_behind(case: Case, outcome: Outcome, reason: Reason, question: Size) -> Text {
-  describe_answer(case, outcome, question).trim_prefix("{reason.text} = ")
+  (term, answer) = (case.questions.items[question].text(), sourced_answer(case, outcome, question))
+  if reason.text == term { answer } else { "{term} = {answer}" }
 }
 
 pub fn wording(case: Case, question: Size) -> Text {

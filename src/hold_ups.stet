@@ -8,6 +8,7 @@ import ./grounding { Case, Member }
 import ./household { Answer }
 import ./outcome { Outcome, answers_only_narrow, is_rerun, share_narrows }
 import ./ranges { Bounds }
+import ./subjects { Topic }
 
 // The graph has a node for each fact, then each figure and then each question. A fact or a figure
 // leads to whatever it's waiting for.
@@ -96,28 +97,32 @@ fn add_source_wait(edit waits: Graph, source: Source, case: Case, outcome: Outco
   }
 }
 
-// A flag for each node, which is set for these facts and for all that they're waiting for.
-fn HoldUps.reached(self, facts: [Int]) -> List<Bool> {
-  claim is_closed(@waits, result) and every fact in facts { engine.is_marked(result, fact) }
-
-  // allow(slow-guard): the search visits each of these facts anyway.
-  @waits.reached(facts)
+fn HoldUps.nodes_of(self, topics: [Topic]) -> List<Int> {
+  topics.map(topic => match topic {
+    :fact(fact) => Int(fact)
+    :figure(figure) => @first_figure + figure
+  })
 }
 
-// The questions that any of these facts is waiting for, in order.
-pub fn HoldUps.missing_for(self, facts: [Int]) -> List<Size> {
-  claim @reached(facts) returns _ and names_marked(result, @reached(facts), @first_question)
+// A flag for each node, which is set for these nodes and for all that they're waiting for.
+fn HoldUps.reached(self, nodes: [Int]) -> List<Bool> {
+  claim is_closed(@waits, result) and every node in nodes { engine.is_marked(result, node) }
+
+  // allow(slow-guard): the search visits each of these nodes anyway.
+  @waits.reached(nodes)
+}
+
+// The questions that any of these facts or figures is waiting for, in order.
+pub fn HoldUps.missing_for(self, topics: [Topic]) -> List<Size> {
+  claim @reached(@nodes_of(topics)) returns _
+    and names_marked(result, @reached(@nodes_of(topics)), @first_question)
 
   var questions = List<Size>()
-  for question, is_reached in @reached(facts)[@first_question..] {
+  for question, is_reached in @reached(@nodes_of(topics))[@first_question..] {
     if is_reached { questions.push(question) }
   }
 
   questions
-}
-
-pub fn HoldUps.missing_for_figure(self, figure: Size) -> List<Size> {
-  @missing_for([@first_figure + figure])
 }
 
 // Those of `facts` that are waiting for this question.

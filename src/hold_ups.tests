@@ -11,7 +11,7 @@ fn missing(rules: Str, answers: Str) -> Text {
 }
 
 fn holding_up(case: Case, decision: Size) -> Text {
-  listed(case, HoldUps.new(case, outcome_of(case)).missing_for([case.decisions[decision]]))
+  listed(case, HoldUps.new(case, outcome_of(case)).missing_for([:fact(case.decisions[decision])]))
 }
 
 fn listed(case: Case, questions: [Size]) -> Text {
@@ -83,7 +83,8 @@ test "a figure doesn't wait for another way to count someone who's already in" {
     "parent_of(ada, eve) = unknown; parent_of(ben, eve) = unknown",
     "count parents of Q if parent_of(Q, C)",
   )
-  questions = HoldUps.new(case, outcome_of(case)).missing_for_figure(figure_named(case, "parents"))
+  questions =
+    HoldUps.new(case, outcome_of(case)).missing_for([:figure(figure_named(case, "parents"))])
   expect listed(case, questions) == "parent_of(ben, eve)"
 }
 
@@ -95,7 +96,7 @@ test "the answers that are named settle a decision, and the others don't" (seed:
   var rng = random.new(seed)
   facts = every_fact(case)
   for fact in facts {
-    named = hold_ups.missing_for([fact])
+    named = hold_ups.missing_for([:fact(fact)])
     expect named.is_empty() == (outcome.truth(fact) is not :open)
     var with_named = copy outcome.answers, with_others = copy outcome.answers
     for question, term in case.questions.items {
@@ -127,7 +128,7 @@ test "a figure ends within its range, and just the answers that are named make i
   hold_ups = HoldUps.new(case, outcome)
   var rng = random.new(seed)
   for figure, term in case.figures.items {
-    (shown, named) = (outcome.ranges[figure], hold_ups.missing_for_figure(figure))
+    (shown, named) = (outcome.ranges[figure], hold_ups.missing_for([:figure(figure)]))
     expect named.map(question => atom_of(case.questions.items[question]))
       == model.missing_for(atom_of(term))
     expect named.is_empty() == shown.is_exact()

@@ -100,7 +100,7 @@ pub proof fn named_answers_hold_a_fact_up(case: Case, few: [Answer?], many: [Ans
   claim if Outcome.new(case, few) returns early
       and Outcome.new(case, many) returns late
       and HoldUps.new(case, early) returns hold_ups
-      and hold_ups.missing_for([fact]) returns named {
+      and hold_ups.missing_for([:fact(fact)]) returns named {
     (if named.all(question => not is_missing(many, question)) { late.truth(fact) is not :open })
       and if named.all(question => is_missing(many, question)) {
         late.truth(fact) == early.truth(fact)
@@ -110,8 +110,8 @@ pub proof fn named_answers_hold_a_fact_up(case: Case, few: [Answer?], many: [Ans
   if Outcome.new(case, few) returns early
       and Outcome.new(case, many) returns late
       and HoldUps.new(case, early) returns hold_ups
-      and hold_ups.missing_for([fact]) returns named
-      and hold_ups.reached([fact]) returns marks {
+      and hold_ups.missing_for([:fact(fact)]) returns named
+      and hold_ups.reached(hold_ups.nodes_of([:fact(fact)])) returns marks {
     search_decides(Search { case, early, late, marks, has_all: true }, hold_ups.waits, named)
     search_decides(Search { case, early, late, marks, has_all: false }, hold_ups.waits, named)
   }
@@ -130,7 +130,7 @@ pub proof fn named_answers_hold_a_figure_up(
   claim if Outcome.new(case, few) returns early
       and Outcome.new(case, many) returns late
       and HoldUps.new(case, early) returns hold_ups
-      and hold_ups.missing_for_figure(figure) returns named {
+      and hold_ups.missing_for([:figure(figure)]) returns named {
     (if named.all(question => not is_missing(many, question)) {
       late.ranges[figure].bounds().is_one_number()
     })
@@ -142,8 +142,8 @@ pub proof fn named_answers_hold_a_figure_up(
   if Outcome.new(case, few) returns early
       and Outcome.new(case, many) returns late
       and HoldUps.new(case, early) returns hold_ups
-      and hold_ups.missing_for_figure(figure) returns named
-      and hold_ups.reached([hold_ups.first_figure + figure]) returns marks {
+      and hold_ups.missing_for([:figure(figure)]) returns named
+      and hold_ups.reached(hold_ups.nodes_of([:figure(figure)])) returns marks {
     search_decides(Search { case, early, late, marks, has_all: true }, hold_ups.waits, named)
     search_decides(Search { case, early, late, marks, has_all: false }, hold_ups.waits, named)
   }

@@ -22,7 +22,8 @@ test "an altered answer gives what a household with that answer would, until it'
     expect inquiry.outcome.findings == loaded.outcome.findings
     expect inquiry.outcome.ranges == loaded.outcome.ranges
     for fact in 0..loaded.case.facts.items.size {
-      expect inquiry.hold_ups.missing_for([fact]) == loaded.hold_ups.missing_for([fact])
+      expect inquiry.hold_ups.missing_for([:fact(fact)])
+        == loaded.hold_ups.missing_for([:fact(fact)])
     }
   }
 

@@ -57,12 +57,7 @@ fn Report.step_number(edit self, topic: Topic) -> Int {
 
 fn Report.write_hold_ups(edit self, topic: Topic) {
   case = @inquiry.case
-  questions = match topic {
-    :fact(fact) => @inquiry.hold_ups.missing_for([fact])
-    :figure(figure) => @inquiry.hold_ups.missing_for_figure(figure)
-  }
-
-  for question in questions {
+  for question in @inquiry.hold_ups.missing_for([topic]) {
     @line("    held up by {case.questions.items[question]}: {explain.wording(case, question)}")
   }
 }
@@ -132,7 +127,9 @@ fn Report.describe(edit self, source: Source) -> Text {
   match source {
     :constant(number) => "{number}"
     :answer(question) => explain.describe_answer(case, outcome, question)
-    :figure(figure) =>
-      "{explain.describe_figure(case, outcome, figure)}, see [{@step_number(:figure(figure))}]"
+    :figure(figure) => {
+      step = @step_number(:figure(figure))
+      "{case.figures.items[figure]} = {outcome.ranges[figure]}, see [{step}]"
+    }
   }
 }

@@ -156,24 +156,27 @@ pub fn wording(case: Case, question: Size) -> Text {
 
 // The way that a fact was derived, every way that's still open, or why each way failed.
 pub fn step_back(case: Case, outcome: Outcome, fact: Size) -> List<Section> {
-  step = Step {
-    case,
-    outcome,
-    rules: case.book.conclusions[case.facts.items[fact].name].rules,
-    ways: case.plan.facts[fact].ways,
-    applications: case.applications[fact],
-    round: outcome.findings[fact].round,
+  rule_count = case.book.conclusions[case.facts.items[fact].name].rules.size
+  var sections = List<Section>()
+  for number in 0..rule_count {
+    applied = AppliedRule.to_fact(case, outcome, fact, number)
+    match outcome.truth(fact) {
+      :yes => if applied.proving_way() is some(way) {
+        return [applied.way_section(number, way, "holds")]
+      }
+      :open => for way in applied.open_ways() {
+        sections.push(applied.way_section(number, way, "may hold"))
+      }
+      :no => sections.push(applied.failed_section(number))
+    }
   }
 
-  match outcome.truth(fact) {
-    :yes => [step.whole_way(step.proving_way(), "holds")]
-    :open => step.open_ways().map(way => step.whole_way(way, "may hold"))
-    :no => List.filled_by(step.rules.size, rule => step.failed_rule(rule))
-  }
+  if sections.is_empty() { panic("a run supports every fact that holds or is open") }
+  sections
 }
 
 pub fn definition(case: Case, figure: Size) -> read Rule {
-  case.book.conclusions[case.figures.items[figure].name].rules[0]
+  case.book.conclusions[case.figures.items[figure].name].definition() else panic("it's a figure")
 }
 
 // Those who are in, then the undecided, and then those who are out.
@@ -192,10 +195,10 @@ pub fn headcount(people: [Share]) -> Text {
 
 fn share(case: Case, outcome: Outcome, figure: Size, person: Size) -> Share {
   member = case.definitions[figure].members[person]
-  step = Step {
+  applied = AppliedRule {
     case,
     outcome,
-    rules: case.book.conclusions[case.figures.items[figure].name].rules,
+    rule: definition(case, figure),
     ways: member.ways,
     applications: member.applications,
     round: when_settled(case, outcome, :figure(figure)).round,
@@ -203,7 +206,7 @@ fn share(case: Case, outcome: Outcome, figure: Size, person: Size) -> Share {
 
   (name, standing) = (case.household.people[person], outcome.standing(member))
   amount = member.amount.range(outcome.answers, outcome.ranges)
-  grounds = step.grounds(standing).filter(ground => not ground.reasons.is_empty())
+  grounds = applied.grounds(standing).filter(ground => not ground.reasons.is_empty())
   Share {
     person,
     heading: match standing {
@@ -212,61 +215,73 @@ fn share(case: Case, outcome: Outcome, figure: Size, person: Size) -> Share {
       :no => "{name} is out"
     },
     standing,
-    remark: if grounds.is_empty() { step.remark() } else { "" },
+    remark: if grounds.is_empty() { applied.remark() } else { "" },
     grounds,
     amount: if standing is :no or member.amount is :constant(_) { none } else { member.amount },
   }
 }
 
-// The ways for a fact to hold or for a person to be in, and the round that settled them.
-type Step {
+// One rule as it was applied to a fact, or a figure's definition as it was to a person. It has a
+// way for each choice of people, and `round` is the one that settled the fact or the figure.
+type AppliedRule {
   case: read Case,
   outcome: read Outcome,
-  rules: [Rule],
+  rule: read Rule,
   ways: [Way],
   applications: [Application],
   round: Size,
 }
 
-// A comparison is as late as its latest figure.
-fn Step.finding(self, condition: Condition) -> engine.Finding {
-  found = condition.finding(@outcome.givens, @outcome.findings)
-  :given(test) = condition else return found
-  stage = @case.plan.given_stages[test]
-  if stage == 0 {
-    found
-  } else {
-    engine.Finding { ..found, round: @outcome.first_rounds[stage - 1] }
+fn AppliedRule.to_fact(case: Case, outcome: Outcome, fact: Size, rule_number: Size) -> AppliedRule {
+  applications = case.applications[fact]
+  from = applications.partition_point(application => application.rule < rule_number)
+  to = applications.partition_point(application => application.rule <= rule_number)
+  AppliedRule {
+    case,
+    outcome,
+    rule: case.book.conclusions[case.facts.items[fact].name].rules[rule_number],
+    ways: case.plan.facts[fact].ways[from..to],
+    applications: applications[from..to],
+    round: outcome.findings[fact].round,
   }
 }
 
-fn Step.is_earlier(self, condition: Condition) -> Bool { @finding(condition).round < @round }
+// The engine puts every test in round 0, with the answers. But a comparison is as late as its
+// latest figure.
+fn AppliedRule.finding(self, condition: Condition) -> engine.Finding {
+  found = condition.finding(@outcome.givens, @outcome.findings)
+  :given(test) = condition else return found
+  stage = @case.plan.given_stages[test]
+  if stage == 0 { return found }  // It has no figure.
 
-// Other ways may hold by the end of the run, but some of those rest on the fact itself.
-fn Step.proving_way(self) -> Size {
-  way = @ways.find_where(way => {
-    way.conditions.all(condition => @finding(condition).truth is :yes and @is_earlier(condition))
-  })
-
-  way else panic("a run supports every fact that holds")
+  // A test waits for the stage after its latest figure's, and a figure has its stage's first round.
+  figure_stage = stage - 1
+  engine.Finding { ..found, round: @outcome.first_rounds[figure_stage] }
 }
 
-fn Step.open_ways(self) -> List<Size> {
+fn AppliedRule.is_earlier(self, condition: Condition) -> Bool { @finding(condition).round < @round }
+
+// Other ways may hold by the end of the run, but some of those rest on the fact itself.
+fn AppliedRule.proving_way(self) -> Size? {
+  @ways.find_where(way => {
+    way.conditions.all(condition => @finding(condition).truth is :yes and @is_earlier(condition))
+  })
+}
+
+fn AppliedRule.open_ways(self) -> List<Size> {
   List
     .filled_by(@ways.size, way => Size(way))
     .filter(way => @ways[way].reaches(:open, @outcome.givens, @outcome.findings))
 }
 
-fn Step.rule(self, way: Size) -> read Rule { @rules[@applications[way].rule] }
-
-fn Step.casting(self, way: Size) -> Casting {
-  Casting.new(@rule(way).variables(), @case.household.people, @applications[way].choice)
+fn AppliedRule.casting(self, way: Size) -> Casting {
+  Casting.new(@rule.variables(), @case.household.people, @applications[way].choice)
 }
 
 // One for each of the way's conditions.
-fn Step.reasons(self, way: Size) -> List<Reason> {
+fn AppliedRule.reasons(self, way: Size) -> List<Reason> {
   casting = @casting(way)
-  clauses = @rule(way).clauses.filter(clause => clause.check is not :different(_, _))
+  clauses = @rule.clauses.filter(clause => clause.check is not :different(_, _))
   List.filled_by(clauses.size, at => {
     condition = @ways[way].conditions[at]
     truth = @finding(condition).truth
@@ -282,9 +297,9 @@ fn Step.reasons(self, way: Size) -> List<Reason> {
 fn free_variables(rule: Rule) -> List<Text> { copy rule.variables()[rule.fixed_variables().size..] }
 
 // Such as " with Q = ada", or empty if the rule has no free variables.
-fn Step.with_choice(self, way: Size) -> Text {
+fn AppliedRule.with_choice(self, way: Size) -> Text {
   casting = @casting(way)
-  chosen = free_variables(@rule(way)).map(name => "{name} = {casting.people[name]}")
+  chosen = free_variables(@rule).map(name => "{name} = {casting.people[name]}")
   if chosen.is_empty() { "" } else { " with {chosen.join(", ")}" }
 }
 
@@ -293,12 +308,11 @@ fn for_every_choice(rule: Rule) -> Text {
   if free.is_empty() { "" } else { " for every {free.join(" and ")} in the household" }
 }
 
-fn Step.whole_way(self, way: Size, verb: Str) -> Section {
-  rule = @rule(way)
+fn AppliedRule.way_section(self, rule_number: Size, way: Size, verb: Str) -> Section {
   Section {
-    heading: "Rule at line {rule.line} {verb}{@with_choice(way)}",
-    rule: rule.text(),
-    rule_number: @applications[way].rule,
+    heading: "Rule at line {@rule.line} {verb}{@with_choice(way)}",
+    rule: @rule.text(),
+    rule_number,
     choice: @applications[way].choice,
     reasons: @reasons(way),
   }
@@ -306,10 +320,9 @@ fn Step.whole_way(self, way: Size, verb: Str) -> Section {
 
 // Lists enough failed conditions to rule out every choice of people. It takes each way's earliest,
 // so that it only points into a circle when nothing else failed first.
-fn Step.failures(self, rule_number: Size) -> List<Reason> {
+fn AppliedRule.failures(self) -> List<Reason> {
   var reasons = List<Reason>(), listed = Set<Condition>()
   for at, way in @ways {
-    if @applications[at].rule != rule_number { continue }
     if way.conditions.any(condition => listed.has(condition) and @is_earlier(condition)) {
       continue
     }
@@ -324,29 +337,29 @@ fn Step.failures(self, rule_number: Size) -> List<Reason> {
   reasons
 }
 
-fn Step.failed_rule(self, rule_number: Size) -> Section {
-  (rule, reasons) = (@rules[rule_number], @failures(rule_number))
+fn AppliedRule.failed_section(self, rule_number: Size) -> Section {
+  reasons = @failures()
   ending: Text = if reasons.is_empty() {
     "has nobody here to apply to"
   } else {
-    "fails{for_every_choice(rule)}"
+    "fails{for_every_choice(@rule)}"
   }
 
   Section {
-    heading: "Rule at line {rule.line} {ending}",
-    rule: rule.text(),
+    heading: "Rule at line {@rule.line} {ending}",
+    rule: @rule.text(),
     rule_number,
     choice: none,
     reasons,
   }
 }
 
-fn Step.grounds(self, standing: Truth) -> List<Ground> {
+fn AppliedRule.grounds(self, standing: Truth) -> List<Ground> {
   ways: List<Size> = match standing {
-    :yes => [@proving_way()]
+    :yes => [@proving_way() else panic("whoever is in has a way that holds")]
     :open => @open_ways()
     :no => return [
-      Ground { scope: for_every_choice(@rules[0]).trim(), choice: none, reasons: @failures(0) },
+      Ground { scope: for_every_choice(@rule).trim(), choice: none, reasons: @failures() },
     ]
   }
 
@@ -357,11 +370,11 @@ fn Step.grounds(self, standing: Truth) -> List<Ground> {
   })
 }
 
-fn Step.remark(self) -> Text {
+fn AppliedRule.remark(self) -> Text {
   if not @ways.is_empty() {
     return "one of the people (household line {@case.household.people_line})"
   }
 
-  limits = @rules[0].clauses.filter(clause => clause.check is :different(_, _))
+  limits = @rule.clauses.filter(clause => clause.check is :different(_, _))
   "ruled out by {limits.map(clause => clause.text_for(term => term)).join(" and ")}"
 }

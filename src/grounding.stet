@@ -30,7 +30,7 @@ pub type Case {
   pub readonly definitions: List<Figure>,
   pub readonly tests: List<Test>,
   pub readonly plan: Plan,
-  // Where each way of each fact in the plan comes from.
+  // Where each way of each fact in the plan comes from. They're in the order of its rules.
   pub readonly applications: List<List<Application>>,
   // The facts that are entitlements.
   pub readonly decisions: List<Size>,

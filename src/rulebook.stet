@@ -8,7 +8,12 @@ import ./terms { Mistake, Term }
 // Something that rules conclude about `arity` people. It's yes or no, unless it's a figure.
 pub data Conclusion { arity: Size, rules: List<Rule>, stage: Size = 0 }
 
-pub fn Conclusion.is_figure(self) -> Bool { @rules is [definition] and definition.is_figure() }
+// If it's a figure, the one rule that defines it.
+pub fn Conclusion.definition(self) -> read Rule? {
+  if @rules is [rule] and rule.is_figure() { rule } else { none }
+}
+
+pub fn Conclusion.is_figure(self) -> Bool { @definition() is not none }
 
 pub type Rulebook {
   pub readonly text: Text,

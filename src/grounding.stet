@@ -10,8 +10,9 @@ import ./syntax { Clause, Operand, Rule }
 import ./terms { Mistake, Term }
 import ./workload
 
-// One of a conclusion's rules, with the `choice`th way of choosing people for its variables.
-pub data Application { rule: Size, choice: Size }
+// One of a conclusion's rules, with the `choice`th way of choosing people for its variables. A
+// figure has only one rule, its definition.
+pub data Application { rule: Size = 0, choice: Size }
 
 // A person whom a figure may count. There's a way for each choice of the remaining variables, and
 // `applications` says where each comes from.
@@ -70,6 +71,21 @@ fn Casting.allows(self, rule: Rule) -> Bool {
   not rule.clauses.any(
     clause => clause.check is :different(one, other) and @people[one] == @people[other]
   )
+}
+
+// Visits each of the choices of people in `from..to` that the rule's `!=` clauses allow.
+fn each_casting(
+  rule: Rule,
+  variables: [Text],
+  people: [Text],
+  from: Size,
+  to: Size,
+  visit: fn(Size, Casting),
+) {
+  for choice in from..to {
+    casting = Casting.new(variables, people, choice)
+    if casting.allows(rule) { visit(choice, casting) }
+  }
 }
 
 // Reads `choice` as a number with a digit for each place, and a person for each digit.
@@ -160,6 +176,40 @@ fn Builder.way(edit self, rule: Rule, casting: Casting) -> Way {
   Way { conditions: rule.clauses.filter_map(clause => @condition(clause, casting)) }
 }
 
+// Gives each fact its ways, and says where each of those comes from.
+fn Builder.apply_rules(edit self) -> (List<engine.Fact>, List<List<Application>>) {
+  var facts =
+    @facts.items.map(term => engine.Fact { stage: @book.conclusions[term.name].stage, ways: [] })
+  var applications = List.filled(facts.size, List<Application>())
+  people = @people
+  for _, conclusion in @book.conclusions {
+    if conclusion.is_figure() { continue }
+    for at, rule in conclusion.rules {
+      variables = rule.variables()
+      choices = people.size.pow(variables.size)
+      each_casting(rule, variables, people, 0, choices, (choice, casting) => {
+        head = @fact(casting.term(rule.head))
+        facts[head].ways.push(@way(rule, casting))
+        applications[head].push(Application { rule: at, choice })
+      })
+    }
+  }
+
+  (facts, applications)
+}
+
+// These are in the order that they were declared.
+fn Builder.decisions(self) -> List<Size> {
+  var decisions = List<Size>()
+  for name in @book.decisions {
+    for at, term in @facts.items {
+      if term.name == name { decisions.push(at) }
+    }
+  }
+
+  decisions
+}
+
 // `fixed` is the choice of people for the figure's head and the person counted.
 fn Builder.member(edit self, rule: Rule, variables: [Text], fixed: Size) -> Member {
   choices = @people.size.pow(variables.size - rule.head.arguments.size - 1)
@@ -172,12 +222,11 @@ fn Builder.member(edit self, rule: Rule, variables: [Text], fixed: Size) -> Memb
     },
   }
 
-  for choice in first..first + choices {
-    casting = Casting.new(variables, @people, choice)
-    if not casting.allows(rule) { continue }
+  people = @people
+  each_casting(rule, variables, people, first, first + choices, (choice, casting) => {
     member.ways.push(@way(rule, casting))
-    member.applications.push(Application { rule: 0, choice })
-  }
+    member.applications.push(Application { choice })
+  })
 
   member
 }
@@ -187,8 +236,7 @@ fn Builder.definitions(edit self) -> List<Figure> {
   var figures = List<Figure>()
   people = @people.size
   for _, conclusion in @book.conclusions {
-    if not conclusion.is_figure() { continue }
-    rule = conclusion.rules[0]
+    rule = conclusion.definition() else continue
     variables = rule.variables()
     for head in 0..people.pow(conclusion.arity) {
       members = List.filled_by(people, person => @member(rule, variables, head * people + person))
@@ -208,39 +256,16 @@ pub fn Case.new(book: Rulebook, home: Household) -> Case {
   workload.check(book, home.people.size)
   var builder = Builder { book, people: home.people }
   builder.number_terms()
-  var facts = builder.facts.items.map(term => engine.Fact {
-    stage: book.conclusions[term.name].stage,
-    ways: [],
-  })
-
-  var applications = List.filled(facts.size, List<Application>())
-  for _, conclusion in book.conclusions {
-    if conclusion.is_figure() { continue }
-    for at, rule in conclusion.rules {
-      variables = rule.variables()
-      for choice in 0..home.people.size.pow(variables.size) {
-        casting = Casting.new(variables, home.people, choice)
-        if not casting.allows(rule) { continue }
-        head = builder.fact(casting.term(rule.head))
-        facts[head].ways.push(builder.way(rule, casting))
-        applications[head].push(Application { rule: at, choice })
-      }
-    }
-  }
-
-  var decisions = List<Size>()
-  for name in book.decisions {
-    for at, term in builder.facts.items {
-      if term.name == name { decisions.push(at) }
-    }
-  }
-
+  (facts, applications) = builder.apply_rules()
   definitions = builder.definitions()
-  last_stage = book.conclusions.map((_, conclusion) => conclusion.stage).max()
-    else panic("a rulebook decides something")
-  given_stages = builder.tests.items.map(test => stage_of(test, definitions))
-  plan = Plan { facts, given_stages, stage_count: last_stage + 1 }
+  plan = Plan {
+    facts,
+    given_stages: builder.tests.items.map(test => stage_of(test, definitions)),
+    stage_count: book.stage_count(),
+  }
+
   check_order(plan, definitions)
+  decisions = builder.decisions()
   Case {
     book,
     household: home,

@@ -57,6 +57,12 @@ pub fn parse(text: Str) -> Rulebook {
   book
 }
 
+pub fn Rulebook.stage_count(self) -> Size {
+  last_stage = @conclusions.map((_, conclusion) => conclusion.stage).max()
+    else panic("a rulebook decides something")
+  last_stage + 1
+}
+
 pub fn check_arity(term: Term, arity: Size, line: Int) {
   if term.arguments.size != arity {
     fail Mistake {

@@ -3,7 +3,7 @@ import ./entries { Entry }
 import ./explain
 import ./grounding { Case }
 import ./household { Answer }
-import ./inquiry { Inquiry }
+import ./inquiry { Inquiry, Reload }
 import ./listing { Bookmark, Listing }
 import ./subjects { Subject, Topic }
 
@@ -218,22 +218,12 @@ pub fn App.undo(edit self) {
   }
 }
 
-// The new case numbers everything afresh, so her row is found again by its name.
 pub fn App.reload(edit self, take case: Case) {
-  fresh = @inquiry.reloaded(case)
-  same_row: Subject? = match @rows.subject() {
-    some(:fact(fact)) =>
-      fresh.case.facts.find(@inquiry.case.facts.items[fact]).map(found => Subject.fact(found))
-    some(:question(question)) => fresh.case.find_question(@inquiry.case.questions.items[question])
-      .map(found => Subject.question(found))
-    some(:figure(figure)) => fresh.case.figures.find(@inquiry.case.figures.items[figure])
-      .map(found => Subject.figure(found))
-    some(:comparison(_)) => panic("no page lists comparisons")
-    none => none
-  }
-
+  reload = Reload(@inquiry, case)
+  same_row = if @rows.subject() is some(subject) { reload.find(subject) } else { none }
   was_listed = @rows.just_answered is none
-  self = App.showing(fresh, @page, Bookmark { subject: same_row })
+  self = App.showing(reload.after, @page, Bookmark { subject: same_row })
+  @notice = Notice { text: reload.notice() }
 
   // If it's the edit that took her question off the list, she hasn't just answered it.
   if was_listed and @rows.just_answered is not none { @select_row(0) }

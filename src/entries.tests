@@ -1,6 +1,7 @@
 import ./audit { Citation }
 import ./grounding
 import ./helpers { atom_of, case_from, case_of, every_topic, truth_of }
+import ./inquiry { Reload }
 import ./model { Model }
 import ./report
 import ./samples { Sample }
@@ -239,7 +240,7 @@ test "the answers page has every question that holds up a decision, and all that
 test "an altered answer stays on the answers page, though the reloaded rules don't read it" {
   var inquiry = Inquiry.new(case_of("ask x ask y decide a rule a if x and y", "people p y = no"))
   inquiry.alter(0, :yes)
-  fresh = inquiry.reloaded(case_of("ask x ask y decide a rule a if y", "people p y = no"))
+  fresh = Reload(inquiry, case_of("ask x ask y decide a rule a if y", "people p y = no")).after
   expect answers(fresh).map(entry => outline(fresh, entry))
     == ["x | the household | yes | was unknown | x", "y | the household | no | y"]
 }

@@ -312,17 +312,3 @@ pub fn Case.is_number(self, question: Size) -> Bool {
 pub fn Case.find_question(self, term: Term) -> Size? {
   @questions.find((try @book.asks.get(term.name)).question_for(term.arguments))
 }
-
-// The questions of `edited` that ask what this one does, and take the same kind of answer. There
-// are two if it has stopped being mutual.
-pub fn Case.same_questions(self, question: Size, edited: Case) -> List<Size> {
-  term = @questions.items[question]
-  var orders: List<Term> = [term]
-  if @book.asks[term.name].is_mutual {
-    orders.push(Term { name: term.name, arguments: term.arguments.reversed() })
-  }
-
-  Set.of(orders.filter_map(order => edited.find_question(order)))
-    .keys()
-    .filter(same => edited.is_number(same) == @is_number(question))
-}

@@ -1,14 +1,14 @@
 // A case, and what follows from its answers as the analyst alters them.
+part inquiry_reload
+
 import ./grounding { Case }
 import ./hold_ups { HoldUps }
 import ./household { Answer }
 import ./outcome { Outcome }
+import ./subjects { Subject }
 import ./terms { Term }
 
 data Alteration { question: Size, before: Answer? }
-
-// An altered answer that a reload didn't keep. The rules may not ask its question any more.
-pub data Dropped { question: Term, answer: Answer? }
 
 // The screen copies this at each key, so its large parts are shared.
 pub type Inquiry {
@@ -89,57 +89,4 @@ pub fn Inquiry.altered_questions(self) -> List<Size> {
   Set.of(@alterations.map(alteration => alteration.question))
     .keys()
     .filter(question => @is_altered(question))
-}
-
-// Starts again from edited files, with the altered answers that still apply. Each earlier set of
-// answers is carried over too, so that undo goes back the way she came.
-pub fn Inquiry.reloaded(self, take case: Case) -> Inquiry {
-  var fresh = Inquiry.new(case), answers = copy @outcome.answers
-  var later = @carried_over(answers, fresh)
-  if later != fresh.outcome.answers { fresh.set_answers(later) }
-  for alteration in reverse @alterations {
-    answers[alteration.question] = alteration.before
-    earlier = @carried_over(answers, fresh)
-    for question, before in earlier {
-      if before != later[question] { fresh.alterations.push(Alteration { question, before }) }
-    }
-
-    later = earlier
-  }
-
-  fresh.alterations.reverse()
-  dropped = @dropped_in(fresh).sorted().map(question => Dropped {
-    question: @case.questions.items[question],
-    answer: @outcome.answers[question],
-  })
-
-  fresh.dropped = if dropped.is_empty() { @dropped } else { Frozen.of(dropped) }
-  fresh
-}
-
-// The answers of `fresh`'s household, altered as `answers` are. If a question has become mutual and
-// its two orders were altered differently, neither counts.
-fn Inquiry.carried_over(self, answers: [Answer?], fresh: Inquiry) -> List<Answer?> {
-  var altered = Map<Size, List<Answer?>>()
-  for question, answer in answers {
-    if answer == @original.answers[question] { continue }
-    for same in @case.same_questions(question, fresh.case) {
-      altered.get_or_insert(same, []).push_unique(answer)
-    }
-  }
-
-  var carried = copy fresh.original.answers
-  for question, given in altered {
-    if given is [answer] { carried[question] = answer }
-  }
-
-  carried
-}
-
-// The altered answers that don't hold any more in `fresh`, which was reloaded from this.
-pub fn Inquiry.dropped_in(self, fresh: Inquiry) -> List<Size> {
-  @altered_questions().filter(question => {
-    @case.same_questions(question, fresh.case)
-      .all(same => fresh.outcome.answers[same] != @outcome.answers[question])
-  })
 }

@@ -9,7 +9,6 @@ import terminal
 import extra/term_ui as ui
 import ./app { App, Notice }
 import ./files { Files }
-import ./inquiry { Inquiry }
 import ./report
 import ./view { Request }
 
@@ -32,36 +31,23 @@ const time_to_stop = 5s
 
 const screen_options = ui.Options { theme: view.theme, uses_mouse: false, uses_alt: false }
 
-// Returns what to tell the analyst.
-fn carry_out(request: Request, files: Files, edit app: App) -> Text {
-  case = app.inquiry.case
+fn carry_out(request: Request, files: Files, edit app: App) {
   match request {
     :save(topic) => {
-      term = topic.subject().term(case)
+      term = topic.subject().term(app.inquiry.case)
       name = ([term.name] + term.arguments).join("-")
-      "Saved {files.save(name, report.write(app.inquiry, [topic]))}"
+      app.notice = save(files, name, report.write(app.inquiry, [topic]))
     }
-    :save_all =>
-      "Saved {files.save("all-decisions", report.write_facts(app.inquiry, case.decisions))}"
-    :reload => {
-      before = app.inquiry
-      app.reload(files.load())
-      reload_notice(before, app.inquiry)
+    :save_all => {
+      explanation = report.write_facts(app.inquiry, app.inquiry.case.decisions)
+      app.notice = save(files, "all-decisions", explanation)
     }
+    :reload => app.reload(files.load())
   }
 }
 
-fn reload_notice(before: Inquiry, after: Inquiry) -> Text {
-  altered = before.altered_questions().size
-  if altered == 0 { return "Reloaded." }
-  dropped = before.dropped_in(after).map(question => before.case.questions.items[question].text())
-  tally =
-    "Answers that differ from the file: {after.altered_questions().size}, of {altered} before."
-  if dropped.is_empty() { return "Reloaded. {tally}" }
-
-  // The screen cuts a long notice short, so the names come last.
-  count = dropped.size.with_noun("answer was", "answers were")
-  "Reloaded. {count} dropped: see the end of the answers page (2).\n{tally} Dropped: {dropped.join(", ")}."
+fn save(files: Files, name: Str, explanation: Str) -> Notice {
+  Notice { text: "Saved {files.save(name, explanation)}" }
 }
 
 // Takes over the terminal, runs the view until it ends, and then puts the terminal back.
@@ -69,8 +55,8 @@ fn run_on_screen(files: Files, edit app: App) -> ui.Ending {
   (ending, received) = terminal.full_screen(time_to_stop, screen => with ScreenIo = screen.io() {
     ui.run(edit app, screen_options, (edit draft, edit provider) => with ui.View = edit provider {
       request = view.show(edit draft) else return
-      draft.notice = (Notice { text: carry_out(request, files, edit draft) }) catch e {
-        Notice { text: e.message, is_problem: true }
+      carry_out(request, files, edit draft) catch e {
+        draft.notice = Notice { text: e.message, is_problem: true }
       }
     })
   })

@@ -5,8 +5,8 @@ import ./grounding { Application, Case, Casting }
 import ./household
 import ./outcome { Outcome }
 import ./ranges { Range }
+import ./rules { Rule }
 import ./subjects { Subject, Topic }
-import ./syntax { Rule }
 
 pub const circle_note = "only a circle could support it"
 

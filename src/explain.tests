@@ -1,7 +1,7 @@
 import ./helpers { case_from, case_of, figure_named, means_test, outcome_of }
 import ./samples { Sample }
 
-const rules = """
+const settling_rules = """
   ask citizen(P) ask partners(A, B) mutual decide settled(P)
   rule settled(P) if partners(P, Q) and P != Q and settled(Q)
   rule settled(P) if citizen(P)
@@ -9,7 +9,7 @@ const rules = """
 
 // The step back from the first person's decision.
 fn why(home: Str) -> List<Text> {
-  case = case_of(rules, home)
+  case = case_of(settling_rules, home)
   step_back(case, outcome_of(case), case.decisions[0]).map(section => {
     reasons = section.reasons.map(reason => {
       " {reason.text}={reason.truth}{if reason.is_circular { " (circle)" } else { "" }}"
@@ -44,7 +44,7 @@ test "an open question shows only the ways that are still open" {
 }
 
 test "an answer says where it came from" {
-  case = case_of(rules, "people a, b\ncitizen(a) = yes\nevery other partners = no")
+  case = case_of(settling_rules, "people a, b\ncitizen(a) = yes\nevery other partners = no")
   var answers = case.supplied_answers()
   answers[4] = none
   outcome = Outcome.new(case, answers)
@@ -78,22 +78,28 @@ test "a count says who's in, undecided or out, and why" {
 
 test "a person's reasons account for the remaining variables" {
   case = case_of(
-    "{rules} count n of P if partners(P, Q) and P != Q",
+    "{settling_rules} count n of P if partners(P, Q) and P != Q",
     "people a, b, c partners(a, b) = yes",
   )
   expect who(case, "n")[1..] == [
     "b is in, and adds 1: with Q = a partners(b, a)=yes",
     "c is undecided, and would add 1: with Q = a partners(c, a)=open; with Q = b partners(c, b)=open",
   ]
-  expect who(case_of("{rules} count n of P if citizen(Q)", "people a citizen(a) = no"), "n")
-    == ["a is out: for every Q in the household citizen(a)=no"]
+  expect who(
+    case_of("{settling_rules} count n of P if citizen(Q)", "people a citizen(a) = no"),
+    "n",
+  ) == ["a is out: for every Q in the household citizen(a)=no"]
 }
 
 test "a person has a reason though no answer bears on them" {
-  expect who(case_of("{rules} count others(P) of Q if P != Q", "\npeople a, b"), "others(a)") == [
-    "b is in, and adds 1: one of the people (household line 2)",
-    "a is out: ruled out by P != Q",
-  ]
+  expect who(
+    case_of("{settling_rules} count others(P) of Q if P != Q", "\npeople a, b"),
+    "others(a)",
+  )
+    == [
+      "b is in, and adds 1: one of the people (household line 2)",
+      "a is out: ruled out by P != Q",
+    ]
 }
 
 // Adds all that the chain passes through to `seen`. It fails at a subject that is on its own path,

@@ -4,7 +4,7 @@ part givens_claims
 import ./engine { Truth }
 import ./household { Answer }
 import ./ranges { Bounds, Range }
-import ./syntax { Comparison }
+import ./rules { Comparison }
 import ./terms { Whole }
 
 // Where a value comes from.

@@ -6,7 +6,7 @@ import ./engine { Condition, Plan, Way }
 import ./givens { Part, Source, Test }
 import ./household { Answer, Household }
 import ./rulebook { Conclusion, Rulebook }
-import ./syntax { Clause, Operand, Rule }
+import ./rules { Clause, Operand, Rule }
 import ./terms { Mistake, Term }
 import ./workload
 

@@ -1,6 +1,6 @@
 // An invented household: its people, and what they've answered.
 import ./rulebook { Rulebook }
-import ./syntax { Ask }
+import ./rules { Ask }
 import ./terms { Mistake, Reader, Term, Unexpected, Whole }
 
 // A missing answer isn't one of these. It's `none`.

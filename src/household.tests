@@ -1,11 +1,11 @@
 import ./helpers { mistake_in }
 
-const rules =
+const asks =
   "ask age(P) number ask here(P) ask near(A, B) mutual ask parent(A, B) decide a rule a if here(P)"
 
 // The answers begin at line 2.
 fn with_answers(answers: Str) -> Household {
-  parse("people bo, Zoë\n{answers}", rulebook.parse(rules))
+  parse("people bo, Zoë\n{answers}", rulebook.parse(asks))
 }
 
 fn Household.answer_to(self, name: Str, people: List<Text>) -> Answer? {
@@ -61,8 +61,8 @@ test "an answer that goes wrong on a later line is a mistake there" {
 }
 
 test "the people come first, once each" {
-  expect parse("people bo, bo", rulebook.parse(rules)) fails Mistake { line: 1, .. }
-  expect parse("", rulebook.parse(rules)) fails Mistake { line: 1, .. }
+  expect parse("people bo, bo", rulebook.parse(asks)) fails Mistake { line: 1, .. }
+  expect parse("", rulebook.parse(asks)) fails Mistake { line: 1, .. }
 }
 
 test "no text makes the household's reader panic" (text: Text) {

@@ -3,7 +3,7 @@ part ranges_claims
 
 import big { Nat }
 import ./engine { Truth }
-import ./syntax { Comparison }
+import ./rules { Comparison }
 import ./terms { Whole }
 
 // Both ends are included. With no high end, it's `low` or more.

@@ -1,8 +1,9 @@
 // A set of rules that make sense together, and so can be run.
 part rulebook_claims
 
+import ./rules { AnswerKind, Ask, Rule }
 import ./stages { Dependency }
-import ./syntax { AnswerKind, Ask, Rule }
+import ./syntax
 import ./terms { Mistake, Term }
 
 // Something that rules conclude about `arity` people. It's yes or no, unless it's a figure.

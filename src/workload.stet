@@ -1,6 +1,6 @@
 // How much work it is to apply some rules to a household's people.
 import ./rulebook { Rulebook }
-import ./syntax { Ask, Rule }
+import ./rules { Ask, Rule }
 import ./terms { Mistake }
 
 const limit = 2_000_000

@@ -33,21 +33,14 @@ pub fn Household.statement_for(self, question: Term) -> Statement? {
 pub fn parse(text: Str, book: Rulebook) -> Household {
   var reader = Reader.new(text)
   read_household(edit reader, book) catch Unexpected(found) {
-    fail reader.blame(found, (edit ahead) => eat_statement(edit ahead, book) catch _ { false })
+    fail reader.blame(found, (edit ahead) => skip_statement(edit ahead, book))
   }
 }
 
-// Reads an answer, whoever it's about, since an unfinished list of people may lack them.
-fn eat_statement(edit reader: Reader, book: Rulebook) -> Bool {
-  name = if reader.eat_word("every") {
-    if not reader.eat_word("other") { return false }
-    reader.name("a question's name")
-  } else {
-    reader.term("a person's name").name
-  }
-
-  _ = read_answer(edit reader, book.asks.get(name) else return false)
-  true
+// This doesn't check the statement's people, since an unfinished list of people may lack them.
+fn skip_statement(edit reader: Reader, book: Rulebook) {
+  target = read_target(edit reader, book, reader.line())
+  _ = read_answer(edit reader, target.ask)
 }
 
 fn read_household(edit reader: Reader, book: Rulebook) -> Household {
@@ -65,52 +58,48 @@ fn read_household(edit reader: Reader, book: Rulebook) -> Household {
 
   while not reader.is_at_end() {
     line = reader.begin_statement()
-    if reader.eat_word("every") {
-      household.read_every_other(edit reader, book, line)
-    } else {
-      household.read_statement(edit reader, book, listed, line)
-    }
+    target = read_target(edit reader, book, line)
+    target.check_people(listed, line)
+    household.add(target, read_answer(edit reader, target.ask), line)
   }
 
   household
 }
 
-fn Household.read_statement(
-  edit self,
-  edit reader: Reader,
-  book: Rulebook,
-  listed: Set<Text>,
-  line: Int,
-) {
+// What a statement answers: one question of an ask or, if it has no term, every other.
+type Target { ask: read Ask, term: Term? }
+
+fn read_target(edit reader: Reader, book: Rulebook, line: Int) -> Target {
+  if reader.eat_word("every") {
+    if not reader.eat_word("other") { fail reader.expected("`other`") }
+    name = reader.name("a question's name")
+    return Target { ask: find_ask(book, name, line), term: none }
+  }
+
   term = reader.term("a person's name")
-  ask = find_ask(book, term.name, line)
-  rulebook.check_arity(term, ask.term.arguments.size, line)
+  Target { ask: find_ask(book, term.name, line), term }
+}
+
+fn Target.check_people(self, listed: Set<Text>, line: Int) {
+  term = @term else return
+  rulebook.check_arity(term, @ask.term.arguments.size, line)
   if term.arguments.first_where(person => not listed.has(person)) is some(stranger) {
     fail Mistake { line, message: "`{stranger}` isn't one of the people" }
   }
-
-  answer = read_answer(edit reader, ask)
-  first = @statements.get_or_insert(ask.question_for(term.arguments), Statement {
-    answer,
-    line,
-    is_for_every_other: false,
-  })
-
-  if first.answer != answer { fail contradiction(first, line) }
 }
 
-fn Household.read_every_other(edit self, edit reader: Reader, book: Rulebook, line: Int) {
-  if not reader.eat_word("other") { fail reader.expected("`other`") }
-  name = reader.name("a question's name")
-  answer = read_answer(edit reader, find_ask(book, name, line))
-  first = @every_other.get_or_insert(name, Statement { answer, line, is_for_every_other: true })
-  if first.answer != answer { fail contradiction(first, line) }
-}
+fn Household.add(edit self, target: Target, answer: Answer?, line: Int) {
+  statement = Statement { answer, line, is_for_every_other: target.term is none }
+  first = match target.term {
+    some(term) => @statements.get_or_insert(target.ask.question_for(term.arguments), statement)
+    none => @every_other.get_or_insert(target.ask.term.name, statement)
+  }
 
-fn contradiction(first: Statement, line: Int) -> Mistake {
-  Mistake {
-    line,
-    message: "this contradicts line {first.line}, which says {answer_text(first.answer)}",
+  if first.answer != answer {
+    fail Mistake {
+      line,
+      message: "this contradicts line {first.line}, which says {answer_text(first.answer)}",
+    }
   }
 }
 

@@ -14,8 +14,9 @@ pub table Comparison | symbol: Str {
 
 pub type Amount = constant(Whole) | named(Term) | multiple(Whole, Term)
 
-// Each side of a comparison is one or more of these, joined by `+` or `-`.
-pub data Operand { amount: Amount, is_deducted: Bool = false }
+// Each side of a comparison is one or more of these, joined by `+` or `-`. Its line is the one that
+// its sign is on, if it has one.
+pub data Operand { amount: Amount, is_deducted: Bool = false, line: Int }
 
 pub type Check =
   | fact(Term)  // a yes-or-no answer, or a conclusion

@@ -45,8 +45,9 @@ fn eat_figure_start(edit reader: Reader) -> Bool {
   is_variable(tallied.name) or not tallied.arguments.is_empty()
 }
 
-// Reads a `-`, if that comes next. One that ends its side is reported at its own line, and not at
-// whatever follows it.
+// Reads a `-`, if that comes next. One that ends its side is a mistake at its own line, whatever
+// follows it. So it can't be left to `Reader.blame` as a `+` is, since that only blames an earlier
+// line if the end of the file or a sound statement follows.
 fn eat_minus(edit reader: Reader) -> Bool {
   line = reader.line()
   if not reader.eat_symbol("-") { return false }
@@ -57,26 +58,13 @@ fn eat_minus(edit reader: Reader) -> Bool {
   true
 }
 
-// In a side that has only constants, the first deduction that's larger than what's before it.
-fn lost_deduction(side: [Operand]) -> Size? {
-  var total: i128 = 0, lost: Size? = none
-  for at, operand in side {
-    :constant(number) = operand.amount else return none
-    if operand.is_deducted { total -= number } else { total += number }
-    if total < 0 and lost is none { lost = at }
-  }
-
-  lost
-}
-
 fn read_side(edit reader: Reader) -> List<Operand> {
-  var side: List<Operand> = [Operand { amount: read_amount(edit reader) }]
-  var sign_lines = List<Int>()
+  var side: List<Operand> = [Operand { line: reader.line(), amount: read_amount(edit reader) }]
   loop {
-    sign_lines.push(reader.line())
+    line = reader.line()
     is_deducted = eat_minus(edit reader)
     if not is_deducted and not reader.eat_symbol("+") { break }
-    side.push(Operand { amount: read_amount(edit reader), is_deducted })
+    side.push(Operand { amount: read_amount(edit reader), is_deducted, line })
   }
 
   line = reader.line()
@@ -84,14 +72,23 @@ fn read_side(edit reader: Reader) -> List<Operand> {
     fail Mistake { line, message: "only a constant may come before `*`" }
   }
 
-  if lost_deduction(side) is some(at) {
-    fail Mistake {
-      line: sign_lines[at - 1],
-      message: "`-` deducts, and this takes off more than is there; a band needs two comparisons, as in `age(P) >= 16 and age(P) <= 18`",
+  side
+}
+
+// A side that has only constants may not deduct more than is there, as `16-18` would.
+fn check_deductions(side: [Operand]) {
+  if side.any(operand => operand.amount is not :constant(_)) { return }
+  var total: i128 = 0
+  for operand in side {
+    :constant(number) = operand.amount else panic("they're all constants")
+    if operand.is_deducted { total -= number } else { total += number }
+    if total < 0 {
+      fail Mistake {
+        line: operand.line,
+        message: "`-` deducts, and this takes off more than is there; a band needs two comparisons, as in `age(P) >= 16 and age(P) <= 18`",
+      }
     }
   }
-
-  side
 }
 
 fn read_clause(edit reader: Reader, is_denied: Bool) -> Clause {
@@ -103,9 +100,12 @@ fn read_clause(edit reader: Reader, is_denied: Bool) -> Clause {
   }
 
   left = read_side(edit reader)
+  check_deductions(left)
   for comparison in Comparison.all {
     if not reader.eat_symbol(comparison.symbol) { continue }
-    check = Check.compare(left, comparison, read_side(edit reader))
+    right = read_side(edit reader)
+    check_deductions(right)
+    check = Check.compare(left, comparison, right)
     if check.terms().is_empty() {
       fail Mistake { line, message: "this compares only constants" }
     }
@@ -184,10 +184,9 @@ fn Statements.read_next(edit self, edit reader: Reader, line: Int) {
   }
 }
 
-fn eat_statement(edit reader: Reader) -> Bool {
+fn skip_statement(edit reader: Reader) {
   var unused = Statements {}
-  unused.read_next(edit reader, reader.line()) catch _ { return false }
-  true
+  unused.read_next(edit reader, reader.line())
 }
 
 pub fn parse(text: Str) -> Statements {
@@ -195,7 +194,7 @@ pub fn parse(text: Str) -> Statements {
   while not reader.is_at_end() {
     line = reader.begin_statement()
     statements.read_next(edit reader, line) catch Unexpected(found) {
-      fail reader.blame(found, eat_statement)
+      fail reader.blame(found, skip_statement)
     }
   }
 

@@ -76,32 +76,52 @@ pub fn Reader.expected(edit self, wanted: Str) -> Unexpected {
   Unexpected { offset: @scanner.offset(), message: "expected {wanted}, but found {found}" }
 }
 
-// A mistake is where it was found, unless a statement stops short of the end of the file or of a
-// sound statement. It may have taken that one's first words for its own, as in `a if b and count`,
-// and so have seemed complete. So this goes back a statement, and tries each place from there.
+// A mistake is where it was found, unless a statement was left unfinished on an earlier line.
+// `read_statement` fails unless a sound statement comes next.
 pub fn Reader.blame(
   edit self,
   found: Unexpected,
-  eat_statement: fn(edit Reader) -> Bool,
+  read_statement: fn(edit Reader) fails Mistake | Unexpected,
 ) -> Mistake {
-  var mistake = Mistake { line: @lines.line_at(found.offset), message: found.message }
-  @scanner = @last_statement
-  while not @is_at_end() and @scanner.offset() < found.offset {
-    line = @line()
-    @skip_word_or_sign()
-    is_last = @is_at_end() or @would_eat((edit ahead) => {
-      eat_statement(edit ahead) and ahead.scanner.offset() > found.offset
-    })
+  line = @skip_unfinished_statement(found, read_statement)
+    else return Mistake { line: @lines.line_at(found.offset), message: found.message }
 
-    if not is_last or line == mistake.line { continue }
-    if @scanner.offset() < found.offset {
-      mistake.message = "this statement is unfinished, and the next begins at line {@line()}"
-    }
-
-    return Mistake { ..mistake, line }
+  // What was expected would mislead, if it was only missed partway into the next statement.
+  if @scanner.offset() < found.offset {
+    Mistake { line, message: "this statement is unfinished, and the next begins at line {@line()}" }
+  } else {
+    Mistake { line, message: found.message }
   }
+}
 
-  mistake
+// Looks for a word or sign, on an earlier line than `found`, that's followed by the end of the file
+// or by a sound statement that has `found` in it. Stops after that word, and returns its line.
+fn Reader.skip_unfinished_statement(
+  edit self,
+  found: Unexpected,
+  read_statement: fn(edit Reader) fails Mistake | Unexpected,
+) -> Int? {
+  // An unfinished statement may have taken the next one's first words for its own, as in
+  // `a if b and count`, and so have seemed complete. So the search starts a statement back.
+  @scanner = @last_statement
+  found_line = @lines.line_at(found.offset)
+  loop {
+    line = @line()
+    if line >= found_line { return none }
+    @skip_word_or_sign()
+    if @is_at_end() or @would_read_past(found.offset, read_statement) { return line }
+  }
+}
+
+fn Reader.would_read_past(
+  edit self,
+  offset: Size,
+  read_statement: fn(edit Reader) fails Mistake | Unexpected,
+) -> Bool {
+  @would_eat((edit ahead) => {
+    read_statement(edit ahead) catch _ { return false }
+    ahead.scanner.offset() > offset
+  })
 }
 
 fn Reader.skip_word_or_sign(edit self) {

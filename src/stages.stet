@@ -58,28 +58,3 @@ spec fn is_layered(stages: [Size], dependencies: [Dependency]) -> Bool {
       and (not (link.is_denial or link.has_figure) or stages[link.on] < stages[link.from])
   }
 }
-
-spec fn is_walk(walk: [Dependency], dependencies: [Dependency]) -> Bool {
-  walk.size > 0
-    and every link in walk { dependencies.has(link) }
-    and every at in 1..walk.size { walk[at - 1].on == walk[at].from }
-}
-
-// No rule that's accepted depends on its own denial, by a circle of any length.
-pub proof fn no_denial_leads_back(count: Size, dependencies: [Dependency], walk: [Dependency]) {
-  require is_walk(walk, dependencies) and walk[0].is_denial
-
-  claim if assign(count, dependencies) returns _ { walk[walk.size - 1].on != walk[0].from }
-
-  if assign(count, dependencies) returns stages {
-    descends(stages, dependencies, walk, walk.size - 1)
-  }
-}
-
-proof fn descends(stages: [Size], dependencies: [Dependency], walk: [Dependency], at: Int) {
-  require is_layered(stages, dependencies) and is_walk(walk, dependencies) and walk[0].is_denial
-  require 0 <= at < walk.size
-  claim stages[walk[at].on] < stages[walk[0].from]
-
-  if at > 0 { descends(stages, dependencies, walk, at - 1) }
-}

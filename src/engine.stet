@@ -41,6 +41,8 @@ pub data Plan { facts: List<Fact>, given_stages: List<Size>, stage_count: Size }
 // What the run found about a fact. Rounds count from 1, and the answers belong to round 0.
 pub data Finding { truth: Truth, round: Size }
 
+// A fact counts as no until it's settled, so that it can't support anything, even as a maybe. Its
+// round of 0 tells it from a real no. No exception reads it, as those are all of earlier stages.
 pub const unsettled = Finding { truth: :no, round: 0 }
 
 // A stage goes through these in order, and repeats each until it settles nothing more.

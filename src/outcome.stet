@@ -29,6 +29,9 @@ pub fn Outcome.new(case: Case, answers: [Answer?]) -> Outcome {
   }
 
   var round: Size = 1
+
+  // This only saves time, since `apply_tests` goes through every test. Without figures they all
+  // belong to the first stage, however many stages there are.
   last_tested_stage = case.plan.given_stages.max() else 0
   for stage in 0..case.plan.stage_count {
     invariant outcome.answers == answers and outcome.has_reached(case, stage, round)

@@ -85,21 +85,17 @@ test "a person's reasons account for the remaining variables" {
     "b is in, and adds 1: with Q = a partners(b, a)=yes",
     "c is undecided, and would add 1: with Q = a partners(c, a)=open; with Q = b partners(c, b)=open",
   ]
-  expect who(
-    case_of("{settling_rules} count n of P if citizen(Q)", "people a citizen(a) = no"),
-    "n",
-  ) == ["a is out: for every Q in the household citizen(a)=no"]
+
+  alone = case_of("{settling_rules} count n of P if citizen(Q)", "people a citizen(a) = no")
+  expect who(alone, "n") == ["a is out: for every Q in the household citizen(a)=no"]
 }
 
 test "a person has a reason though no answer bears on them" {
-  expect who(
-    case_of("{settling_rules} count others(P) of Q if P != Q", "\npeople a, b"),
-    "others(a)",
-  )
-    == [
-      "b is in, and adds 1: one of the people (household line 2)",
-      "a is out: ruled out by P != Q",
-    ]
+  case = case_of("{settling_rules} count others(P) of Q if P != Q", "\npeople a, b")
+  expect who(case, "others(a)") == [
+    "b is in, and adds 1: one of the people (household line 2)",
+    "a is out: ruled out by P != Q",
+  ]
 }
 
 // Adds all that the chain passes through to `seen`. It fails at a subject that is on its own path,

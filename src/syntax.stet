@@ -36,7 +36,8 @@ fn read_amount(edit reader: Reader) -> Amount {
   if reader.eat_symbol("*") { :multiple(number, read_term(edit reader)) } else { :constant(number) }
 }
 
-// `count` and `total` may be names too, so it reads on to the person counted.
+// After a `-`, `count` or `total` may be an amount's name, or may begin the next statement. To tell
+// which, this reads on as far as the person counted. The rest of that figure needn't be sound.
 fn eat_figure_start(edit reader: Reader) -> Bool {
   if not reader.eat_word("count") and not reader.eat_word("total") { return false }
   _ = read_term(edit reader) catch _ { return false }

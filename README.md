@@ -1,15 +1,43 @@
 # Eligibility Step by Step
 
-Checks eligibility rules against an invented household, on a full-screen terminal. Each entitlement
-is **approved**, **refused** or **open**, and an open one names the missing answers that hold it up.
-You can step back from any conclusion, alter an answer, and save the explanation.
+This program lets an analyst check eligibility rules before citizens meet them. It applies a file of
+rules to an invented household, and shows on a full-screen terminal whether each entitlement is
+**approved**, **refused** or **open**. A missing answer is never taken as no, so an open decision names
+the answers that hold it up. You can step back from any conclusion to what it rests on, try another
+answer, and save the explanation.
+
+## A first example
+These are three of the rules in examples/portal.rules:
+
+    rule child(P) if age(P) < 16
+    rule child(P) if age(P) < 20 and student(P)
+    rule child_allowance(P)
+      if parent_of(P, C) and P != C and child(C) and lives_with(P, C) and resident(P)
+
+The household in examples/okafor.household says that Ada is a parent of Cleo, who is 17, but not
+whether Cleo is a student. To see what follows, build the program and give it both files:
 
     stet build
     tmp/main examples/portal.rules examples/okafor.household
 
-Ada's child allowance is open. Press Right to see why, `y` to say that Cleo is a student, and `s` to
-save the approval in explanations/, or in the folder that `--out FOLDER` names. To see rules being
-rejected, use examples/self-denial.rules.
+The screen begins like this:
+
+    1 Decisions  2 Answers  3 Rounds  4 Rules           2 approved 10 refused 3 open
+    ╭ Decisions ─────────────────╮╭ Why ───────────────────────────────────────────╮
+    │child_allowance            ┃││? child_allowance(ada): open                    │
+    │? ada                  open┃││  stage 1, round 4                              │
+    │✗ ben               refused┃││────────────────────────────────────────────────│
+    │✗ cleo              refused┃││Held up by 1 missing answer                     │
+    │✗ dev               refused┃││? Is cleo in full-time education?               │
+
+1. Press Right to move to the question that holds up Ada's allowance.
+2. Press `y` to say that Cleo is a student. The allowance is now approved.
+3. Press `s` to save the reasons as explanations/child_allowance-ada.txt, and `q` to quit.
+
+To save in another folder, add `--out FOLDER` to the command. To see rules being rejected, run it with
+examples/self-denial.rules, where two conclusions each depend on the other's denial.
+
+## The keys
 
 | Key | What it does |
 |-|-|
@@ -23,16 +51,8 @@ rejected, use examples/self-denial.rules.
 | `r` | Reloads both files, after you've edited them |
 | `q` | Quits |
 
-The highlight stays on a question while you alter it or undo, and Left brings you back to it. If a list
-has an entry several times, you stay on your own copy: under the same rule and choice of people, or in
-the same group. If that copy has gone, you go to the first that's left. If the list no longer has the
-question at all, it's shown under "Just answered". That only marks your place, and isn't saved.
-
-A reload drops an altered answer that the edited files have no place for. The notice says how many, and
-the answers page ends with "Dropped at a reload", which has each one with the answer that you gave. That
-group stays until a later reload drops others. It can't be altered, affects no decision and isn't saved.
-
-## Rules
+## Writing rules
+A rules file says what to ask, what to decide, and how each conclusion follows.
 
     ask age(P) number "How old is {P}?"     # a whole number, with optional wording
     ask in_care_home(P)                     # yes or no
@@ -51,7 +71,8 @@ group stays until a later reload drops others. It can't be altered, affects no d
 - It's a mistake if a mutual question's wording doesn't name both of its places. Any other wording may
   leave one out, and the screen then adds the question: `What is this person's age? (age(ida))`.
 
-## A household
+## Writing a household
+A household lists its people, and then their answers.
 
     people ida, tom, sam
     age(ida) = 71
@@ -60,11 +81,12 @@ group stays until a later reload drops others. It can't be altered, affects no d
     lives_with(ida, tom) = yes
     every other lives_with = no
 
-An answer that isn't there is unknown, so Ida's grant is held up by Tom's age. `every other` supplies
-an answer to all the rest of one question, and a line such as `lives_with(tom, sam) = unknown` makes
-an exception to it.
+An answer is `yes`, `no` or a whole number that isn't negative. One that isn't there is unknown, so under
+the rules above, Ida's grant is held up by Tom's age. `every other` supplies an answer to all the rest of
+one question, and a line such as `lives_with(tom, sam) = unknown` makes an exception to it.
 
 ## Figures and sums
+Rules can count people and add up amounts, as a means test does.
 
     count children(P) of C if parent_of(P, C) and age(C) < 16
     total others_income(P) of income(Q) if lives_with(P, Q) and P != Q unless student(Q)
@@ -99,6 +121,7 @@ why. Then `=` 15 Enter gives Dev's age and approves it. There `s` saves the figu
 after Left it saves the decision's. Every figure is on the page of rounds too, with its range.
 
 ## Deductions
+A side of a comparison can also take one amount off another.
 
     rule relief(P) if earnings(P) - 2000 - childcare(P) + pension(P) < 12000
 
@@ -127,6 +150,17 @@ To try it:
 Ann's relief is approved, at `11999 against 12000`. Press Right twice to step into the comparison, and
 go down to `- childcare(ann)`. Then `=` 2999 Enter refuses it, and `?` leaves it open.
 
+## Altering answers and reloading
+The highlight stays on a question while you alter it or undo, and Left brings you back to it. If a list
+has an entry several times, you stay on your own copy: under the same rule and choice of people, or in
+the same group. If that copy has gone, you go to the first that's left. If the list no longer has the
+question at all, it's shown under "Just answered". That only shows where you are, and isn't saved.
+
+After you've edited either file, `r` reloads them both and keeps your altered answers, though it may move
+the highlight. It drops an altered answer that no longer fits the files. The notice says how many, and
+the answers page ends with "Dropped at a reload", which has each one with the answer that you gave. That
+group stays until a later reload drops others. It can't be altered, affects no decision and isn't saved.
+
 ## The limit
 Each `ask` counts as the number of people to the power of its places. Each rule counts as the number
 of people to the power of its different variables, or of its head's places if there are more of those.
@@ -135,22 +169,21 @@ these add up to more than **2,000,000**, that's a mistake in the rules file, and
 line that counts most.
 
 So with ten people a rule may have six variables, and a wider one has to be split in two. Files near
-the limit can still take several seconds and a gigabyte or two, or more if their rules are long.
-With hundreds of thousands of decisions, `S` can take minutes.
+the limit can still take several seconds to load, and several gigabytes of memory. With a million missing
+answers, altering a few on the answers page and then reloading takes 3.5 GB or so, and long rules can
+take more. With hundreds of thousands of decisions, `S` can take minutes.
 
 ## What's proved
+`stet prove` checks that each of these holds for every input.
+
 **Rejecting rules.** These start from the rules as they've been read from the text.
 - Rules are never accepted if a conclusion leads back to its own denial, by a chain of any length.
 - Nor are they if some conclusions only support each other, with no rule that starts outside them.
 - Nor are they if a figure leads back to itself, by a chain of any length.
 
-Reading the text, the messages, and accepting rules that have no such circle are only tested.
-
 **The limit.** Once both files have been read without a mistake, they're refused if they count for
 more than 2,000,000, and only then. That happens before any people are chosen for an ask, a rule
 or a figure.
-
-Finding a rule's variables, the message and its line, and what a refused reload keeps are only tested.
 
 **Deciding.** These start from the rules once they've been applied to the people.
 - However the missing answers are filled in, no approval or refusal changes, and each figure and each
@@ -169,12 +202,8 @@ Finding a rule's variables, the message and its line, and what a refused reload 
 - The rounds come to an end.
 - Giving all the answers that are named as holding up a decision settles it, whatever they are. Giving
   only others leaves it open. In the same way, those named for a figure make it one number, and others
-  leave its range as it was.
-
-It isn't proved that every named answer is needed, and one may make no difference (see NOTES.md). That
-nothing is asked for a rule that has failed, for what's sure to add 0 or for a deduction from 0 is only
-tested. So are reading the household, reading a side's parts and signs, applying the rules to the
-people, the number of a figure's round, and writing a range as text.
+  leave its range as it was. That doesn't mean that every named answer is needed, and one may make no
+  difference.
 
 **Altering and saving.**
 - Altering an answer changes only that answer. If the new answer is different, an undo straight
@@ -184,24 +213,36 @@ people, the number of a figure's round, and writing a range as text.
 - The highlight stays on a question when you alter an answer or undo, though a reload may move it.
   Returning from a question highlights it.
 - Left, altering and undoing keep you on your copy of an entry, if the list still has one with the same
-  group, choice of people, condition and position. Giving entries those is only tested, and so is
-  following a condition into a rule's failure, or back out of it.
+  group, choice of people, condition and position.
 - A list never has a question both as "Just answered" and among its other entries.
 - If you've stepped into conclusions or figures, the last of them is the one that's picked for saving.
 - The program's only ways to write are making a folder and saving under a name that's free.
 
-These are only tested: what the lists and the explanations say, what each key does, what a reload
-keeps or drops, drawing the screen with the highlight in view, that loading finishes, and that nothing
-crashes.
+## What's only tested
+Everything else is only tested:
+- **Reading the files:** reading the rules, the household and a side's parts and signs, the message and
+  line of each mistake, and accepting rules that have no forbidden circle.
+- **The limit:** finding a rule's variables, the message and its line, and what a refused reload keeps.
+- **Deciding:** applying the rules to the people, the number of a figure's round, and that nothing is
+  asked for a rule that has failed, for what's sure to add 0 or for a deduction from 0.
+- **Explaining:** what the lists and the saved explanations say, and writing a range as text.
+- **The screen:** what each key does, drawing the highlight in view, giving each entry its group, choice
+  of people, condition and position, and following a condition into a rule's failure or back out of it.
+- **Reloading:** what's kept and what's dropped.
+- **The whole program:** that loading finishes, and that nothing crashes.
 
-## How the rest is tested
-Besides examples, the tests draw rulebooks, with and without figures and deductions, and households of
-one to four people (src/samples.tests). A slow model that shares no code with the program says what
-they should decide (src/model.tests). Their saved explanations are read back and checked against it
-line by line (src/audit.tests), and the screen's details have to say the same. Rules that are drawn
-with circles go from their text to their rejection (src/rulebook.tests). Altered answers are carried
-between drawn versions of the files, and then undone (src/inquiry.tests). Drawn keys have to leave a
-highlighted question on the screen, and drawn wordings and dropped answers are read back from it
-(src/view.tests). Drawn moves have to keep to their copy of an entry (src/app.tests). Drawn statements
-are cut short anywhere, and have to be blamed at their own line (src/files.tests). test/run.py types
-into the built program, with files up to the limit, and times the refusal of larger ones.
+`stet test --scripts` runs the tests. Besides examples, they draw random rulebooks, with and without
+figures and deductions, and households of one to four people (src/samples.tests).
+- A slow model that shares no code with the program says what those should decide (src/model.tests).
+- Their saved explanations are read back and checked against it line by line (src/audit.tests), and the
+  screen's details have to say the same (src/entries.tests).
+- Rules that are drawn with circles go from their text to their rejection (src/rulebook.tests).
+- Drawn statements are cut short anywhere, and have to be blamed at their own line (src/files.tests).
+- Drawn keys have to leave a highlighted question on the screen (src/view_highlight.tests), and drawn
+  moves have to keep to their copy of an entry (src/app.tests).
+- Altered answers are carried between drawn versions of the files, and then undone
+  (src/inquiry_reload.tests).
+- Drawn wordings and dropped answers are read back from the screen (src/view_text.tests and
+  src/view_reload.tests).
+- test/run.py types into the built program, with files up to the limit, and times the refusal of larger
+  ones.

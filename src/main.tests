@@ -1,5 +1,4 @@
 // These tests run the real main on a fake terminal. Time is simulated, so waiting takes no time.
-import arrays
 import sockets { FakeSignals }
 import system { FakeDisk, FakeEnv, FakeLog, FakeStdin, FakeStdout }
 import tasks
@@ -40,14 +39,15 @@ fn run_turns<n>(turns: [Turn; n]) -> [Text; n] {
   run_as_written()
   for at, turn in turns { Stdin.after(2s * at + 1s, turn.keys) }
   Stdin.after(2s * n + 1s, "q")
-  (code, shown) = tasks.all(
-    () => main(),
-    () => arrays.map(turns, turn => {
+  var shown: [Text; n] = [""; n]
+  (_, code) = tasks.all(
+    () => for at, turn in turns {
       if turn.rules is some(text) { Fs.write_file("a.rules", text) }
       if turn.household is some(text) { Fs.write_file("a.household", text) }
       _ = tasks.sleep(2s)
-      terminal_text()
-    }),
+      shown[at] = terminal_text()
+    },
+    () => main(),
   )
 
   expect code == 0
